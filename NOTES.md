@@ -1,0 +1,45 @@
+# Notes
+
+## Open questions
+
+The brief leaves these open. Each has the answer that the app gives today.
+
+- **What is "driest"?** The pot that has been dry for the most days. Of two that dried on the same day, the one that holds its water for less time comes first.
+- **What does the helper water "early"?** A pot that's still moist, that the gardener can't water herself, and that would dry out before the visit after this one. If no later visit is entered, the app assumes one in a week.
+- **May she water more than her limit?** Yes. The app never asks her to, but it records what she says she did, and then asks for nothing more that day.
+- **Does forecast rain count?** No. Rain can be entered only for today or earlier, so no pot goes dry waiting for rain that never came.
+
+## Rules that must always hold
+
+Who may see and do what:
+
+- Anyone may join, and set up one patio. They're its **gardener**. Nobody is in charge of the whole site.
+- Only the gardener decides her limit and what she can reach. Only she changes her pots, rainy days and visits, and invites or removes helpers.
+- A **helper** sees the whole of a patio that they help with, records their own watering, takes back their own ticks, and may leave. They can change nothing else.
+- Nobody becomes a helper without the gardener's invitation.
+- Nobody else sees anything of a patio, and that includes a helper who has left or been removed. Someone who holds an invitation sees the gardener's name.
+- Nobody ticks off watering in someone else's name. Only whoever made a tick, or the gardener, can take it back.
+
+The plan:
+
+- Her round never exceeds her effort limit. What she has already watered that day counts against it, so ticking off a pot never makes room for another.
+- Her round never includes a pot that's out of reach.
+- Her round has only pots that are dry, driest first. A dry pot within reach is left off only if it doesn't fit after those that are at least as dry.
+- Rain never counts for a sheltered pot, nor for a day when the pot was still under shelter.
+- No dry pot is forgotten: it's on her round or on the helper's list, and never on both.
+- Nothing is recorded as watered or rained on for a day that hasn't come.
+
+## Other rules that a user would notice
+
+- A pot that's watered on Monday and stays moist for 3 days is dry on Thursday. A rainy day counts as a full watering.
+- A pot that has no known watering or rain is dry from the day that it was added.
+- A pot's effort is 1 to 5 points, and it stays moist for 1 to 60 days. A limit is 0 to 99 points, and 0 is a rest day. A patio has up to 200 pots.
+- She has a usual limit, and can choose another for today alone. Changing the usual one leaves today's choice as it is.
+- If the next driest pot doesn't fit, lighter ones may still fill the round.
+- A pot that takes more effort than her usual limit is saved for the helper, as one that's out of reach is.
+- A tick keeps the effort that the pot had then, even if the pot is later changed or removed.
+- If two people tick the same pot on one day, both ticks are kept, so her effort still counts.
+- She can record that someone else watered a pot, which costs her no effort. That's the only way that she can tick one that's out of reach.
+- Watering and rain can be entered or taken back for the last 14 days, including today. Visits can be entered for the next 42.
+- Days follow the patio's time zone, which comes from the gardener's device, wherever a helper is.
+- An invitation is a link that works once, for a week. The gardener can withdraw it, and can have up to 10 open.
