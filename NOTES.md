@@ -42,4 +42,4 @@ The plan:
 - She can record that someone else watered a pot, which costs her no effort. That's the only way that she can tick one that's out of reach.
 - Watering and rain can be entered or taken back for the last 14 days, including today. Visits can be entered for the next 42.
 - Days follow the patio's time zone, which comes from the gardener's device, wherever a helper is.
-- An invitation is a link that works once, for a week. The gardener can withdraw it, and can have up to 10 open.
+- An invitation is a link that works once, for a week. A patio has one at a time. The gardener can withdraw it, and removing a helper does too, so that they have no spare to get back in with.

@@ -1,0 +1,3 @@
+// The bounds that the server enforces and the page's controls keep to.
+
+pub const max_limit = 99

@@ -1,0 +1,63 @@
+// Where people land after signing in: the patios that they look after, and setting up their own.
+import icons { Icon }
+import locale
+import router
+import ../../src/patios { Overview }
+import ./layout { Field, UserLayout }
+
+// Most people look after just one patio, so they're taken straight to it.
+view Home() at "/" in UserLayout {
+  live patios = await Server.patios.mine()
+
+  task open_only_patio {
+    if @patios is [patio] { router.replace(start_of(patio)) }
+  }
+
+  if @patios.size != 1 { <PatioList patios={@patios}/> }
+}
+
+view Patios() at "/patios" in UserLayout {
+  live patios = await Server.patios.mine()
+
+  <PatioList patios={@patios}/>
+}
+
+fn start_of(patio: Overview) -> Href { "/patios/{patio.id}" }
+
+view PatioList(patios: List<Overview>) {
+  <title>"Your patios"</title>
+  <h1>
+    if patios.is_empty() { "Welcome" } else { "Your patios" }
+  </h1>
+  for patio in patios {
+    <a class="card row patio-link" href={start_of(patio)}>
+      <strong>"{patio.gardener}'s patio"</strong>
+      <Icon name={icons.chevron_right} class="end"/>
+    </a>
+  }
+  if not patios.any(patio => patio.is_gardener) { <SetUpForm/> }
+}
+
+view SetUpForm() {
+  <form
+    class="card"
+    on.submit={
+      id = await Server.patios.set_up(locale.zone_name() else "UTC", form)
+      router.push("/patios/{id}")
+    }
+  >
+    <h2>"Set up your own patio"</h2>
+    <p>
+      "Each pot takes from 1 point of effort, for a quick splash, to 5 for a heavy can and a long stretch. You choose how many points a day are right for you."
+    </p>
+    <Field
+      label="Your usual daily limit"
+      hint="In points. You can change it at any time, or just for one day."
+      name="usual_limit"
+      type="number"
+      value="8"
+      required
+    />
+    <button class="primary">"Set up my patio"</button>
+  </form>
+}
