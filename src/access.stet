@@ -4,27 +4,51 @@ import calls
 import server/backend { User }
 import server/private_rows { Private, Reader }
 import ./garden { Patio }
-import ./state { State }
+import ./state { Invitation, State }
 
 // Someone who may see one patio. Only this module can make one.
 pub check Viewer { reader: Reader, pub readonly patio_id: Text, pub readonly is_gardener: Bool }
 
 // A stranger gets the same answer whether or not the patio exists.
 pub fn viewer(db: State, user: User, patio_id: Str) -> Viewer {
-  claim succeeds == (db.patios.has(patio_id) and user.id == patio_id)
+  spec is_helper = db.helpers.has((patio_id, user.id))
+  claim succeeds == (db.patios.has(patio_id) and (user.id == patio_id or is_helper))
   claim if succeeds {
     result.reader.owner == patio_id and result.patio_id == patio_id
   }
 
   claim if succeeds { result.is_gardener == (user.id == patio_id) }
 
-  is_gardener = user.id == patio_id
-  if not (db.patios.has(patio_id) and is_gardener) {
+  if not db.looks_after(user.id, patio_id) {
     fail calls.not_found("That isn't a patio that you look after.")
   }
 
-  Viewer { reader: private_rows.read_as(patio_id), patio_id, is_gardener }
+  Viewer { reader: private_rows.read_as(patio_id), patio_id, is_gardener: user.id == patio_id }
 }
+
+// For all that a helper may not do.
+pub fn gardener(db: State, user: User, patio_id: Str) -> Viewer {
+  claim succeeds == (db.patios.has(patio_id) and user.id == patio_id)
+
+  asking = viewer(db, user, patio_id)
+  if not asking.is_gardener { fail calls.forbidden("Only the gardener can change that.") }
+  asking
+}
+
+// The patios that the user may see, with their own first.
+pub fn patio_ids(db: State, user: User) -> List<Text> {
+  helped = db.helpers.all_with_key(it => it.helper, user.id).keys().map(key => key.0)
+  if db.patios.has(user.id) { [user.id] + helped } else { helped }
+}
+
+// Someone who isn't a helper yet has no Viewer, so this tells them only whether their code works.
+pub fn is_invited(db: State, patio_id: Str, code: Str, now: Moment) -> Bool {
+  stored = db.invitations.get(patio_id) else return false
+  invitation = stored.read(private_rows.read_as(patio_id)) else return false
+  invitation.code == code and now < invitation.expires
+}
+
+// ## What a Viewer can read
 
 fn Viewer.open<T: Copy>(self, stored: Private<T>) -> T {
   stored.read(@reader) else panic("a row that's under a patio's key belongs to that patio")
@@ -34,7 +58,15 @@ pub fn Viewer.patio(self, db: State) -> Patio {
   @open(db.patios.get(@patio_id) else panic("a Viewer is only made for a patio that exists"))
 }
 
-// The patios that the user may see.
-pub fn patio_ids(db: State, user: User) -> List<Text> {
-  if db.patios.has(user.id) { [user.id] } else { [] }
+pub fn Viewer.helper_ids(self, db: State) -> List<Text> {
+  db.helpers.all().under(@patio_id).keys().map(key => key.1)
+}
+
+// A helper could pass the link on, or keep it for after they're removed, so they never see it.
+pub fn Viewer.open_invitation(self, db: State, now: Moment) -> Invitation? {
+  claim if result is not none { @is_gardener }
+
+  if not @is_gardener { return none }
+  invitation = @open(try db.invitations.get(@patio_id))
+  if now < invitation.expires { invitation } else { none }
 }

@@ -1,6 +1,7 @@
 import server/access_test { Customer }
 import server/scenarios
 import ./account { joined }
+import ./helpers { helper_id, helper_of }
 import ./main { play }
 import ./patios
 
@@ -14,6 +15,20 @@ test "each route keeps users apart" with scenarios {
 fn set_up_users(name: Str) -> Customer {
   (gardener, signed_out) = (joined(name), joined("old-{name}"))
   expect signed_out.post("/_calls/sign_out", "").status() == 204
-  _ = gardener.send(Server.patios.set_up("UTC", 8))
-  Customer { people: [gardener], refused: [(signed_out, "/_calls/account/my_name")] }
+  patio = gardener.send(Server.patios.set_up("UTC", 8))
+  helper = helper_of(gardener, patio, "helper-{name}")
+  leaver = helper_of(gardener, patio, "left-{name}")
+  removing = Server.helpers.remove(patio, helper_id(gardener, patio, "left-{name}"))
+  Customer {
+    people: [copy gardener, copy helper],
+    refused: [(signed_out, "/_calls/account/my_name"), (helper, only_for_the_gardener)],
+    leavers: [(leaver, gardener.new_call(removing))],
+  }
 }
+
+// This lists what a helper may use, so that an export that's added later has to refuse them.
+const only_for_the_gardener = """
+  /_calls/* except /_calls/account/* /_calls/reset/* /_calls/session /_calls/sign_out
+  /_calls/patios/set_up /_calls/patios/mine /_calls/patios/overview
+  /_calls/helpers/team /_calls/helpers/link_status /_calls/helpers/accept /_calls/helpers/leave
+  """

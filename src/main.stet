@@ -16,8 +16,9 @@ import ./access
 import ./routes
 import ./state { database }
 
-// Only a Viewer from access.viewer can look inside a patio's private rows.
-claim never uses private_rows.read_as except [access.viewer]
+// Only a Viewer can look inside a patio's private rows, apart from the test of an invitation's
+// code.
+claim never uses private_rows.read_as except [access.viewer, access.is_invited]
 
 fn main() {
   system.private_file_modes()  // so that this machine's other users can't read what it saves

@@ -9,14 +9,32 @@ import ./garden { Patio }
 pub type UserName = Text
   where not it.is_blank() and it.char_count() <= 100, "Enter a name of up to 100 characters."
 
+pub data Helper { since: Moment }
+pub data HelperIndexes { helper: store.Index<Text> }
+
+pub HelperIndexes is store.Indexes<(Text, Text), Helper> {
+  fn add_keys(edit self, key: (Text, Text), _helper: Helper) { @helper.add(key.1) }
+}
+
+pub data Invitation { code: Text, expires: Moment }
+
 // A patio's id is its gardener's user id. That's also the owner of each of its private rows.
 pub type State {
   // By user id. Show these to others, and not email addresses.
   pub names: store.Table<Text, UserName> = store.Table(),
   pub patios: store.Table<Text, Private<Patio>> = store.Table(),
+  pub invitations: store.Table<Text, Private<Invitation>> = store.Table(),  // by patio
+
+  // By patio and the helper's user id.
+  pub helpers: store.Table<(Text, Text), Helper, store.InMemory, HelperIndexes> = store.Table(),
 }
 
 pub State is store.Tables
+
+// Whether the user is this patio's gardener or one of its helpers.
+pub fn State.looks_after(self, user_id: Str, patio_id: Str) -> Bool {
+  @patios.has(patio_id) and (user_id == patio_id or @helpers.has((patio_id, user_id)))
+}
 
 pub const database = saved_state.Database<State>.new()
 
@@ -32,7 +50,7 @@ pub State is saved_state.Stored {
   // This runs after every change, and nothing is saved if a rule is broken. `stet prove` shows that
   // no mutation can break one that has a `proved require`.
   fn rules(before: State, after: State, edit tx: saved_state.Tx) {
-    State { names, patios } = after
+    State { names, patios, invitations, helpers } = after
 
     only_own_name = names.all_changes(before.names, (id, _, _) => id == tx.user_id)
     tx.guard_rule("nobody sets someone else's name", only_own_name)
@@ -40,5 +58,28 @@ pub State is saved_state.Stored {
     only_own_patio = patios.all_changes(before.patios, (id, _, _) => id == tx.user_id)
     kept_patios = tx.keeps_rule("only the gardener sets her limit, rain and visits", only_own_patio)
     proved require kept_patios
+
+    // Anyone but the gardener can only use an invitation up, by joining.
+    only_gardener_invites = invitations.all_changes(before.invitations, (patio_id, _, now_open) => {
+      patio_id == tx.user_id or (now_open is none and helpers.has((patio_id, tx.user_id)))
+    })
+
+    kept_invitations = tx.keeps_rule("only the gardener invites a helper", only_gardener_invites)
+    proved require kept_invitations
+
+    only_invited = helpers.all_changes(before.helpers, ((patio_id, helper_id), _, helper) => {
+      uses_invitation = before.invitations.has(patio_id) and not invitations.has(patio_id)
+      helper is none or (helper_id == tx.user_id and uses_invitation)
+    })
+
+    kept_joining = tx.keeps_rule("a helper joins by using up an invitation", only_invited)
+    proved require kept_joining
+
+    only_they_part = helpers.all_changes(before.helpers, ((patio_id, helper_id), _, _) => {
+      tx.user_id == patio_id or tx.user_id == helper_id
+    })
+
+    kept_parting = tx.keeps_rule("only the gardener removes another helper", only_they_part)
+    proved require kept_parting
   }
 }

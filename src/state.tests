@@ -5,10 +5,20 @@ fn patio_of(owner: Str, usual_limit: Int) -> Private<Patio> {
   Private(owner, Patio { zone: "UTC", usual_limit })
 }
 
-// Maya has a patio.
+fn invite_to(edit db: State, patio_id: Str) {
+  db.invitations.put(patio_id, Private(patio_id, Invitation { code: "x", expires: Moment.epoch() }))
+}
+
+fn add_helper(edit db: State, helper_id: Str) {
+  db.helpers.put(("maya", helper_id), Helper { since: Moment.epoch() })
+}
+
+// Maya has a patio, with an open invitation. Sam and Bo help her.
 fn sample_state() -> State {
   var sample = State {}
   sample.patios.insert("maya", patio_of("maya", 8))
+  invite_to(edit sample, "maya")
+  for id in ["sam", "bo"] { add_helper(edit sample, id) }
   sample
 }
 
@@ -29,4 +39,26 @@ test "only the gardener sets her limit, rain and visits" {
   expect is_allowed("maya", db => db.patios.put("maya", patio_of("maya", 20)))
   expect not is_allowed("sam", db => db.patios.put("maya", patio_of(each("maya", "sam"), 20)))
   expect not is_allowed("sam", db => db.patios.remove("maya"))
+}
+
+test "only the gardener invites a helper" {
+  expect is_allowed("maya", db => db.invitations.remove("maya"))
+  expect is_allowed("ann", db => invite_to(edit db, "ann"))
+  expect not is_allowed("sam", db => invite_to(edit db, "ann"))
+  expect not is_allowed("mal", db => db.invitations.remove("maya"))
+}
+
+test "a helper joins by using up an invitation" {
+  expect not is_allowed("cy", db => add_helper(edit db, "cy"))
+  for user in ["cy", "maya"] {
+    expect (user == "cy") == is_allowed(user, db => {
+      db.invitations.remove("maya")
+      add_helper(edit db, "cy")
+    })
+  }
+}
+
+test "only the gardener removes another helper" {
+  expect is_allowed(each("maya", "sam"), db => db.helpers.remove(("maya", "sam")))
+  expect not is_allowed("bo", db => db.helpers.remove(("maya", "sam")))
 }

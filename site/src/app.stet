@@ -1,9 +1,11 @@
 // The page. Each screen is a view with an address, in one of the files that's imported here.
 import calls { CallError }
-import ./layout { Layout }
 import ./account_screen
 import ./home_screens
+import ./join_screen
+import ./layout { Layout }
 import ./reset_screens
+import ./settings_screen
 import ./sign_in { SignInForm }
 import ./today_screen
 

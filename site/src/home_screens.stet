@@ -32,10 +32,14 @@ view PatioList(patios: List<Overview>) {
   for patio in patios {
     <a class="card row patio-link" href={start_of(patio)}>
       <strong>"{patio.gardener}'s patio"</strong>
+      <span class="badge">
+        if patio.is_gardener { "You garden here" } else { "You help here" }
+      </span>
       <Icon name={icons.chevron_right} class="end"/>
     </a>
   }
   if not patios.any(patio => patio.is_gardener) { <SetUpForm/> }
+  <p class="muted">"Here to help someone? Open the invitation link that they send you."</p>
 }
 
 view SetUpForm() {

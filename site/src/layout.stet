@@ -61,17 +61,20 @@ pub view PatioLayout(patio_id: Text, children: view()) at "/patios/{patio_id}" i
         <NavLink to="/patios/{patio_id}"><Icon name={icons.droplets}/>"Round"</NavLink>
       </nav>
       <div class="row">
-        <button on.click={Server.sign_out("/")}>"Sign out"</button>
+        <NavLink to="/patios/{patio_id}/settings" class="button ghost">
+          <Icon name={icons.settings}/>
+          "Settings"
+        </NavLink>
       </div>
     </header>
     <main class="flow">children()</main>
   </div>
 }
 
-view NavLink(to: Href, children: view()) {
+view NavLink(to: Href, children: view(), ...a) {
   live is_current = "/{router.segments().join("/")}" == "{to}"
 
-  <a href={to} aria-current={if @is_current { "page" }}>
+  <a href={to} aria-current={if @is_current { "page" }} ...>
     children()
   </a>
 }
