@@ -74,8 +74,11 @@ view LeaveButton(patio: Overview) {
 }
 
 view InvitationLink(patio_id: Text, invitation: Link) {
-  var origin = window.origin
+  var origin = ""
   live link = "{@origin}/join/{patio_id}#{invitation.code}"
+
+  // The server draws this screen too, and only the browser knows its own address.
+  task read_origin { @origin = window.origin }
 
   fn copy_link() {
     if await Clipboard.write(@link) {
