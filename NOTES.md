@@ -34,6 +34,7 @@ The plan:
 - A pot that's watered on Monday and stays moist for 3 days is dry on Thursday. A rainy day counts as a full watering.
 - A pot that has no known watering or rain is dry from the day that it was added.
 - A pot's effort is 1 to 5 points, and it stays moist for 1 to 60 days. A limit is 0 to 99 points, and 0 is a rest day. A patio has up to 200 pots.
+- No two pots on a patio have the same name.
 - She has a usual limit, and can choose another for today alone. Changing the usual one leaves today's choice as it is.
 - If the next driest pot doesn't fit, lighter ones may still fill the round.
 - A pot that takes more effort than her usual limit is saved for the helper, as one that's out of reach is.

@@ -1,3 +1,6 @@
 // The bounds that the server enforces and the page's controls keep to.
 
 pub const max_limit = 99
+pub const max_effort = 5
+pub const max_moist_days = 60
+pub const max_pots = 200

@@ -3,7 +3,7 @@
 import calls
 import server/backend { User }
 import server/private_rows { Private, Reader }
-import ./garden { Patio }
+import ./garden { Patio, Pot }
 import ./state { Invitation, State }
 
 // Someone who may see one patio. Only this module can make one.
@@ -56,6 +56,15 @@ fn Viewer.open<T: Copy>(self, stored: Private<T>) -> T {
 
 pub fn Viewer.patio(self, db: State) -> Patio {
   @open(db.patios.get(@patio_id) else panic("a Viewer is only made for a patio that exists"))
+}
+
+// Each pot comes with its id.
+pub fn Viewer.pots(self, db: State) -> List<(Text, Pot)> {
+  db.pots.all().under(@patio_id).map(row => (row.key().1, @open(row.value())))
+}
+
+pub fn Viewer.pot(self, db: State, pot_id: Str) -> Pot {
+  @open(db.pots.get((@patio_id, pot_id)) else fail calls.not_found("That pot has been removed."))
 }
 
 pub fn Viewer.helper_ids(self, db: State) -> List<Text> {

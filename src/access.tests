@@ -4,6 +4,7 @@ import ./account { joined }
 import ./helpers { helper_id, helper_of }
 import ./main { play }
 import ./patios
+import ./pots { add_pot, pot }
 
 // This fails if a user can see or change what's another's. It finds each export by itself.
 test "each route keeps users apart" with scenarios {
@@ -16,6 +17,7 @@ fn set_up_users(name: Str) -> Customer {
   (gardener, signed_out) = (joined(name), joined("old-{name}"))
   expect signed_out.post("/_calls/sign_out", "").status() == 204
   patio = gardener.send(Server.patios.set_up("UTC", 8))
+  _ = add_pot(gardener, patio, pot("{name}'s basil"))
   helper = helper_of(gardener, patio, "helper-{name}")
   leaver = helper_of(gardener, patio, "left-{name}")
   removing = Server.helpers.remove(patio, helper_id(gardener, patio, "left-{name}"))
@@ -30,5 +32,6 @@ fn set_up_users(name: Str) -> Customer {
 const only_for_the_gardener = """
   /_calls/* except /_calls/account/* /_calls/reset/* /_calls/session /_calls/sign_out
   /_calls/patios/set_up /_calls/patios/mine /_calls/patios/overview
+  /_calls/pots/list /_calls/pots/one
   /_calls/helpers/team /_calls/helpers/link_status /_calls/helpers/accept /_calls/helpers/leave
   """

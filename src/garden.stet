@@ -1,7 +1,7 @@
 // The records that describe a patio. A form shows the message that follows each `where`.
 import time { Date }
 import tzdata
-import ../share/limits { max_limit }
+import ../share/limits { max_effort, max_limit, max_moist_days }
 
 // The most effort that the gardener will spend in a day. 0 is a day of rest.
 pub type Limit = Int where 0 <= it <= max_limit, "Choose a limit from 0 to 99 points."
@@ -15,3 +15,28 @@ pub fn Patio.today(self, now: Moment) -> Date {
   zone = tzdata.load(@zone) else panic("a zone is checked before it's saved")
   zone.to_local(now).date
 }
+
+pub type PotName = Text
+  where not it.is_blank() and it.char_count() <= 40, "Enter a name of up to 40 characters."
+
+pub type Place = Text where it.char_count() <= 60, "Keep the place to 60 characters."
+pub type Note = Text where it.char_count() <= 200, "Keep the note to 200 characters."
+pub type MoistDays = Int where 1 <= it <= max_moist_days, "Choose from 1 to 60 days."
+pub type Effort = Int where 1 <= it <= max_effort, "Choose from 1 to 5 points."
+
+// This only decides how a pot is drawn.
+pub type Plant = flowers | herb | vegetable | shrub | trailing | succulent
+
+// What the gardener says about a pot.
+pub data PotDetails {
+  name: PotName,
+  place: Place = "",
+  plant: Plant = :flowers,
+  moist_days: MoistDays = 3,
+  effort: Effort = 2,
+  is_sheltered: Bool = false,
+  is_out_of_reach: Bool = false,
+  note: Note = "",
+}
+
+pub data Pot { details: PotDetails, added_on: Date, watered_before_adding: Date? }

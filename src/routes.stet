@@ -5,6 +5,7 @@ import ./account
 import ./account_mail
 import ./helpers
 import ./patios
+import ./pots
 import ./reset
 import ./state { database }
 
@@ -19,6 +20,7 @@ pub fn add(edit router: backend.Router) {
   account.add_routes(edit router)
   helpers.add_routes(edit router)
   patios.add_routes(edit router)
+  pots.add_routes(edit router)
   reset.add_routes(edit router)
   backend.add_sign_out(edit router, database)
   router.background(() => account_mail.send_codes(database))

@@ -4,7 +4,7 @@ import server/members
 import server/private_rows { Private }
 import server/saved_state
 import server/store
-import ./garden { Patio }
+import ./garden { Patio, Pot }
 
 pub type UserName = Text
   where not it.is_blank() and it.char_count() <= 100, "Enter a name of up to 100 characters."
@@ -23,6 +23,7 @@ pub type State {
   // By user id. Show these to others, and not email addresses.
   pub names: store.Table<Text, UserName> = store.Table(),
   pub patios: store.Table<Text, Private<Patio>> = store.Table(),
+  pub pots: store.Table<(Text, Text), Private<Pot>> = store.Table(),        // by patio and id
   pub invitations: store.Table<Text, Private<Invitation>> = store.Table(),  // by patio
 
   // By patio and the helper's user id.
@@ -50,7 +51,7 @@ pub State is saved_state.Stored {
   // This runs after every change, and nothing is saved if a rule is broken. `stet prove` shows that
   // no mutation can break one that has a `proved require`.
   fn rules(before: State, after: State, edit tx: saved_state.Tx) {
-    State { names, patios, invitations, helpers } = after
+    State { names, patios, pots, invitations, helpers } = after
 
     only_own_name = names.all_changes(before.names, (id, _, _) => id == tx.user_id)
     tx.guard_rule("nobody sets someone else's name", only_own_name)
@@ -58,6 +59,10 @@ pub State is saved_state.Stored {
     only_own_patio = patios.all_changes(before.patios, (id, _, _) => id == tx.user_id)
     kept_patios = tx.keeps_rule("only the gardener sets her limit, rain and visits", only_own_patio)
     proved require kept_patios
+
+    only_own_pots = pots.all_changes(before.pots, ((patio_id, _), _, _) => patio_id == tx.user_id)
+    kept_pots = tx.keeps_rule("only the gardener says what she can reach", only_own_pots)
+    proved require kept_pots
 
     // Anyone but the gardener can only use an invitation up, by joining.
     only_gardener_invites = invitations.all_changes(before.invitations, (patio_id, _, now_open) => {

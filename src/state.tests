@@ -1,8 +1,17 @@
 // These tests break each rule in `State.rules` on purpose. The mutations never do, so nothing else
 // would notice if a rule were weakened or removed.
 
+import ./garden { PotDetails }
+import ./pots { day }
+
 fn patio_of(owner: Str, usual_limit: Int) -> Private<Patio> {
   Private(owner, Patio { zone: "UTC", usual_limit })
+}
+
+fn put_fern(edit db: State, is_out_of_reach: Bool) {
+  details = PotDetails { name: "Fern", is_out_of_reach }
+  fern = Pot { details, added_on: day(0), watered_before_adding: none }
+  db.pots.put(("maya", "fern"), Private("maya", fern))
 }
 
 fn invite_to(edit db: State, patio_id: Str) {
@@ -13,10 +22,11 @@ fn add_helper(edit db: State, helper_id: Str) {
   db.helpers.put(("maya", helper_id), Helper { since: Moment.epoch() })
 }
 
-// Maya has a patio, with an open invitation. Sam and Bo help her.
+// Maya has a patio, with a fern that's out of reach, and an open invitation. Sam and Bo help her.
 fn sample_state() -> State {
   var sample = State {}
   sample.patios.insert("maya", patio_of("maya", 8))
+  put_fern(edit sample, is_out_of_reach: true)
   invite_to(edit sample, "maya")
   for id in ["sam", "bo"] { add_helper(edit sample, id) }
   sample
@@ -39,6 +49,12 @@ test "only the gardener sets her limit, rain and visits" {
   expect is_allowed("maya", db => db.patios.put("maya", patio_of("maya", 20)))
   expect not is_allowed("sam", db => db.patios.put("maya", patio_of(each("maya", "sam"), 20)))
   expect not is_allowed("sam", db => db.patios.remove("maya"))
+}
+
+test "only the gardener says what she can reach" {
+  expect is_allowed("maya", db => put_fern(edit db, is_out_of_reach: false))
+  expect not is_allowed("sam", db => put_fern(edit db, is_out_of_reach: false))
+  expect not is_allowed("sam", db => db.pots.remove(("maya", "fern")))
 }
 
 test "only the gardener invites a helper" {

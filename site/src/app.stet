@@ -4,6 +4,8 @@ import ./account_screen
 import ./home_screens
 import ./join_screen
 import ./layout { Layout }
+import ./pot_forms
+import ./pots_screen
 import ./reset_screens
 import ./settings_screen
 import ./sign_in { SignInForm }

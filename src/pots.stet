@@ -1,0 +1,80 @@
+// The gardener's list of pots.
+import calls { Edit, Seen }
+import time { Date }
+import unicode
+import server/backend { Tx, User }
+import server/private_rows { Private }
+import ../share/limits { max_pots }
+import ./access { Viewer }
+import ./garden { Pot, PotDetails }
+import ./state { State }
+
+pub data ListedPot { key id: Text, details: PotDetails }
+
+export query list(user: User, db: State, patio_id: Text) -> List<ListedPot> {
+  pots = access.viewer(db, user, patio_id).pots(db)
+  pots.map(((id, pot)) => ListedPot { id, details: pot.details })
+}
+
+export query one(user: User, db: State, patio_id: Text, pot_id: Text) -> ListedPot {
+  ListedPot { id: pot_id, details: access.viewer(db, user, patio_id).pot(db, pot_id).details }
+}
+
+// Returns the new pot's id.
+export mutation add(
+  user: User,
+  edit db: State,
+  edit tx: Tx,
+  patio_id: Text,
+  details: PotDetails,
+  last_watered: Date?,
+) -> Text {
+  gardener = access.gardener(db, user, patio_id)
+  today = gardener.patio(db).today(tx.now)
+  if db.pots.count_under(patio_id) >= max_pots {
+    fail calls.invalid("A patio can have up to {max_pots} pots. Remove one to make room.")
+  }
+
+  if last_watered is some(day) and day > today {
+    fail calls.invalid("That day hasn't come yet.", field: "last_watered")
+  }
+
+  id = tx.new_id()
+  check_name_is_free(db, gardener, id, details.name)
+  pot = Pot { details, added_on: today, watered_before_adding: last_watered }
+  db.pots.put((patio_id, id), Private(patio_id, pot))
+  id
+}
+
+// An Edit can't overwrite one that she has made on another device.
+export mutation update(
+  user: User,
+  edit db: State,
+  patio_id: Text,
+  pot_id: Text,
+  change: Edit<PotDetails>,
+) -> PotDetails {
+  gardener = access.gardener(db, user, patio_id)
+  saved = gardener.pot(db, pot_id)
+  details = change.over(saved.details)
+  check_name_is_free(db, gardener, pot_id, details.name)
+  db.pots.put((patio_id, pot_id), Private(patio_id, Pot { ..saved, details }))
+  details
+}
+
+export mutation remove(user: User, edit db: State, patio_id: Text, seen: Seen<ListedPot>) {
+  id = seen.value.id
+  saved = access.gardener(db, user, patio_id).pot(db, id)
+  seen.check_unchanged(ListedPot { id, details: saved.details })
+  db.pots.remove((patio_id, id))
+}
+
+// A helper goes by a pot's name, so two with the same one could get the wrong pot watered.
+fn check_name_is_free(db: State, gardener: Viewer, pot_id: Str, name: Str) {
+  key = unicode.name_key(name)
+  for (id, pot) in gardener.pots(db) {
+    if id != pot_id and unicode.name_key(pot.details.name) == key {
+      fail calls.invalid("Another pot has that name. Add a word to tell them apart.", field: "name")
+    }
+  }
+}

@@ -1,0 +1,119 @@
+import test_tabs { css }
+import server/scenarios { TestClient }
+import ./helpers { helper_of }
+import ./main { play }
+import ./patios { gardener }
+
+with scenarios
+
+// A pot that's in the open and within reach.
+pub fn pot(name: Str, moist_days: Int = 3, effort: Int = 2) -> PotDetails {
+  PotDetails { name, moist_days, effort }
+}
+
+pub fn sheltered(details: PotDetails) -> PotDetails { PotDetails { ..details, is_sheltered: true } }
+
+pub fn out_of_reach(details: PotDetails) -> PotDetails {
+  PotDetails { ..details, is_out_of_reach: true }
+}
+
+// A day as counted from the one that scenes start on, which is Monday, March 1.
+pub fn day(offset: Int) -> Date {
+  Date.of(2027, 3, 1)?.plus_days(offset) else panic("that's within the calendar")
+}
+
+// Adds a pot that was last watered on `day(watered)`, or else is dry, and returns its id.
+pub fn add_pot(maya: TestClient, patio: Str, details: PotDetails, watered: Int? = none) -> Text {
+  maya.send(Server.pots.add(patio, details, watered.map(offset => day(offset))))
+}
+
+pub fn change_pot(maya: TestClient, patio: Str, id: Str, details: PotDetails) {
+  saved = maya.send(Server.pots.one(patio, id)).details
+  _ = maya.send(Server.pots.update(patio, id, Edit.of(saved, details)))
+}
+
+pub fn remove_pot(maya: TestClient, patio: Str, id: Str) {
+  maya.send(Server.pots.remove(patio, Seen.of(maya.send(Server.pots.one(patio, id)))))
+}
+
+test "the gardener adds a pot, edits it and removes it" with test_tabs {
+  play(() => {
+    (maya, patio) = gardener()
+    tab = maya.open_tab("/patios/{patio}/pots")
+    expect tab.is_visible("There are no pots here yet.")
+    tab.click("Add a pot")
+    tab.type("Name", "Fern")
+    tab.type("Days it stays moist", "5")
+    tab.click("4 Hard")
+    tab.click("Sheltered")
+    tab.click("Add this pot")
+    expect tab.texts(css(".pot-card .facts")) == ["4 points · moist for 5 days"]
+    expect tab.texts(css(".pot-card .badge")) == ["Sheltered"]
+
+    tab.click("Fern")
+    tab.click("Out of reach")
+    tab.click("Save")
+    expect tab.texts(css(".pot-card .badge")) == ["Sheltered", "Out of reach"]
+
+    tab.click("Fern")
+    tab.click("Remove this pot")
+    tab.click("Remove")
+    expect tab.is_visible("There are no pots here yet.")
+  })
+}
+
+test "a mistake in a new pot is explained, and what was typed stays" with test_tabs {
+  play(() => {
+    (maya, patio) = gardener()
+    _ = add_pot(maya, patio, pot("Basil"))
+    tab = maya.open_tab("/patios/{patio}/new-pot")
+    tab.type("Name", "basil ")
+    tab.type("Days it stays moist", "0")
+    tab.click("Add this pot")
+    expect tab.is_visible("Choose from 1 to 60 days.")
+    tab.type("Days it stays moist", "2")
+    tab.click("Add this pot")
+    expect tab.is_visible("Another pot has that name. Add a word to tell them apart.")
+    expect tab.value("Days it stays moist") == "2"
+    expect maya.send(Server.pots.add(patio, pot("Mint"), day(1))) fails e
+      and e.message == "That day hasn't come yet."
+  })
+}
+
+test "a helper can't add, change or remove a pot, or decide what she can reach" with test_tabs {
+  play(() => {
+    (maya, patio) = gardener()
+    (sam, id) = (helper_of(maya, patio), add_pot(maya, patio, out_of_reach(pot("Fuchsia"))))
+    expect add_pot(sam, patio, pot("Mint")) fails e and e.kind is :forbidden
+    expect change_pot(sam, patio, id, pot("Fuchsia")) fails e
+      and e.message == "Only the gardener can change that."
+    expect remove_pot(sam, patio, id) fails e and e.kind is :forbidden
+
+    tab = sam.open_tab("/patios/{patio}/pots")
+    expect tab.is_visible("Out of reach") and not tab.is_visible("Add a pot")
+    tab.visit("/patios/{patio}/pots/{id}/edit")
+    expect tab.is_visible("Only Maya can change a pot.")
+  })
+}
+
+test "a screen that's behind can't put a pot back within reach, or remove it" {
+  play(() => {
+    (maya, patio) = gardener()
+    id = add_pot(maya, patio, pot("Fern"))
+    stale = maya.send(Server.pots.one(patio, id))
+    change_pot(maya, patio, id, out_of_reach(pot("Fern")))
+    renaming = Server.pots.update(patio, id, Edit.of(stale.details, pot("Big fern")))
+    expect maya.send(renaming) fails e and e.code == "changed_elsewhere"
+    expect maya.send(Server.pots.remove(patio, Seen.of(stale))) fails e
+      and e.code == "changed_elsewhere"
+  })
+}
+
+test "a patio holds 200 pots" {
+  set_time_limit(120s)
+  play(() => {
+    (maya, patio) = gardener()
+    for number in 1..=200 { _ = add_pot(maya, patio, pot("Pot {number}")) }
+    expect add_pot(maya, patio, pot("One more")) fails e and e.message.contains("up to 200 pots")
+  })
+}
