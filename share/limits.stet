@@ -4,3 +4,6 @@ pub const max_limit = 99
 pub const max_effort = 5
 pub const max_moist_days = 60
 pub const max_pots = 200
+
+// Watering and rain can be entered or taken back for this many days, including today.
+pub const days_on_record = 14

@@ -1,13 +1,19 @@
 // Who may see and do what. Queries and mutations get a patio's rows through a Viewer, and don't
 // test the user themselves.
 import calls
+import time { Date }
 import server/backend { User }
 import server/private_rows { Private, Reader }
-import ./garden { Patio, Pot }
-import ./state { Invitation, State }
+import ./garden { Patio, Pot, PotDetails, Watering }
+import ./state { Invitation, State, WateringKey }
 
 // Someone who may see one patio. Only this module can make one.
-pub check Viewer { reader: Reader, pub readonly patio_id: Text, pub readonly is_gardener: Bool }
+pub check Viewer {
+  reader: Reader,
+  user_id: Text,
+  pub readonly patio_id: Text,
+  pub readonly is_gardener: Bool,
+}
 
 // A stranger gets the same answer whether or not the patio exists.
 pub fn viewer(db: State, user: User, patio_id: Str) -> Viewer {
@@ -23,7 +29,12 @@ pub fn viewer(db: State, user: User, patio_id: Str) -> Viewer {
     fail calls.not_found("That isn't a patio that you look after.")
   }
 
-  Viewer { reader: private_rows.read_as(patio_id), patio_id, is_gardener: user.id == patio_id }
+  Viewer {
+    reader: private_rows.read_as(patio_id),
+    user_id: user.id,
+    patio_id,
+    is_gardener: user.id == patio_id,
+  }
 }
 
 // For all that a helper may not do.
@@ -48,6 +59,22 @@ pub fn is_invited(db: State, patio_id: Str, code: Str, now: Moment) -> Bool {
   invitation.code == code and now < invitation.expires
 }
 
+// ## Ticks
+
+pub fn Viewer.check_may_record(self, pot: PotDetails, by_someone_else: Bool) {
+  if by_someone_else and not @is_gardener {
+    fail calls.forbidden("Only the gardener can record someone else's watering.")
+  }
+
+  if @is_gardener and pot.is_out_of_reach and not by_someone_else {
+    fail calls.invalid("That pot is marked as out of your reach, so it's left for your helper.")
+  }
+}
+
+pub fn Viewer.may_take_back(self, recorder_id: Str) -> Bool {
+  @is_gardener or recorder_id == @user_id
+}
+
 // ## What a Viewer can read
 
 fn Viewer.open<T: Copy>(self, stored: Private<T>) -> T {
@@ -58,6 +85,8 @@ pub fn Viewer.patio(self, db: State) -> Patio {
   @open(db.patios.get(@patio_id) else panic("a Viewer is only made for a patio that exists"))
 }
 
+pub fn Viewer.today(self, db: State, now: Moment) -> Date { @patio(db).today(now) }
+
 // Each pot comes with its id.
 pub fn Viewer.pots(self, db: State) -> List<(Text, Pot)> {
   db.pots.all().under(@patio_id).map(row => (row.key().1, @open(row.value())))
@@ -65,6 +94,20 @@ pub fn Viewer.pots(self, db: State) -> List<(Text, Pot)> {
 
 pub fn Viewer.pot(self, db: State, pot_id: Str) -> Pot {
   @open(db.pots.get((@patio_id, pot_id)) else fail calls.not_found("That pot has been removed."))
+}
+
+pub fn Viewer.watering(self, db: State, key: WateringKey) -> Watering? {
+  (try db.waterings.get(key)).read(@reader)
+}
+
+pub fn Viewer.waterings_since(self, db: State, first_day: Date) -> List<(WateringKey, Watering)> {
+  rows = db.waterings.all().under(@patio_id).from((@patio_id, first_day))
+  rows.map(row => (row.key(), @open(row.value())))
+}
+
+pub fn Viewer.last_ticked(self, db: State, pot_id: Str) -> Date? {
+  newest = db.waterings.all_with_key(it => it.pot, (@patio_id, pot_id)).reversed().limit(1).keys()
+  newest.first()?.1
 }
 
 pub fn Viewer.helper_ids(self, db: State) -> List<Text> {

@@ -25,7 +25,7 @@ fn overview_of(db: State, viewer: access.Viewer, now: Moment) -> Overview {
     id: viewer.patio_id,
     gardener: account.name_of(db, viewer.patio_id),
     is_gardener: viewer.is_gardener,
-    today: viewer.patio(db).today(now),
+    today: viewer.today(db, now),
   }
 }
 

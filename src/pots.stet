@@ -2,22 +2,35 @@
 import calls { Edit, Seen }
 import time { Date }
 import unicode
-import server/backend { Tx, User }
+import server/backend { Now, Tx, User }
 import server/private_rows { Private }
 import ../share/limits { max_pots }
 import ./access { Viewer }
 import ./garden { Pot, PotDetails }
+import ./moisture { PotState }
 import ./state { State }
 
-pub data ListedPot { key id: Text, details: PotDetails }
-
-export query list(user: User, db: State, patio_id: Text) -> List<ListedPot> {
-  pots = access.viewer(db, user, patio_id).pots(db)
-  pots.map(((id, pot)) => ListedPot { id, details: pot.details })
+// How each of the patio's pots is doing today.
+pub fn states(db: State, viewer: Viewer, today: Date) -> List<PotState> {
+  viewer.pots(db).map(((id, pot)) => moisture.state_of(id, pot, viewer.last_ticked(db, id), today))
 }
 
-export query one(user: User, db: State, patio_id: Text, pot_id: Text) -> ListedPot {
-  ListedPot { id: pot_id, details: access.viewer(db, user, patio_id).pot(db, pot_id).details }
+export query list(user: User, db: State, now: Now, patio_id: Text) -> List<PotState> {
+  viewer = access.viewer(db, user, patio_id)
+  states(db, viewer, viewer.today(db, now)).sorted_by(pot => unicode.lower(pot.details.name))
+}
+
+export query status(user: User, db: State, now: Now, patio_id: Text, pot_id: Text) -> PotState {
+  viewer = access.viewer(db, user, patio_id)
+  pot = viewer.pot(db, pot_id)
+  moisture.state_of(pot_id, pot, viewer.last_ticked(db, pot_id), viewer.today(db, now))
+}
+
+// This leaves out the pot's moisture, so a tick doesn't get in the way of an edit or a removal.
+pub data PotToEdit { key id: Text, details: PotDetails }
+
+export query one(user: User, db: State, patio_id: Text, pot_id: Text) -> PotToEdit {
+  PotToEdit { id: pot_id, details: access.viewer(db, user, patio_id).pot(db, pot_id).details }
 }
 
 // Returns the new pot's id.
@@ -30,7 +43,7 @@ export mutation add(
   last_watered: Date?,
 ) -> Text {
   gardener = access.gardener(db, user, patio_id)
-  today = gardener.patio(db).today(tx.now)
+  today = gardener.today(db, tx.now)
   if db.pots.count_under(patio_id) >= max_pots {
     fail calls.invalid("A patio can have up to {max_pots} pots. Remove one to make room.")
   }
@@ -62,10 +75,10 @@ export mutation update(
   details
 }
 
-export mutation remove(user: User, edit db: State, patio_id: Text, seen: Seen<ListedPot>) {
+export mutation remove(user: User, edit db: State, patio_id: Text, seen: Seen<PotToEdit>) {
   id = seen.value.id
   saved = access.gardener(db, user, patio_id).pot(db, id)
-  seen.check_unchanged(ListedPot { id, details: saved.details })
+  seen.check_unchanged(PotToEdit { id, details: saved.details })
   db.pots.remove((patio_id, id))
 }
 

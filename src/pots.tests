@@ -51,11 +51,12 @@ test "the gardener adds a pot, edits it and removes it" with test_tabs {
     expect tab.texts(css(".pot-card .badge")) == ["Sheltered"]
 
     tab.click("Fern")
+    tab.click("Edit")
     tab.click("Out of reach")
     tab.click("Save")
-    expect tab.texts(css(".pot-card .badge")) == ["Sheltered", "Out of reach"]
+    expect tab.texts(css(".pot-summary .badge")) == ["Sheltered", "Out of reach"]
 
-    tab.click("Fern")
+    tab.click("Edit")
     tab.click("Remove this pot")
     tab.click("Remove")
     expect tab.is_visible("There are no pots here yet.")

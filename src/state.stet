@@ -1,10 +1,11 @@
 // What the server saves, and the rules that every change has to follow. Rows are held in memory,
 // and each change is synced to a log on disk before the reply is sent.
+import time { Date }
 import server/members
 import server/private_rows { Private }
 import server/saved_state
 import server/store
-import ./garden { Patio, Pot }
+import ./garden { Patio, Pot, Watering }
 
 pub type UserName = Text
   where not it.is_blank() and it.char_count() <= 100, "Enter a name of up to 100 characters."
@@ -18,12 +19,25 @@ pub HelperIndexes is store.Indexes<(Text, Text), Helper> {
 
 pub data Invitation { code: Text, expires: Moment }
 
+// The patio, the day, the pot, and the user who recorded it.
+pub type WateringKey = (Text, Date, Text, Text)
+
+pub data WateringIndexes { pot: store.Index<(Text, Text)> }
+
+pub WateringIndexes is store.Indexes<WateringKey, Private<Watering>> {
+  fn add_keys(edit self, key: WateringKey, _watering: Private<Watering>) {
+    @pot.add((key.0, key.2))
+  }
+}
+
 // A patio's id is its gardener's user id. That's also the owner of each of its private rows.
 pub type State {
   // By user id. Show these to others, and not email addresses.
   pub names: store.Table<Text, UserName> = store.Table(),
   pub patios: store.Table<Text, Private<Patio>> = store.Table(),
-  pub pots: store.Table<(Text, Text), Private<Pot>> = store.Table(),        // by patio and id
+  pub pots: store.Table<(Text, Text), Private<Pot>> = store.Table(),  // by patio and id
+  pub waterings: store.Table<WateringKey, Private<Watering>, store.InMemory, WateringIndexes> =
+    store.Table(),
   pub invitations: store.Table<Text, Private<Invitation>> = store.Table(),  // by patio
 
   // By patio and the helper's user id.
@@ -51,7 +65,7 @@ pub State is saved_state.Stored {
   // This runs after every change, and nothing is saved if a rule is broken. `stet prove` shows that
   // no mutation can break one that has a `proved require`.
   fn rules(before: State, after: State, edit tx: saved_state.Tx) {
-    State { names, patios, pots, invitations, helpers } = after
+    State { names, patios, pots, waterings, invitations, helpers } = after
 
     only_own_name = names.all_changes(before.names, (id, _, _) => id == tx.user_id)
     tx.guard_rule("nobody sets someone else's name", only_own_name)
@@ -63,6 +77,18 @@ pub State is saved_state.Stored {
     only_own_pots = pots.all_changes(before.pots, ((patio_id, _), _, _) => patio_id == tx.user_id)
     kept_pots = tx.keeps_rule("only the gardener says what she can reach", only_own_pots)
     proved require kept_pots
+
+    only_own_ticks = waterings.all_changes(
+      before.waterings,
+      ((patio_id, _, _, recorder_id), _, tick) => {
+        is_gardeners_undo = tick is none and tx.user_id == patio_id
+        is_gardeners_undo
+          or (recorder_id == tx.user_id and before.looks_after(tx.user_id, patio_id))
+      },
+    )
+    kept_ticks =
+      tx.keeps_rule("people tick only in their own name, where they help", only_own_ticks)
+    proved require kept_ticks
 
     // Anyone but the gardener can only use an invitation up, by joining.
     only_gardener_invites = invitations.all_changes(before.invitations, (patio_id, _, now_open) => {

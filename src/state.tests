@@ -14,6 +14,11 @@ fn put_fern(edit db: State, is_out_of_reach: Bool) {
   db.pots.put(("maya", "fern"), Private("maya", fern))
 }
 
+fn tick_as(edit db: State, recorder_id: Str) {
+  watering = Watering { pot_name: "Fern", effort: 2, by_someone_else: false }
+  db.waterings.put(("maya", day(0), "fern", recorder_id), Private("maya", watering))
+}
+
 fn invite_to(edit db: State, patio_id: Str) {
   db.invitations.put(patio_id, Private(patio_id, Invitation { code: "x", expires: Moment.epoch() }))
 }
@@ -22,13 +27,15 @@ fn add_helper(edit db: State, helper_id: Str) {
   db.helpers.put(("maya", helper_id), Helper { since: Moment.epoch() })
 }
 
-// Maya has a patio, with a fern that's out of reach, and an open invitation. Sam and Bo help her.
+// Maya has a patio, with a fern that's out of reach, and an open invitation. Sam and Bo help her,
+// and Bo has watered the fern.
 fn sample_state() -> State {
   var sample = State {}
   sample.patios.insert("maya", patio_of("maya", 8))
   put_fern(edit sample, is_out_of_reach: true)
   invite_to(edit sample, "maya")
   for id in ["sam", "bo"] { add_helper(edit sample, id) }
+  tick_as(edit sample, "bo")
   sample
 }
 
@@ -55,6 +62,17 @@ test "only the gardener says what she can reach" {
   expect is_allowed("maya", db => put_fern(edit db, is_out_of_reach: false))
   expect not is_allowed("sam", db => put_fern(edit db, is_out_of_reach: false))
   expect not is_allowed("sam", db => db.pots.remove(("maya", "fern")))
+}
+
+test "people tick only in their own name, where they help" {
+  for user in ["maya", "sam"] { expect is_allowed(user, db => tick_as(edit db, user)) }
+  expect not is_allowed("mal", db => tick_as(edit db, "mal"))
+  expect not is_allowed("sam", db => tick_as(edit db, "maya"))
+  expect not is_allowed("maya", db => tick_as(edit db, "sam"))
+
+  bos_tick = ("maya", day(0), "fern", "bo")
+  expect is_allowed(each("maya", "bo"), db => db.waterings.remove(bos_tick))
+  expect not is_allowed("sam", db => db.waterings.remove(bos_tick))
 }
 
 test "only the gardener invites a helper" {

@@ -5,6 +5,7 @@ import ./home_screens
 import ./join_screen
 import ./layout { Layout }
 import ./pot_forms
+import ./pot_screen
 import ./pots_screen
 import ./reset_screens
 import ./settings_screen

@@ -7,7 +7,7 @@ import widgets/toasts
 import ../../share/limits { max_effort }
 import ../../src/garden { Plant, PotDetails }
 import ../../src/patios
-import ../../src/pots { ListedPot }
+import ../../src/pots { PotToEdit }
 import ./layout { Field, PatioLayout }
 import ./words
 
@@ -67,19 +67,21 @@ view EditPot(
     key={pot_id}
     on.submit={
       await Server.pots.update(patio_id, pot_id, form)
-      router.push("/patios/{patio_id}/pots")
+      router.push("/patios/{patio_id}/pots/{pot_id}")
     }
   >
     <PotFields pot={edit @draft}/>
     <footer>
       <RemoveButton patio_id={patio_id} pot={@pot}/>
-      <button type="button" on.click={router.push("/patios/{patio_id}/pots")}>"Cancel"</button>
+      <button type="button" on.click={router.push("/patios/{patio_id}/pots/{pot_id}")}>
+        "Cancel"
+      </button>
       <button class="primary">"Save"</button>
     </footer>
   </form>
 }
 
-view RemoveButton(patio_id: Text, pot: ListedPot) {
+view RemoveButton(patio_id: Text, pot: PotToEdit) {
   live decision = calls.deciding_on(pot)
 
   fn remove() {

@@ -1,8 +1,10 @@
 // Every pot on the patio.
 import icons { Icon }
+import ../../src/moisture { PotState }
 import ../../src/patios
-import ../../src/pots { ListedPot }
+import ../../src/pots
 import ./layout { PatioLayout }
+import ./pot_parts { Badges, Moisture }
 import ./words
 
 view Pots(patio_id: Text) at "/patios/{patio_id}/pots" in PatioLayout {
@@ -25,17 +27,15 @@ view Pots(patio_id: Text) at "/patios/{patio_id}/pots" in PatioLayout {
   </ul>
 }
 
-view PotCard(patio_id: Text, pot: ListedPot) {
+view PotCard(patio_id: Text, pot: PotState) {
   live details = pot.details
 
   <li class="card pot-card">
-    <h2><a href="/patios/{patio_id}/pots/{pot.id}/edit">{@details.name}</a></h2>
+    <h2><a href="/patios/{patio_id}/pots/{pot.id}">{@details.name}</a></h2>
+    <Moisture pot={pot}/>
     <p class="facts">
       "{words.points(@details.effort)} · moist for {words.days(@details.moist_days)}"
     </p>
-    <p class="row">
-      if @details.is_sheltered { <span class="badge">"Sheltered"</span> }
-      if @details.is_out_of_reach { <span class="badge">"Out of reach"</span> }
-    </p>
+    <p class="row"><Badges details={@details}/></p>
   </li>
 }

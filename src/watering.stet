@@ -1,0 +1,74 @@
+// Ticking off watering, which the gardener and her helpers all do.
+import calls
+import time { Date }
+import server/backend { Now, Tx, User }
+import server/private_rows { Private }
+import ./access { Viewer }
+import ./account
+import ./garden
+import ./garden { Watering }
+import ./state { State, WateringKey }
+
+pub data TickId { day: Date, pot_id: Text, recorder_id: Text }
+
+// `her_effort` is what the watering cost the gardener, which is 0 if someone else did it.
+pub data Tick { key id: TickId, pot_name: Text, who: Text, her_effort: Int, may_take_back: Bool }
+
+// The ticks that can still be taken back, newest day first.
+export query recent(user: User, db: State, now: Now, patio_id: Text) -> List<Tick> {
+  viewer = access.viewer(db, user, patio_id)
+  ticks_since(db, viewer, garden.first_day_on_record(viewer.today(db, now))).reversed()
+}
+
+pub fn ticks_since(db: State, viewer: Viewer, first_day: Date) -> List<Tick> {
+  viewer.waterings_since(db, first_day).map(((key, watering)) => tick_of(db, viewer, key, watering))
+}
+
+fn tick_of(db: State, viewer: Viewer, key: WateringKey, watering: Watering) -> Tick {
+  (patio_id, day, pot_id, recorder_id) = key
+  is_hers = recorder_id == patio_id and not watering.by_someone_else
+  Tick {
+    id: TickId { day, pot_id, recorder_id },
+    pot_name: watering.pot_name,
+    who: if watering.by_someone_else { "Someone else" } else { account.name_of(db, recorder_id) },
+    her_effort: if is_hers { watering.effort } else { 0 },
+    may_take_back: viewer.may_take_back(recorder_id),
+  }
+}
+
+// With no `day`, it's today on the patio, even if the screen still shows yesterday.
+export mutation record(
+  user: User,
+  edit db: State,
+  edit tx: Tx,
+  patio_id: Text,
+  pot_id: Text,
+  day: Date? = none,
+  by_someone_else: Bool = false,
+) {
+  viewer = access.viewer(db, user, patio_id)
+  (details, today) = (viewer.pot(db, pot_id).details, viewer.today(db, tx.now))
+  watered_on = day else today
+  garden.check_on_record(watered_on, today)
+  viewer.check_may_record(details, by_someone_else)
+
+  // A second tick, as from another device, mustn't change the effort that the first one counted.
+  key = (patio_id, watered_on, pot_id, tx.user_id)
+  if viewer.watering(db, key) is some(first) {
+    if first.by_someone_else == by_someone_else { return }
+    fail calls.invalid("You've already said who watered it that day. Undo that tick to change it.")
+  }
+
+  watering = Watering { pot_name: details.name, effort: details.effort, by_someone_else }
+  db.waterings.put(key, Private(patio_id, watering))
+}
+
+export mutation take_back(user: User, edit db: State, edit tx: Tx, patio_id: Text, tick: TickId) {
+  viewer = access.viewer(db, user, patio_id)
+  if not viewer.may_take_back(tick.recorder_id) {
+    fail calls.forbidden("Only the gardener can take back someone else's tick.")
+  }
+
+  garden.check_not_too_old(tick.day, viewer.today(db, tx.now))
+  db.waterings.remove((patio_id, tick.day, tick.pot_id, tick.recorder_id))
+}
