@@ -32,6 +32,7 @@ The plan:
 ## Other rules that a user would notice
 
 - A pot that's watered on Monday and stays moist for 3 days is dry on Thursday. A rainy day counts as a full watering.
+- Marking a pot as sheltered discounts all earlier rain. Once it's back in the open, rain counts from the next day.
 - A pot that has no known watering or rain is dry from the day that it was added.
 - A pot's effort is 1 to 5 points, and it stays moist for 1 to 60 days. A limit is 0 to 99 points, and 0 is a rest day. A patio has up to 200 pots.
 - No two pots on a patio have the same name.

@@ -8,7 +8,7 @@ import ../share/limits { days_on_record, max_effort, max_limit, max_moist_days }
 pub type Limit = Int where 0 <= it <= max_limit, "Choose a limit from 0 to 99 points."
 
 // `zone` is the name of the time zone that the patio's days follow.
-pub data Patio { zone: Text, usual_limit: Limit }
+pub data Patio { zone: Text, usual_limit: Limit, rainy_days: List<Date> = [] }
 
 pub fn is_known_zone(name: Str) -> Bool { tzdata.load(name) is not none }
 
@@ -40,7 +40,24 @@ pub data PotDetails {
   note: Note = "",
 }
 
-pub data Pot { details: PotDetails, added_on: Date, watered_before_adding: Date? }
+pub data Pot {
+  details: PotDetails,
+  added_on: Date,
+  watered_before_adding: Date?,
+
+  // For a pot that has been moved into the open, the last day that it was under shelter.
+  last_sheltered_on: Date? = none,
+}
+
+pub fn Pot.changed_to(self, details: PotDetails, today: Date) -> Pot {
+  claim result.details == details
+  claim result.last_sheltered_on
+    == if @details.is_sheltered { some(today) } else { @last_sheltered_on }
+
+  var changed = Pot { ..self, details }
+  if @details.is_sheltered { changed.last_sheltered_on = today }
+  changed
+}
 
 // This keeps the pot's name and effort as they were, since it may later be changed or removed.
 pub data Watering { pot_name: PotName, effort: Effort, by_someone_else: Bool }

@@ -16,8 +16,17 @@ pub data PotState {
 pub fn PotState.is_dry(self) -> Bool { @days_left <= 0 }
 
 // `last_ticked` is the latest day on which anyone ticked this pot off.
-pub fn state_of(id: Str, pot: Pot, last_ticked: Date?, today: Date) -> PotState {
-  last_soaking = later_of(pot.watered_before_adding, last_ticked).map(day => Soaking { day })
+pub fn state_of(
+  id: Str,
+  pot: Pot,
+  last_ticked: Date?,
+  rainy_days: [Date],
+  today: Date,
+) -> PotState {
+  last_watered = later_of(pot.watered_before_adding, last_ticked)
+  last_rain = rainy_days.filter(day => day <= today and was_in_the_open(pot, day)).max()
+  last_soaking =
+    later_of(last_watered, last_rain).map(day => Soaking { day, was_rain: last_watered != day })
   days_left = match last_soaking {
     some(soaking) => pot.details.moist_days - time.days_between(soaking.day, today)
     none => min(0, time.days_between(today, pot.added_on))
@@ -26,7 +35,42 @@ pub fn state_of(id: Str, pot: Pot, last_ticked: Date?, today: Date) -> PotState 
   PotState { id, details: pot.details, days_left, last_soaking }
 }
 
+// Rain on the day of a move may have come before it, so that day doesn't count.
+fn was_in_the_open(pot: Pot, day: Date) -> Bool {
+  if pot.details.is_sheltered { return false }
+  if pot.last_sheltered_on is some(moved) { day > moved } else { true }
+}
+
 fn later_of(first: Date?, second: Date?) -> Date? {
   (some(a), some(b)) = (first, second) else return if first is none { second } else { first }
   if a < b { b } else { a }
+}
+
+// However much it rains, a sheltered pot is just as it would be if it had never rained.
+pub proof fn rain_never_counts_under_shelter(
+  id: Str,
+  pot: Pot,
+  ticked: Date?,
+  rain: [Date],
+  today: Date,
+) {
+  claim if pot.details.is_sheltered {
+    state_of(id, pot, ticked, rain, today) == state_of(id, pot, ticked, [], today)
+  }
+}
+
+// Nor does moving a pot into the open give it the rain that it missed.
+pub proof fn missed_rain_never_counts(
+  id: Str,
+  pot: Pot,
+  details: PotDetails,
+  moved_on: Date,
+  ticked: Date?,
+  rain: [Date],
+  today: Date,
+) {
+  require pot.details.is_sheltered and rain.all(day => day <= moved_on)
+
+  spec moved = pot.changed_to(details, moved_on)
+  claim state_of(id, moved, ticked, rain, today) == state_of(id, moved, ticked, [], today)
 }

@@ -6,17 +6,26 @@ fn basil(watered_before_adding: Date? = none) -> Pot {
 }
 
 test "a pot that's watered on Monday and lasts 3 days is dry on Thursday" {
-  expect [0, 2, 3, 5].map(n => state_of("", basil(), day(0), day(n)).days_left) == [3, 1, 0, -2]
-  expect not state_of("", basil(), day(0), day(2)).is_dry()
-  expect state_of("", basil(), day(0), day(3)).is_dry()
+  expect [0, 2, 3, 5].map(n => state_of("", basil(), day(0), [], day(n)).days_left) == [3, 1, 0, -2]
+  expect not state_of("", basil(), day(0), [], day(2)).is_dry()
+  expect state_of("", basil(), day(0), [], day(3)).is_dry()
 }
 
 test "a pot with no known watering is dry from the day that it was added" {
-  expect [-1, 0, 4].map(n => state_of("", basil(), none, day(n)).days_left) == [0, 0, -4]
+  expect [-1, 0, 4].map(n => state_of("", basil(), none, [], day(n)).days_left) == [0, 0, -4]
 }
 
 test "the latest watering counts, whether it was ticked or entered with the pot" {
-  expect state_of("", basil(day(-1)), none, day(0)).days_left == 2
-  expect state_of("", basil(day(-1)), day(-5), day(0)).days_left == 2
-  expect state_of("", basil(day(-5)), day(-1), day(0)).days_left == 2
+  expect state_of("", basil(day(-1)), none, [], day(0)).days_left == 2
+  expect state_of("", basil(day(-1)), day(-5), [], day(0)).days_left == 2
+  expect state_of("", basil(day(-5)), day(-1), [], day(0)).days_left == 2
+}
+
+test "the latest rain counts as a watering, unless it hasn't fallen yet" {
+  rained_on = state_of("", basil(), day(-4), [day(-1), day(2), day(-3)], day(0))
+  expect rained_on.days_left == 2
+    and rained_on.last_soaking == Soaking { day: day(-1), was_rain: true }
+
+  watered_since = state_of("", basil(), day(0), [day(-1)], day(0))
+  expect watered_since.days_left == 3 and watered_since.last_soaking == Soaking { day: day(0) }
 }

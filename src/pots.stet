@@ -11,19 +11,23 @@ import ./moisture { PotState }
 import ./state { State }
 
 // How each of the patio's pots is doing today.
-pub fn states(db: State, viewer: Viewer, today: Date) -> List<PotState> {
-  viewer.pots(db).map(((id, pot)) => moisture.state_of(id, pot, viewer.last_ticked(db, id), today))
+pub fn states(db: State, viewer: Viewer, now: Moment) -> List<PotState> {
+  patio = viewer.patio(db)
+  today = patio.today(now)
+  viewer.pots(db).map(((id, pot)) => {
+    moisture.state_of(id, pot, viewer.last_ticked(db, id), patio.rainy_days, today)
+  })
 }
 
 export query list(user: User, db: State, now: Now, patio_id: Text) -> List<PotState> {
   viewer = access.viewer(db, user, patio_id)
-  states(db, viewer, viewer.today(db, now)).sorted_by(pot => unicode.lower(pot.details.name))
+  states(db, viewer, now).sorted_by(pot => unicode.lower(pot.details.name))
 }
 
 export query status(user: User, db: State, now: Now, patio_id: Text, pot_id: Text) -> PotState {
   viewer = access.viewer(db, user, patio_id)
-  pot = viewer.pot(db, pot_id)
-  moisture.state_of(pot_id, pot, viewer.last_ticked(db, pot_id), viewer.today(db, now))
+  (patio, pot) = (viewer.patio(db), viewer.pot(db, pot_id))
+  moisture.state_of(pot_id, pot, viewer.last_ticked(db, pot_id), patio.rainy_days, patio.today(now))
 }
 
 // This leaves out the pot's moisture, so a tick doesn't get in the way of an edit or a removal.
@@ -63,6 +67,7 @@ export mutation add(
 export mutation update(
   user: User,
   edit db: State,
+  now: Now,
   patio_id: Text,
   pot_id: Text,
   change: Edit<PotDetails>,
@@ -71,7 +76,8 @@ export mutation update(
   saved = gardener.pot(db, pot_id)
   details = change.over(saved.details)
   check_name_is_free(db, gardener, pot_id, details.name)
-  db.pots.put((patio_id, pot_id), Private(patio_id, Pot { ..saved, details }))
+  changed = saved.changed_to(details, gardener.today(db, now))
+  db.pots.put((patio_id, pot_id), Private(patio_id, changed))
   details
 }
 

@@ -1,0 +1,70 @@
+import test_tabs { css }
+import server/scenarios { wait }
+import ./helpers { helper_of }
+import ./main { play }
+import ./patios { gardener }
+import ./pots { add_pot, change_pot, day, pot, sheltered }
+import ./watering { days_left }
+
+with scenarios
+
+test "a rainy day waters the pots in the open, and not the sheltered ones" with test_tabs {
+  play(() => {
+    (maya, patio) = gardener()
+    _ = add_pot(maya, patio, pot("Basil", moist_days: 3), watered: -4)
+    _ = add_pot(maya, patio, sheltered(pot("Fern", moist_days: 3)), watered: -4)
+    tab = maya.open_tab("/patios/{patio}/calendar")
+    expect tab.count(css(".rain button")) == 14
+    tab.click("Rain on Sunday, Feb 28")
+    expect tab.texts(css(".rain [aria-pressed=true]")) == ["28"]
+    tab.click("Pots")
+    expect tab.texts(css(".moisture")) == ["Dries in 2 days", "Dry for 1 day"]
+
+    tab.click("Calendar")
+    tab.click("Rain on Sunday, Feb 28")
+    tab.click("Pots")
+    expect tab.texts(css(".moisture")) == ["Dry for 1 day", "Dry for 1 day"]
+  })
+}
+
+test "a pot that's moved into the open gets only the rain that falls afterward" {
+  play(() => {
+    (maya, patio) = gardener()
+    fern = add_pot(maya, patio, sheltered(pot("Fern", moist_days: 3)), watered: -4)
+    change_pot(maya, patio, fern, pot("Fern", moist_days: 3))
+    change_pot(maya, patio, fern, pot("Big fern", moist_days: 3))
+    for offset in [-1, 0] {
+      maya.send(Server.calendar.set_rain(patio, day(offset), true))
+    }
+
+    expect days_left(maya, patio, fern) == -1
+
+    wait(24h)
+    maya.send(Server.calendar.set_rain(patio, day(1), true))
+    expect days_left(maya, patio, fern) == 3
+  })
+}
+
+test "rain can't be entered ahead, or for long ago, or twice" {
+  play(() => {
+    (maya, patio) = gardener()
+    expect maya.send(Server.calendar.set_rain(patio, day(1), true)) fails e
+      and e.message == "That day hasn't come yet."
+    expect maya.send(Server.calendar.set_rain(patio, day(-14), each(true, false))) fails e
+      and e.message == "Only the last 14 days can be changed."
+    for offset in [0, -13, 0] {
+      maya.send(Server.calendar.set_rain(patio, day(offset), true))
+    }
+
+    expect maya.send(Server.calendar.marks(patio)).rainy_days == [day(-13), day(0)]
+  })
+}
+
+test "a helper sees the calendar, but can't change it" with test_tabs {
+  play(() => {
+    (maya, patio) = gardener()
+    sam = helper_of(maya, patio)
+    expect sam.open_tab("/patios/{patio}/calendar").is_disabled("Rain on Monday, Mar 1")
+    expect sam.send(Server.calendar.set_rain(patio, day(0), true)) fails e and e.kind is :forbidden
+  })
+}
