@@ -1,0 +1,54 @@
+// The gardener's daily round.
+import ./moisture { PotState }
+
+// Returns the pots that she has still to water today. `spent` is the effort of those that she has
+// already watered.
+pub fn build(pots: [PotState], limit: Int, spent: Size) -> List<PotState> {
+  // She's never asked for more than her limit, or for a pot that she can't reach.
+  claim result.is_empty() or spent + result.sum(pot => pot.details.effort) <= limit
+  claim every pot in result { not pot.details.is_out_of_reach }
+
+  // The round has only her own dry pots, driest first.
+  claim every pot in result { pots.has(pot) and pot.days_left <= 0 }
+  claim every i in 1..result.size { result[i - 1].days_left <= result[i].days_left }
+
+  // A dry pot within reach is left off only if it doesn't fit after those that are at least as dry.
+  claim every pot in pots {
+    if pot.days_left <= 0 and not pot.details.is_out_of_reach and not result.has(pot) {
+      spent + effort_as_dry_as(result, pot) + pot.details.effort > limit
+    }
+  }
+
+  candidates = driest_first(pots)
+  var round = List<PotState>(), effort: Int = spent
+  for at, pot in candidates {
+    invariant effort == spent + round.sum(it => it.details.effort)
+    invariant round.is_empty() or effort <= limit
+    invariant every chosen in round { candidates[..at].has(chosen) }
+    invariant every passed in candidates[..at] {
+      if passed.days_left <= 0 and not passed.details.is_out_of_reach and not round.has(passed) {
+        spent + effort_as_dry_as(round, passed) + passed.details.effort > limit
+      }
+    }
+
+    prove every chosen in round { chosen.days_left <= pot.days_left }
+    prove effort_as_dry_as(round, pot) == effort - spent
+    if pot.is_dry() and not pot.details.is_out_of_reach and effort + pot.details.effort <= limit {
+      round.push(pot)
+      effort += pot.details.effort
+    }
+  }
+
+  round
+}
+
+spec fn effort_as_dry_as(round: [PotState], pot: PotState) -> Int {
+  round.sum(other => if other.days_left <= pot.days_left { other.details.effort } else { 0 })
+}
+
+// Of two pots that dried on the same day, the one that holds less water is the drier.
+pub fn driest_first(pots: [PotState]) -> List<PotState> {
+  pots.sorted_by(pot => (pot.days_left, pot.details.moist_days))
+}
+
+pub fn effort_of(pots: [PotState]) -> Int { pots.sum(pot => pot.details.effort) }
