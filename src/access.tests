@@ -33,5 +33,6 @@ const only_for_the_gardener = """
   /_calls/* except /_calls/account/* /_calls/reset/* /_calls/session /_calls/sign_out
   /_calls/patios/set_up /_calls/patios/mine /_calls/patios/overview
   /_calls/pots/list /_calls/pots/one /_calls/pots/status /_calls/watering/* /_calls/calendar/marks
+  /_calls/plans/*
   /_calls/helpers/team /_calls/helpers/link_status /_calls/helpers/accept /_calls/helpers/leave
   """

@@ -50,5 +50,3 @@ spec fn effort_as_dry_as(round: [PotState], pot: PotState) -> Int {
 pub fn driest_first(pots: [PotState]) -> List<PotState> {
   pots.sorted_by(pot => (pot.days_left, pot.details.moist_days))
 }
-
-pub fn effort_of(pots: [PotState]) -> Int { pots.sum(pot => pot.details.effort) }

@@ -6,6 +6,7 @@ import ./account_mail
 import ./calendar
 import ./helpers
 import ./patios
+import ./plans
 import ./pots
 import ./reset
 import ./state { database }
@@ -23,6 +24,7 @@ pub fn add(edit router: backend.Router) {
   calendar.add_routes(edit router)
   helpers.add_routes(edit router)
   patios.add_routes(edit router)
+  plans.add_routes(edit router)
   pots.add_routes(edit router)
   reset.add_routes(edit router)
   watering.add_routes(edit router)

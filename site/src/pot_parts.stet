@@ -37,3 +37,54 @@ pub view UndoButton(patio: Overview, tick: Tick) {
     "Undo"
   </button>
 }
+
+// A pot on a list of those to water. The children go at the row's end.
+pub view PotRow(patio_id: Text, pot: PotState, children: view()) {
+  live details = pot.details
+
+  <li class="card pot-row">
+    <div class="about">
+      <a class="name" href="/patios/{patio_id}/pots/{pot.id}">{@details.name}</a>
+      <p class="row">
+        <Moisture pot={pot}/>
+        <span class="effort muted">{words.points(@details.effort)}</span>
+        if not @details.place.is_blank() { <span class="muted">{@details.place}</span> }
+      </p>
+      if not @details.note.is_blank() { <p class="note">{@details.note}</p> }
+    </div>
+    children()
+  </li>
+}
+
+pub view TickButton(patio_id: Text, pot: PotState) {
+  <button
+    class="primary tick"
+    aria-label="Watered {pot.details.name}"
+    on.click={await Server.watering.record(patio_id, pot.id)}
+  >
+    <Icon name={icons.droplets}/>
+    "Watered"
+  </button>
+}
+
+pub view DoneToday(patio: Overview, ticks: List<Tick>) {
+  if ticks.is_empty() { return }
+  <section class="done-today">
+    <h2>"Watered today"</h2>
+    <ul class="list">
+      for tick in ticks {
+        <li>
+          <Icon name={icons.circle_check} class="success"/>
+          <div>
+            <span class="name">{tick.pot_name}</span>
+            <small>
+              {tick.who}
+              if tick.her_effort > 0 { " · {words.points(tick.her_effort)}" }
+            </small>
+          </div>
+          <UndoButton patio={patio} tick={tick}/>
+        </li>
+      }
+    </ul>
+  </section>
+}

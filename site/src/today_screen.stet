@@ -1,11 +1,93 @@
 // The gardener's round for today.
+import icons { Icon }
 import locale
+import ../../src/calendar
+import ../../src/patios { Overview }
+import ../../src/plans { Today }
+import ./effort_panel { EffortPanel }
 import ./layout { PatioLayout }
-import ../../src/patios
+import ./pot_parts { DoneToday, PotRow, TickButton }
+import ./words
 
-view Today(patio_id: Text) at "/patios/{patio_id}" in PatioLayout {
+view TodayScreen(patio_id: Text) at "/patios/{patio_id}" in PatioLayout {
   live patio = await Server.patios.overview(patio_id)
+  live plan = await Server.plans.today(patio_id)
+  live title = if @patio.is_gardener { "Today's round" } else { "{@patio.gardener}'s round" }
 
-  <title>"Today's round"</title>
-  <hgroup><h1>"Today's round"</h1><p>{locale.date(@patio.today, :full)}</p></hgroup>
+  <title>{@title}</title>
+  <header>
+    <hgroup><h1>{@title}</h1><p>{locale.date(@patio.today, :full)}</p></hgroup>
+    if @patio.is_gardener {
+      <RainButton patio={@patio} has_rained={@plan.has_rained}/>
+    }
+  </header>
+  <div class="today">
+    <EffortPanel plan={@plan}/>
+    <div class="stack today-main">
+      if @plan.round.is_empty() { <NothingToWater patio={@patio} plan={@plan}/> }
+      <ol class="pot-rows round" aria-label="To water, driest first" tabindex="-1">
+        for pot in @plan.round {
+          <PotRow patio_id={patio_id} pot={pot}>
+            if @patio.is_gardener { <TickButton patio_id={patio_id} pot={pot}/> }
+          </PotRow>
+        }
+      </ol>
+      <DoneToday patio={@patio} ticks={@plan.done}/>
+    </div>
+    <LeftOver patio={@patio} plan={@plan}/>
+  </div>
+}
+
+view RainButton(patio: Overview, has_rained: Bool) {
+  <button
+    class="rain-button"
+    aria-pressed={has_rained}
+    on.click={await Server.calendar.set_rain(patio.id, patio.today, not has_rained)}
+  >
+    <Icon name={icons.cloud_rain}/>
+    "It rained today"
+    if has_rained { <Icon name={icons.check}/> }
+  </button>
+}
+
+view NothingToWater(patio: Overview, plan: Today) {
+  <div class="card all-done" role="status">
+    if not plan.has_pots {
+      <h2>"There are no pots here yet"</h2>
+      if patio.is_gardener {
+        <p>"List your pots, and each day's round will be planned for you."</p>
+        <a class="button primary" href="/patios/{patio.id}/new-pot">"Add your first pot"</a>
+      }
+    } else if plan.spent > 0 {
+      <h2>"That's the round done"</h2>
+      <p>"Time to sit back and enjoy it."</p>
+    } else if plan.limit == 0 {
+      <h2>"It's a rest day"</h2>
+      <p>"The round starts again tomorrow."</p>
+    } else if plan.left_over.is_empty() {
+      <h2>"Nothing needs water today"</h2>
+      <p>"Every pot is still moist."</p>
+    } else {
+      <h2>"There's no round today"</h2>
+      <p>"The dry pots are out of reach, or take more than today's limit."</p>
+    }
+  </div>
+}
+
+view LeftOver(patio: Overview, plan: Today) {
+  <section class="card stack left-over">
+    <h2>"Dry, but not on the round"</h2>
+    if plan.left_over.is_empty() { <p class="muted">"No pot is kept waiting."</p> }
+    <ul class="list">
+      for pot in plan.left_over {
+        reason = if pot.details.is_out_of_reach { "Out of reach" } else { "Over today's limit" }
+        <li>
+          <div>
+            <a href="/patios/{patio.id}/pots/{pot.id}">{pot.details.name}</a>
+            <small>"{words.moisture(pot.days_left)} · {reason}"</small>
+          </div>
+        </li>
+      }
+    </ul>
+  </section>
 }

@@ -1,0 +1,144 @@
+import test_tabs { BrowserTab, css }
+import server/scenarios { TestClient, becomes_true, wait }
+import ./helpers { helper_of }
+import ./main { play }
+import ./patios { gardener }
+import ./pots { add_pot, change_pot, out_of_reach, pot, remove_pot, sheltered }
+
+with scenarios
+
+// Maya's limit is 6, so on day 0 her round is Tomato (3) and Mint (2), and Lemon (4) doesn't fit.
+pub fn planted_patio() -> (TestClient, Text) {
+  (maya, patio) = gardener(usual_limit: 6)
+  _ = add_pot(maya, patio, sheltered(pot("Mint", moist_days: 2, effort: 2)), watered: -2)
+  _ = add_pot(maya, patio, pot("Lemon", moist_days: 5, effort: 4), watered: -6)
+  _ = add_pot(maya, patio, pot("Tomato", moist_days: 2, effort: 3), watered: -4)
+  _ = add_pot(maya, patio, out_of_reach(pot("Basket", moist_days: 3, effort: 1)), watered: -6)
+  _ = add_pot(maya, patio, pot("Aloe", moist_days: 14, effort: 1), watered: -1)
+  (maya, patio)
+}
+
+pub fn id_of(client: TestClient, patio: Str, name: Str) -> Text {
+  listed = client.send(Server.pots.list(patio))
+  listed.first_where(it => it.details.name == name)?.id else panic("there's no {name}")
+}
+
+pub fn round_on(tab: BrowserTab) -> List<Text> { tab.texts(css(".round .name")) }
+pub fn legend_on(tab: BrowserTab) -> List<Text> { tab.texts(css(".legend li")) }
+
+pub fn round_of(client: TestClient, patio: Str) -> List<Text> {
+  client.send(Server.plans.today(patio)).round.map(it => Text(it.details.name))
+}
+
+test "the round shows what fits, driest first, and says why the rest is left" with test_tabs {
+  play(() => {
+    tab = planted_patio().0.open_tab("/")
+    expect round_on(tab) == ["Tomato", "Mint"]
+    expect tab.texts(css(".round .moisture")) == ["Dry for 2 days", "Dry today"]
+    expect tab.texts(css(".round .effort")) == ["3 points", "2 points"]
+    expect legend_on(tab) == ["0 done", "5 to go", "1 spare"]
+    expect tab.texts(css(".left-over li a")) == ["Basket", "Lemon"]
+    expect tab.texts(css(".left-over li small"))
+      == ["Dry for 3 days · Out of reach", "Dry for 1 day · Over today's limit"]
+  })
+}
+
+test "ticking off the round doesn't make room for more, and a tick can be undone" with test_tabs {
+  play(() => {
+    tab = planted_patio().0.open_tab("/")
+    tab.click("Watered Tomato")
+    expect round_on(tab) == ["Mint"] and legend_on(tab) == ["3 done", "2 to go", "1 spare"]
+    expect [css(".meter .done"), css(".meter .planned"), css(".meter .spare")].map(
+      it => tab.count(it)
+    ) == [3, 2, 1]
+    tab.click("Watered Mint")
+    expect round_on(tab).is_empty() and tab.is_visible("That's the round done")
+    expect tab.texts(css(".done-today small")) == ["Maya · 2 points", "Maya · 3 points"]
+
+    tab.click("Undo Tomato, Maya, Today")
+    expect round_on(tab) == ["Tomato"] and legend_on(tab) == ["2 done", "3 to go", "1 spare"]
+  })
+}
+
+test "a helper's tick shows on her screen, and costs her nothing" with test_tabs {
+  play(() => {
+    (maya, patio) = planted_patio()
+    (tab, sam) = (maya.open_tab("/"), helper_of(maya, patio))
+    sam.send(Server.watering.record(patio, id_of(sam, patio, "Tomato")))
+    expect becomes_true(5s, () => round_on(tab) == ["Lemon", "Mint"])
+    expect legend_on(tab) == ["0 done", "6 to go", "0 spare"]
+  })
+}
+
+test "today's rain leaves only the sheltered pot on the round" with test_tabs {
+  play(() => {
+    tab = planted_patio().0.open_tab("/")
+    tab.click("It rained today")
+    expect round_on(tab) == ["Mint"] and tab.is_visible("No pot is kept waiting.")
+    tab.click("It rained today")
+    expect round_on(tab) == ["Tomato", "Mint"]
+  })
+}
+
+test "a pot leaves the round as soon as she marks it out of reach" {
+  play(() => {
+    (maya, patio) = planted_patio()
+    change_pot(maya, patio, id_of(maya, patio, "Tomato"), out_of_reach(pot("Tomato")))
+    expect round_of(maya, patio) == ["Lemon", "Mint"]
+  })
+}
+
+test "effort that she has spent still counts once the pot is removed" {
+  play(() => {
+    (maya, patio) = planted_patio()
+    tomato = id_of(maya, patio, "Tomato")
+    maya.send(Server.watering.record(patio, tomato))
+    remove_pot(maya, patio, tomato)
+    expect round_of(maya, patio) == ["Mint"]
+  })
+}
+
+test "she may water past her limit, and is then asked for nothing more" with test_tabs {
+  play(() => {
+    (maya, patio) = planted_patio()
+    for name in ["Tomato", "Lemon"] {
+      maya.send(Server.watering.record(patio, id_of(maya, patio, name)))
+    }
+
+    tab = maya.open_tab("/")
+    expect round_on(tab).is_empty() and legend_on(tab) == ["7 done", "0 to go", "1 over"]
+  })
+}
+
+test "the next day has a fresh round, led by the pot that had to wait" with test_tabs {
+  play(() => {
+    tab = planted_patio().0.open_tab("/")
+    tab.click("Watered Tomato")
+    tab.hide()
+    wait(16h)
+    tab.show()
+    expect round_on(tab) == ["Lemon", "Mint"] and legend_on(tab) == ["0 done", "6 to go", "0 spare"]
+  })
+}
+
+test "a tick is saved once, whatever the network does" with test_tabs {
+  play(() => {
+    tab = planted_patio().0.open_tab("/")
+    tab.set_network(each(:lost_request(1), :lost_reply(1), :repeat(5s)))
+    tab.click("Watered Tomato")
+    wait(45s)
+    expect round_on(tab) == ["Mint"] and legend_on(tab) == ["3 done", "2 to go", "1 spare"]
+  })
+}
+
+test "an empty round says why it's empty" with test_tabs {
+  play(() => {
+    (maya, patio) = gardener(usual_limit: 1)
+    tab = maya.open_tab("/")
+    expect tab.is_visible("Add your first pot")
+    _ = add_pot(maya, patio, pot("Aloe"), watered: 0)
+    expect becomes_true(5s, () => tab.is_visible("Nothing needs water today"))
+    _ = add_pot(maya, patio, pot("Lemon", effort: 4))
+    expect becomes_true(5s, () => tab.is_visible("There's no round today"))
+  })
+}
