@@ -31,7 +31,7 @@ fn set_up_users(name: Str) -> Customer {
 // This lists what a helper may use, so that an export that's added later has to refuse them.
 const only_for_the_gardener = """
   /_calls/* except /_calls/account/* /_calls/reset/* /_calls/session /_calls/sign_out
-  /_calls/patios/set_up /_calls/patios/mine /_calls/patios/overview
+  /_calls/patios/set_up /_calls/patios/mine /_calls/patios/overview /_calls/patios/settings
   /_calls/pots/list /_calls/pots/one /_calls/pots/status /_calls/watering/* /_calls/calendar/marks
   /_calls/plans/*
   /_calls/helpers/team /_calls/helpers/link_status /_calls/helpers/accept /_calls/helpers/leave

@@ -7,8 +7,27 @@ import ../share/limits { days_on_record, max_effort, max_limit, max_moist_days }
 // The most effort that the gardener will spend in a day. 0 is a day of rest.
 pub type Limit = Int where 0 <= it <= max_limit, "Choose a limit from 0 to 99 points."
 
+pub data DayLimit { day: Date, limit: Limit }
+
 // `zone` is the name of the time zone that the patio's days follow.
-pub data Patio { zone: Text, usual_limit: Limit, rainy_days: List<Date> = [] }
+pub data Patio {
+  zone: Text,
+  usual_limit: Limit,
+  day_limit: DayLimit? = none,
+  rainy_days: List<Date> = [],
+}
+
+pub fn Patio.limit_on(self, day: Date) -> Limit {
+  if @day_limit is some(chosen) and chosen.day == day { chosen.limit } else { @usual_limit }
+}
+
+// Choosing her usual limit takes back any other, so that the day follows a change to the usual one.
+pub fn Patio.choose_limit(edit self, day: Date, limit: Limit) {
+  claim @limit_on(day) == limit
+  claim every other: Date { other == day or @limit_on(other) == old @usual_limit }
+
+  @day_limit = if limit == @usual_limit { none } else { DayLimit { day, limit } }
+}
 
 pub fn is_known_zone(name: Str) -> Bool { tzdata.load(name) is not none }
 

@@ -1,5 +1,5 @@
-// Setting up a patio, and finding the ones that a user looks after.
-import calls
+// Setting up a patio, finding the ones that a user looks after, and the gardener's own settings.
+import calls { Edit }
 import time { Date }
 import server/backend { Now, Tx, User }
 import server/private_rows { Private }
@@ -35,6 +35,64 @@ export mutation set_up(edit db: State, edit tx: Tx, zone: Text, usual_limit: Lim
   check_zone(zone)
   db.patios.insert(tx.user_id, Private(tx.user_id, Patio { zone, usual_limit }))
   tx.user_id
+}
+
+pub data Settings { usual_limit: Limit, zone: Text }
+
+export query settings(user: User, db: State, patio_id: Text) -> Settings {
+  patio = access.viewer(db, user, patio_id).patio(db)
+  Settings { usual_limit: patio.usual_limit, zone: patio.zone }
+}
+
+export mutation set_usual_limit(
+  user: User,
+  edit db: State,
+  patio_id: Text,
+  change: Edit<Limit>,
+) -> Limit {
+  var patio = access.gardener(db, user, patio_id).patio(db)
+  patio.usual_limit = change.over(patio.usual_limit)
+  db.patios.put(patio_id, Private(patio_id, patio))
+  patio.usual_limit
+}
+
+export mutation set_todays_limit(
+  user: User,
+  edit db: State,
+  now: Now,
+  patio_id: Text,
+  limit: Limit,
+) {
+  var patio = access.gardener(db, user, patio_id).patio(db)
+  patio.choose_limit(patio.today(now), limit)
+  db.patios.put(patio_id, Private(patio_id, patio))
+}
+
+pub type Nudge = down | up
+
+// This starts from the saved limit, so "lower" can't raise it from a screen that's behind.
+export mutation nudge_todays_limit(
+  user: User,
+  edit db: State,
+  now: Now,
+  patio_id: Text,
+  nudge: Nudge,
+) {
+  var patio = access.gardener(db, user, patio_id).patio(db)
+  today = patio.today(now)
+  step = if nudge is :up { 1 } else { -1 }
+  patio.choose_limit(today, Limit.of(patio.limit_on(today) + step) else return)
+  db.patios.put(patio_id, Private(patio_id, patio))
+}
+
+export mutation set_zone(user: User, edit db: State, now: Now, patio_id: Text, zone: Text) {
+  saved = access.gardener(db, user, patio_id).patio(db)
+  check_zone(zone)
+  var patio = Patio { ..saved, zone }
+
+  // The date may change with the zone, and a rest day that she has chosen has to go with it.
+  patio.choose_limit(patio.today(now), saved.limit_on(saved.today(now)))
+  db.patios.put(patio_id, Private(patio_id, patio))
 }
 
 fn check_zone(zone: Str) {

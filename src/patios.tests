@@ -1,7 +1,10 @@
-import test_tabs { open_tab }
-import server/scenarios { TestClient, anonymous }
-import ./account { join_by_form, joined }
+import test_tabs { css, open_blank_tab, open_tab }
+import server/scenarios { TestClient, anonymous, wait }
+import ./account { join_by_form, joined, sign_in_by_form }
+import ./helpers { helper_of }
 import ./main { play }
+import ./plans { id_of, legend_on, planted_patio, round_of, round_on }
+import ./watering
 
 with scenarios
 
@@ -48,5 +51,88 @@ test "a stranger or a visitor can't open a patio" {
     (_, patio) = gardener()
     expect joined("Mal").send(Server.patios.overview(patio)) fails e and e.kind is :not_found
     expect anonymous().send(Server.patios.overview(patio)) fails e and e.kind is :signed_out
+  })
+}
+
+// ## Her limit
+
+test "the round follows today's limit, and tomorrow's is the usual one again" with test_tabs {
+  play(() => {
+    (maya, patio) = planted_patio()
+    tab = maya.open_tab("/")
+    tab.click("Raise today's limit")
+    expect round_on(tab) == ["Tomato", "Lemon"] and tab.texts(css(".limit strong")) == ["7 points"]
+    tab.click("Gentle: 3")
+    expect round_on(tab) == ["Tomato"]
+    tab.click("Lower today's limit")
+    expect round_on(tab) == ["Mint"] and legend_on(tab) == ["0 done", "2 to go", "0 spare"]
+    tab.click("Rest day")
+    expect tab.is_visible("It's a rest day") and tab.is_disabled("Lower today's limit")
+
+    tab.close()
+    maya.send(Server.patios.nudge_todays_limit(patio, :down))
+    expect maya.send(Server.plans.today(patio)).limit == 0
+    wait(24h)
+    expect round_of(maya, patio) == ["Tomato", "Mint"]
+  })
+}
+
+test "quick presses on a slow connection all count" with test_tabs {
+  play(() => {
+    tab = planted_patio().0.open_tab("/")
+    tab.set_network(:late_request(2s))
+    for _ in 0..3 { tab.click("Lower today's limit") }
+    wait(30s)
+    expect tab.texts(css(".limit strong")) == ["3 points"]
+  })
+}
+
+test "a new usual limit applies at once, unless she has chosen another for today" with test_tabs {
+  play(() => {
+    (maya, patio) = planted_patio()
+    maya.send(Server.patios.set_todays_limit(patio, 6))
+    tab = maya.open_tab("/patios/{patio}/settings")
+    tab.type("Your usual daily limit", "9")
+    tab.click("Save limit")
+    expect round_of(maya, patio) == ["Tomato", "Lemon", "Mint"]
+
+    maya.send(Server.patios.set_todays_limit(patio, 0))
+    _ = maya.send(Server.patios.set_usual_limit(patio, Edit.of(9, 12)))
+    expect round_of(maya, patio).is_empty()
+    expect maya.send(Server.patios.set_usual_limit(patio, Edit.of(9, 20))) fails e
+      and e.code == "changed_elsewhere"
+  })
+}
+
+test "a helper sees her limit and her round, but can't change the limit" with test_tabs {
+  play(() => {
+    (maya, patio) = planted_patio()
+    sam = helper_of(maya, patio)
+    expect sam.send(Server.patios.set_todays_limit(patio, 20)) fails e and e.kind is :forbidden
+    expect sam.send(Server.patios.nudge_todays_limit(patio, :up)) fails e and e.kind is :forbidden
+    expect sam.send(Server.patios.set_usual_limit(patio, Edit.of(6, 20))) fails e
+      and e.kind is :forbidden
+    expect sam.send(Server.patios.set_zone(patio, "Asia/Tokyo")) fails e and e.kind is :forbidden
+
+    tab = sam.open_tab("/patios/{patio}")
+    expect round_on(tab) == ["Tomato", "Mint"] and not tab.is_visible("Raise today's limit")
+    tab.click("Settings")
+    expect tab.is_visible("Maya has chosen 6 points a day.")
+  })
+}
+
+test "moving to an earlier time zone keeps today's limit and what she has spent" with test_tabs {
+  play(() => {
+    (maya, patio) = planted_patio()
+    maya.send(Server.patios.set_todays_limit(patio, 3))
+    maya.send(Server.watering.record(patio, id_of(maya, patio, "Tomato")))
+    tab = open_blank_tab()
+    tab.set_time_zone("Pacific/Honolulu")
+    tab.visit("/patios/{patio}/settings")
+    sign_in_by_form(tab, "Maya", "a-password")
+    tab.click("Use Honolulu time")
+    tab.click("Round")
+    expect tab.is_visible("Sunday, February 28, 2027")
+    expect legend_on(tab) == ["3 done", "0 to go", "0 spare"]
   })
 }

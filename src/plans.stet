@@ -33,7 +33,7 @@ export query today(user: User, db: State, now: Now, patio_id: Text) -> Today {
   (patio, all_pots) = (viewer.patio(db), pots.states(db, viewer, now))
   day = patio.today(now)
   done = watering.ticks_since(db, viewer, day)
-  (limit, spent) = (patio.usual_limit, Size(done.sum(tick => tick.her_effort)))
+  (limit, spent) = (patio.limit_on(day), Size(done.sum(tick => tick.her_effort)))
   to_water = round.build(all_pots, limit, spent)
   Today {
     limit,

@@ -22,7 +22,7 @@ view TodayScreen(patio_id: Text) at "/patios/{patio_id}" in PatioLayout {
     }
   </header>
   <div class="today">
-    <EffortPanel plan={@plan}/>
+    <EffortPanel patio={@patio} plan={@plan}/>
     <div class="stack today-main">
       if @plan.round.is_empty() { <NothingToWater patio={@patio} plan={@plan}/> }
       <ol class="pot-rows round" aria-label="To water, driest first" tabindex="-1">

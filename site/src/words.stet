@@ -34,6 +34,9 @@ pub fn last_soaking(last: Soaking?, today: Date) -> Text {
   if soaking.was_rain { "Last rained on {when}." } else { "Last watered {when}." }
 }
 
+// "America/New_York" is called "New York".
+pub fn zone(name: Str) -> Text { (name.cut_last('/').1 else name).replace("_", " ") }
+
 pub table effort_name(effort: Int) -> Str {
   1    => "Easy"
   2    => "Light"
