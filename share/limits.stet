@@ -7,3 +7,6 @@ pub const max_pots = 200
 
 // Watering and rain can be entered or taken back for this many days, including today.
 pub const days_on_record = 14
+
+// Visits can be entered for this many days, including today.
+pub const days_to_book = 42

@@ -60,11 +60,38 @@ test "rain can't be entered ahead, or for long ago, or twice" {
   })
 }
 
+test "the gardener enters visits and cancels one, and past ones drop off" with test_tabs {
+  play(() => {
+    (maya, patio) = gardener()
+    tab = maya.open_tab("/patios/{patio}/calendar")
+    for date in ["Sunday, Apr 11", "Monday, Mar 1", "Thursday, Mar 4", "Friday, Mar 5"] {
+      tab.click("Visit on {date}")
+    }
+
+    tab.click("Visit on Thursday, Mar 4")
+    expect tab.texts(css(".visits [aria-pressed=true]")) == ["1", "5", "11"]
+    tab.close()
+    wait(24h)
+    expect maya.send(Server.calendar.marks(patio)).visits == [day(4), day(41)]
+  })
+}
+
+test "a visit can't be entered for a day that has passed, or too far ahead" {
+  play(() => {
+    (maya, patio) = gardener()
+    expect maya.send(Server.calendar.set_visit(patio, day(-1), true)) fails e
+      and e.message == "That day has already passed."
+    expect maya.send(Server.calendar.set_visit(patio, day(42), true)) fails e
+      and e.message == "Visits can be entered for the next 42 days."
+  })
+}
+
 test "a helper sees the calendar, but can't change it" with test_tabs {
   play(() => {
     (maya, patio) = gardener()
     sam = helper_of(maya, patio)
     expect sam.open_tab("/patios/{patio}/calendar").is_disabled("Rain on Monday, Mar 1")
     expect sam.send(Server.calendar.set_rain(patio, day(0), true)) fails e and e.kind is :forbidden
+    expect sam.send(Server.calendar.set_visit(patio, day(1), true)) fails e and e.kind is :forbidden
   })
 }

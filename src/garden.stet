@@ -15,6 +15,7 @@ pub data Patio {
   usual_limit: Limit,
   day_limit: DayLimit? = none,
   rainy_days: List<Date> = [],
+  visits: List<Date> = [],
 }
 
 pub fn Patio.limit_on(self, day: Date) -> Limit {

@@ -1,8 +1,8 @@
-// The calendar, where the gardener marks rainy days.
+// The calendar, where the gardener marks rainy days and her helper's visits.
 import icons { Icon }
 import locale
 import time { Date }
-import ../../share/limits { days_on_record }
+import ../../share/limits { days_on_record, days_to_book }
 import ../../src/calendar
 import ../../src/patios { Overview }
 import ./layout { PatioLayout }
@@ -14,24 +14,49 @@ view Calendar(patio_id: Text) at "/patios/{patio_id}/calendar" in PatioLayout {
   <title>"Calendar"</title>
   <h1>"Calendar"</h1>
   <div class="columns calendars">
-    <section class="card stack rain">
-      <h2><Icon name={icons.cloud_rain}/>"Rainy days"</h2>
-      <p class="muted">
-        if @patio.is_gardener { "Tap each day that had a good soaking. " }
-        "Rain counts as watering for pots in the open, and never for sheltered ones."
-      </p>
-      <DayGrid
-        patio={@patio}
-        first={1 - days_on_record}
-        last={0}
-        label="Rain on"
-        marked={@marks.rainy_days}
-        on.choose={await Server.calendar.set_rain(patio_id, value.0, value.1)}
-      >
-        <Icon name={icons.cloud_rain}/>
-      </DayGrid>
-    </section>
+    <RainyDays patio={@patio} marked={@marks.rainy_days}/>
+    <Visits patio={@patio} marked={@marks.visits}/>
   </div>
+}
+
+view RainyDays(patio: Overview, marked: List<Date>) {
+  <section class="card stack rain">
+    <h2><Icon name={icons.cloud_rain}/>"Rainy days"</h2>
+    <p class="muted">
+      if patio.is_gardener { "Choose each day that had a good soaking. " }
+      "Rain counts as watering for pots in the open, and never for sheltered ones."
+    </p>
+    <DayGrid
+      patio={patio}
+      first={1 - days_on_record}
+      last={0}
+      label="Rain on"
+      marked={marked}
+      on.choose={await Server.calendar.set_rain(patio.id, value.0, value.1)}
+    >
+      <Icon name={icons.cloud_rain}/>
+    </DayGrid>
+  </section>
+}
+
+view Visits(patio: Overview, marked: List<Date>) {
+  <section class="card stack visits">
+    <h2><Icon name={icons.hand_helping}/>"Helper's visits"</h2>
+    <p class="muted">
+      if patio.is_gardener { "Choose each day that a helper is coming. " }
+      "On each visit, they water what wouldn't last until the next."
+    </p>
+    <DayGrid
+      patio={patio}
+      first={0}
+      last={days_to_book - 1}
+      label="Visit on"
+      marked={marked}
+      on.choose={await Server.calendar.set_visit(patio.id, value.0, value.1)}
+    >
+      <Icon name={icons.hand_helping}/>
+    </DayGrid>
+  </section>
 }
 
 // A button for each day from `first` to `last`, which are counted from today, in weeks that start
