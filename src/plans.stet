@@ -1,6 +1,9 @@
 // Today's plan for a patio. It's worked out afresh for each query, so it can't be out of date.
+import time { Date }
 import server/backend { Now, User }
 import ./access
+import ./helper_list
+import ./helper_list { HelperList }
 import ./moisture { PotState }
 import ./pots
 import ./round
@@ -13,7 +16,9 @@ pub data Today {
   usual_limit: Int,
   spent: Int,
   round: List<PotState>,
-  left_over: List<PotState>,  // dry, but not on her round
+  for_helper: HelperList,
+  is_visit_day: Bool,
+  next_visit: Date?,  // the first one after today
   done: List<Tick>,
   has_rained: Bool,
   has_pots: Bool,
@@ -35,11 +40,14 @@ export query today(user: User, db: State, now: Now, patio_id: Text) -> Today {
   done = watering.ticks_since(db, viewer, day)
   (limit, spent) = (patio.limit_on(day), Size(done.sum(tick => tick.her_effort)))
   to_water = round.build(all_pots, limit, spent)
+  gap = helper_list.gap_after(patio.visits, day)
   Today {
     limit,
     usual_limit: patio.usual_limit,
     spent,
-    left_over: round.driest_first(all_pots).filter(pot => pot.is_dry() and not to_water.has(pot)),
+    for_helper: helper_list.build(all_pots, to_water, patio.usual_limit, gap),
+    is_visit_day: patio.visits.has(day),
+    next_visit: helper_list.visit_after(patio.visits, day),
     round: to_water,
     done,
     has_rained: patio.rainy_days.has(day),

@@ -3,7 +3,8 @@ import server/scenarios { TestClient, becomes_true, wait }
 import ./helpers { helper_of }
 import ./main { play }
 import ./patios { gardener }
-import ./pots { add_pot, change_pot, out_of_reach, pot, remove_pot, sheltered }
+import ./pots { add_pot, change_pot, day, out_of_reach, pot, remove_pot, sheltered }
+import ./calendar
 
 with scenarios
 
@@ -37,8 +38,8 @@ test "the round shows what fits, driest first, and says why the rest is left" wi
     expect tab.texts(css(".round .moisture")) == ["Dry for 2 days", "Dry today"]
     expect tab.texts(css(".round .effort")) == ["3 points", "2 points"]
     expect legend_on(tab) == ["0 done", "5 to go", "1 spare"]
-    expect tab.texts(css(".left-over li a")) == ["Basket", "Lemon"]
-    expect tab.texts(css(".left-over li small"))
+    expect tab.texts(css(".for-helper li a")) == ["Basket", "Lemon"]
+    expect tab.texts(css(".for-helper li small"))
       == ["Dry for 3 days · Out of reach", "Dry for 1 day · Over today's limit"]
   })
 }
@@ -140,5 +141,59 @@ test "an empty round says why it's empty" with test_tabs {
     expect becomes_true(5s, () => tab.is_visible("Nothing needs water today"))
     _ = add_pot(maya, patio, pot("Lemon", effort: 4))
     expect becomes_true(5s, () => tab.is_visible("There's no round today"))
+  })
+}
+
+// ## The helper's list
+
+// This adds two moist pots that are out of reach. Ivy dries on day 2, and Rose on day 5.
+pub fn add_high_pots(maya: TestClient, patio: Str) {
+  _ = add_pot(maya, patio, out_of_reach(pot("Ivy", moist_days: 6)), watered: -4)
+  _ = add_pot(maya, patio, out_of_reach(pot("Rose", moist_days: 7)), watered: -2)
+}
+
+test "a helper waters what's dry and what won't last until their next visit" with test_tabs {
+  play(() => {
+    (maya, patio) = planted_patio()
+    add_high_pots(maya, patio)
+    for offset in [0, 4] {
+      maya.send(Server.calendar.set_visit(patio, day(offset), true))
+    }
+
+    tab = helper_of(maya, patio).open_tab("/")
+    expect tab.is_visible("Today's visit")
+    expect tab.texts(css(".dry .name")) == ["Basket", "Lemon"]
+    expect tab.texts(css(".early .name")) == ["Ivy"]
+    expect tab.is_visible("Still moist, but they'd dry out before the visit on Friday, Mar 5.")
+
+    for name in ["Basket", "Lemon", "Ivy"] { tab.click("Watered {name}") }
+    expect tab.is_visible("Nothing needs a helper today")
+    expect round_of(maya, patio) == ["Tomato", "Mint"]
+  })
+}
+
+test "with no visit entered, the helper waters for a week, and she's asked for one" with test_tabs {
+  play(() => {
+    (maya, patio) = planted_patio()
+    add_high_pots(maya, patio)
+    tab = maya.open_tab("/")
+    expect tab.texts(css(".next-visit")) == ["No visit is entered. Enter one"]
+    expect tab.texts(css(".for-helper li a")) == ["Basket", "Lemon", "Ivy", "Rose"]
+
+    maya.send(Server.calendar.set_visit(patio, day(1), true))
+    expect becomes_true(5s, () => tab.is_visible("The next visit is tomorrow."))
+    expect tab.texts(css(".for-helper li a")) == ["Basket", "Lemon"]
+  })
+}
+
+test "she ticks a pot for her helper, at no cost to her round" with test_tabs {
+  play(() => {
+    tab = planted_patio().0.open_tab("/")
+    tab.click("Helper")
+    tab.click("Helper did it: Lemon")
+    expect tab.texts(css(".dry .name")) == ["Basket"]
+    expect tab.texts(css(".done-today small")) == ["Someone else"]
+    tab.click("Round")
+    expect legend_on(tab) == ["0 done", "5 to go", "1 spare"]
   })
 }

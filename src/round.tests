@@ -5,7 +5,7 @@ pub fn with_days_left(days_left: Int, details: PotDetails) -> PotState {
   PotState { id: details.name, details, days_left }
 }
 
-fn names(pots: [PotState]) -> List<Text> { pots.map(it => Text(it.details.name)) }
+pub fn names(pots: [PotState]) -> List<Text> { pots.map(it => Text(it.details.name)) }
 
 fn sample_pots() -> List<PotState> {
   [

@@ -22,7 +22,10 @@ view Patios() at "/patios" in UserLayout {
   <PatioList patios={@patios}/>
 }
 
-fn start_of(patio: Overview) -> Href { "/patios/{patio.id}" }
+// Each person starts at their own list.
+fn start_of(patio: Overview) -> Href {
+  if patio.is_gardener { "/patios/{patio.id}" } else { "/patios/{patio.id}/helper" }
+}
 
 view PatioList(patios: List<Overview>) {
   <title>"Your patios"</title>

@@ -59,6 +59,7 @@ pub view PatioLayout(patio_id: Text, children: view()) at "/patios/{patio_id}" i
       </a>
       <nav aria-label="Main">
         <NavLink to="/patios/{patio_id}"><Icon name={icons.droplets}/>"Round"</NavLink>
+        <NavLink to="/patios/{patio_id}/helper"><Icon name={icons.hand_helping}/>"Helper"</NavLink>
         <NavLink to="/patios/{patio_id}/pots"><Icon name={icons.flower_2}/>"Pots"</NavLink>
         <NavLink to="/patios/{patio_id}/calendar">
           <Icon name={icons.calendar_days}/>"Calendar"

@@ -56,6 +56,16 @@ pub view PotRow(patio_id: Text, pot: PotState, children: view()) {
   </li>
 }
 
+// A pot on a list that's only for reading.
+pub view PotLine(patio_id: Text, pot: PotState, remark: Text) {
+  <li>
+    <div>
+      <a href="/patios/{patio_id}/pots/{pot.id}">{pot.details.name}</a>
+      <small>{remark}</small>
+    </div>
+  </li>
+}
+
 pub view TickButton(patio_id: Text, pot: PotState) {
   <button
     class="primary tick"

@@ -6,7 +6,7 @@ import ../../src/patios { Overview }
 import ../../src/plans { Today }
 import ./effort_panel { EffortPanel }
 import ./layout { PatioLayout }
-import ./pot_parts { DoneToday, PotRow, TickButton }
+import ./pot_parts { DoneToday, PotLine, PotRow, TickButton }
 import ./words
 
 view TodayScreen(patio_id: Text) at "/patios/{patio_id}" in PatioLayout {
@@ -34,7 +34,7 @@ view TodayScreen(patio_id: Text) at "/patios/{patio_id}" in PatioLayout {
       </ol>
       <DoneToday patio={@patio} ticks={@plan.done}/>
     </div>
-    <LeftOver patio={@patio} plan={@plan}/>
+    <ForHelper patio={@patio} plan={@plan}/>
   </div>
 }
 
@@ -64,7 +64,7 @@ view NothingToWater(patio: Overview, plan: Today) {
     } else if plan.limit == 0 {
       <h2>"It's a rest day"</h2>
       <p>"The round starts again tomorrow."</p>
-    } else if plan.left_over.is_empty() {
+    } else if plan.for_helper.dry.is_empty() {
       <h2>"Nothing needs water today"</h2>
       <p>"Every pot is still moist."</p>
     } else {
@@ -74,19 +74,33 @@ view NothingToWater(patio: Overview, plan: Today) {
   </div>
 }
 
-view LeftOver(patio: Overview, plan: Today) {
-  <section class="card stack left-over">
-    <h2>"Dry, but not on the round"</h2>
-    if plan.left_over.is_empty() { <p class="muted">"No pot is kept waiting."</p> }
+view ForHelper(patio: Overview, plan: Today) {
+  live list = plan.for_helper
+
+  <section class="card stack for-helper">
+    <h2><Icon name={icons.hand_helping}/>"For the helper"</h2>
+    <p class="next-visit">
+      if plan.is_visit_day {
+        "There's a visit today."
+      } else if plan.next_visit is some(visit) {
+        "The next visit is {words.on_day(visit, patio.today)}."
+      } else {
+        "No visit is entered. "
+        if patio.is_gardener { <a href="/patios/{patio.id}/calendar">"Enter one"</a> }
+      }
+    </p>
+    if @list.dry.is_empty() { <p class="muted">"No pot is kept waiting."</p> }
     <ul class="list">
-      for pot in plan.left_over {
+      for pot in @list.dry {
         reason = if pot.details.is_out_of_reach { "Out of reach" } else { "Over today's limit" }
-        <li>
-          <div>
-            <a href="/patios/{patio.id}/pots/{pot.id}">{pot.details.name}</a>
-            <small>"{words.moisture(pot.days_left)} · {reason}"</small>
-          </div>
-        </li>
+        <PotLine patio_id={patio.id} pot={pot} remark="{words.moisture(pot.days_left)} · {reason}"/>
+      }
+      for pot in @list.early {
+        <PotLine
+          patio_id={patio.id}
+          pot={pot}
+          remark="{words.moisture(pot.days_left)} · Water early"
+        />
       }
     </ul>
   </section>

@@ -18,6 +18,12 @@ pub fn day(date: Date, today: Date) -> Text {
   }
 }
 
+// A day that's to come, inside a sentence, as in "tomorrow" or "on Thursday, Mar 4".
+pub fn on_day(date: Date, today: Date) -> Text {
+  if time.days_between(today, date) == 1 { return "tomorrow" }
+  "on {locale.date(date, :weekday)}, {locale.date(date, :month_and_day)}"
+}
+
 pub fn moisture(days_left: Int) -> Text {
   if days_left < 0 { return "Dry for {days(-days_left)}" }
   match days_left {

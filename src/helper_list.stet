@@ -1,0 +1,51 @@
+// What a helper should water on a visit.
+import time { Date }
+import ./moisture { PotState }
+import ./round
+
+// With no later visit entered, the helper is taken to be back in a week.
+const usual_gap = 7
+
+// `dry` needs water now, and isn't on her round. `early` is still moist, but she can't water it,
+// and it would dry out during the `gap`, which is the number of days until the next visit.
+pub data HelperList { dry: List<PotState>, early: List<PotState>, gap: Int }
+
+pub fn build(pots: [PotState], her_round: [PotState], usual_limit: Int, gap: Int) -> HelperList {
+  // No dry pot is forgotten, and none is given to both of them.
+  claim every pot in pots {
+    if pot.days_left <= 0 { result.dry.has(pot) != her_round.has(pot) }
+  }
+
+  claim every pot in result.dry { pots.has(pot) and pot.days_left <= 0 }
+
+  // A moist pot is watered early just when she can't water it, it won't last, and it isn't full.
+  claim every pot in result.early { pots.has(pot) }
+  claim every pot in pots {
+    result.early.has(pot)
+      == ((pot.details.is_out_of_reach or pot.details.effort > usual_limit)
+        and 0 < pot.days_left < gap
+        and pot.days_left < pot.details.moist_days)
+  }
+
+  in_order = round.driest_first(pots)
+  HelperList {
+    dry: in_order.filter(pot => pot.is_dry() and not her_round.has(pot)),
+    early: in_order.filter(pot => is_awkward(pot, usual_limit) and needs_topping_up(pot, gap)),
+    gap,
+  }
+}
+
+fn is_awkward(pot: PotState, usual_limit: Int) -> Bool {
+  pot.details.is_out_of_reach or pot.details.effort > usual_limit
+}
+
+// Watering a pot again on the day that it was soaked wouldn't make it last any longer.
+fn needs_topping_up(pot: PotState, gap: Int) -> Bool {
+  not pot.is_dry() and pot.days_left < gap and pot.days_left < pot.details.moist_days
+}
+
+pub fn visit_after(visits: [Date], day: Date) -> Date? { visits.filter(visit => visit > day).min() }
+
+pub fn gap_after(visits: [Date], day: Date) -> Int {
+  visit_after(visits, day).map(next => time.days_between(day, next)) else usual_gap
+}
