@@ -7,9 +7,10 @@ import ./round
 const usual_gap = 7
 
 // `dry` needs water now, and isn't on her round. `early` is still moist, but she can't water it,
-// and it would dry out during the `gap`, which is the number of days until the next visit.
-pub data HelperList { dry: List<PotState>, early: List<PotState>, gap: Int }
+// and it would dry out before the next visit.
+pub data HelperList { dry: List<PotState>, early: List<PotState> }
 
+// `gap` is the number of days until the next visit.
 pub fn build(pots: [PotState], her_round: [PotState], usual_limit: Int, gap: Int) -> HelperList {
   // No dry pot is forgotten, and none is given to both of them.
   claim every pot in pots {
@@ -31,7 +32,6 @@ pub fn build(pots: [PotState], her_round: [PotState], usual_limit: Int, gap: Int
   HelperList {
     dry: in_order.filter(pot => pot.is_dry() and not her_round.has(pot)),
     early: in_order.filter(pot => is_awkward(pot, usual_limit) and needs_topping_up(pot, gap)),
-    gap,
   }
 }
 

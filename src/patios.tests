@@ -71,7 +71,7 @@ test "the round follows today's limit, and tomorrow's is the usual one again" wi
 
     tab.close()
     maya.send(Server.patios.nudge_todays_limit(patio, :down))
-    expect maya.send(Server.plans.today(patio)).limit == 0
+    expect maya.send(Server.plans.today(patio)).plan.limit == 0
     wait(24h)
     expect round_of(maya, patio) == ["Tomato", "Mint"]
   })

@@ -1,56 +1,76 @@
-// Today's plan for a patio. It's worked out afresh for each query, so it can't be out of date.
+// A patio's plan for today and the days ahead. It's worked out afresh for each query, so it can't
+// be out of date.
 import time { Date }
 import server/backend { Now, User }
 import ./access
 import ./helper_list
-import ./helper_list { HelperList }
-import ./moisture { PotState }
+import ./outlook
+import ./outlook { DayPlan }
 import ./pots
-import ./round
 import ./state { State }
 import ./watering
 import ./watering { Tick }
 
 pub data Today {
-  limit: Int,
-  usual_limit: Int,
-  spent: Int,
-  round: List<PotState>,
-  for_helper: HelperList,
-  is_visit_day: Bool,
-  next_visit: Date?,  // the first one after today
+  plan: DayPlan,
   done: List<Tick>,
+  usual_limit: Int,
+  next_visit: Date?,  // the first one after today
   has_rained: Bool,
   has_pots: Bool,
 }
 
 export query today(user: User, db: State, now: Now, patio_id: Text) -> Today {
-  claim if succeeds {
-    result.round.is_empty()
-      or result.spent + result.round.sum(pot => pot.details.effort) <= result.limit
+  // What the page is sent keeps the two rules of a round, whatever is saved.
+  claim if succeeds and not result.plan.round.is_empty() {
+    result.plan.round.sum(pot => pot.details.effort) + result.done.sum(tick => tick.her_effort)
+      <= result.plan.limit
   }
 
   claim if succeeds {
-    every pot in result.round { not pot.details.is_out_of_reach }
+    every pot in result.plan.round { not pot.details.is_out_of_reach }
   }
 
   viewer = access.viewer(db, user, patio_id)
   (patio, all_pots) = (viewer.patio(db), pots.states(db, viewer, now))
   day = patio.today(now)
   done = watering.ticks_since(db, viewer, day)
-  (limit, spent) = (patio.limit_on(day), Size(done.sum(tick => tick.her_effort)))
-  to_water = round.build(all_pots, limit, spent)
-  gap = helper_list.gap_after(patio.visits, day)
   Today {
-    limit,
-    usual_limit: patio.usual_limit,
-    spent,
-    for_helper: helper_list.build(all_pots, to_water, patio.usual_limit, gap),
-    is_visit_day: patio.visits.has(day),
-    next_visit: helper_list.visit_after(patio.visits, day),
-    round: to_water,
+    plan: outlook.plan_for(patio, all_pots, day, effort_spent(done)),
     done,
+    usual_limit: patio.usual_limit,
+    next_visit: helper_list.visit_after(patio.visits, day),
     has_rained: patio.rainy_days.has(day),
     has_pots: not all_pots.is_empty(),
+  }
+}
+
+fn effort_spent(ticks: [Tick]) -> Size { Size(ticks.sum(tick => tick.her_effort)) }
+
+// `effort` is all that the day takes of her, and `left_dry` counts the pots that nobody gets to.
+pub data DayInBrief { key day: Date, effort: Int, limit: Int, left_dry: Int, is_visit_day: Bool }
+
+pub data Ahead { week: List<DayInBrief>, next_visit: DayPlan? }
+
+export query ahead(user: User, db: State, now: Now, patio_id: Text) -> Ahead {
+  viewer = access.viewer(db, user, patio_id)
+  (patio, all_pots) = (viewer.patio(db), pots.states(db, viewer, now))
+  day = patio.today(now)
+  spent = effort_spent(watering.ticks_since(db, viewer, day))
+  days = max(7, helper_list.gap_after(patio.visits, day) + 1)
+  plans = outlook.forecast(patio, all_pots, day, spent, days)
+  Ahead {
+    week: plans[..7].map(in_brief),
+    next_visit: plans[1..].first_where(plan => plan.is_visit_day),
+  }
+}
+
+fn in_brief(plan: DayPlan) -> DayInBrief {
+  DayInBrief {
+    day: plan.day,
+    effort: plan.spent + plan.round.sum(pot => pot.details.effort),
+    limit: plan.limit,
+    left_dry: if plan.is_visit_day { 0 } else { plan.for_helper.dry.size },
+    is_visit_day: plan.is_visit_day,
   }
 }

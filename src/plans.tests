@@ -28,7 +28,7 @@ pub fn round_on(tab: BrowserTab) -> List<Text> { tab.texts(css(".round .name")) 
 pub fn legend_on(tab: BrowserTab) -> List<Text> { tab.texts(css(".legend li")) }
 
 pub fn round_of(client: TestClient, patio: Str) -> List<Text> {
-  client.send(Server.plans.today(patio)).round.map(it => Text(it.details.name))
+  client.send(Server.plans.today(patio)).plan.round.map(it => Text(it.details.name))
 }
 
 test "the round shows what fits, driest first, and says why the rest is left" with test_tabs {
@@ -195,5 +195,42 @@ test "she ticks a pot for her helper, at no cost to her round" with test_tabs {
     expect tab.texts(css(".done-today small")) == ["Someone else"]
     tab.click("Round")
     expect legend_on(tab) == ["0 done", "5 to go", "1 spare"]
+  })
+}
+
+// ## The days ahead
+
+// Mint is due on days 0, 2, 4 and 6, and so is Tomato, which it shares the limit of 6 with. Lemon
+// waits until day 1, and again on day 6. Basket is dry until the visit on day 3, and again on
+// day 6.
+test "the week ahead shows each day's effort, and the pots that will be left dry" with test_tabs {
+  play(() => {
+    (maya, patio) = planted_patio()
+    maya.send(Server.calendar.set_visit(patio, day(3), true))
+    tab = maya.open_tab("/")
+    tab.click("Watered Tomato")
+    expect tab.texts(css(".week .day-name")) == ["Today", "Tue", "Wed", "Thu", "Fri", "Sat", "Sun"]
+    expect tab.texts(css(".week .figure"))
+      == ["5 of 6", "4 of 6", "5 of 6", "0 of 6", "5 of 6", "0 of 6", "5 of 6"]
+    expect tab.texts(css(".week .remark")).filter(it => not it.is_empty())
+      == ["2 left dry", "1 left dry", "1 left dry", "Visit", "2 left dry"]
+    expect tab.attribute(css(".week li:nth-child(2) .bar"), "style")?.contains("66%") == true
+  })
+}
+
+test "the helper sees what to expect on their next visit, however far off" with test_tabs {
+  play(() => {
+    (maya, patio) = planted_patio()
+    add_high_pots(maya, patio)
+    tab = helper_of(maya, patio).open_tab("/")
+    expect tab.is_visible("Tell Maya when you can next come.")
+
+    maya.send(Server.calendar.set_visit(patio, day(41), true))
+    expect becomes_true(5s, () => tab.is_visible("Next visit: Sun, Apr 11"))
+    maya.send(Server.calendar.set_visit(patio, day(2), true))
+    expect becomes_true(5s, () => tab.is_visible("Next visit: Wed, Mar 3"))
+    expect tab.texts(css(".visit-preview li a")) == ["Basket", "Ivy", "Rose"]
+    expect tab.texts(css(".visit-preview li small"))
+      == ["Dry for 5 days by then", "Dries that day", "Water early, 3 days before it dries"]
   })
 }

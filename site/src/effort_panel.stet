@@ -1,11 +1,14 @@
 // How today's round measures up to her limit, and the buttons that change the limit for today.
 import icons { Icon }
 import ../../share/limits { max_limit }
+import ../../src/outlook { DayPlan }
 import ../../src/patios { Nudge, Overview }
 import ../../src/plans { Today }
 import ./words
 
-pub view EffortPanel(patio: Overview, plan: Today) {
+pub view EffortPanel(patio: Overview, today: Today) {
+  live limit = today.plan.limit
+
   // Each press waits its turn, so that several quick ones all count.
   action nudge(direction: Nudge) {
     queue if running
@@ -16,32 +19,32 @@ pub view EffortPanel(patio: Overview, plan: Today) {
   <section class="card stack effort-panel" aria-label="Effort">
     <div class="limit">
       <p role="status">
-        <small>"Today's limit"</small> <strong>{words.points(plan.limit)}</strong>
+        <small>"Today's limit"</small> <strong>{words.points(@limit)}</strong>
       </p>
       if patio.is_gardener {
-        <button aria-label="Lower today's limit" disabled={plan.limit == 0} on.click={nudge(:down)}>
+        <button aria-label="Lower today's limit" disabled={@limit == 0} on.click={nudge(:down)}>
           <Icon name={icons.minus}/>
         </button>
         <button
           aria-label="Raise today's limit"
-          disabled={plan.limit == max_limit}
+          disabled={@limit == max_limit}
           on.click={nudge(:up)}
         >
           <Icon name={icons.plus}/>
         </button>
       }
     </div>
-    <Meter plan={plan}/>
+    <Meter plan={today.plan}/>
     if patio.is_gardener {
       <div class="row">
-        <Preset patio_id={patio.id} limit={0} current={plan.limit}>"Rest day"</Preset>
-        if plan.usual_limit > 1 {
-          half = plan.usual_limit / 2
-          <Preset patio_id={patio.id} limit={half} current={plan.limit}>"Gentle: {half}"</Preset>
+        <Preset patio_id={patio.id} limit={0} current={@limit}>"Rest day"</Preset>
+        if today.usual_limit > 1 {
+          half = today.usual_limit / 2
+          <Preset patio_id={patio.id} limit={half} current={@limit}>"Gentle: {half}"</Preset>
         }
-        if plan.usual_limit > 0 {
-          <Preset patio_id={patio.id} limit={plan.usual_limit} current={plan.limit}>
-            "Usual: {plan.usual_limit}"
+        if today.usual_limit > 0 {
+          <Preset patio_id={patio.id} limit={today.usual_limit} current={@limit}>
+            "Usual: {today.usual_limit}"
           </Preset>
         }
       </div>
@@ -60,7 +63,7 @@ view Preset(patio_id: Text, limit: Int, current: Int, children: view()) {
 }
 
 // Each block is one point.
-view Meter(plan: Today) {
+view Meter(plan: DayPlan) {
   live planned = plan.round.sum(pot => pot.details.effort)
   live spare = max(0, plan.limit - plan.spent - @planned)
 

@@ -2,16 +2,18 @@
 import icons { Icon }
 import locale
 import ../../src/moisture { PotState }
+import ../../src/outlook { DayPlan }
 import ../../src/patios { Overview }
 import ../../src/plans { Today }
 import ./layout { PatioLayout }
-import ./pot_parts { DoneToday, PotRow, TickButton }
+import ./pot_parts { DoneToday, PotLine, PotRow, TickButton }
 import ./words
 import ../../src/watering
 
 view HelperScreen(patio_id: Text) at "/patios/{patio_id}/helper" in PatioLayout {
   live patio = await Server.patios.overview(patio_id)
-  live plan = await Server.plans.today(patio_id)
+  live today = await Server.plans.today(patio_id)
+  live ahead = await Server.plans.ahead(patio_id)
 
   <title>"Helper's list"</title>
   <header>
@@ -24,16 +26,17 @@ view HelperScreen(patio_id: Text) at "/patios/{patio_id}/helper" in PatioLayout 
   <div class="with-aside">
     <div class="stack">
       <h2>
-        if @plan.is_visit_day { "Today's visit" } else { "If a helper comes today" }
+        if @today.plan.is_visit_day { "Today's visit" } else { "If a helper comes today" }
       </h2>
-      <TodaysList patio={@patio} plan={@plan}/>
-      <DoneToday patio={@patio} ticks={@plan.done}/>
+      <TodaysList patio={@patio} today={@today}/>
+      <DoneToday patio={@patio} ticks={@today.done}/>
     </div>
+    <NextVisit patio={@patio} visit={@ahead.next_visit}/>
   </div>
 }
 
-view TodaysList(patio: Overview, plan: Today) {
-  live list = plan.for_helper
+view TodaysList(patio: Overview, today: Today) {
+  live list = today.plan.for_helper
 
   if @list.dry.is_empty() and @list.early.is_empty() {
     <div class="card all-done" role="status"><h2>"Nothing needs a helper today"</h2></div>
@@ -51,7 +54,7 @@ view TodaysList(patio: Overview, plan: Today) {
     <hgroup class="list-heading">
       <h3>"Water early"</h3>
       <p>
-        if plan.next_visit is some(visit) {
+        if today.next_visit is some(visit) {
           "Still moist, but they'd dry out before the visit {words.on_day(visit, patio.today)}."
         } else {
           "Still moist, but they'd dry out within a week, and no later visit is entered."
@@ -80,4 +83,46 @@ view HelperRow(patio: Overview, pot: PotState) {
       <TickButton patio_id={patio.id} pot={pot}/>
     }
   </PotRow>
+}
+
+view NextVisit(patio: Overview, visit: DayPlan?) {
+  <section class="card stack visit-preview">
+    if visit is some(plan) {
+      <hgroup>
+        <h2>"Next visit: {words.day(plan.day, patio.today)}"</h2>
+        <p>"What to expect, if it doesn't rain and the plan is followed until then."</p>
+      </hgroup>
+      <ExpectedPots patio_id={patio.id} plan={plan}/>
+    } else {
+      <h2>"No later visit is entered"</h2>
+      if patio.is_gardener {
+        <a class="button" href="/patios/{patio.id}/calendar">"Enter a visit"</a>
+      } else {
+        <p class="muted">"Tell {patio.gardener} when you can next come."</p>
+      }
+    }
+  </section>
+}
+
+view ExpectedPots(patio_id: Text, plan: DayPlan) {
+  live list = plan.for_helper
+
+  if @list.dry.is_empty() and @list.early.is_empty() { <p>"Nothing should need a helper."</p> }
+  <ul class="list">
+    for pot in @list.dry {
+      remark = if pot.days_left == 0 {
+        "Dries that day"
+      } else {
+        "{words.moisture(pot.days_left)} by then"
+      }
+      <PotLine patio_id={patio_id} pot={pot} remark={remark}/>
+    }
+    for pot in @list.early {
+      <PotLine
+        patio_id={patio_id}
+        pot={pot}
+        remark="Water early, {words.days(pot.days_left)} before it dries"
+      />
+    }
+  </ul>
 }

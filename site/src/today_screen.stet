@@ -7,34 +7,37 @@ import ../../src/plans { Today }
 import ./effort_panel { EffortPanel }
 import ./layout { PatioLayout }
 import ./pot_parts { DoneToday, PotLine, PotRow, TickButton }
+import ./week_ahead { WeekAhead }
 import ./words
 
 view TodayScreen(patio_id: Text) at "/patios/{patio_id}" in PatioLayout {
   live patio = await Server.patios.overview(patio_id)
-  live plan = await Server.plans.today(patio_id)
+  live today = await Server.plans.today(patio_id)
+  live ahead = await Server.plans.ahead(patio_id)
   live title = if @patio.is_gardener { "Today's round" } else { "{@patio.gardener}'s round" }
 
   <title>{@title}</title>
   <header>
     <hgroup><h1>{@title}</h1><p>{locale.date(@patio.today, :full)}</p></hgroup>
     if @patio.is_gardener {
-      <RainButton patio={@patio} has_rained={@plan.has_rained}/>
+      <RainButton patio={@patio} has_rained={@today.has_rained}/>
     }
   </header>
   <div class="today">
-    <EffortPanel patio={@patio} plan={@plan}/>
+    <EffortPanel patio={@patio} today={@today}/>
     <div class="stack today-main">
-      if @plan.round.is_empty() { <NothingToWater patio={@patio} plan={@plan}/> }
+      if @today.plan.round.is_empty() { <NothingToWater patio={@patio} today={@today}/> }
       <ol class="pot-rows round" aria-label="To water, driest first" tabindex="-1">
-        for pot in @plan.round {
+        for pot in @today.plan.round {
           <PotRow patio_id={patio_id} pot={pot}>
             if @patio.is_gardener { <TickButton patio_id={patio_id} pot={pot}/> }
           </PotRow>
         }
       </ol>
-      <DoneToday patio={@patio} ticks={@plan.done}/>
+      <DoneToday patio={@patio} ticks={@today.done}/>
     </div>
-    <ForHelper patio={@patio} plan={@plan}/>
+    <ForHelper patio={@patio} today={@today}/>
+    if @today.has_pots { <WeekAhead week={@ahead.week}/> }
   </div>
 }
 
@@ -50,21 +53,21 @@ view RainButton(patio: Overview, has_rained: Bool) {
   </button>
 }
 
-view NothingToWater(patio: Overview, plan: Today) {
+view NothingToWater(patio: Overview, today: Today) {
   <div class="card all-done" role="status">
-    if not plan.has_pots {
+    if not today.has_pots {
       <h2>"There are no pots here yet"</h2>
       if patio.is_gardener {
         <p>"List your pots, and each day's round will be planned for you."</p>
         <a class="button primary" href="/patios/{patio.id}/new-pot">"Add your first pot"</a>
       }
-    } else if plan.spent > 0 {
+    } else if today.plan.spent > 0 {
       <h2>"That's the round done"</h2>
       <p>"Time to sit back and enjoy it."</p>
-    } else if plan.limit == 0 {
+    } else if today.plan.limit == 0 {
       <h2>"It's a rest day"</h2>
       <p>"The round starts again tomorrow."</p>
-    } else if plan.for_helper.dry.is_empty() {
+    } else if today.plan.for_helper.dry.is_empty() {
       <h2>"Nothing needs water today"</h2>
       <p>"Every pot is still moist."</p>
     } else {
@@ -74,15 +77,15 @@ view NothingToWater(patio: Overview, plan: Today) {
   </div>
 }
 
-view ForHelper(patio: Overview, plan: Today) {
-  live list = plan.for_helper
+view ForHelper(patio: Overview, today: Today) {
+  live list = today.plan.for_helper
 
   <section class="card stack for-helper">
     <h2><Icon name={icons.hand_helping}/>"For the helper"</h2>
     <p class="next-visit">
-      if plan.is_visit_day {
+      if today.plan.is_visit_day {
         "There's a visit today."
-      } else if plan.next_visit is some(visit) {
+      } else if today.next_visit is some(visit) {
         "The next visit is {words.on_day(visit, patio.today)}."
       } else {
         "No visit is entered. "

@@ -1,0 +1,59 @@
+// The plan for one day, and a forecast of those after it.
+import time { Date }
+import ./garden { Patio }
+import ./helper_list
+import ./helper_list { HelperList }
+import ./moisture { PotState }
+import ./round
+
+// `for_helper` is what a helper should water if they come, whether or not it's a visit day.
+pub data DayPlan {
+  key day: Date,
+  limit: Int,
+  spent: Size,
+  round: List<PotState>,
+  for_helper: HelperList,
+  is_visit_day: Bool,
+}
+
+pub fn plan_for(patio: Patio, pots: [PotState], day: Date, spent: Size) -> DayPlan {
+  claim result.day == day and result.limit == patio.limit_on(day) and result.spent == spent
+  claim result.round.is_empty()
+    or spent + result.round.sum(pot => pot.details.effort) <= result.limit
+  claim every pot in result.round { not pot.details.is_out_of_reach }
+  claim every pot in pots {
+    if pot.days_left <= 0 { result.round.has(pot) != result.for_helper.dry.has(pot) }
+  }
+
+  limit = patio.limit_on(day)
+  her_round = round.build(pots, limit, spent)
+  gap = helper_list.gap_after(patio.visits, day)
+  for_helper = helper_list.build(pots, her_round, patio.usual_limit, gap)
+  DayPlan { day, limit, spent, round: her_round, for_helper, is_visit_day: patio.visits.has(day) }
+}
+
+// The plans for `days` days, starting today, if everyone follows them and it doesn't rain.
+pub fn forecast(
+  patio: Patio,
+  pots: [PotState],
+  today: Date,
+  spent: Size,
+  days: Int,
+) -> List<DayPlan> {
+  var plans = List<DayPlan>(), projected: List<PotState> = pots
+  for offset in 0..days {
+    day = today.plus_days(offset) else break
+    plan = plan_for(patio, projected, day, if offset == 0 { spent } else { 0 })
+    for edit pot in projected {
+      pot.days_left = if plan.waters(pot) { pot.details.moist_days - 1 } else { pot.days_left - 1 }
+    }
+
+    plans.push(plan)
+  }
+
+  plans
+}
+
+fn DayPlan.waters(self, pot: PotState) -> Bool {
+  @round.has(pot) or (@is_visit_day and (@for_helper.dry.has(pot) or @for_helper.early.has(pot)))
+}

@@ -1,0 +1,34 @@
+import ./garden { DayLimit }
+import ./pots { day, out_of_reach, pot }
+import ./round { DrawnPot, names, pots_from, with_days_left }
+
+test "a pot comes round again when it has dried, and today's limit is only for today" {
+  patio = Patio { zone: "UTC", usual_limit: 3, day_limit: DayLimit { day: day(0), limit: 0 } }
+  pots = [
+    with_days_left(0, pot("Basil", moist_days: 2)),
+    with_days_left(1, pot("Sage", moist_days: 4)),
+  ]
+  rounds = forecast(patio, pots, day(0), 0, 7).map(plan => names(plan.round).join(" "))
+  expect rounds == ["", "Basil", "Sage", "Basil", "", "Basil", "Sage"]
+}
+
+test "a pot that's out of reach stays dry until a visit" {
+  patio = Patio { zone: "UTC", usual_limit: 9, visits: [day(2)] }
+  pots = [with_days_left(1, out_of_reach(pot("Basket", moist_days: 3)))]
+  expect forecast(patio, pots, day(0), 0, 6).map(plan => plan.for_helper.dry.size)
+    == [0, 1, 1, 0, 0, 1]
+}
+
+type Gap = Int where 1 <= it <= 9
+
+test "after a visit, no pot that she can't reach dries before the next, if any watering could prevent it" (
+  drawn: List<DrawnPot>,
+  gap: Gap,
+) {
+  patio = Patio { zone: "UTC", usual_limit: 6, visits: [day(0), day(gap)] }
+  for plan in forecast(patio, pots_from(drawn), day(0), 0, gap)[1..] {
+    for dry in plan.for_helper.dry {
+      expect not dry.details.is_out_of_reach or dry.details.moist_days < gap
+    }
+  }
+}
