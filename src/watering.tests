@@ -128,3 +128,30 @@ test "a stranger can't record watering, and nor can a helper who has been remove
     }
   })
 }
+
+test "the diary lists the newest watering first, and can be searched and corrected" with test_tabs {
+  play(() => {
+    (maya, patio) = gardener()
+    (basil, mint) =
+      (add_pot(maya, patio, pot("Basil", effort: 3)), add_pot(maya, patio, pot("Mint")))
+    sam = helper_of(maya, patio)
+    tab = sam.open_tab("/patios/{patio}/diary")
+    expect tab.is_visible("Nothing has been ticked off lately.")
+
+    sam.send(Server.watering.record(patio, mint, day(-1)))
+    maya.send(Server.watering.record(patio, basil))
+    maya.send(Server.watering.record(patio, basil, day(-3)))
+    tab.reload()
+    expect tab.texts(css("tbody td")).filter(it => not it.is_empty()) == [
+      "Basil", "Today", "Maya", "3 points",
+      "Mint", "Yesterday", "Sam", "None", "Undo",
+      "Basil", "Fri, Feb 26", "Maya", "3 points",
+    ]
+
+    tab.type("Find a pot or a person", "sam")
+    wait(1s)
+    expect tab.count(css("tbody tr")) == 1
+    tab.click("Undo Mint, Sam, Yesterday")
+    expect ticks(maya, patio).map(tick => tick.pot_name) == ["Basil", "Basil"]
+  })
+}

@@ -2,6 +2,7 @@
 import calls { CallError }
 import ./account_screen
 import ./calendar_screen
+import ./diary_screen
 import ./helper_screen
 import ./home_screens
 import ./join_screen

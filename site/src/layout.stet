@@ -64,6 +64,7 @@ pub view PatioLayout(patio_id: Text, children: view()) at "/patios/{patio_id}" i
         <NavLink to="/patios/{patio_id}/calendar">
           <Icon name={icons.calendar_days}/>"Calendar"
         </NavLink>
+        <NavLink to="/patios/{patio_id}/diary"><Icon name={icons.notebook_text}/>"Diary"</NavLink>
       </nav>
       <div class="row">
         <NavLink to="/patios/{patio_id}/settings" class="button ghost">
