@@ -47,12 +47,12 @@ test "the round shows what fits, driest first, and says why the rest is left" wi
 test "ticking off the round doesn't make room for more, and a tick can be undone" with test_tabs {
   play(() => {
     tab = planted_patio().0.open_tab("/")
-    tab.click("Watered Tomato")
+    tab.click("Mark watered: Tomato")
     expect round_on(tab) == ["Mint"] and legend_on(tab) == ["3 done", "2 to go", "1 spare"]
     expect [css(".meter .done"), css(".meter .planned"), css(".meter .spare")].map(
       it => tab.count(it)
     ) == [3, 2, 1]
-    tab.click("Watered Mint")
+    tab.click("Mark watered: Mint")
     expect round_on(tab).is_empty() and tab.is_visible("That's the round done")
     expect tab.texts(css(".done-today small")) == ["Maya · 2 points", "Maya · 3 points"]
 
@@ -114,7 +114,7 @@ test "she may water past her limit, and is then asked for nothing more" with tes
 test "the next day has a fresh round, led by the pot that had to wait" with test_tabs {
   play(() => {
     tab = planted_patio().0.open_tab("/")
-    tab.click("Watered Tomato")
+    tab.click("Mark watered: Tomato")
     tab.hide()
     wait(16h)
     tab.show()
@@ -122,11 +122,22 @@ test "the next day has a fresh round, led by the pot that had to wait" with test
   })
 }
 
+test "a pot is drawn with the water that it has left, and wilts once it's dry" with test_tabs {
+  play(() => {
+    (maya, patio) = gardener()
+    _ = add_pot(maya, patio, pot("Aloe", moist_days: 4), watered: -1)
+    _ = add_pot(maya, patio, pot("Basil", moist_days: 2), watered: -3)
+    tab = maya.open_tab("/patios/{patio}/pots")
+    expect tab.attribute(css(".pot-card:nth-child(1) .wilt-0 .water"), "height") == "15"
+    expect tab.attribute(css(".pot-card:nth-child(2) .wilt-2 .water"), "height") == "0"
+  })
+}
+
 test "a tick is saved once, whatever the network does" with test_tabs {
   play(() => {
     tab = planted_patio().0.open_tab("/")
     tab.set_network(each(:lost_request(1), :lost_reply(1), :repeat(5s)))
-    tab.click("Watered Tomato")
+    tab.click("Mark watered: Tomato")
     wait(45s)
     expect round_on(tab) == ["Mint"] and legend_on(tab) == ["3 done", "2 to go", "1 spare"]
   })
@@ -166,7 +177,7 @@ test "a helper waters what's dry and what won't last until their next visit" wit
     expect tab.texts(css(".early .name")) == ["Ivy"]
     expect tab.is_visible("Still moist, but they'd dry out before the visit on Friday, Mar 5.")
 
-    for name in ["Basket", "Lemon", "Ivy"] { tab.click("Watered {name}") }
+    for name in ["Basket", "Lemon", "Ivy"] { tab.click("Mark watered: {name}") }
     expect tab.is_visible("Nothing needs a helper today")
     expect round_of(maya, patio) == ["Tomato", "Mint"]
   })
@@ -208,7 +219,7 @@ test "the week ahead shows each day's effort, and the pots that will be left dry
     (maya, patio) = planted_patio()
     maya.send(Server.calendar.set_visit(patio, day(3), true))
     tab = maya.open_tab("/")
-    tab.click("Watered Tomato")
+    tab.click("Mark watered: Tomato")
     expect tab.texts(css(".week .day-name")) == ["Today", "Tue", "Wed", "Thu", "Fri", "Sat", "Sun"]
     expect tab.texts(css(".week .figure"))
       == ["5 of 6", "4 of 6", "5 of 6", "0 of 6", "5 of 6", "0 of 6", "5 of 6"]

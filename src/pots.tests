@@ -47,7 +47,7 @@ test "the gardener adds a pot, edits it and removes it" with test_tabs {
     tab.click("4 Hard")
     tab.click("Sheltered")
     tab.click("Add this pot")
-    expect tab.texts(css(".pot-card .facts")) == ["4 points · moist for 5 days"]
+    expect tab.texts(css(".pot-card .facts")) == ["4 points · every 5 days"]
     expect tab.texts(css(".pot-card .badge")) == ["Sheltered"]
 
     tab.click("Fern")

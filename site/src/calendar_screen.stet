@@ -78,7 +78,8 @@ view DayGrid(
       day = patio.today.plus_days(offset) else continue
       is_marked = marked.has(day)
       <button
-        class="plain day weekday-{day.weekday()}"
+        class="plain day"
+        style.grid-column-start={day.weekday()}
         aria-label="{label} {locale.date(day, :weekday)}, {locale.date(day, :month_and_day)}"
         aria-pressed={is_marked}
         aria-current={if offset == 0 { "date" }}

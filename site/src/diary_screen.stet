@@ -46,19 +46,21 @@ view Diary(patio_id: Text) at "/patios/{patio_id}/diary" in PatioLayout {
   <title>"Diary"</title>
   <header>
     <hgroup><h1>"Diary"</h1><p>"All the watering of the last {days_on_record} days."</p></hgroup>
-    <data_table.Search table={@table} label="Find a pot or a person"/>
   </header>
-  <data_table.Table table={@table} label="Waterings" empty="Nothing has been ticked off lately.">
-    view cell(entry, field) {
-      match field {
-        "day" => "{words.day(entry.day, @patio.today)}"
-        "effort" => if entry.effort > 0 { "{words.points(entry.effort)}" } else { "None" }
-        "actions" => if @ticks.get(entry.position) is some(tick) {
-          <UndoButton patio={@patio} tick={tick}/>
+  <div class="card stack diary">
+    <data_table.Search table={@table} label="Find a pot or a person"/>
+    <data_table.Table table={@table} label="Waterings" empty="Nothing has been ticked off lately.">
+      view cell(entry, field) {
+        match field {
+          "day" => "{words.day(entry.day, @patio.today)}"
+          "effort" => if entry.effort > 0 { "{words.points(entry.effort)}" } else { "None" }
+          "actions" => if @ticks.get(entry.position) is some(tick) {
+            <UndoButton patio={@patio} tick={tick}/>
+          }
+          else => "{@table.cell_text(entry, field)}"
         }
-        else => "{@table.cell_text(entry, field)}"
       }
-    }
-  </data_table.Table>
-  <data_table.Footer table={@table}/>
+    </data_table.Table>
+    <data_table.Footer table={@table}/>
+  </div>
 }

@@ -6,6 +6,7 @@ import ../../src/outlook { DayPlan }
 import ../../src/patios { Overview }
 import ../../src/plans { Today }
 import ./layout { PatioLayout }
+import ./pot_drawing { Drawing }
 import ./pot_parts { DoneToday, PotLine, PotRow, TickButton }
 import ./words
 import ../../src/watering
@@ -24,7 +25,7 @@ view HelperScreen(patio_id: Text) at "/patios/{patio_id}/helper" in PatioLayout 
     </button>
   </header>
   <div class="with-aside">
-    <div class="stack">
+    <div class="stack" tabindex="-1">
       <h2>
         if @today.plan.is_visit_day { "Today's visit" } else { "If a helper comes today" }
       </h2>
@@ -39,10 +40,12 @@ view TodaysList(patio: Overview, today: Today) {
   live list = today.plan.for_helper
 
   if @list.dry.is_empty() and @list.early.is_empty() {
-    <div class="card all-done" role="status"><h2>"Nothing needs a helper today"</h2></div>
+    <div class="card all-done" role="status">
+      <Drawing plant={:trailing}/><h2>"Nothing needs a helper today"</h2>
+    </div>
   }
   if not @list.dry.is_empty() {
-    <hgroup class="list-heading">
+    <hgroup>
       <h3>"Dry now"</h3>
       <p>"These are out of reach, or don't fit today's round."</p>
     </hgroup>
@@ -51,7 +54,7 @@ view TodaysList(patio: Overview, today: Today) {
     </ul>
   }
   if not @list.early.is_empty() {
-    <hgroup class="list-heading">
+    <hgroup>
       <h3>"Water early"</h3>
       <p>
         if today.next_visit is some(visit) {

@@ -4,6 +4,7 @@ import locale
 import router
 import ../../src/patios { Overview }
 import ./layout { Field, UserLayout }
+import ./pot_drawing { Drawing }
 
 // Most people look after just one patio, so they're taken straight to it.
 view Home() at "/" in UserLayout {
@@ -34,6 +35,7 @@ view PatioList(patios: List<Overview>) {
   </h1>
   for patio in patios {
     <a class="card row patio-link" href={start_of(patio)}>
+      <Drawing plant={if patio.is_gardener { :flowers } else { :herb }}/>
       <strong>"{patio.gardener}'s patio"</strong>
       <span class="badge">
         if patio.is_gardener { "You garden here" } else { "You help here" }

@@ -37,7 +37,7 @@ pub view UserLayout(children: view()) in Layout {
       </nav>
       <div class="row">
         <span class="muted wide-only">{@name}</span>
-        <button on.click={Server.sign_out("/")}>"Sign out"</button>
+        <button class="ghost" on.click={Server.sign_out("/")}>"Sign out"</button>
       </div>
     </header>
     <main class="flow narrow">children()</main>

@@ -9,6 +9,7 @@ import ../../src/garden { Plant, PotDetails }
 import ../../src/patios
 import ../../src/pots { PotToEdit }
 import ./layout { Field, PatioLayout }
+import ./pot_drawing { Drawing }
 import ./words
 
 view NewPot(patio_id: Text) at "/patios/{patio_id}/new-pot" in PatioLayout {
@@ -104,6 +105,7 @@ view PotFields(edit pot: Draft<PotDetails>) {
     for plant in Plant.all {
       <label>
         <input type="radio" value={plant} checked={edit @pot.plant}/>
+        <Drawing plant={plant}/>
         {words.plant_name(plant)}
       </label>
     }

@@ -4,6 +4,7 @@ import ../../src/garden { PotDetails }
 import ../../src/moisture { PotState }
 import ../../src/patios { Overview }
 import ../../src/watering { Tick }
+import ./pot_drawing { PotDrawing }
 import ./words
 
 pub view Moisture(pot: PotState) {
@@ -11,7 +12,7 @@ pub view Moisture(pot: PotState) {
     class="status moisture"
     class.warning={pot.days_left == 0}
     class.danger={pot.days_left < 0}
-    class.moist={pot.days_left > 0}
+    class.success={pot.days_left > 0}
   >
     {words.moisture(pot.days_left)}
   </span>
@@ -22,7 +23,7 @@ pub view Badges(details: PotDetails) {
     <span class="badge"><Icon name={icons.umbrella}/>"Sheltered"</span>
   }
   if details.is_out_of_reach {
-    <span class="badge reach"><Icon name={icons.hand_helping}/>"Out of reach"</span>
+    <span class="badge"><Icon name={icons.hand_helping}/>"Out of reach"</span>
   }
 }
 
@@ -43,6 +44,7 @@ pub view PotRow(patio_id: Text, pot: PotState, children: view()) {
   live details = pot.details
 
   <li class="card pot-row">
+    <PotDrawing pot={pot}/>
     <div class="about">
       <a class="name" href="/patios/{patio_id}/pots/{pot.id}">{@details.name}</a>
       <p class="row">
@@ -58,7 +60,8 @@ pub view PotRow(patio_id: Text, pot: PotState, children: view()) {
 
 // A pot on a list that's only for reading.
 pub view PotLine(patio_id: Text, pot: PotState, remark: Text) {
-  <li>
+  <li class="pot-line">
+    <PotDrawing pot={pot}/>
     <div>
       <a href="/patios/{patio_id}/pots/{pot.id}">{pot.details.name}</a>
       <small>{remark}</small>
@@ -69,11 +72,11 @@ pub view PotLine(patio_id: Text, pot: PotState, remark: Text) {
 pub view TickButton(patio_id: Text, pot: PotState) {
   <button
     class="primary tick"
-    aria-label="Watered {pot.details.name}"
+    aria-label="Mark watered: {pot.details.name}"
     on.click={await Server.watering.record(patio_id, pot.id)}
   >
     <Icon name={icons.droplets}/>
-    "Watered"
+    "Mark watered"
   </button>
 }
 

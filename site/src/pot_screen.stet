@@ -7,6 +7,7 @@ import ../../src/patios { Overview }
 import ../../src/pots
 import ../../src/watering
 import ./layout { PatioLayout }
+import ./pot_drawing { PotDrawing }
 import ./pot_parts { Badges, Moisture, UndoButton }
 import ./words
 
@@ -48,13 +49,14 @@ view PotScreen(patio_id: Text, pot_id: Text) at "/patios/{patio_id}/pots/{pot_id
 
 view PotSummary(patio: Overview, pot: PotState) {
   <section class="card stack pot-summary">
+    <PotDrawing pot={pot}/>
     <Moisture pot={pot}/>
     <p class="last-soaking">{words.last_soaking(pot.last_soaking, patio.today)}</p>
     <dl class="stats">
       <div><dt>"Stays moist"</dt><dd>{words.days(pot.details.moist_days)}</dd></div>
       <div><dt>"Effort"</dt><dd>{words.points(pot.details.effort)}</dd></div>
     </dl>
-    <Badges details={pot.details}/>
+    <p class="row"><Badges details={pot.details}/></p>
     if not pot.details.note.is_blank() { <p class="note">{pot.details.note}</p> }
   </section>
 }

@@ -4,6 +4,7 @@ import ../../src/moisture { PotState }
 import ../../src/patios
 import ../../src/pots
 import ./layout { PatioLayout }
+import ./pot_drawing { PotDrawing }
 import ./pot_parts { Badges, Moisture }
 import ./words
 
@@ -31,11 +32,10 @@ view PotCard(patio_id: Text, pot: PotState) {
   live details = pot.details
 
   <li class="card pot-card">
+    <PotDrawing pot={pot}/>
     <h2><a href="/patios/{patio_id}/pots/{pot.id}">{@details.name}</a></h2>
     <Moisture pot={pot}/>
-    <p class="facts">
-      "{words.points(@details.effort)} · moist for {words.days(@details.moist_days)}"
-    </p>
+    <p class="facts">"{words.points(@details.effort)} · every {words.days(@details.moist_days)}"</p>
     <p class="row"><Badges details={@details}/></p>
   </li>
 }

@@ -6,6 +6,7 @@ import ../../src/patios { Overview }
 import ../../src/plans { Today }
 import ./effort_panel { EffortPanel }
 import ./layout { PatioLayout }
+import ./pot_drawing { Drawing }
 import ./pot_parts { DoneToday, PotLine, PotRow, TickButton }
 import ./week_ahead { WeekAhead }
 import ./words
@@ -25,7 +26,7 @@ view TodayScreen(patio_id: Text) at "/patios/{patio_id}" in PatioLayout {
   </header>
   <div class="today">
     <EffortPanel patio={@patio} today={@today}/>
-    <div class="stack today-main">
+    <div class="stack today-main" tabindex="-1">
       if @today.plan.round.is_empty() { <NothingToWater patio={@patio} today={@today}/> }
       <ol class="pot-rows round" aria-label="To water, driest first" tabindex="-1">
         for pot in @today.plan.round {
@@ -37,24 +38,23 @@ view TodayScreen(patio_id: Text) at "/patios/{patio_id}" in PatioLayout {
       <DoneToday patio={@patio} ticks={@today.done}/>
     </div>
     <ForHelper patio={@patio} today={@today}/>
-    if @today.has_pots { <WeekAhead week={@ahead.week}/> }
   </div>
+  if @today.has_pots { <WeekAhead week={@ahead.week}/> }
 }
 
 view RainButton(patio: Overview, has_rained: Bool) {
   <button
-    class="rain-button"
     aria-pressed={has_rained}
     on.click={await Server.calendar.set_rain(patio.id, patio.today, not has_rained)}
   >
-    <Icon name={icons.cloud_rain}/>
+    <Icon name={if has_rained { icons.square_check } else { icons.square }}/>
     "It rained today"
-    if has_rained { <Icon name={icons.check}/> }
   </button>
 }
 
 view NothingToWater(patio: Overview, today: Today) {
   <div class="card all-done" role="status">
+    <Drawing plant={:flowers}/>
     if not today.has_pots {
       <h2>"There are no pots here yet"</h2>
       if patio.is_gardener {
