@@ -45,6 +45,19 @@ test "a pot that's moved into the open gets only the rain that falls afterward" 
   })
 }
 
+test "a pot that's added as dry isn't watered by rain that was entered before" {
+  play(() => {
+    (maya, patio) = gardener()
+    maya.send(Server.calendar.set_rain(patio, day(-2), true))
+    (dry, old_hand) =
+      (add_pot(maya, patio, pot("Basil")), add_pot(maya, patio, pot("Mint"), watered: -9))
+    expect days_left(maya, patio, dry) == 0 and days_left(maya, patio, old_hand) == 1
+
+    maya.send(Server.calendar.set_rain(patio, day(-1), true))
+    expect days_left(maya, patio, dry) == 2
+  })
+}
+
 test "rain can't be entered ahead, or for long ago, or twice" {
   play(() => {
     (maya, patio) = gardener()

@@ -65,17 +65,19 @@ pub data Pot {
   added_on: Date,
   watered_before_adding: Date?,
 
-  // For a pot that has been moved into the open, the last day that it was under shelter.
-  last_sheltered_on: Date? = none,
+  // The pot is known to have missed the rain up to this day, since it was under shelter until then,
+  // or was dry after it.
+  rain_counts_after: Date? = none,
 }
 
+// Rain on the day of a move into the open may have come before it, so that day doesn't count.
 pub fn Pot.changed_to(self, details: PotDetails, today: Date) -> Pot {
   claim result.details == details
-  claim result.last_sheltered_on
-    == if @details.is_sheltered { some(today) } else { @last_sheltered_on }
+  claim result.rain_counts_after
+    == if @details.is_sheltered { some(today) } else { @rain_counts_after }
 
   var changed = Pot { ..self, details }
-  if @details.is_sheltered { changed.last_sheltered_on = today }
+  if @details.is_sheltered { changed.rain_counts_after = today }
   changed
 }
 

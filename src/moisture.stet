@@ -24,7 +24,7 @@ pub fn state_of(
   today: Date,
 ) -> PotState {
   last_watered = later_of(pot.watered_before_adding, last_ticked)
-  last_rain = rainy_days.filter(day => day <= today and was_in_the_open(pot, day)).max()
+  last_rain = rainy_days.filter(day => day <= today and was_rained_on(pot, day)).max()
   last_soaking =
     later_of(last_watered, last_rain).map(day => Soaking { day, was_rain: last_watered != day })
   days_left = match last_soaking {
@@ -35,10 +35,9 @@ pub fn state_of(
   PotState { id, details: pot.details, days_left, last_soaking }
 }
 
-// Rain on the day of a move may have come before it, so that day doesn't count.
-fn was_in_the_open(pot: Pot, day: Date) -> Bool {
+fn was_rained_on(pot: Pot, day: Date) -> Bool {
   if pot.details.is_sheltered { return false }
-  if pot.last_sheltered_on is some(moved) { day > moved } else { true }
+  if pot.rain_counts_after is some(missed) { day > missed } else { true }
 }
 
 fn later_of(first: Date?, second: Date?) -> Date? {

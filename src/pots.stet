@@ -47,7 +47,8 @@ export mutation add(
   last_watered: Date?,
 ) -> Text {
   gardener = access.gardener(db, user, patio_id)
-  today = gardener.today(db, tx.now)
+  patio = gardener.patio(db)
+  today = patio.today(tx.now)
   if db.pots.count_under(patio_id) >= max_pots {
     fail calls.invalid("A patio can have up to {max_pots} pots. Remove one to make room.")
   }
@@ -58,7 +59,10 @@ export mutation add(
 
   id = tx.new_id()
   check_name_is_free(db, gardener, id, details.name)
-  pot = Pot { details, added_on: today, watered_before_adding: last_watered }
+
+  // If she says that it needs water now, the rain that she has already entered didn't reach it.
+  rain_counts_after = if last_watered is none { patio.rainy_days.max() } else { none }
+  pot = Pot { details, added_on: today, watered_before_adding: last_watered, rain_counts_after }
   db.pots.put((patio_id, id), Private(patio_id, pot))
   id
 }
