@@ -16,9 +16,9 @@ import ./access
 import ./routes
 import ./state { database }
 
-// Only a Viewer can look inside a patio's private rows, apart from the test of an invitation's
-// code.
-claim never uses private_rows.read_as except [access.viewer, access.is_invited]
+// A patio's private rows can be read only through a Viewer, by the test of an invitation's code,
+// and by the rules.
+claim never uses private_rows.read_as except [access.viewer, access.is_invited, state.State.rules]
 
 fn main() {
   system.private_file_modes()  // so that this machine's other users can't read what it saves

@@ -4,7 +4,9 @@ import ./account { join_by_form, joined, sign_in_by_form }
 import ./helpers { helper_of }
 import ./main { play }
 import ./plans { id_of, legend_on, planted_patio, round_of, round_on }
+import ./pots { day }
 import ./watering
+import ./calendar
 
 with scenarios
 
@@ -126,6 +128,7 @@ test "moving to an earlier time zone keeps today's limit and what she has spent"
     (maya, patio) = planted_patio()
     maya.send(Server.patios.set_todays_limit(patio, 3))
     maya.send(Server.watering.record(patio, id_of(maya, patio, "Tomato")))
+    maya.send(Server.calendar.set_rain(patio, day(0), true))
     tab = open_blank_tab()
     tab.set_time_zone("Pacific/Honolulu")
     tab.visit("/patios/{patio}/settings")

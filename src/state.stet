@@ -2,6 +2,7 @@
 // and each change is synced to a log on disk before the reply is sent.
 import time { Date }
 import server/members
+import server/private_rows
 import server/private_rows { Private }
 import server/saved_state
 import server/store
@@ -89,6 +90,24 @@ pub State is saved_state.Stored {
     kept_ticks =
       tx.keeps_rule("people tick only in their own name, where they help", only_own_ticks)
     proved require kept_ticks
+
+    no_ticks_ahead = waterings.all_changes(before.waterings, ((patio_id, day, _, _), _, tick) => {
+      if tick is none { return true }
+      stored = patios.get(patio_id) else return false
+      stored.read(private_rows.read_as(patio_id)) is some(patio) and day <= patio.today(tx.now)
+    })
+
+    tx.guard_rule("nothing is watered on a day that hasn't come", no_ticks_ahead)
+
+    // A move to an earlier time zone can put rain that's already saved a day ahead.
+    no_rain_ahead = patios.all_changes(before.patios, (id, was, stored) => {
+      patio = stored?.read(private_rows.read_as(id)) else return stored is none
+      known = was?.read(private_rows.read_as(id))?.rainy_days else []
+      today = patio.today(tx.now)
+      patio.rainy_days.all(day => day <= today or known.has(day))
+    })
+
+    tx.guard_rule("no rain is entered for a day that hasn't come", no_rain_ahead)
 
     // Anyone but the gardener can only use an invitation up, by joining.
     only_gardener_invites = invitations.all_changes(before.invitations, (patio_id, _, now_open) => {

@@ -14,9 +14,9 @@ fn put_fern(edit db: State, is_out_of_reach: Bool) {
   db.pots.put(("maya", "fern"), Private("maya", fern))
 }
 
-fn tick_as(edit db: State, recorder_id: Str) {
+fn tick_as(edit db: State, recorder_id: Str, on_day: Int = 0) {
   watering = Watering { pot_name: "Fern", effort: 2, by_someone_else: false }
-  db.waterings.put(("maya", day(0), "fern", recorder_id), Private("maya", watering))
+  db.waterings.put(("maya", day(on_day), "fern", recorder_id), Private("maya", watering))
 }
 
 fn invite_to(edit db: State, patio_id: Str) {
@@ -41,7 +41,7 @@ fn sample_state() -> State {
 
 fn is_allowed(user_id: Str, make_edit: fn(edit State)) -> Bool {
   before = sample_state()
-  var after = copy before, tx = saved_state.fake_tx(user_id, Moment.epoch())
+  var after = copy before, tx = saved_state.fake_tx(user_id, day(0).start_of_day())
   make_edit(edit after)
   saved_state.run_rules(before, after, edit tx)
   tx.broken_rule is none
@@ -73,6 +73,14 @@ test "people tick only in their own name, where they help" {
   bos_tick = ("maya", day(0), "fern", "bo")
   expect is_allowed(each("maya", "bo"), db => db.waterings.remove(bos_tick))
   expect not is_allowed("sam", db => db.waterings.remove(bos_tick))
+}
+
+test "nothing is watered or rained on for a day that hasn't come" {
+  for offset in [0, 1] {
+    rained = Private("maya", Patio { zone: "UTC", usual_limit: 8, rainy_days: [day(offset)] })
+    expect is_allowed("maya", db => db.patios.put("maya", rained)) == (offset == 0)
+    expect is_allowed("sam", db => tick_as(edit db, "sam", offset)) == (offset == 0)
+  }
 }
 
 test "only the gardener invites a helper" {
