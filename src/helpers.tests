@@ -27,16 +27,18 @@ pub fn helper_id(maya: TestClient, patio: Str, name: Str) -> Text {
 test "a newcomer follows the gardener's link, joins, and becomes her helper" with test_tabs {
   play(() => {
     (maya, patio) = gardener()
-    hers = maya.open_tab("/patios/{patio}/settings")
+    hers = maya.open_tab("/")
+    hers.click("Add a helper")
     expect hers.is_visible("Nobody helps here yet.")
     hers.click("Invite a helper")
     link = hers.value("Send this link to your helper")
     path = "/join/{link.cut_text("/join/").1 else ""}"
 
     his = open_tab(path, browser: "phone")
+    expect his.has_text(css(".alert"), "You've been invited to help.")
     join_by_form(his, "Sam")
     his.click("Help Maya")
-    expect his.is_visible("Maya's patio")
+    expect his.is_visible("Maya's patio") and his.is_visible("Helper's list")
     expect becomes_true(5s, () => hers.texts(css(".helpers li div")) == ["Sam"])
 
     expect joined("Mal").open_tab(path).is_visible("This link no longer works")

@@ -10,7 +10,13 @@ import ./garden { Limit, Patio }
 import ./state { State }
 
 // What every screen of a patio needs to know.
-pub data Overview { key id: Text, gardener: Text, is_gardener: Bool, today: Date }
+pub data Overview {
+  key id: Text,
+  gardener: Text,
+  is_gardener: Bool,
+  has_helpers: Bool,
+  today: Date,
+}
 
 export query overview(user: User, db: State, now: Now, patio_id: Text) -> Overview {
   overview_of(db, access.viewer(db, user, patio_id), now)
@@ -25,6 +31,7 @@ fn overview_of(db: State, viewer: access.Viewer, now: Moment) -> Overview {
     id: viewer.patio_id,
     gardener: account.name_of(db, viewer.patio_id),
     is_gardener: viewer.is_gardener,
+    has_helpers: not viewer.helper_ids(db).is_empty(),
     today: viewer.today(db, now),
   }
 }

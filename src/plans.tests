@@ -65,7 +65,7 @@ test "a helper's tick shows on her screen, and costs her nothing" with test_tabs
   play(() => {
     (maya, patio) = planted_patio()
     (tab, sam) = (maya.open_tab("/"), helper_of(maya, patio))
-    sam.send(Server.watering.record(patio, id_of(sam, patio, "Tomato")))
+    sam.open_tab("/patios/{patio}").click("Mark watered: Tomato")
     expect becomes_true(5s, () => round_on(tab) == ["Lemon", "Mint"])
     expect legend_on(tab) == ["0 done", "6 to go", "0 spare"]
   })
@@ -190,6 +190,7 @@ test "with no visit entered, the helper waters for a week, and she's asked for o
     tab = maya.open_tab("/")
     expect tab.texts(css(".next-visit")) == ["No visit is entered. Enter one"]
     expect tab.texts(css(".for-helper li a")) == ["Basket", "Lemon", "Ivy", "Rose"]
+    expect tab.is_visible("Dries in 2 days · Before any visit")
 
     maya.send(Server.calendar.set_visit(patio, day(1), true))
     expect becomes_true(5s, () => tab.is_visible("The next visit is tomorrow."))

@@ -21,7 +21,7 @@ view Join(patio_id: Text) at "/join/{patio_id}" in UserLayout {
         class="primary"
         on.click={
           await Server.helpers.accept(patio_id, @code)
-          router.push("/")
+          router.push("/patios/{patio_id}/helper")
         }
       >
         "Help {gardener}"

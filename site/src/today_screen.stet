@@ -5,11 +5,11 @@ import ../../src/calendar
 import ../../src/patios { Overview }
 import ../../src/plans { Today }
 import ./effort_panel { EffortPanel }
+import ./for_helper_panel { ForHelper }
 import ./layout { PatioLayout }
 import ./pot_drawing { Drawing }
-import ./pot_parts { DoneToday, PotLine, PotRow, TickButton }
+import ./pot_parts { DoneToday, PotRow, TickButton }
 import ./week_ahead { WeekAhead }
-import ./words
 
 view TodayScreen(patio_id: Text) at "/patios/{patio_id}" in PatioLayout {
   live patio = await Server.patios.overview(patio_id)
@@ -31,7 +31,7 @@ view TodayScreen(patio_id: Text) at "/patios/{patio_id}" in PatioLayout {
       <ol class="pot-rows round" aria-label="To water, driest first" tabindex="-1">
         for pot in @today.plan.round {
           <PotRow patio_id={patio_id} pot={pot}>
-            if @patio.is_gardener { <TickButton patio_id={patio_id} pot={pot}/> }
+            <TickButton patio_id={patio_id} pot={pot}/>
           </PotRow>
         }
       </ol>
@@ -75,36 +75,4 @@ view NothingToWater(patio: Overview, today: Today) {
       <p>"The dry pots are out of reach, or take more than today's limit."</p>
     }
   </div>
-}
-
-view ForHelper(patio: Overview, today: Today) {
-  live list = today.plan.for_helper
-
-  <section class="card stack for-helper">
-    <h2><Icon name={icons.hand_helping}/>"For the helper"</h2>
-    <p class="next-visit">
-      if today.plan.is_visit_day {
-        "There's a visit today."
-      } else if today.next_visit is some(visit) {
-        "The next visit is {words.on_day(visit, patio.today)}."
-      } else {
-        "No visit is entered. "
-        if patio.is_gardener { <a href="/patios/{patio.id}/calendar">"Enter one"</a> }
-      }
-    </p>
-    if @list.dry.is_empty() { <p class="muted">"No pot is kept waiting."</p> }
-    <ul class="list">
-      for pot in @list.dry {
-        reason = if pot.details.is_out_of_reach { "Out of reach" } else { "Over today's limit" }
-        <PotLine patio_id={patio.id} pot={pot} remark="{words.moisture(pot.days_left)} · {reason}"/>
-      }
-      for pot in @list.early {
-        <PotLine
-          patio_id={patio.id}
-          pot={pot}
-          remark="{words.moisture(pot.days_left)} · Water early"
-        />
-      }
-    </ul>
-  </section>
 }
