@@ -66,7 +66,7 @@ pub State is saved_state.Stored {
   // This runs after every change, and nothing is saved if a rule is broken. `stet prove` shows that
   // no mutation can break one that has a `proved require`.
   fn rules(before: State, after: State, edit tx: saved_state.Tx) {
-    State { names, patios, pots, waterings, invitations, helpers } = after
+    State { names, patios, pots, waterings, invitations: _, helpers } = after
 
     only_own_name = names.all_changes(before.names, (id, _, _) => id == tx.user_id)
     tx.guard_rule("nobody sets someone else's name", only_own_name)
@@ -79,14 +79,10 @@ pub State is saved_state.Stored {
     kept_pots = tx.keeps_rule("only the gardener says what she can reach", only_own_pots)
     proved require kept_pots
 
-    only_own_ticks = waterings.all_changes(
-      before.waterings,
-      ((patio_id, _, _, recorder_id), _, tick) => {
-        is_gardeners_undo = tick is none and tx.user_id == patio_id
-        is_gardeners_undo
-          or (recorder_id == tx.user_id and before.looks_after(tx.user_id, patio_id))
-      },
-    )
+    only_own_ticks = waterings.all_changes(before.waterings, (key, _, tick) => {
+      may_change_tick(before, tx.user_id, key, is_undo: tick is none)
+    })
+
     kept_ticks =
       tx.keeps_rule("people tick only in their own name, where they help", only_own_ticks)
     proved require kept_ticks
@@ -109,19 +105,11 @@ pub State is saved_state.Stored {
 
     tx.guard_rule("no rain is entered for a day that hasn't come", no_rain_ahead)
 
-    // Anyone but the gardener can only use an invitation up, by joining.
-    only_gardener_invites = invitations.all_changes(before.invitations, (patio_id, _, now_open) => {
-      patio_id == tx.user_id or (now_open is none and helpers.has((patio_id, tx.user_id)))
-    })
-
-    kept_invitations = tx.keeps_rule("only the gardener invites a helper", only_gardener_invites)
+    only_she_invites = only_gardener_invites(before, after, tx.user_id)
+    kept_invitations = tx.keeps_rule("only the gardener invites a helper", only_she_invites)
     proved require kept_invitations
 
-    only_invited = helpers.all_changes(before.helpers, ((patio_id, helper_id), _, helper) => {
-      uses_invitation = before.invitations.has(patio_id) and not invitations.has(patio_id)
-      helper is none or (helper_id == tx.user_id and uses_invitation)
-    })
-
+    only_invited = only_invited_join(before, after, tx.user_id)
     kept_joining = tx.keeps_rule("a helper joins by using up an invitation", only_invited)
     proved require kept_joining
 
@@ -132,4 +120,24 @@ pub State is saved_state.Stored {
     kept_parting = tx.keeps_rule("only the gardener removes another helper", only_they_part)
     proved require kept_parting
   }
+}
+
+fn may_change_tick(before: State, user_id: Str, key: WateringKey, is_undo: Bool) -> Bool {
+  (patio_id, _, _, recorder_id) = key
+  (is_undo and user_id == patio_id)
+    or (user_id == recorder_id and before.looks_after(user_id, patio_id))
+}
+
+// Anyone but the gardener can only use an invitation up, by joining.
+fn only_gardener_invites(before: State, after: State, user_id: Str) -> Bool {
+  after.invitations.all_changes(before.invitations, (patio_id, _, invitation) => {
+    patio_id == user_id or (invitation is none and after.helpers.has((patio_id, user_id)))
+  })
+}
+
+fn only_invited_join(before: State, after: State, user_id: Str) -> Bool {
+  after.helpers.all_changes(before.helpers, ((patio_id, helper_id), _, helper) => {
+    uses_invitation = before.invitations.has(patio_id) and not after.invitations.has(patio_id)
+    helper is none or (helper_id == user_id and uses_invitation)
+  })
 }
