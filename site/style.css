@@ -16,7 +16,7 @@ h1 { font-size: 2rem }
 h2 { font: 600 1.3rem / 1.25 var(--font-heading) }
 h2:has(> svg) { display: flex; align-items: center; gap: 0.5rem }
 h2 > svg { color: var(--primary-text) }
-.flow { overflow-wrap: break-word }
+h1, hgroup, .about, .note, .list li > div, .pot-card h2 { overflow-wrap: anywhere }
 .list:empty, .pot-rows:empty { display: none }
 .field { display: grid; gap: 0.25rem; align-content: start }
 
@@ -69,7 +69,6 @@ button[aria-pressed=true]:not(.plain, .ghost, .primary) {
   font: 600 1.25rem / 1.25 var(--font-heading);
   color: inherit;
   text-decoration: none;
-  overflow-wrap: anywhere;
 }
 
 .pot-row .name:hover { text-decoration: underline }

@@ -1,10 +1,14 @@
 import server/access_test { Customer }
-import server/scenarios
+import server/request_search
+import server/scenarios { anonymous }
+import server/two_worlds
 import ./account { joined }
 import ./helpers { helper_id, helper_of }
 import ./main { play }
 import ./patios
-import ./pots { add_pot, pot }
+import ./pots { add_pot, day, pot }
+import ./watering
+import ./calendar
 
 // This fails if a user can see or change what's another's. It finds each export by itself.
 test "each route keeps users apart" with scenarios {
@@ -12,19 +16,53 @@ test "each route keeps users apart" with scenarios {
   access_test.run(play, set_up_users, [:shared("/_calls/account/join"), :shared("/_calls/reset/*")])
 }
 
+test "no request panics, or gets as far as breaking a rule" (seed: request_search.Seed)
+    with scenarios {
+  set_time_limit(5m)
+  request_search.run(play, seed, set_up_users)
+}
+
+// Each of these plays a scene twice, changing only a secret, and fails if any route then sends an
+// outsider something different.
+test "a stranger can't tell her limit, or when a helper is coming" with scenarios {
+  set_time_limit(5m)
+  two_worlds.run(play, worlds => {
+    ((maya, patio), mal) = (patios.gardener(), joined("Mal"))
+    _ = mal.send(Server.patios.set_up("UTC", 8))
+    _ = worlds.secretly(owner: maya, outsiders: [mal, anonymous()], () => {
+      maya.send(Server.patios.set_todays_limit(patio, 0))
+      maya.post_call(Server.calendar.set_visit(patio, day(2), true))
+    })
+  })
+}
+
+test "a helper can't tell that there's an invitation" with scenarios {
+  set_time_limit(5m)
+  two_worlds.run(play, worlds => {
+    (maya, patio) = patios.gardener()
+    sam = helper_of(maya, patio)
+    _ = worlds.secretly(
+      owner: maya,
+      outsiders: [sam],
+      () => maya.post_call(Server.helpers.invite(patio)),
+    )
+  })
+}
+
 // This is called for each of two gardeners, on one server.
 fn set_up_users(name: Str) -> Customer {
-  (gardener, signed_out) = (joined(name), joined("old-{name}"))
+  (owner, signed_out) = (joined(name), joined("old-{name}"))
   expect signed_out.post("/_calls/sign_out", "").status() == 204
-  patio = gardener.send(Server.patios.set_up("UTC", 8))
-  _ = add_pot(gardener, patio, pot("{name}'s basil"))
-  helper = helper_of(gardener, patio, "helper-{name}")
-  leaver = helper_of(gardener, patio, "left-{name}")
-  removing = Server.helpers.remove(patio, helper_id(gardener, patio, "left-{name}"))
+  patio = owner.send(Server.patios.set_up("UTC", 8))
+  owner.send(Server.watering.record(patio, add_pot(owner, patio, pot("{name}'s basil"))))
+  owner.send(Server.calendar.set_visit(patio, day(name.size), true))
+  helper = helper_of(owner, patio, "helper-{name}")
+  leaver = helper_of(owner, patio, "left-{name}")
+  removing = Server.helpers.remove(patio, helper_id(owner, patio, "left-{name}"))
   Customer {
-    people: [copy gardener, copy helper],
+    people: [copy owner, copy helper],
     refused: [(signed_out, "/_calls/account/my_name"), (helper, only_for_the_gardener)],
-    leavers: [(leaver, gardener.new_call(removing))],
+    leavers: [(leaver, owner.new_call(removing))],
   }
 }
 

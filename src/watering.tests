@@ -155,3 +155,13 @@ test "the diary lists the newest watering first, and can be searched and correct
     expect ticks(maya, patio).map(tick => tick.pot_name) == ["Basil", "Basil"]
   })
 }
+
+test "a tick is counted once, even if the server crashes or its disk fails" {
+  play(() => {
+    (maya, patio) = gardener()
+    ticking = Server.watering.record(patio, add_pot(maya, patio, pot("Basil", effort: 3)))
+    _ = simulate(() => maya.post_call(ticking))
+    maya.send(ticking)
+    expect ticks(maya, patio).map(tick => tick.her_effort) == [3]
+  })
+}
