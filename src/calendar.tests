@@ -1,5 +1,6 @@
 import test_tabs { css }
 import server/scenarios { wait }
+import ./account { signed_in }
 import ./helpers { helper_of }
 import ./main { play }
 import ./patios { gardener }
@@ -70,6 +71,23 @@ test "rain can't be entered ahead, or for long ago, or twice" {
     }
 
     expect maya.send(Server.calendar.marks(patio)).rainy_days == [day(-13), day(0)]
+  })
+}
+
+test "the latest rain still counts after a very wet season" {
+  set_time_limit(2m)
+  play(() => {
+    (maya, patio) = gardener()
+    basil = add_pot(maya, patio, pot("Basil", moist_days: 3))
+    for week in 0..9 {
+      wait(168h)
+      again = signed_in("Maya")  // since a session doesn't last that long
+      for offset in 1..=7 {
+        again.send(Server.calendar.set_rain(patio, day(week * 7 + offset), true))
+      }
+
+      expect days_left(again, patio, basil) == 3
+    }
   })
 }
 

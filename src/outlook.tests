@@ -32,3 +32,8 @@ test "after a visit, no pot that she can't reach dries before the next, if any w
     }
   }
 }
+
+test "a rest day doesn't send the helper to water her moist pots early" {
+  patio = Patio { zone: "UTC", usual_limit: 3, day_limit: DayLimit { day: day(0), limit: 0 } }
+  expect plan_for(patio, [with_days_left(1, pot("Sage"))], day(0), 0).for_helper.early.is_empty()
+}

@@ -76,6 +76,7 @@ test "today's rain leaves only the sheltered pot on the round" with test_tabs {
     tab = planted_patio().0.open_tab("/")
     tab.click("It rained today")
     expect round_on(tab) == ["Mint"] and tab.is_visible("No pot is kept waiting.")
+    expect tab.attribute("It rained today", "aria-pressed") == "true"
     tab.click("It rained today")
     expect round_on(tab) == ["Tomato", "Mint"]
   })
@@ -172,7 +173,7 @@ test "a helper waters what's dry and what won't last until their next visit" wit
     }
 
     tab = helper_of(maya, patio).open_tab("/")
-    expect tab.is_visible("Today's visit")
+    expect tab.is_visible("Today's visit") and tab.is_visible("Next visit: Fri, Mar 5")
     expect tab.texts(css(".dry .name")) == ["Basket", "Lemon"]
     expect tab.texts(css(".early .name")) == ["Ivy"]
     expect tab.is_visible("Still moist, but they'd dry out before the visit on Friday, Mar 5.")
@@ -227,6 +228,7 @@ test "the week ahead shows each day's effort, and the pots that will be left dry
     expect tab.texts(css(".week .remark")).filter(it => not it.is_empty())
       == ["2 left dry", "1 left dry", "1 left dry", "Visit", "2 left dry"]
     expect tab.attribute(css(".week li:nth-child(2) .bar"), "style")?.contains("66%") == true
+    expect tab.attribute(css(".week li:nth-child(2) .track"), "style")?.contains("100%") == true
   })
 }
 

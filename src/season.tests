@@ -1,5 +1,6 @@
 // Plays generated weeks against the real server, and compares each day's lists with a plain model
 // that ages every pot a day at a time. This covers what feeds the proved rules.
+import random
 import server/scenarios { TestClient, wait }
 import ./calendar
 import ./garden { Effort, PotDetails }
@@ -98,17 +99,41 @@ fn Model.lists(self) -> (List<Text>, List<Text>) {
   (hers, his)
 }
 
-test "the round and the helper's list match a plain model, day after day" (steps: List<Step>) {
-  set_time_limit(5m)
+fn check_against_model(steps: [Step]) {
   play(() => {
     (maya, patio) = gardener(usual_limit: usual_limit)
     sam = helper_of(maya, patio)
     var model = planted(maya, patio)
-    for step in steps[..min(steps.size, 25)] {
+    for step in steps {
       model.take_step(step, maya, sam, patio)
       plan = maya.send(Server.plans.today(patio)).plan
       expect (plan.round.map(it => copy it.id), plan.for_helper.dry.map(it => copy it.id))
         == model.lists()
     }
   })
+}
+
+test "the round and the helper's list match a plain model" (steps: List<Step>) {
+  set_time_limit(5m)
+  check_against_model(steps[..min(steps.size, 25)])
+}
+
+// Generated lists are mostly too short for a pot to be watered, dry out and be watered again.
+test "they go on matching it for weeks" {
+  set_time_limit(5m)
+  var dice = random.new(each(1, 2, 3)), steps = List<Step>()
+  for _ in 0..70 {
+    at = Position(dice.below(5))
+    steps.push(match dice.below(12) {
+      0..=3 => :she_waters(at)
+      4 => :helper_waters(at)
+      5 => :rain
+      6 => :choose_limit(dice.below(11))
+      7 => :change_reach(at)
+      8 => :change_effort(at, 1 + dice.below(5))
+      else => :next_day
+    })
+  }
+
+  check_against_model(steps)
 }
