@@ -1,0 +1,65 @@
+#!/usr/bin/env python3
+"""Starts the built server with no data, fills a patio with 200 pots, and reads its plan."""
+import datetime, http.client, json, os, pathlib, re, subprocess, tempfile, time, uuid
+
+
+class Client:
+    def __init__(self, port):
+        self.port, self.cookie = port, ""
+
+    def call(self, export, **arguments):
+        connection = http.client.HTTPConnection("127.0.0.1", self.port, timeout=20)
+        connection.request("POST", f"/_calls/{export}", json.dumps(arguments), {
+            "content-type": "application/json",
+            "origin": f"http://127.0.0.1:{self.port}",
+            "cookie": self.cookie,
+            "idempotency-key": str(uuid.uuid4()),
+        })
+        reply = connection.getresponse()
+        body = reply.read()
+        assert reply.status < 300, (export, reply.status, body)
+        self.cookie = reply.getheader("set-cookie", self.cookie).split(";")[0]
+        return json.loads(body) if body else None
+
+
+def wait_for(log, pattern):
+    for _ in range(300):
+        if found := re.search(pattern, log.read_text()):
+            return found[1]
+        time.sleep(0.1)
+    raise TimeoutError(f"the server never logged {pattern}:\n{log.read_text()}")
+
+
+def check_largest_patio(maya):
+    patio = maya.call("patios/set_up", zone="UTC", usual_limit=99)
+    for number in range(200):
+        details = {"name": f"Pot {number}", "effort": 1, "is_out_of_reach": number % 4 == 0}
+        maya.call("pots/add", patio_id=patio, details=details, last_watered=None)
+
+    today = datetime.date.fromisoformat(maya.call("patios/overview", patio_id=patio)["today"])
+    visit = str(today + datetime.timedelta(days=41))
+    maya.call("calendar/set_visit", patio_id=patio, day=visit, is_coming=True)
+
+    started = time.monotonic()
+    plan = maya.call("plans/today", patio_id=patio)["plan"]
+    ahead = maya.call("plans/ahead", patio_id=patio)
+    print(f"The plan and a six-week forecast took {time.monotonic() - started:.3f} s.")
+    assert (len(plan["round"]), len(plan["for_helper"]["dry"])) == (99, 101)
+    assert ahead["next_visit"]["day"] == visit
+
+
+with tempfile.TemporaryDirectory() as folder:
+    port, log = int(os.environ["PORT"]), pathlib.Path(folder, "log")
+    settings = {**os.environ, "SMTP": "log", "DATA": f"{folder}/data"}
+    with log.open("w") as output:
+        server = subprocess.Popen([os.environ["PROGRAM"]], env=settings, stdout=output, stderr=output)
+    try:
+        wait_for(log, r"(ready) \d+")
+        maya = Client(port)
+        account = {"name": "Maya", "email": "maya@example.com", "password": "a-long-password"}
+        maya.call("account/join", code=None, **account)
+        maya.call("account/join", code=wait_for(log, r"mail: +(\w+-\w+-\w+)"), **account)
+        check_largest_patio(maya)
+    finally:
+        server.terminate()
+        server.wait()
