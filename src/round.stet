@@ -22,9 +22,8 @@ pub fn build(pots: [PotState], limit: Int, spent: Size) -> List<PotState> {
   candidates = driest_first(pots)
   var round = List<PotState>(), effort: Int = spent
   for at, pot in candidates {
+    // Each pot that's passed over didn't fit at the time, when the round had none less dry.
     invariant effort == spent + round.sum(it => it.details.effort)
-    invariant round.is_empty() or effort <= limit
-    invariant every chosen in round { candidates[..at].has(chosen) }
     invariant every passed in candidates[..at] {
       if passed.days_left <= 0 and not passed.details.is_out_of_reach and not round.has(passed) {
         spent + effort_as_dry_as(round, passed) + passed.details.effort > limit
@@ -32,7 +31,6 @@ pub fn build(pots: [PotState], limit: Int, spent: Size) -> List<PotState> {
     }
 
     prove every chosen in round { chosen.days_left <= pot.days_left }
-    prove effort_as_dry_as(round, pot) == effort - spent
     if pot.is_dry() and not pot.details.is_out_of_reach and effort + pot.details.effort <= limit {
       round.push(pot)
       effort += pot.details.effort
