@@ -53,10 +53,7 @@ export mutation add(
     fail calls.invalid("A patio can have up to {max_pots} pots. Remove one to make room.")
   }
 
-  if last_watered is some(day) and day > today {
-    fail calls.invalid("That day hasn't come yet.", field: "last_watered")
-  }
-
+  if last_watered is some(day) { check_last_watered(day, today) }
   id = tx.new_id()
   check_name_is_free(db, gardener, id, details.name)
 
@@ -90,6 +87,20 @@ export mutation remove(user: User, edit db: State, patio_id: Text, seen: Seen<Po
   saved = access.gardener(db, user, patio_id).pot(db, id)
   seen.check_unchanged(PotToEdit { id, details: saved.details })
   db.pots.remove((patio_id, id))
+}
+
+// A mistyped year would put the pot at the head of every round.
+fn check_last_watered(day: Date, today: Date) {
+  if day > today {
+    fail calls.invalid("That day hasn't come yet.", field: "last_watered")
+  }
+
+  if time.days_between(day, today) > 365 {
+    fail calls.invalid(
+      "That's over a year ago. Check it, or leave it blank.",
+      field: "last_watered",
+    )
+  }
 }
 
 // A helper goes by a pot's name, so two with the same one could get the wrong pot watered.

@@ -78,6 +78,8 @@ test "a mistake in a new pot is explained, and what was typed stays" with test_t
     expect tab.value("Days it stays moist") == "2"
     expect maya.send(Server.pots.add(patio, pot("Mint"), day(1))) fails e
       and e.message == "That day hasn't come yet."
+    expect maya.send(Server.pots.add(patio, pot("Mint"), day(-366))) fails e
+      and e.message.contains("over a year ago")
   })
 }
 
