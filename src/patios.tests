@@ -32,6 +32,17 @@ test "a newcomer sets up a patio, and lands on it from then on" with test_tabs {
   })
 }
 
+test "a welcome screen that's left open moves on once she has set up elsewhere" with test_tabs {
+  play(() => {
+    maya = joined("Maya")
+    tab = maya.open_tab("/")
+    tab.hide()
+    _ = maya.send(Server.patios.set_up("UTC", 8))
+    tab.show()
+    expect tab.is_visible("Today's round")
+  })
+}
+
 test "setting up a second time doesn't replace the patio" {
   play(() => {
     (maya, _) = gardener()

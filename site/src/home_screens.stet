@@ -11,6 +11,8 @@ view Home() at "/" in UserLayout {
   live patios = await Server.patios.mine()
 
   task open_only_patio {
+    restart on @patios
+
     if @patios is [patio] { router.replace(start_of(patio)) }
   }
 
