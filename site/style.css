@@ -17,6 +17,8 @@ h2 { font: 600 1.3rem / 1.25 var(--font-heading) }
 h2:has(> svg) { display: flex; align-items: center; gap: 0.5rem }
 h2 > svg { color: var(--primary-text) }
 h1, hgroup, .about, .note, .list li > div, .pot-card h2 { overflow-wrap: anywhere }
+.brand { min-width: 0; max-width: 16rem }
+.brand span { overflow: hidden; text-overflow: ellipsis; white-space: nowrap }
 .list:empty, .pot-rows:empty { display: none }
 .field { display: grid; gap: 0.25rem; align-content: start }
 
@@ -116,8 +118,10 @@ button[aria-pressed=true]:not(.plain, .ghost, .primary) {
 }
 
 .diary { --row-background: var(--card) }
+.all-done > * { margin: 0 }
 .done-today { margin-top: 0.8rem }
-.patio-link { --drawing-size: 3.5rem; color: inherit; text-decoration: none }
+.patio-link div { display: grid; flex: 1; justify-items: start; gap: 0.3rem; overflow-wrap: anywhere }
+.patio-link { flex-wrap: nowrap; color: inherit; text-decoration: none }
 .patio-link strong { font: 600 1.25rem var(--font-heading) }
 
 @media (max-width: 40rem) {

@@ -38,10 +38,12 @@ view PatioList(patios: List<Overview>) {
   for patio in patios {
     <a class="card row patio-link" href={start_of(patio)}>
       <Drawing plant={if patio.is_gardener { :flowers } else { :herb }}/>
-      <strong>"{patio.gardener}'s patio"</strong>
-      <span class="badge">
-        if patio.is_gardener { "You garden here" } else { "You help here" }
-      </span>
+      <div>
+        <strong>"{patio.gardener}'s patio"</strong>
+        <span class="badge">
+          if patio.is_gardener { "You garden here" } else { "You help here" }
+        </span>
+      </div>
       <Icon name={icons.chevron_right} class="end"/>
     </a>
   }

@@ -2,6 +2,7 @@
 import router
 import ../../src/helpers
 import ./layout { UserLayout }
+import ./pot_drawing { Drawing }
 
 view Join(patio_id: Text) at "/join/{patio_id}" in UserLayout {
   live code = router.fragment()
@@ -13,6 +14,7 @@ view Join(patio_id: Text) at "/join/{patio_id}" in UserLayout {
 
   match status {
     :open(gardener) => {
+      <Drawing plant={:trailing}/>
       <h1>"{gardener} would like your help"</h1>
       <p>
         "You'll see which pots need you on each visit, and tick them off as you water. {gardener} stays in charge of the rest."

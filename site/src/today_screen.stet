@@ -25,7 +25,7 @@ view TodayScreen(patio_id: Text) at "/patios/{patio_id}" in PatioLayout {
     }
   </header>
   <div class="today">
-    <EffortPanel patio={@patio} today={@today}/>
+    if @today.has_pots { <EffortPanel patio={@patio} today={@today}/> }
     <div class="stack today-main" tabindex="-1">
       if @today.plan.round.is_empty() { <NothingToWater patio={@patio} today={@today}/> }
       <ol class="pot-rows round" aria-label="To water, driest first" tabindex="-1">
@@ -63,7 +63,7 @@ view NothingToWater(patio: Overview, today: Today) {
       }
     } else if today.plan.spent > 0 {
       <h2>"That's the round done"</h2>
-      <p>"Time to sit back and enjoy it."</p>
+      <p>"Time to enjoy the patio."</p>
     } else if today.plan.limit == 0 {
       <h2>"It's a rest day"</h2>
       <p>"The round starts again tomorrow."</p>
