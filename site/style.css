@@ -25,14 +25,13 @@ h1, hgroup, .about, .note, .list li > div, .pot-card h2 { overflow-wrap: anywher
 /* Every control is large enough for an unsteady hand, or a phone that's mounted on a chair. */
 button, .button, select, input:not([type=checkbox], [type=radio]) { min-height: 2.9rem }
 
-button:not(.plain, .ghost, .primary), .button:not(.ghost, .primary) {
+.flow > header :is(button, .button):not(.primary, [aria-pressed=true]) {
   border: 1px solid var(--border);
+  background: var(--card);
 }
 
-.flow > header :is(button, .button):not(.primary, [aria-pressed=true]) { background: var(--card) }
-
-button[aria-pressed=true]:not(.plain, .ghost, .primary) {
-  border-color: var(--primary);
+button[aria-pressed=true]:not(.plain) {
+  border: 1px solid var(--primary);
   box-shadow: inset 0 0 0 1px var(--primary);
   background: var(--selected);
 }
