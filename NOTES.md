@@ -38,7 +38,7 @@ The plan:
 - No two pots on a patio have the same name.
 - She has a usual limit, and can choose another for today alone. Changing the usual one leaves today's choice as it is.
 - If the next driest pot doesn't fit, lighter ones may still fill the round.
-- A pot that takes more effort than her usual limit is saved for the helper, as one that's out of reach is.
+- A pot that takes more effort than her usual limit is saved for the helper, as one that's out of reach is, unless she raises today's limit enough for it.
 - A tick keeps the effort that the pot had then, even if the pot is later changed or removed.
 - If two people tick the same pot on one day, both ticks are kept, so her effort still counts.
 - She can record that someone else watered a pot, which costs her no effort. That's the only way that she can tick one that's out of reach.

@@ -11,8 +11,8 @@ Create an account, set up a patio, and add a pot. To try it as the helper, make 
 
 `stet prove` shows these for every input, taking Stet's store and other libraries on trust.
 
-- **Her round never exceeds her limit,** counting the effort of the day's ticks, **and never includes a pot that's out of reach.** That's proved of the plan that the server sends for today. Finding the day's ticks, and which of them were her own work, is only tested.
-- The round has only dry pots, driest first. A dry pot within reach is left off only if it doesn't fit after those that are at least as dry.
+- **Her round never exceeds her limit,** counting the effort of the day's ticks, **and never includes a pot that's out of reach.** That's proved of the plan that the server sends for today. Finding the day's limit and its ticks, and which of them were her own work, is only tested.
+- The planner's round has only dry pots, driest first. A dry pot within reach is left off only if it doesn't fit after those that are at least as dry.
 - Each dry pot that the planner is given goes on her round or the helper's list, and never on both. A moist one is watered early just when it's out of reach or over her usual limit, isn't freshly watered, and won't last until the next visit. Finding that visit is only tested.
 - **Rain makes no difference to a sheltered pot,** and moving a pot into the open doesn't give it the rain that it missed. How many days a pot has left, and that rain does count in the open, are only tested.
 - **Only the gardener can change her limit, her pots, or her rainy days and visits,** whichever mutation is called.

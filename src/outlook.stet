@@ -21,6 +21,13 @@ pub fn plan_for(patio: Patio, pots: [PotState], day: Date, spent: Size) -> DayPl
   claim result.round.is_empty()
     or spent + result.round.sum(pot => pot.details.effort) <= result.limit
   claim every pot in result.round { not pot.details.is_out_of_reach }
+  claim result.round == round.build(pots, result.limit, spent)
+  claim result.for_helper == helper_list.build(
+    pots,
+    result.round,
+    patio.usual_limit,
+    helper_list.gap_after(patio.visits, day),
+  )
   claim every pot in pots {
     if pot.days_left <= 0 { result.round.has(pot) != result.for_helper.dry.has(pot) }
   }
