@@ -1,36 +1,142 @@
-// Plays generated weeks against the real server, and compares each day's lists with a plain model
-// that ages every pot a day at a time. This covers what feeds the proved rules.
+// Plays generated weeks against the real server, and compares all that it plans with a plain model.
+// The model is written from NOTES.md. It keeps every event, ages each pot a day at a time, and
+// calls none of the planner.
+import calls { Edit }
 import random
 import server/scenarios { TestClient, wait }
 import ./calendar
 import ./garden { Effort, PotDetails }
 import ./helpers { helper_of }
 import ./main { play }
+import ./moisture { PotState }
+import ./outlook { DayPlan }
 import ./patios { gardener }
 import ./plans
-import ./pots { add_pot, change_pot, day, out_of_reach, pot, sheltered }
+import ./pots { add_pot, change_pot, day, out_of_reach, pot, remove_pot, sheltered }
 import ./watering
 
 with scenarios
 
+// ## The model, in which a day is a number, counted from the first
+
+// Who a tick says did the watering. It's the gardener who records `someone_else`.
+type Waterer = gardener | helper | someone_else
+
+data ModelTick { day: Int, pot_id: Text, who: Waterer, effort: Int }
+
+// `missed_rain` has the days whose rain didn't reach the pot, and nor did any earlier rain.
+data ModelPot {
+  id: Text,
+  details: PotDetails,
+  added_on: Int = 0,
+  watered_before: Int? = none,
+  missed_rain: List<Int> = [],
+}
+
+data Model {
+  pots: List<ModelPot>,  // in the order that they were added
+  today: Int = 0,
+  usual_limit: Int = 5,
+  todays_limit: Int? = none,
+  ticks: List<ModelTick> = [],
+  rain: List<Int> = [],
+  visits: List<Int> = [],
+}
+
+// Each pot comes with the days that it has left.
+data Lists { round: List<(Text, Int)>, dry: List<(Text, Int)>, early: List<(Text, Int)> }
+
+const most_days_ago = 4
+
+fn Model.was_soaked(self, it: ModelPot, on: Int) -> Bool {
+  was_in_the_open = not it.details.is_sheltered and it.missed_rain.all(missed => missed < on)
+  it.watered_before == on
+    or @ticks.any(tick => tick.pot_id == it.id and tick.day == on)
+    or (was_in_the_open and @rain.has(on))
+}
+
+fn Model.days_left(self, it: ModelPot) -> Int {
+  var left = it.added_on + most_days_ago + 1
+  for on in -most_days_ago..=@today {
+    left = if @was_soaked(it, on) { it.details.moist_days } else { left - 1 }
+  }
+
+  left
+}
+
+fn Model.spent(self) -> Int {
+  @ticks.filter(tick => tick.day == @today and tick.who is :gardener).sum(tick => tick.effort)
+}
+
+fn Model.limit(self) -> Int { @todays_limit else @usual_limit }
+fn Model.next_visit(self) -> Int? { @visits.filter(visit => visit > @today).min() }
+
+fn Model.lists(self) -> Lists {
+  var lists = Lists { round: [], dry: [], early: [] }, room = @limit() - @spent()
+  var waiting = @pots.map(it => (copy it, @days_left(it)))
+  while not waiting.is_empty() {
+    driest = waiting.find_where(((it, left)) => waiting.all(((other, others_left)) => {
+      (left, it.details.moist_days) <= (others_left, other.details.moist_days)
+    }))
+
+    (it, left) = waiting.remove(driest else panic("one of them is the driest"))
+    PotDetails { effort, is_out_of_reach, moist_days, .. } = it.details
+    if left > 0 {
+      wont_last = @today + left < (@next_visit() else @today + 7)
+      if (is_out_of_reach or effort > @usual_limit) and wont_last and left != moist_days {
+        lists.early.push((it.id, left))
+      }
+    } else if is_out_of_reach or effort > room {
+      lists.dry.push((it.id, left))
+    } else {
+      lists.round.push((it.id, left))
+      room -= effort
+    }
+  }
+
+  lists
+}
+
+fn Model.start_next_day(edit self) { (@today, @todays_limit) = (@today + 1, none) }
+
+// Everyone does what today's plan asks of them.
+fn Model.follow_plan(edit self) {
+  lists = @lists()
+  for it in copy @pots {
+    is_hers = lists.round.any(listed => listed.0 == it.id)
+    is_his = @visits.has(@today) and (lists.dry + lists.early).any(listed => listed.0 == it.id)
+    if is_hers or is_his {
+      who = if is_hers { Waterer.gardener } else { :helper }
+      @ticks.push(ModelTick { day: @today, pot_id: it.id, who, effort: it.details.effort })
+    }
+  }
+}
+
+// ## Steps, which are taken on both the server and the model
+
 type Position = Int where 0 <= it <= 4
 type SmallLimit = Int where 0 <= it <= 10
+type DaysAgo = Int where 0 <= it <= most_days_ago
+type DaysAhead = Int where 0 <= it <= 9
+type FewDays = Int where 1 <= it <= 9
 
 type Step =
-  | she_waters(Position)
-  | helper_waters(Position)
-  | rain
+  | water(Position, Waterer, DaysAgo)
+  | take_back(newer_ticks: Position)
+  | rain(DaysAgo, has_rained: Bool)
+  | visit(DaysAhead, is_coming: Bool)
   | choose_limit(SmallLimit)
+  | change_usual_limit(SmallLimit)
   | change_reach(Position)
+  | change_shelter(Position)
   | change_effort(Position, Effort)
+  | change_moist_days(Position, FewDays)
+  | replace_pot(Position, watered: DaysAgo?)
   | next_day
 
-const usual_limit = 5
+data People { maya: TestClient, sam: TestClient, patio: Text }
 
-data ModelPot { id: Text, details: PotDetails, days_left: Int = 0, she_ticked: Bool = false }
-data Model { pots: List<ModelPot>, today: Int = 0, limit: Int = usual_limit, spent: Int = 0 }
-
-fn planted(maya: TestClient, patio: Str) -> Model {
+fn planted(people: People) -> Model {
   details = [
     pot("A", moist_days: 1, effort: 1),
     sheltered(pot("B", moist_days: 2, effort: 3)),
@@ -39,81 +145,157 @@ fn planted(maya: TestClient, patio: Str) -> Model {
     pot("E", moist_days: 5, effort: 2),
   ]
 
-  Model { pots: details.map(it => ModelPot { id: add_pot(maya, patio, it), details: it }) }
+  Model {
+    pots: details.map(it => ModelPot { id: add_pot(people.maya, people.patio, it), details: it }),
+  }
 }
 
-fn Model.take_step(edit self, step: Step, maya: TestClient, sam: TestClient, patio: Str) {
+fn Model.take_step(edit self, step: Step, people: People) {
+  People { maya, patio, .. } = people
   match step {
-    :she_waters(at) => {
-      edit it = @pots[at]
-      is_refused = maya.send(Server.watering.record(patio, it.id)) fails _
-      expect is_refused == it.details.is_out_of_reach
-      if is_refused or it.she_ticked { return }
-      (it.days_left, it.she_ticked) = (it.details.moist_days, true)
-      @spent += it.details.effort
+    :water(at, who, ago) => @water(people, at, who, @today - ago)
+    :take_back(newer_ticks) => @take_back(people, newer_ticks)
+    :rain(ago, has_rained) => {
+      maya.send(Server.calendar.set_rain(patio, day(@today - ago), has_rained))
+      set_day(edit @rain, @today - ago, has_rained)
     }
-    :helper_waters(at) => {
-      sam.send(Server.watering.record(patio, @pots[at].id))
-      @pots[at].days_left = @pots[at].details.moist_days
-    }
-    :rain => {
-      maya.send(Server.calendar.set_rain(patio, day(@today), true))
-      for edit it in @pots {
-        if not it.details.is_sheltered { it.days_left = it.details.moist_days }
-      }
+    :visit(ahead, is_coming) => {
+      maya.send(Server.calendar.set_visit(patio, day(@today + ahead), is_coming))
+      set_day(edit @visits, @today + ahead, is_coming)
     }
     :choose_limit(limit) => {
       maya.send(Server.patios.set_todays_limit(patio, limit))
-      @limit = limit
+      @todays_limit = if limit == @usual_limit { none } else { limit }
     }
-    :change_reach(at) => {
-      @pots[at].details.is_out_of_reach = not @pots[at].details.is_out_of_reach
-      change_pot(maya, patio, @pots[at].id, @pots[at].details)
+    :change_usual_limit(limit) => {
+      _ = maya.send(Server.patios.set_usual_limit(patio, Edit.of(SmallLimit(@usual_limit), limit)))
+      @usual_limit = limit
     }
-    :change_effort(at, effort) => {
-      @pots[at].details.effort = effort
-      change_pot(maya, patio, @pots[at].id, @pots[at].details)
+    :change_reach(at) => @change(people, at, it => { it.is_out_of_reach = not it.is_out_of_reach })
+    :change_shelter(at) => {
+      @change(people, at, it => { it.is_sheltered = not it.is_sheltered })
+      @pots[at].missed_rain.push(@today)
+    }
+    :change_effort(at, effort) => @change(people, at, it => { it.effort = effort })
+    :change_moist_days(at, days) => @change(people, at, it => { it.moist_days = days })
+    :replace_pot(at, ago) => {
+      gone = @pots.remove(at)
+      remove_pot(maya, patio, gone.id)
+      watered_before = ago.map(days => @today - days)
+      @pots.push(ModelPot {
+        id: add_pot(maya, patio, gone.details, watered: watered_before),
+        details: gone.details,
+        added_on: @today,
+        watered_before,
+        missed_rain: if ago is none { @rain } else { [] },
+      })
     }
     :next_day => {
       wait(24h)
-      (@today, @limit, @spent) = (@today + 1, usual_limit, 0)
-      for edit it in @pots { (it.days_left, it.she_ticked) = (it.days_left - 1, false) }
+      @start_next_day()
     }
   }
 }
 
-// The ids on her round, and those of the dry pots that are left for the helper.
-fn Model.lists(self) -> (List<Text>, List<Text>) {
-  var hers = List<Text>(), his = List<Text>(), left = @limit - @spent
-  for days_left in -@today..=0 {
-    for it in @pots.filter(other => other.days_left == days_left) {
-      if it.details.is_out_of_reach or it.details.effort > left {
-        his.push(it.id)
-      } else {
-        hers.push(it.id)
-        left -= it.details.effort
+fn set_day(edit days: List<Int>, on: Int, is_marked: Bool) {
+  if is_marked { days.push(on) } else { days.retain(other => other != on) }
+}
+
+fn Model.change(edit self, people: People, at: Int, make_edit: fn(edit PotDetails)) {
+  make_edit(edit @pots[at].details)
+  change_pot(people.maya, people.patio, @pots[at].id, @pots[at].details)
+}
+
+fn Model.water(edit self, people: People, at: Int, who: Waterer, on: Int) {
+  ModelPot { id, details, .. } = copy @pots[at]
+  recorder = if who is :helper { people.sam } else { people.maya }
+  earlier = @ticks.first_where(tick => {
+    tick.day == on and tick.pot_id == id and (tick.who is :helper) == (who is :helper)
+  })?.who
+
+  is_refused =
+    recorder.send(Server.watering.record(people.patio, id, day(on), who is :someone_else)) fails _
+  contradicts_earlier = earlier is not none and earlier != who
+  expect is_refused == ((who is :gardener and details.is_out_of_reach) or contradicts_earlier)
+  if not is_refused and earlier is none {
+    @ticks.push(ModelTick { day: on, pot_id: id, who, effort: details.effort })
+  }
+}
+
+// Whoever made the tick takes it back, which is refused once it's 14 days old.
+fn Model.take_back(edit self, people: People, newer_ticks: Int) {
+  at = @ticks.size - 1 - newer_ticks
+  tick = copy @ticks.get(at) else return
+  recorder = if tick.who is :helper { people.sam } else { people.maya }
+  sam_id = people.maya.send(Server.helpers.team(people.patio)).helpers[0].id
+  recorder_id = if tick.who is :helper { sam_id } else { people.patio }
+  id = watering.TickId { day: day(tick.day), pot_id: tick.pot_id, recorder_id }
+  is_refused = recorder.send(Server.watering.take_back(people.patio, id)) fails _
+  expect is_refused == (@today - tick.day >= 14)
+  if not is_refused { _ = @ticks.remove(at) }
+}
+
+// ## Comparing them
+
+fn in_short(pots: [PotState]) -> List<(Text, Int)> { pots.map(it => (copy it.id, it.days_left)) }
+
+fn Model.expect_plan(self, plan: DayPlan) {
+  expect (plan.day, plan.limit, plan.spent) == (day(@today), @limit(), @spent())
+  expect plan.is_visit_day == @visits.has(@today)
+  expect @lists() == Lists {
+    round: in_short(plan.round),
+    dry: in_short(plan.for_helper.dry),
+    early: in_short(plan.for_helper.early),
+  }
+}
+
+fn Model.expect_today(self, client: TestClient, patio: Str) {
+  today = client.send(Server.plans.today(patio))
+  @expect_plan(today.plan)
+  expect today.done.size == @ticks.count(tick => tick.day == @today)
+  expect (today.usual_limit, today.has_rained) == (@usual_limit, @rain.has(@today))
+  expect today.next_visit == @next_visit().map(day)
+  expect client.send(Server.pots.list(patio)).map(it => (it.details, it.days_left))
+    == @pots.sorted_by(it => it.details.name).map(it => (it.details, @days_left(it)))
+}
+
+// The forecast is what would happen if everyone followed each day's plan, and it didn't rain.
+fn Model.expect_forecast(self, client: TestClient, patio: Str) {
+  ahead = client.send(Server.plans.ahead(patio))
+  expect ahead.week.size == 7 and (ahead.next_visit is none) == (@next_visit() is none)
+  var future = copy self
+  for offset in 0..=max(6, (@next_visit() else @today) - @today) {
+    if future.today == @next_visit() and ahead.next_visit is some(plan) { future.expect_plan(plan) }
+    future.follow_plan()
+    if ahead.week.get(offset) is some(brief) {
+      expect brief == plans.DayInBrief {
+        day: day(future.today),
+        effort: future.spent(),
+        limit: future.limit(),
+        left_dry: future.pots.count(it => future.days_left(it) <= 0),
+        is_visit_day: future.visits.has(future.today),
       }
     }
-  }
 
-  (hers, his)
+    future.start_next_day()
+  }
 }
 
 fn check_against_model(steps: [Step]) {
   play(() => {
-    (maya, patio) = gardener(usual_limit: usual_limit)
-    sam = helper_of(maya, patio)
-    var model = planted(maya, patio)
-    for step in steps {
-      model.take_step(step, maya, sam, patio)
-      plan = maya.send(Server.plans.today(patio)).plan
-      expect (plan.round.map(it => copy it.id), plan.for_helper.dry.map(it => copy it.id))
-        == model.lists()
+    (maya, patio) = gardener(usual_limit: 5)
+    people = People { maya, sam: helper_of(maya, patio), patio }
+    var model = planted(people)
+    for i, step in steps {
+      model.take_step(step, people)
+      reader = if i % 2 == 0 { people.maya } else { people.sam }
+      model.expect_today(reader, patio)
+      model.expect_forecast(reader, patio)
     }
   })
 }
 
-test "the round and the helper's list match a plain model" (steps: List<Step>) {
+test "the plans and the list of pots match a plain model" (steps: List<Step>) {
   set_time_limit(5m)
   check_against_model(steps[..min(steps.size, 25)])
 }
@@ -121,16 +303,25 @@ test "the round and the helper's list match a plain model" (steps: List<Step>) {
 // Generated lists are mostly too short for a pot to be watered, dry out and be watered again.
 test "they go on matching it for weeks" {
   set_time_limit(5m)
-  var dice = random.new(each(1, 2, 3)), steps = List<Step>()
-  for _ in 0..70 {
+  var dice = random.new(each(1, 2, 3, 4, 5, 6)), steps = List<Step>()
+  for _ in 0..100 {
     at = Position(dice.below(5))
-    steps.push(match dice.below(12) {
-      0..=3 => :she_waters(at)
-      4 => :helper_waters(at)
-      5 => :rain
-      6 => :choose_limit(dice.below(11))
-      7 => :change_reach(at)
-      8 => :change_effort(at, 1 + dice.below(5))
+    ago = DaysAgo(if dice.below(3) == 0 { 1 + dice.below(most_days_ago) } else { 0 })
+    steps.push(match dice.below(24) {
+      0..=3 => :water(at, :gardener, ago)
+      4 | 5 => :water(at, :helper, ago)
+      6 => :water(at, :someone_else, ago)
+      7 => :take_back(at)
+      8 | 9 => :rain(ago, true)
+      10 => :rain(ago, false)
+      11 | 12 => :visit(dice.below(10), dice.below(3) > 0)
+      13 => :choose_limit(dice.below(11))
+      14 => :change_usual_limit(dice.below(11))
+      15 => :change_reach(at)
+      16 => :change_shelter(at)
+      17 => :change_effort(at, 1 + dice.below(5))
+      18 => :change_moist_days(at, 1 + dice.below(9))
+      19 => :replace_pot(at, if dice.below(2) == 0 { none } else { ago })
       else => :next_day
     })
   }
