@@ -44,4 +44,5 @@ The plan:
 - She can record that someone else watered a pot, which costs her no effort. That's the only way that she can tick one that's out of reach.
 - Watering and rain can be entered or taken back for the last 14 days, including today. Visits can be entered for the next 42.
 - Days follow the patio's time zone, which comes from the gardener's device, wherever a helper is.
+- If a change of zone changes the date, today's limit moves to the new date, and ticks and rain keep their dates. Ticks that are then a day ahead count against today's limit too. Rain that a pot has missed stays missed.
 - An invitation is a link that works once, for a week. A patio has one at a time. The gardener can withdraw it, and removing a helper does too, so that they have no spare to get back in with.

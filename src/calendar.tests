@@ -126,3 +126,30 @@ test "a helper sees the calendar, but can't change it" with test_tabs {
     expect sam.send(Server.calendar.set_visit(patio, day(1), true)) fails e and e.kind is :forbidden
   })
 }
+
+// It's still February 28 in Honolulu, so the move puts the patio's date back by a day.
+test "a move to an earlier time zone doesn't give a pot the rain that fell while it was sheltered" {
+  play(() => {
+    (maya, patio) = gardener()
+    fern = add_pot(maya, patio, sheltered(pot("Fern", moist_days: 3)), watered: -4)
+    maya.send(Server.calendar.set_rain(patio, day(0), true))
+    maya.send(Server.patios.set_zone(patio, "Pacific/Honolulu"))
+    change_pot(maya, patio, fern, pot("Fern", moist_days: 3))
+    wait(2h)
+    expect days_left(maya, patio, fern) == -1
+  })
+}
+
+test "nor does sheltering it again after that move" {
+  play(() => {
+    (maya, patio) = gardener()
+    fern = add_pot(maya, patio, sheltered(pot("Fern", moist_days: 3)), watered: -4)
+    change_pot(maya, patio, fern, pot("Fern", moist_days: 3))
+    maya.send(Server.patios.set_zone(patio, "Pacific/Honolulu"))
+    change_pot(maya, patio, fern, sheltered(pot("Fern", moist_days: 3)))
+    change_pot(maya, patio, fern, pot("Fern", moist_days: 3))
+    wait(2h)
+    maya.send(Server.calendar.set_rain(patio, day(0), true))
+    expect days_left(maya, patio, fern) == -1
+  })
+}

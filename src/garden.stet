@@ -70,14 +70,26 @@ pub data Pot {
   rain_counts_after: Date? = none,
 }
 
-// Rain on the day of a move into the open may have come before it, so that day doesn't count.
-pub fn Pot.changed_to(self, details: PotDetails, today: Date) -> Pot {
-  claim result.details == details
-  claim result.rain_counts_after
-    == if @details.is_sheltered { some(today) } else { @rain_counts_after }
+// Rain on the day of a move into the open may have come before it, so that day doesn't count. After
+// a move to an earlier time zone, the pot may also have missed rain that's dated after today.
+pub fn Pot.changed_to(self, details: PotDetails, today: Date, rainy_days: [Date]) -> Pot {
+  claim result == Pot { ..self, details, rain_counts_after: result.rain_counts_after }
+  claim if @details.is_sheltered {
+    result.rain_counts_after is some(missed)
+      and today <= missed
+      and rainy_days.all(day => day <= missed)
+      and (@rain_counts_after else missed) <= missed
+      and (missed == today or rainy_days.has(missed) or @rain_counts_after == missed)
+  } else {
+    result.rain_counts_after == @rain_counts_after
+  }
 
   var changed = Pot { ..self, details }
-  if @details.is_sheltered { changed.rain_counts_after = today }
+  if @details.is_sheltered {
+    last_missed = max(rainy_days.max() else today, @rain_counts_after else today)
+    changed.rain_counts_after = max(today, last_missed)
+  }
+
   changed
 }
 

@@ -68,8 +68,8 @@ pub proof fn missed_rain_never_counts(
   rain: [Date],
   today: Date,
 ) {
-  require pot.details.is_sheltered and rain.all(day => day <= moved_on)
+  require pot.details.is_sheltered
 
-  spec moved = pot.changed_to(details, moved_on)
+  spec moved = pot.changed_to(details, moved_on, rain)
   claim state_of(id, moved, ticked, rain, today) == state_of(id, moved, ticked, [], today)
 }

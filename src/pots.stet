@@ -77,7 +77,8 @@ export mutation update(
   saved = gardener.pot(db, pot_id)
   details = change.over(saved.details)
   check_name_is_free(db, gardener, pot_id, details.name)
-  changed = saved.changed_to(details, gardener.today(db, now))
+  patio = gardener.patio(db)
+  changed = saved.changed_to(details, patio.today(now), patio.rainy_days)
   db.pots.put((patio_id, pot_id), Private(patio_id, changed))
   details
 }
