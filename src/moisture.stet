@@ -23,6 +23,24 @@ pub fn state_of(
   rainy_days: [Date],
   today: Date,
 ) -> PotState {
+  claim result.id == id and result.details == pot.details
+
+  // Its days are counted from the latest on which it was watered or rained on.
+  claim every day: Date {
+    if pot.watered_before_adding == day
+        or last_ticked == day
+        or got_rain(pot, rainy_days, today, day) {
+      result.last_soaking is some(latest) and day <= latest.day
+    }
+  }
+
+  claim if result.last_soaking is some(latest) {
+    latest.was_rain == (pot.watered_before_adding != latest.day and last_ticked != latest.day)
+      and (not latest.was_rain or got_rain(pot, rainy_days, today, latest.day))
+  }
+
+  claim result.days_left == days_left_after(pot, result.last_soaking, today)
+
   last_watered = later_of(pot.watered_before_adding, last_ticked)
   last_rain = rainy_days.filter(day => day <= today and was_rained_on(pot, day)).max()
   last_soaking =
@@ -33,6 +51,25 @@ pub fn state_of(
   }
 
   PotState { id, details: pot.details, days_left, last_soaking }
+}
+
+// Whether rain on `day` counts for the pot, as of `today`.
+pub spec fn got_rain(pot: Pot, rainy_days: [Date], today: Date, day: Date) -> Bool {
+  rainy_days.has(day)
+    and day <= today
+    and not pot.details.is_sheltered
+    and not (pot.rain_counts_after is some(missed) and day <= missed)
+}
+
+// A pot dries out `moist_days` after it's soaked. If it never was, it has been dry since it was
+// added.
+pub spec fn days_left_after(pot: Pot, soaking: Soaking?, today: Date) -> Int {
+  dries_on = match soaking {
+    some(it) => it.day.day_number() + pot.details.moist_days
+    none => min(pot.added_on.day_number(), today.day_number())
+  }
+
+  dries_on - today.day_number()
 }
 
 fn was_rained_on(pot: Pot, day: Date) -> Bool {
@@ -58,18 +95,21 @@ pub proof fn rain_never_counts_under_shelter(
   }
 }
 
-// Nor does moving a pot into the open give it the rain that it missed.
+// Nor does moving a pot into the open give it the rain that it missed. Whatever rain is entered
+// later, the pot is just as it would be if the only rain had come after the move.
 pub proof fn missed_rain_never_counts(
   id: Str,
   pot: Pot,
   details: PotDetails,
   moved_on: Date,
+  rain_by_then: [Date],
   ticked: Date?,
   rain: [Date],
   today: Date,
 ) {
   require pot.details.is_sheltered
 
-  spec moved = pot.changed_to(details, moved_on, rain)
-  claim state_of(id, moved, ticked, rain, today) == state_of(id, moved, ticked, [], today)
+  spec moved = pot.changed_to(details, moved_on, rain_by_then)
+  spec later_rain = rain.filter(day => day > moved_on and not rain_by_then.has(day))
+  claim state_of(id, moved, ticked, rain, today) == state_of(id, moved, ticked, later_rain, today)
 }
