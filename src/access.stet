@@ -4,6 +4,7 @@ import calls
 import time { Date }
 import server/backend { User }
 import server/private_rows { Private, Reader }
+import ./as_saved
 import ./garden { Patio, Pot, PotDetails, Watering }
 import ./state { Invitation, State, WateringKey }
 
@@ -13,7 +14,7 @@ pub check Viewer {
   user_id: Text,
   pub readonly patio_id: Text,
   pub readonly is_gardener: Bool,
-}
+} where reader.owner == patio_id and is_gardener == (user_id == patio_id)
 
 // A stranger gets the same answer whether or not the patio exists.
 pub fn viewer(db: State, user: User, patio_id: Str) -> Viewer {
@@ -82,6 +83,8 @@ fn Viewer.open<T: Copy>(self, stored: Private<T>) -> T {
 }
 
 pub fn Viewer.patio(self, db: State) -> Patio {
+  claim as_saved.patio(db, @patio_id) == result
+
   @open(db.patios.get(@patio_id) else panic("a Viewer is only made for a patio that exists"))
 }
 
@@ -89,6 +92,11 @@ pub fn Viewer.today(self, db: State, now: Moment) -> Date { @patio(db).today(now
 
 // Each pot comes with its id.
 pub fn Viewer.pots(self, db: State) -> List<(Text, Pot)> {
+  claim every (id, pot) in result { as_saved.pot(db, @patio_id, id) == pot }
+  claim every id: Text {
+    if as_saved.pot(db, @patio_id, id) is some(pot) { result.has((id, pot)) }
+  }
+
   db.pots.all().under(@patio_id).map(row => (row.key().1, @open(row.value())))
 }
 
@@ -100,12 +108,52 @@ pub fn Viewer.watering(self, db: State, key: WateringKey) -> Watering? {
   (try db.waterings.get(key)).read(@reader)
 }
 
+// This walks back from the newest, since a proof can't tell where a walk `from` a day would start.
 pub fn Viewer.waterings_since(self, db: State, first_day: Date) -> List<(WateringKey, Watering)> {
-  rows = db.waterings.all().under(@patio_id).from((@patio_id, first_day))
-  rows.map(row => (row.key(), @open(row.value())))
+  claim result.map(row => row.0) == as_saved.tick_keys(db, @patio_id, first_day)
+  claim every (key, watering) in result { as_saved.tick(db, key) == watering }
+
+  var found = List<(WateringKey, Watering)>()
+  for row in db.waterings.all().under(@patio_id).reversed() {
+    invariant every key: WateringKey {
+      if key.0 == @patio_id and db.waterings.row(key) is not none {
+        found.any(it => it.0 == key) or _rest.rows_left().has(key)
+      }
+    }
+
+    invariant every (key, watering) in found {
+      key.0 == @patio_id and key.1 >= first_day and as_saved.tick(db, key) == watering
+    }
+
+    invariant every (key, _) in found {
+      every left: WateringKey {
+        if _rest.rows_left().has(left) { left < key }
+      }
+    }
+
+    invariant found.map(it => it.0).strictly_sorted((a, b) => a > b)
+
+    if row.key().1 < first_day { break }
+    found.push((row.key(), @open(row.value())))
+  }
+
+  found.reverse()
+  spec keys = found.map(it => it.0)
+  spec saved = as_saved.tick_keys(db, @patio_id, first_day)
+  prove keys.strictly_sorted((a, b) => a < b)
+  prove saved.strictly_sorted((a, b) => a < b)
+  prove every key in keys { saved.has(key) }
+  prove every key in saved { keys.has(key) }
+  proof same_members_sorted(keys, saved, (a, b) => a < b)
+  found
 }
 
 pub fn Viewer.last_ticked(self, db: State, pot_id: Str) -> Date? {
+  claim if result is some(day) { as_saved.was_ticked(db, @patio_id, pot_id, day) }
+  claim every day: Date {
+    if as_saved.was_ticked(db, @patio_id, pot_id, day) { result is some(last) and day <= last }
+  }
+
   newest = db.waterings.all_with_key(it => it.pot, (@patio_id, pot_id)).reversed().limit(1).keys()
   newest.first()?.1
 }

@@ -3,6 +3,7 @@
 import time { Date }
 import server/backend { Now, User }
 import ./access
+import ./as_saved
 import ./helper_list
 import ./outlook
 import ./outlook { DayPlan }
@@ -29,6 +30,23 @@ export query today(user: User, db: State, now: Now, patio_id: Text) -> Today {
 
   claim if succeeds {
     every pot in result.plan.round { not pot.details.is_out_of_reach }
+  }
+
+  // Those are the limit that she saved, the ticks that she made, and her pots as she described
+  // them.
+  claim if succeeds {
+    as_saved.patio(db, patio_id) is some(saved)
+      and result.plan.day == saved.today(now)
+      and result.plan.limit == as_saved.limit(saved, result.plan.day)
+  }
+
+  claim if succeeds {
+    result.plan.spent == as_saved.effort_spent(db, patio_id, result.plan.day)
+      and result.plan.spent == result.done.sum(tick => tick.her_effort)
+  }
+
+  claim if succeeds {
+    every pot in result.plan.round { as_saved.describes(db, patio_id, pot) }
   }
 
   viewer = access.viewer(db, user, patio_id)

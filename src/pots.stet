@@ -6,12 +6,15 @@ import server/backend { Now, Tx, User }
 import server/private_rows { Private }
 import ../share/limits { max_pots }
 import ./access { Viewer }
+import ./as_saved
 import ./garden { Pot, PotDetails }
 import ./moisture { PotState }
 import ./state { State }
 
 // How each of the patio's pots is doing today.
 pub fn states(db: State, viewer: Viewer, now: Moment) -> List<PotState> {
+  claim every shown in result { as_saved.describes(db, viewer.patio_id, shown) }
+
   patio = viewer.patio(db)
   today = patio.today(now)
   viewer.pots(db).map(((id, pot)) => {

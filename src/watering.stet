@@ -5,6 +5,7 @@ import server/backend { Now, Tx, User }
 import server/private_rows { Private }
 import ./access { Viewer }
 import ./account
+import ./as_saved
 import ./garden
 import ./garden { Watering }
 import ./state { State, WateringKey }
@@ -21,6 +22,11 @@ export query recent(user: User, db: State, now: Now, patio_id: Text) -> List<Tic
 }
 
 pub fn ticks_since(db: State, viewer: Viewer, first_day: Date) -> List<Tick> {
+  spec keys = as_saved.tick_keys(db, viewer.patio_id, first_day)
+  claim result.map(tick => tick.id)
+    == keys.map(key => TickId { day: key.1, pot_id: key.2, recorder_id: key.3 })
+  claim result.map(tick => tick.her_effort) == keys.map(key => as_saved.her_effort(db, key))
+
   viewer.waterings_since(db, first_day).map(((key, watering)) => tick_of(db, viewer, key, watering))
 }
 
