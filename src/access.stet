@@ -92,15 +92,19 @@ pub fn Viewer.today(self, db: State, now: Moment) -> Date { @patio(db).today(now
 
 // Each pot comes with its id.
 pub fn Viewer.pots(self, db: State) -> List<(Text, Pot)> {
+  claim result.all_distinct(row => row.0)
   claim every (id, pot) in result { as_saved.pot(db, @patio_id, id) == pot }
   claim every id: Text {
     if as_saved.pot(db, @patio_id, id) is some(pot) { result.has((id, pot)) }
   }
 
-  db.pots.all().under(@patio_id).map(row => (row.key().1, @open(row.value())))
+  db.pots.all().under(@patio_id).to_list().map(((key, stored)) => (key.1, @open(stored)))
 }
 
 pub fn Viewer.pot(self, db: State, pot_id: Str) -> Pot {
+  claim succeeds == db.pots.has((@patio_id, pot_id))
+  claim if succeeds { as_saved.pot(db, @patio_id, pot_id) == result }
+
   @open(db.pots.get((@patio_id, pot_id)) else fail calls.not_found("That pot has been removed."))
 }
 

@@ -10,6 +10,8 @@ pub spec fn patio(db: State, patio_id: Str) -> Patio? {
   (try db.patios.row(patio_id)).read(private_rows.read_as(patio_id))
 }
 
+pub spec fn date(db: State, patio_id: Str, now: Moment) -> Date? { patio(db, patio_id)?.today(now) }
+
 // The limit that she chose for that day, or else her usual one.
 pub spec fn limit(saved: Patio, day: Date) -> Int {
   match saved.day_limit {
@@ -27,6 +29,77 @@ pub spec fn pot(db: State, patio_id: Str, pot_id: Str) -> Pot? {
 // Whether `shown` is one of the patio's pots, just as she described it.
 pub spec fn describes(db: State, patio_id: Str, shown: PotState) -> Bool {
   pot(db, patio_id, shown.id)?.details == shown.details
+}
+
+// Whether `shown` is as moist as the saved waterings and rain make it. Its days are counted from
+// the latest on which it was watered, or got rain that counts for it.
+pub spec fn is_true_to_record(db: State, patio_id: Str, today: Date, shown: PotState) -> Bool {
+  saved = pot(db, patio_id, shown.id) else return false
+  rain = patio(db, patio_id)?.rainy_days else return false
+  misses_none = every day: Date {
+    if was_watered(db, patio_id, shown.id, day) or moisture.got_rain(saved, rain, today, day) {
+      shown.last_soaking is some(latest) and day <= latest.day
+    }
+  }
+
+  invents_none = match shown.last_soaking {
+    some(latest) if latest.was_rain => moisture.got_rain(saved, rain, today, latest.day)
+    some(latest) => was_watered(db, patio_id, shown.id, latest.day)
+    none => true
+  }
+
+  shown.details == saved.details
+    and misses_none
+    and invents_none
+    and shown.days_left == moisture.days_left_after(saved, shown.last_soaking, today)
+}
+
+pub spec fn was_watered(db: State, patio_id: Str, pot_id: Str, day: Date) -> Bool {
+  pot(db, patio_id, pot_id)?.watered_before_adding == day or was_ticked(db, patio_id, pot_id, day)
+}
+
+// Whether `pots` has each of the patio's pots once, and nothing else, just as they are today.
+pub spec fn are_all_pots(db: State, patio_id: Str, today: Date, pots: [PotState]) -> Bool {
+  pots.all_distinct(shown => shown.id)
+    and (every shown in pots { is_true_to_record(db, patio_id, today, shown) })
+    and (every id: Text {
+      pot(db, patio_id, id) is none or pots.any(shown => shown.id == id)
+    })
+}
+
+// Whether the pot has had no water for as many days as it stays moist.
+pub spec fn is_dry(db: State, patio_id: Str, pot_id: Str, today: Date) -> Bool {
+  saved = pot(db, patio_id, pot_id) else return false
+  rain = patio(db, patio_id)?.rainy_days else return false
+  every day: Date {
+    if was_watered(db, patio_id, pot_id, day) or moisture.got_rain(saved, rain, today, day) {
+      time.days_between(day, today) >= saved.details.moist_days
+    }
+  }
+}
+
+pub proof fn dry_pots_are_shown_as_dry(db: State, patio_id: Str, today: Date, shown: PotState) {
+  require is_true_to_record(db, patio_id, today, shown)
+
+  claim is_dry(db, patio_id, shown.id, today) == (shown.days_left <= 0)
+}
+
+// Whatever rain she enters or takes back, a sheltered pot is shown with the same days left, and is
+// never said to have been rained on.
+pub proof fn rain_is_never_shown_under_shelter(
+  db: State,
+  with_other_rain: State,
+  patio_id: Str,
+  today: Date,
+  shown: PotState,
+  shown_then: PotState,
+) {
+  require identical(with_other_rain, State { ..db, patios: with_other_rain.patios })
+  require is_true_to_record(db, patio_id, today, shown)
+  require is_true_to_record(with_other_rain, patio_id, today, shown_then)
+  require shown.id == shown_then.id and shown.details.is_sheltered
+
+  claim shown == shown_then and shown.last_soaking?.was_rain != true
 }
 
 // ## Ticks

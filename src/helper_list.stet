@@ -44,8 +44,19 @@ fn needs_topping_up(pot: PotState, gap: Int) -> Bool {
   not pot.is_dry() and pot.days_left < gap and pot.days_left < pot.details.moist_days
 }
 
-pub fn visit_after(visits: [Date], day: Date) -> Date? { visits.filter(visit => visit > day).min() }
+pub fn visit_after(visits: [Date], day: Date) -> Date? {
+  claim if result is some(next) { visits.has(next) and next > day }
+  claim every visit in visits { visit <= day or (result is some(next) and next <= visit) }
+
+  visits.filter(visit => visit > day).min()
+}
 
 pub fn gap_after(visits: [Date], day: Date) -> Int {
+  claim if visit_after(visits, day) is some(next) {
+    day.plus_days(result) == next
+  } else {
+    result == 7
+  }
+
   visit_after(visits, day).map(next => time.days_between(day, next)) else usual_gap
 }

@@ -16,6 +16,8 @@ pub data DayPlan {
   is_visit_day: Bool,
 }
 
+pub spec fn DayPlan.listed(self) -> [PotState] { @round + @for_helper.dry + @for_helper.early }
+
 pub fn plan_for(patio: Patio, pots: [PotState], day: Date, spent: Size) -> DayPlan {
   claim result.day == day and result.limit == patio.limit_on(day) and result.spent == spent
   claim result.round.is_empty()

@@ -5,6 +5,7 @@ import server/backend { Now, User }
 import ./access
 import ./as_saved
 import ./helper_list
+import ./moisture { PotState }
 import ./outlook
 import ./outlook { DayPlan }
 import ./pots
@@ -47,6 +48,33 @@ export query today(user: User, db: State, now: Now, patio_id: Text) -> Today {
 
   claim if succeeds {
     every pot in result.plan.round { as_saved.describes(db, patio_id, pot) }
+  }
+
+  // Both lists are made from all of her pots, each as moist as the saved ticks and rain make it.
+  claim if succeeds {
+    as_saved.patio(db, patio_id) is some(saved) and any all_pots: List<PotState> {
+      as_saved.are_all_pots(db, patio_id, result.plan.day, all_pots)
+        and result.plan == outlook.plan_for(saved, all_pots, result.plan.day, result.plan.spent)
+    }
+  }
+
+  claim if succeeds {
+    every pot in result.plan.listed() {
+      as_saved.is_true_to_record(db, patio_id, result.plan.day, pot)
+    }
+  }
+
+  // No dry pot is forgotten, none is given to both of them, and she's sent to no other.
+  claim if succeeds {
+    every id: Text {
+      is_hers = result.plan.round.any(pot => pot.id == id)
+      is_helpers = result.plan.for_helper.dry.any(pot => pot.id == id)
+      if as_saved.is_dry(db, patio_id, id, result.plan.day) {
+        is_hers != is_helpers
+      } else {
+        not is_hers and not is_helpers
+      }
+    }
   }
 
   viewer = access.viewer(db, user, patio_id)

@@ -13,7 +13,8 @@ import ./state { State }
 
 // How each of the patio's pots is doing today.
 pub fn states(db: State, viewer: Viewer, now: Moment) -> List<PotState> {
-  claim every shown in result { as_saved.describes(db, viewer.patio_id, shown) }
+  claim as_saved.date(db, viewer.patio_id, now) is some(day)
+    and as_saved.are_all_pots(db, viewer.patio_id, day, result)
 
   patio = viewer.patio(db)
   today = patio.today(now)
@@ -23,11 +24,22 @@ pub fn states(db: State, viewer: Viewer, now: Moment) -> List<PotState> {
 }
 
 export query list(user: User, db: State, now: Now, patio_id: Text) -> List<PotState> {
+  claim if succeeds {
+    as_saved.date(db, patio_id, now) is some(day)
+      and as_saved.are_all_pots(db, patio_id, day, result)
+  }
+
   viewer = access.viewer(db, user, patio_id)
   states(db, viewer, now).sorted_by(pot => unicode.lower(pot.details.name))
 }
 
 export query status(user: User, db: State, now: Now, patio_id: Text, pot_id: Text) -> PotState {
+  claim if succeeds {
+    result.id == pot_id
+      and as_saved.date(db, patio_id, now) is some(day)
+      and as_saved.is_true_to_record(db, patio_id, day, result)
+  }
+
   viewer = access.viewer(db, user, patio_id)
   (patio, pot) = (viewer.patio(db), viewer.pot(db, pot_id))
   moisture.state_of(pot_id, pot, viewer.last_ticked(db, pot_id), patio.rainy_days, patio.today(now))

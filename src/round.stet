@@ -8,8 +8,9 @@ pub fn build(pots: [PotState], limit: Int, spent: Size) -> List<PotState> {
   claim result.is_empty() or spent + result.sum(pot => pot.details.effort) <= limit
   claim every pot in result { not pot.details.is_out_of_reach }
 
-  // The round has only her own dry pots, driest first.
+  // The round has only her own dry pots, each once, driest first.
   claim every pot in result { pots.has(pot) and pot.days_left <= 0 }
+  claim if pots.all_distinct(pot => pot.id) { result.all_distinct(pot => pot.id) }
   claim every i in 1..result.size { result[i - 1].days_left <= result[i].days_left }
 
   // A dry pot within reach is left off only if it doesn't fit after those that are at least as dry.
@@ -20,10 +21,13 @@ pub fn build(pots: [PotState], limit: Int, spent: Size) -> List<PotState> {
   }
 
   candidates = driest_first(pots)
+  proof permutation_distinct(candidates, pots, pot => pot.id)
   var round = List<PotState>(), effort: Int = spent
   for at, pot in candidates {
     // Each pot that's passed over didn't fit at the time, when the round had none less dry.
     invariant effort == spent + round.sum(it => it.details.effort)
+    invariant every chosen in round { candidates[..at].has(chosen) }
+    invariant if candidates.all_distinct(it => it.id) { round.all_distinct(it => it.id) }
     invariant every passed in candidates[..at] {
       if passed.days_left <= 0 and not passed.details.is_out_of_reach and not round.has(passed) {
         spent + effort_as_dry_as(round, passed) + passed.details.effort > limit
