@@ -18,6 +18,12 @@ pub data DayPlan {
 
 pub spec fn DayPlan.listed(self) -> [PotState] { @round + @for_helper.dry + @for_helper.early }
 
+// She's asked for no more than the day's limit, and for no pot that she can't reach.
+pub spec fn DayPlan.is_within_her_means(self) -> Bool {
+  (@round.is_empty() or @spent + @round.sum(pot => pot.details.effort) <= @limit)
+    and @round.all(pot => not pot.details.is_out_of_reach)
+}
+
 pub fn plan_for(patio: Patio, pots: [PotState], day: Date, spent: Size) -> DayPlan {
   claim result.day == day and result.limit == patio.limit_on(day) and result.spent == spent
   claim result.round.is_empty()
@@ -49,8 +55,32 @@ pub fn forecast(
   spent: Size,
   days: Int,
 ) -> List<DayPlan> {
+  claim every offset, plan in result {
+    today.plus_days(offset) == plan.day
+      and plan.limit == patio.limit_on(plan.day)
+      and plan.spent == (if offset == 0 { spent } else { 0 })
+      and plan.is_visit_day == patio.visits.has(plan.day)
+      and plan.is_within_her_means()
+  }
+
+  claim every plan in result {
+    every pot in plan.listed() {
+      pots.any(it => it.id == pot.id and it.details == pot.details)
+    }
+  }
+
+  claim every offset in 0..days { today.plus_days(offset) is none or offset < result.size }
+  claim if result.first() is some(first) { first == plan_for(patio, pots, today, spent) }
+
   var plans = List<DayPlan>(), projected: List<PotState> = pots
   for offset in 0..days {
+    invariant plans.size == offset
+    invariant if offset == 0 {
+      identical(projected, pots)
+    } else {
+      plans[0] == plan_for(patio, pots, today, spent)
+    }
+
     day = today.plus_days(offset) else break
     plan = plan_for(patio, projected, day, if offset == 0 { spent } else { 0 })
     for edit pot in projected {

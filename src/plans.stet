@@ -99,16 +99,72 @@ pub data DayInBrief { key day: Date, effort: Int, limit: Int, left_dry: Int, is_
 pub data Ahead { week: List<DayInBrief>, next_visit: DayPlan? }
 
 export query ahead(user: User, db: State, now: Now, patio_id: Text) -> Ahead {
+  // Each day of the week ahead sums up a plan that keeps to her limit and her reach.
+  claim if succeeds {
+    result.week.size == 7
+      and as_saved.date(db, patio_id, now) is some(today)
+      and every offset, brief in result.week {
+        today.plus_days(offset) == brief.day and sums_up_suitable_plan(db, patio_id, today, brief)
+      }
+  }
+
+  // So does the plan for the next visit.
+  claim if succeeds and result.next_visit is some(plan) {
+    as_saved.date(db, patio_id, now) is some(today)
+      and today < plan.day
+      and suits_her(db, patio_id, today, plan)
+  }
+
+  claim if succeeds {
+    as_saved.patio(db, patio_id) is some(saved)
+      and result.next_visit?.day == helper_list.visit_after(saved.visits, saved.today(now))
+  }
+
   viewer = access.viewer(db, user, patio_id)
   (patio, all_pots) = (viewer.patio(db), pots.states(db, viewer, now))
   day = patio.today(now)
   spent = effort_spent(watering.ticks_since(db, viewer, day))
   days = max(7, helper_list.gap_after(patio.visits, day) + 1)
   plans = outlook.forecast(patio, all_pots, day, spent, days)
+  prove every plan in plans {
+    plan.listed().all(pot => as_saved.describes(db, patio_id, pot))
+  }
+
+  prove every offset, plan in plans { (plan.day == day) == (offset == 0) and day <= plan.day }
+  prove every plan in plans { suits_her(db, patio_id, day, plan) }
+  prove every plan in plans { sums_up_suitable_plan(db, patio_id, day, in_brief(plan)) } by {
+    brief_sums_up(db, patio_id, day, plan)
+  }
+
   Ahead {
     week: plans[..7].map(in_brief),
     next_visit: plans[1..].first_where(plan => plan.is_visit_day),
   }
+}
+
+// Whether a plan, for today or a later day, keeps to her saved limit and her pots as she described
+// them.
+spec fn suits_her(db: State, patio_id: Str, today: Date, plan: DayPlan) -> Bool {
+  saved = as_saved.patio(db, patio_id) else return false
+  plan.is_within_her_means()
+    and plan.limit == as_saved.limit(saved, plan.day)
+    and plan.spent
+      == (if plan.day == today { as_saved.effort_spent(db, patio_id, today) } else { 0 })
+    and plan.listed().all(pot => as_saved.describes(db, patio_id, pot))
+}
+
+spec fn sums_up_suitable_plan(db: State, patio_id: Str, today: Date, brief: DayInBrief) -> Bool {
+  any plan: DayPlan {
+    suits_her(db, patio_id, today, plan)
+      and (brief.day, brief.limit) == (plan.day, plan.limit)
+      and brief.effort == plan.spent + plan.round.sum(pot => pot.details.effort)
+  }
+}
+
+proof fn brief_sums_up(db: State, patio_id: Str, today: Date, plan: DayPlan) {
+  require suits_her(db, patio_id, today, plan)
+
+  claim sums_up_suitable_plan(db, patio_id, today, in_brief(plan))
 }
 
 fn in_brief(plan: DayPlan) -> DayInBrief {
