@@ -5,7 +5,9 @@ import server/backend { Now, User }
 import server/private_rows { Private }
 import ../share/limits { days_to_book }
 import ./access
+import ./as_saved
 import ./garden
+import ./garden { Patio }
 import ./state { State }
 
 // Only the latest rain decides how moist a pot is, and this many can't all be taken back.
@@ -30,11 +32,22 @@ export mutation set_rain(
   day: Date,
   has_rained: Bool,
 ) {
+  // Nothing but the rain changes, and no other day gets any. Only the oldest is ever dropped.
+  claim if succeeds and as_saved.patio(old db, patio_id) is some(was) {
+    as_saved.patio(db, patio_id) is some(saved)
+      and saved == Patio { ..was, rainy_days: saved.rainy_days }
+      and every other: Date {
+        is_rainy = if other == day { has_rained } else { was.rainy_days.has(other) }
+        saved.rainy_days.has(other) == is_rainy
+          or (is_rainy and is_too_old_to_keep(other, saved.rainy_days))
+      }
+  }
+
   var patio = access.gardener(db, user, patio_id).patio(db)
   today = patio.today(now)
   if has_rained { garden.check_on_record(day, today) } else { garden.check_not_too_old(day, today) }
   mark(edit patio.rainy_days, day, has_rained)
-  patio.rainy_days.remove_range(0, max(0, patio.rainy_days.size - rainy_days_kept))
+  drop_oldest(edit patio.rainy_days)
   db.patios.put(patio_id, Private(patio_id, patio))
 }
 
@@ -46,12 +59,41 @@ export mutation set_visit(
   day: Date,
   is_coming: Bool,
 ) {
+  claim if succeeds and as_saved.patio(old db, patio_id) is some(was) {
+    as_saved.patio(db, patio_id) is some(saved)
+      and saved == Patio { ..was, visits: saved.visits }
+      and every other: Date {
+        is_booked = if other == day { is_coming } else { was.visits.has(other) }
+        saved.visits.has(other) == (is_booked and other >= was.today(now))
+      }
+  }
+
   var patio = access.gardener(db, user, patio_id).patio(db)
   today = patio.today(now)
   if is_coming { check_can_book(day, today) }
   mark(edit patio.visits, day, is_coming)
+  spec marked = patio.visits
   patio.visits.retain(visit => visit >= today)
+  prove every other: Date {
+    patio.visits.has(other) == (marked.has(other) and other >= today)
+  }
+
   db.patios.put(patio_id, Private(patio_id, patio))
+}
+
+fn drop_oldest(edit days: List<Date>) {
+  proved require every i in 0..days.size {
+    every j in 0..i { days[j] <= days[i] }
+  }
+
+  claim every day in days { (old days).has(day) }
+  claim every day in old days { days.has(day) or is_too_old_to_keep(day, days) }
+
+  days.remove_range(0, max(0, days.size - rainy_days_kept))
+}
+
+spec fn is_too_old_to_keep(day: Date, kept: [Date]) -> Bool {
+  kept.size == rainy_days_kept and kept.all(other => day <= other)
 }
 
 fn check_can_book(day: Date, today: Date) {
@@ -63,6 +105,14 @@ fn check_can_book(day: Date, today: Date) {
 
 // Leaves the days in order, with none of them twice.
 fn mark(edit days: List<Date>, day: Date, is_marked: Bool) {
+  claim every other: Date {
+    days.has(other) == (if other == day { is_marked } else { (old days).has(other) })
+  }
+
+  claim every i in 0..days.size {
+    every j in 0..i { days[j] <= days[i] }
+  }
+
   days.retain(other => other != day)
   if is_marked { days.push(day) }
   days.sort()

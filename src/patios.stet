@@ -5,6 +5,7 @@ import server/backend { Now, Tx, User }
 import server/private_rows { Private }
 import ./access
 import ./account
+import ./as_saved
 import ./garden
 import ./garden { Limit, Patio }
 import ./state { State }
@@ -38,6 +39,8 @@ fn overview_of(db: State, viewer: access.Viewer, now: Moment) -> Overview {
 
 // Returns the new patio's id.
 export mutation set_up(edit db: State, edit tx: Tx, zone: Text, usual_limit: Limit) -> Text {
+  claim if succeeds { as_saved.patio(db, result) == Patio { zone, usual_limit } }
+
   if db.patios.has(tx.user_id) { fail calls.invalid("You've already set up your patio.") }
   check_zone(zone)
   db.patios.insert(tx.user_id, Private(tx.user_id, Patio { zone, usual_limit }))
@@ -57,6 +60,12 @@ export mutation set_usual_limit(
   patio_id: Text,
   change: Edit<Limit>,
 ) -> Limit {
+  claim if succeeds {
+    as_saved.patio(old db, patio_id) is some(was)
+      and result == change.over(was.usual_limit)
+      and as_saved.patio(db, patio_id) == Patio { ..was, usual_limit: result }
+  }
+
   var patio = access.gardener(db, user, patio_id).patio(db)
   patio.usual_limit = change.over(patio.usual_limit)
   db.patios.put(patio_id, Private(patio_id, patio))
@@ -70,9 +79,25 @@ export mutation set_todays_limit(
   patio_id: Text,
   limit: Limit,
 ) {
+  claim succeeds == (user.id == patio_id and (old db).patios.has(patio_id))
+  claim if succeeds {
+    as_saved.patio(old db, patio_id) is some(was) and has_chosen(db, patio_id, was, now, limit)
+  }
+
   var patio = access.gardener(db, user, patio_id).patio(db)
   patio.choose_limit(patio.today(now), limit)
   db.patios.put(patio_id, Private(patio_id, patio))
+}
+
+// Whether the saved patio is `was`, with `limit` for today and her usual one for every other day.
+spec fn has_chosen(db: State, patio_id: Str, was: Patio, now: Moment, limit: Int) -> Bool {
+  saved = as_saved.patio(db, patio_id) else return false
+  today = saved.today(now)
+  saved == Patio { ..was, day_limit: saved.day_limit }
+    and as_saved.limit(saved, today) == limit
+    and every day: Date {
+      day == today or as_saved.limit(saved, day) == was.usual_limit
+    }
 }
 
 pub type Nudge = down | up
@@ -85,6 +110,15 @@ export mutation nudge_todays_limit(
   patio_id: Text,
   nudge: Nudge,
 ) {
+  claim if succeeds and as_saved.patio(old db, patio_id) is some(was) {
+    wanted = as_saved.limit(was, was.today(now)) + (if nudge is :up { 1 } else { -1 })
+    if 0 <= wanted <= 99 {
+      has_chosen(db, patio_id, was, now, wanted)
+    } else {
+      identical(db, old db)
+    }
+  }
+
   var patio = access.gardener(db, user, patio_id).patio(db)
   today = patio.today(now)
   step = if nudge is :up { 1 } else { -1 }
@@ -93,6 +127,10 @@ export mutation nudge_todays_limit(
 }
 
 export mutation set_zone(user: User, edit db: State, now: Now, patio_id: Text, zone: Text) {
+  claim if succeeds and as_saved.patio(old db, patio_id) is some(was) {
+    has_chosen(db, patio_id, Patio { ..was, zone }, now, as_saved.limit(was, was.today(now)))
+  }
+
   saved = access.gardener(db, user, patio_id).patio(db)
   check_zone(zone)
   var patio = Patio { ..saved, zone }

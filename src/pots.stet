@@ -61,6 +61,12 @@ export mutation add(
   details: PotDetails,
   last_watered: Date?,
 ) -> Text {
+  claim if succeeds {
+    as_saved.pot(db, patio_id, result) is some(added)
+      and (added.details, added.watered_before_adding) == (details, last_watered)
+      and db.pots.differs_only_at(old db.pots, (patio_id, result))
+  }
+
   gardener = access.gardener(db, user, patio_id)
   patio = gardener.patio(db)
   today = patio.today(tx.now)
@@ -88,6 +94,13 @@ export mutation update(
   pot_id: Text,
   change: Edit<PotDetails>,
 ) -> PotDetails {
+  claim if succeeds {
+    as_saved.pot(old db, patio_id, pot_id) is some(was)
+      and result == change.over(was.details)
+      and as_saved.pot(db, patio_id, pot_id)?.details == result
+      and db.pots.differs_only_at(old db.pots, (patio_id, pot_id))
+  }
+
   gardener = access.gardener(db, user, patio_id)
   saved = gardener.pot(db, pot_id)
   details = change.over(saved.details)

@@ -52,6 +52,13 @@ export mutation record(
   day: Date? = none,
   by_someone_else: Bool = false,
 ) {
+  // The tick is saved for that day and that pot, and no other tick changes.
+  claim if succeeds and as_saved.date(old db, patio_id, old tx.now) is some(today) {
+    key = (patio_id, day else today, pot_id, old tx.user_id)
+    as_saved.tick(db, key)?.by_someone_else == by_someone_else
+      and db.waterings.differs_only_at(old db.waterings, key)
+  }
+
   viewer = access.viewer(db, user, patio_id)
   (details, today) = (viewer.pot(db, pot_id).details, viewer.today(db, tx.now))
   watered_on = day else today
@@ -70,6 +77,11 @@ export mutation record(
 }
 
 export mutation take_back(user: User, edit db: State, edit tx: Tx, patio_id: Text, tick: TickId) {
+  spec key = (patio_id, tick.day, tick.pot_id, tick.recorder_id)
+  claim if succeeds {
+    not db.waterings.has(key) and db.waterings.differs_only_at(old db.waterings, key)
+  }
+
   viewer = access.viewer(db, user, patio_id)
   if not viewer.may_take_back(tick.recorder_id) {
     fail calls.forbidden("Only the gardener can take back someone else's tick.")
