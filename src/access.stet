@@ -109,7 +109,7 @@ pub fn Viewer.pot(self, db: State, pot_id: Str) -> Pot {
 }
 
 pub fn Viewer.watering(self, db: State, key: WateringKey) -> Watering? {
-  (try db.waterings.get(key)).read(@reader)
+  @open(try db.waterings.get(key))
 }
 
 // This walks back from the newest, since a proof can't tell where a walk `from` a day would start.

@@ -81,7 +81,7 @@ export mutation add(
   // If she says that it needs water now, the rain that she has already entered didn't reach it.
   rain_counts_after = if last_watered is none { patio.rainy_days.max() } else { none }
   pot = Pot { details, added_on: today, watered_before_adding: last_watered, rain_counts_after }
-  db.pots.put((patio_id, id), Private(patio_id, pot))
+  db.pots.insert((patio_id, id), Private(patio_id, pot))
   id
 }
 
@@ -97,7 +97,9 @@ export mutation update(
   claim if succeeds {
     as_saved.pot(old db, patio_id, pot_id) is some(was)
       and result == change.over(was.details)
-      and as_saved.pot(db, patio_id, pot_id)?.details == result
+      and as_saved.patio(old db, patio_id) is some(patio)
+      and as_saved.pot(db, patio_id, pot_id)
+        == was.changed_to(result, patio.today(now), patio.rainy_days)
       and db.pots.differs_only_at(old db.pots, (patio_id, pot_id))
   }
 

@@ -87,23 +87,21 @@ pub State is saved_state.Stored {
       tx.keeps_rule("people tick only in their own name, where they help", only_own_ticks)
     proved require kept_ticks
 
-    no_ticks_ahead = waterings.all_changes(before.waterings, ((patio_id, day, _, _), _, tick) => {
-      if tick is none { return true }
-      stored = patios.get(patio_id) else return false
-      stored.read(private_rows.read_as(patio_id)) is some(patio) and day <= patio.today(tx.now)
-    })
+    no_ticks_ahead = none_watered_ahead(before, after, tx.now)
+    kept_tick_days = tx.keeps_rule("nothing is watered on a day that hasn't come", no_ticks_ahead)
+    proved require kept_tick_days
 
-    tx.guard_rule("nothing is watered on a day that hasn't come", no_ticks_ahead)
+    no_rain_ahead = none_rained_on_ahead(before, after, tx.now)
+    kept_rain_days = tx.keeps_rule("no rain is entered for a day that hasn't come", no_rain_ahead)
+    proved require kept_rain_days
 
-    // A move to an earlier time zone can put rain that's already saved a day ahead.
-    no_rain_ahead = patios.all_changes(before.patios, (id, was, stored) => {
-      patio = stored?.read(private_rows.read_as(id)) else return stored is none
-      known = was?.read(private_rows.read_as(id))?.rainy_days else []
-      today = patio.today(tx.now)
-      patio.rainy_days.all(day => day <= today or known.has(day))
-    })
+    ticks_are_true = ticks_match_pots(before, after)
+    kept_efforts = tx.keeps_rule("a tick keeps the effort that its pot had then", ticks_are_true)
+    proved require kept_efforts
 
-    tx.guard_rule("no rain is entered for a day that hasn't come", no_rain_ahead)
+    stays_missed = missed_rain_stays_missed(before, after, tx.now)
+    kept_shelter = tx.keeps_rule("a pot never gets the rain that it missed", stays_missed)
+    proved require kept_shelter
 
     only_she_invites = only_gardener_invites(before, after, tx.user_id)
     kept_invitations = tx.keeps_rule("only the gardener invites a helper", only_she_invites)
@@ -127,6 +125,60 @@ fn may_change_tick(before: State, user_id: Str, key: WateringKey, is_undo: Bool)
   (is_undo and user_id == patio_id)
     or (user_id == recorder_id and before.looks_after(user_id, patio_id))
 }
+
+// Returns none if there's no row, or if it isn't that patio's.
+fn opened<T: Copy>(stored: Private<T>?, patio_id: Str) -> T? {
+  (try stored).read(private_rows.read_as(patio_id))
+}
+
+fn has_come(day: Date, db: State, patio_id: Str, now: Moment) -> Bool {
+  opened(db.patios.get(patio_id), patio_id) is some(patio) and day <= patio.today(now)
+}
+
+// That goes for a tick, and for the last watering that's given with a new pot.
+fn none_watered_ahead(before: State, after: State, now: Moment) -> Bool {
+  for_ticks = after.waterings.all_changes(before.waterings, ((patio_id, day, _, _), _, tick) => {
+    tick is none or has_come(day, after, patio_id, now)
+  })
+
+  for_ticks and after.pots.all_changes(before.pots, ((patio_id, _), was, stored) => {
+    day = opened(stored, patio_id)?.watered_before_adding else return true
+    opened(was, patio_id)?.watered_before_adding == day or has_come(day, after, patio_id, now)
+  })
+}
+
+// A move to an earlier time zone can put rain that's already saved a day ahead.
+fn none_rained_on_ahead(before: State, after: State, now: Moment) -> Bool {
+  after.patios.all_changes(before.patios, (id, was, stored) => {
+    patio = opened(stored, id) else return stored is none
+    known = opened(was, id)?.rainy_days else []
+    today = patio.today(now)
+    patio.rainy_days.all(day => day <= today or known.has(day))
+  })
+}
+
+// A tick can be taken back, but never edited, so what she has spent can't shrink in any other way.
+fn ticks_match_pots(before: State, after: State) -> Bool {
+  after.waterings.all_changes(before.waterings, ((patio_id, _, pot_id, _), was, stored) => {
+    tick = opened(stored, patio_id) else return stored is none
+    pot = opened(before.pots.get((patio_id, pot_id)), patio_id) else return false
+    was is none and tick.effort == pot.details.effort
+  })
+}
+
+// A pot that leaves its shelter has missed the rain up to that day, and any that has been entered.
+fn missed_rain_stays_missed(before: State, after: State, now: Moment) -> Bool {
+  after.pots.all_changes(before.pots, ((patio_id, _), old_row, new_row) => {
+    was = opened(old_row, patio_id) else return true
+    pot = opened(new_row, patio_id) else return new_row is none
+    if was.rain_counts_after is some(day) and not has_missed(pot, day) { return false }
+    if not was.details.is_sheltered or pot.details.is_sheltered { return true }
+    patio = opened(before.patios.get(patio_id), patio_id) else return false
+    has_missed(pot, patio.today(now)) and patio.rainy_days.all(day => has_missed(pot, day))
+  })
+}
+
+fn has_missed(pot: Pot, day: Date) -> Bool { pot.rain_counts_after is some(last) and day <= last }
 
 // Anyone but the gardener can only use an invitation up, by joining.
 fn only_gardener_invites(before: State, after: State, user_id: Str) -> Bool {

@@ -8,14 +8,20 @@ fn patio_of(owner: Str, usual_limit: Int) -> Private<Patio> {
   Private(owner, Patio { zone: "UTC", usual_limit })
 }
 
-fn put_fern(edit db: State, is_out_of_reach: Bool) {
-  details = PotDetails { name: "Fern", is_out_of_reach }
-  fern = Pot { details, added_on: day(0), watered_before_adding: none }
-  db.pots.put(("maya", "fern"), Private("maya", fern))
+fn new_pot(details: PotDetails, watered: Date? = none, rain_counts_after: Date? = none) -> Pot {
+  Pot { details, added_on: day(0), watered_before_adding: watered, rain_counts_after }
 }
 
-fn tick_as(edit db: State, recorder_id: Str, on_day: Int = 0) {
-  watering = Watering { pot_name: "Fern", effort: 2, by_someone_else: false }
+fn put_pot(edit db: State, pot: Pot) {
+  db.pots.put(("maya", pot.details.name.lower_ascii()), Private("maya", pot))
+}
+
+fn put_fern(edit db: State, is_out_of_reach: Bool) {
+  put_pot(edit db, new_pot(PotDetails { name: "Fern", is_out_of_reach }))
+}
+
+fn tick_as(edit db: State, recorder_id: Str, on_day: Int = 0, effort: Int = 2) {
+  watering = Watering { pot_name: "Fern", effort, by_someone_else: false }
   db.waterings.put(("maya", day(on_day), "fern", recorder_id), Private("maya", watering))
 }
 
@@ -40,7 +46,12 @@ fn sample_state() -> State {
 }
 
 fn is_allowed(user_id: Str, make_edit: fn(edit State)) -> Bool {
-  before = sample_state()
+  is_allowed_after(_ => {}, user_id, make_edit)
+}
+
+fn is_allowed_after(prepare: fn(edit State), user_id: Str, make_edit: fn(edit State)) -> Bool {
+  var before = sample_state()
+  prepare(edit before)
   var after = copy before, tx = saved_state.fake_tx(user_id, day(0).start_of_day())
   make_edit(edit after)
   saved_state.run_rules(before, after, edit tx)
@@ -80,6 +91,45 @@ test "nothing is watered or rained on for a day that hasn't come" {
     rained = Private("maya", Patio { zone: "UTC", usual_limit: 8, rainy_days: [day(offset)] })
     expect is_allowed("maya", db => db.patios.put("maya", rained)) == (offset == 0)
     expect is_allowed("sam", db => tick_as(edit db, "sam", offset)) == (offset == 0)
+    mint = new_pot(PotDetails { name: "Mint" }, watered: day(offset))
+    expect is_allowed("maya", db => put_pot(edit db, mint)) == (offset == 0)
+  }
+}
+
+test "a tick keeps the effort that its pot had then" {
+  expect not is_allowed("maya", db => tick_as(edit db, "maya", effort: each(1, 3)))
+
+  // Bo's tick was for 2 points, and can't follow the fern down to 1.
+  lighter = new_pot(PotDetails { name: "Fern", effort: 1 })
+  for user in ["sam", "bo"] {
+    expect (user == "sam") == is_allowed_after(
+      db => put_pot(edit db, lighter),
+      user,
+      db => tick_as(edit db, user, effort: 1),
+    )
+  }
+}
+
+// Whether Maya may move her sheltered mint into the open, saying that it missed the rain up to
+// `missed`.
+fn may_move_mint(missed: Date?, rainy_days: [Date] = [], missed_before: Date? = none) -> Bool {
+  in_shelter = PotDetails { name: "Mint", is_sheltered: true }
+  is_allowed_after(
+    db => {
+      db.patios.put("maya", Private("maya", Patio { zone: "UTC", usual_limit: 8, rainy_days }))
+      put_pot(edit db, new_pot(in_shelter, rain_counts_after: missed_before))
+    },
+    "maya",
+    db => put_pot(edit db, new_pot(PotDetails { name: "Mint" }, rain_counts_after: missed)),
+  )
+}
+
+test "a pot never gets the rain that it missed" {
+  expect [none, some(day(-1)), some(day(0))].map(missed => may_move_mint(missed))
+    == [false, false, true]
+  for offset in [0, 1] {
+    expect may_move_mint(day(offset), rainy_days: [day(1)]) == (offset == 1)
+    expect may_move_mint(day(offset), missed_before: day(1)) == (offset == 1)
   }
 }
 

@@ -57,6 +57,11 @@ export mutation record(
     key = (patio_id, day else today, pot_id, old tx.user_id)
     as_saved.tick(db, key)?.by_someone_else == by_someone_else
       and db.waterings.differs_only_at(old db.waterings, key)
+      and if (old db).waterings.has(key) {
+        identical(db, old db)
+      } else {
+        as_saved.tick(db, key)?.effort == as_saved.pot(db, patio_id, pot_id)?.details.effort
+      }
   }
 
   viewer = access.viewer(db, user, patio_id)
