@@ -55,6 +55,8 @@ pub fn patio_ids(db: State, user: User) -> List<Text> {
 
 // Someone who isn't a helper yet has no Viewer, so this tells them only whether their code works.
 pub fn is_invited(db: State, patio_id: Str, code: Str, now: Moment) -> Bool {
+  claim result == as_saved.link_works(db, patio_id, code, now)
+
   stored = db.invitations.get(patio_id) else return false
   invitation = stored.read(private_rows.read_as(patio_id)) else return false
   invitation.code == code and now < invitation.expires

@@ -36,6 +36,21 @@ test "a stranger can't tell her limit, or when a helper is coming" with scenario
   })
 }
 
+test "nobody outside can tell her pots, ticks or rain, even if they used to help" with scenarios {
+  set_time_limit(5m)
+  two_worlds.run(play, worlds => {
+    ((maya, patio), mal) = (patios.gardener(), joined("Mal"))
+    _ = mal.send(Server.patios.set_up("UTC", 8))
+    (removed, left) = (helper_of(maya, patio, "Sam"), helper_of(maya, patio, "Bo"))
+    maya.send(Server.helpers.remove(patio, helper_id(maya, patio, "Sam")))
+    left.send(Server.helpers.leave(patio))
+    _ = worlds.secretly(owner: maya, outsiders: [mal, removed, left], () => {
+      maya.send(Server.watering.record(patio, add_pot(maya, patio, pot("Basil"))))
+      maya.post_call(Server.calendar.set_rain(patio, day(0), true))
+    })
+  })
+}
+
 test "a helper can't tell that there's an invitation" with scenarios {
   set_time_limit(5m)
   two_worlds.run(play, worlds => {

@@ -4,7 +4,7 @@ import time { Date }
 import server/private_rows
 import ./garden { Patio, Pot, Watering }
 import ./moisture { PotState }
-import ./state { State, WateringKey }
+import ./state { Invitation, State, WateringKey }
 
 pub spec fn patio(db: State, patio_id: Str) -> Patio? {
   (try db.patios.row(patio_id)).read(private_rows.read_as(patio_id))
@@ -143,4 +143,14 @@ pub spec fn her_effort(db: State, key: WateringKey) -> Int {
 // This includes any ticks that a move to an earlier time zone has put after today.
 pub spec fn effort_spent(db: State, patio_id: Str, today: Date) -> Int {
   tick_keys(db, patio_id, today).sum(key => her_effort(db, key))
+}
+
+// ## Invitations
+
+pub spec fn invitation(db: State, patio_id: Str) -> Invitation? {
+  (try db.invitations.row(patio_id)).read(private_rows.read_as(patio_id))
+}
+
+pub spec fn link_works(db: State, patio_id: Str, code: Str, now: Moment) -> Bool {
+  invitation(db, patio_id) is some(open) and open.code == code and now < open.expires
 }

@@ -24,6 +24,10 @@ export query overview(user: User, db: State, now: Now, patio_id: Text) -> Overvi
 }
 
 export query mine(user: User, db: State, now: Now) -> List<Overview> {
+  claim if succeeds {
+    every patio in result { patio.id == user.id or db.helpers.has((patio.id, user.id)) }
+  }
+
   access.patio_ids(db, user).map(id => overview_of(db, access.viewer(db, user, id), now))
 }
 
