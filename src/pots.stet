@@ -67,6 +67,14 @@ export mutation add(
       and db.pots.differs_only_at(old db.pots, (patio_id, result))
   }
 
+  // A pot that's added as dry has missed the rain so far, and any other has missed none.
+  claim if succeeds and as_saved.patio(db, patio_id) is some(patio) {
+    match as_saved.pot(db, patio_id, result)?.rain_counts_after {
+      some(missed) => last_watered is none and patio.rainy_days.max() == missed
+      none => last_watered is not none or patio.rainy_days.is_empty()
+    }
+  }
+
   gardener = access.gardener(db, user, patio_id)
   patio = gardener.patio(db)
   today = patio.today(tx.now)

@@ -11,7 +11,10 @@ pub fn build(pots: [PotState], limit: Int, spent: Size) -> List<PotState> {
   // The round has only her own dry pots, each once, driest first.
   claim every pot in result { pots.has(pot) and pot.days_left <= 0 }
   claim if pots.all_distinct(pot => pot.id) { result.all_distinct(pot => pot.id) }
-  claim every i in 1..result.size { result[i - 1].days_left <= result[i].days_left }
+  claim every i in 1..result.size {
+    (result[i - 1].days_left, result[i - 1].details.moist_days)
+      <= (result[i].days_left, result[i].details.moist_days)
+  }
 
   // A dry pot within reach is left off only if it doesn't fit after those that are at least as dry.
   claim every pot in pots {
