@@ -121,6 +121,7 @@ pub fn Viewer.waterings_since(self, db: State, first_day: Date) -> List<(Waterin
 
   var found = List<(WateringKey, Watering)>()
   for row in db.waterings.all().under(@patio_id).reversed() {
+    // Each tick has been found or is still to come, and those found are newer than all the rest.
     invariant every key: WateringKey {
       if key.0 == @patio_id and db.waterings.row(key) is not none {
         found.any(it => it.0 == key) or _rest.rows_left().has(key)
@@ -144,13 +145,7 @@ pub fn Viewer.waterings_since(self, db: State, first_day: Date) -> List<(Waterin
   }
 
   found.reverse()
-  spec keys = found.map(it => it.0)
-  spec saved = as_saved.tick_keys(db, @patio_id, first_day)
-  prove keys.strictly_sorted((a, b) => a < b)
-  prove saved.strictly_sorted((a, b) => a < b)
-  prove every key in keys { saved.has(key) }
-  prove every key in saved { keys.has(key) }
-  proof same_members_sorted(keys, saved, (a, b) => a < b)
+  proof as_saved.these_are_the_tick_keys(db, @patio_id, first_day, found.map(it => it.0))
   found
 }
 

@@ -1,5 +1,5 @@
 // What's saved about a patio, in the terms that claims use. None of this runs. It reads the tables
-// itself, and calls none of the code that it's there to check.
+// itself, and shares only `Patio.today` with the code that it's there to check.
 import time { Date }
 import server/private_rows
 import ./garden { Patio, Pot, Watering }
@@ -10,6 +10,7 @@ pub spec fn patio(db: State, patio_id: Str) -> Patio? {
   (try db.patios.row(patio_id)).read(private_rows.read_as(patio_id))
 }
 
+// The day that it is on the patio.
 pub spec fn date(db: State, patio_id: Str, now: Moment) -> Date? { patio(db, patio_id)?.today(now) }
 
 // The limit that she chose for that day, or else her usual one.
@@ -131,6 +132,29 @@ pub spec fn tick_keys(db: State, patio_id: Str, first_day: Date) -> [WateringKey
   prove keys.strictly_sorted((a, b) => a < b)
   prove every key: WateringKey { keys.has(key) == (db.waterings.row(key) is not none) }
   keys.filter(key => key.0 == patio_id and key.1 >= first_day)
+}
+
+// A list that's in order, and has just those keys, is that list.
+pub proof fn these_are_the_tick_keys(
+  db: State,
+  patio_id: Str,
+  first_day: Date,
+  keys: [WateringKey],
+) {
+  require keys.strictly_sorted((a, b) => a < b)
+  require every key in keys {
+    key.0 == patio_id and key.1 >= first_day and db.waterings.row(key) is not none
+  }
+
+  require every key: WateringKey {
+    if key.0 == patio_id and key.1 >= first_day and db.waterings.row(key) is not none {
+      keys.has(key)
+    }
+  }
+
+  claim keys == tick_keys(db, patio_id, first_day)
+
+  same_members_sorted(keys, tick_keys(db, patio_id, first_day), (a, b) => a < b)
 }
 
 // A tick costs her effort only if she made it, for her own work.

@@ -16,6 +16,7 @@ pub data DayPlan {
   is_visit_day: Bool,
 }
 
+// Every pot that the plan names.
 pub spec fn DayPlan.listed(self) -> [PotState] { @round + @for_helper.dry + @for_helper.early }
 
 // She's asked for no more than the day's limit, and for no pot that she can't reach.

@@ -115,6 +115,7 @@ export query ahead(user: User, db: State, now: Now, patio_id: Text) -> Ahead {
       and suits_her(db, patio_id, today, plan)
   }
 
+  // That's the first visit after today, and it's left out only if there's none.
   claim if succeeds {
     as_saved.patio(db, patio_id) is some(saved)
       and result.next_visit?.day == helper_list.visit_after(saved.visits, saved.today(now))
