@@ -8,6 +8,7 @@ The brief leaves these open. Each has the answer that the app gives today.
 - **What does the helper water "early"?** A pot that's still moist, that the gardener can't water herself, and that would dry out before the visit after this one. If no later visit is entered, the app assumes one in a week.
 - **May she water more than her limit?** Yes. The app never asks her to, but it records what she says she did, and then asks for nothing more that day.
 - **Does forecast rain count?** No. Rain can be entered only for today or earlier, so no pot goes dry waiting for rain that never came.
+- **Does a change of time zone start a new day?** If it moves the date forward, yes. Today's limit goes with it, but what she has watered stays on the old date, so she gets a fresh round.
 
 ## Rules that must always hold
 
@@ -33,10 +34,10 @@ The plan:
 
 - A pot that's watered on Monday and stays moist for 3 days is dry on Thursday. A rainy day counts as a full watering.
 - Marking a pot as sheltered discounts all earlier rain. Once it's back in the open, rain counts from the next day.
-- A pot that's added with no last watering is dry from that day, whatever rain was entered before. A last watering that's given with a new pot has to be within a year, costs no effort, and isn't in the diary.
+- A pot that's added with no last watering is dry from that day, whatever rain was entered before. Watering, or later rain, that's entered afterward counts, even for a day before it was added. A last watering that's given with a new pot has to be within a year, costs no effort, and isn't in the diary.
 - A pot's effort is 1 to 5 points, and it stays moist for 1 to 60 days. A limit is 0 to 99 points, and 0 is a rest day. A patio has up to 200 pots.
 - No two pots on a patio have the same name.
-- She has a usual limit, and can choose another for today alone. Changing the usual one leaves today's choice as it is.
+- She has a usual limit, and can choose another for today alone. Changing the usual one leaves today's choice as it is. Choosing the usual one for today takes that choice back.
 - If the next driest pot doesn't fit, lighter ones may still fill the round.
 - A pot that takes more effort than her usual limit is saved for the helper, as one that's out of reach is, unless she raises today's limit enough for it.
 - A tick keeps the effort that the pot had then, even if the pot is later changed or removed.

@@ -9,26 +9,48 @@ Create an account, set up a patio, and add a pot. To try it as the helper, make 
 
 ## What's proved
 
-`stet prove` shows these for every input, taking Stet's store and other libraries on trust.
+`stet prove` shows these for every input, taking Stet's store, sign-in and other libraries on trust. They're about what the server saves and sends, and say nothing of a call that panics. Which day it is in the patio's time zone is only tested, and so is the page.
 
-- **Her round never exceeds her limit,** counting the effort of the day's ticks, **and never includes a pot that's out of reach.** That's proved of the plan that the server sends for today. Finding the day's limit and its ticks, and which of them were her own work, is only tested.
-- The planner's round has only dry pots, driest first. A dry pot within reach is left off only if it doesn't fit after those that are at least as dry.
-- Each dry pot that the planner is given goes on her round or the helper's list, and never on both. A moist one is watered early just when it's out of reach or over her usual limit, isn't freshly watered, and won't last until the next visit. Finding that visit is only tested.
-- **Rain makes no difference to a sheltered pot,** and moving a pot into the open doesn't give it the rain that it missed. How many days a pot has left, and that rain does count in the open, are only tested.
-- **Only the gardener can change her limit, her pots, or her rainy days and visits,** whichever mutation is called.
-- Only she and her helpers can tick off watering, each in their own name, and only she can take back another's tick. Only she can invite a helper or remove another person, and each helper who joins uses up an invitation. The test of its code and its age is only tested.
-- A patio's private rows are opened only for its gardener and its helpers, apart from testing an invitation's code and the store's own rules. That no reply gives away anything else is only tested.
+Of the plans that the server sends, whatever is saved:
 
-That nothing is watered or rained on for a day that hasn't come is checked on every change.
+- **Her round never exceeds her limit, and never includes a pot that's out of reach.** That's the limit that she saved for the day, less the effort of her own saved ticks, and each pot is as she described it.
+- The same goes for each day of the week ahead, and for the preview of the next visit, which is the first one entered after today. Which pots the forecast expects to be dry is only tested.
+- **Each pot has the days left that its saved waterings and rain give it,** counted from the latest. That's so on today's round, today's helper's list, the pot's own screen, and the list of pots, which has each of them once.
+- **Rain makes no difference to a sheltered pot's days left,** in any of those. In the open it counts, apart from the rain that the pot missed, whatever falls later.
+- Today, each dry pot is on her round or among the helper's dry pots, and never both, and no moist pot is on either. Her round has each pot once, driest first. A dry pot within reach is left off only if it doesn't fit after those that are at least as dry.
+- A moist pot is watered early just when it's out of reach or over her usual limit, isn't freshly watered, and won't last until the next visit, or for a week if there's none. The order of the helper's list is only tested.
+
+Of every mutation, including any that's added later. These are also checked on every change:
+
+- **Only the gardener can change her limit, her pots, or her rainy days and visits.**
+- Only she and her helpers can tick off watering, each in their own name, and only she can take back another's tick. A tick has the effort that its pot had then, and is never edited.
+- No tick, rain or new pot's last watering is saved for a day that hasn't come.
+- A pot that's moved into the open has missed the rain up to that day, and all that had been entered. Rain that a pot has missed stays missed.
+- Only she can invite a helper or remove another person, and each helper who joins uses up an invitation.
+
+Of today's mutations, one by one:
+
+- Setting a limit, adding or editing a pot, ticking, taking a tick back, and marking rain or a visit each save what was asked. That a fair request is accepted, and that one outside the bounds in NOTES.md is refused, is mostly only tested.
+- A newcomer gets in just when they have the code of an invitation that hasn't expired, which takes a week. Removing a helper withdraws it.
+
+Of who sees what:
+
+- A patio's private rows are opened only for its gardener and its helpers, apart from testing an invitation's code and the store's own rules. A helper's view of the team never has the invitation.
+- Anyone else who asks about a patio, by a query that src/privacy.stet lists, is refused just as if nothing had ever been saved. A link that doesn't work tells them only that. That mutations and the other queries give nothing away is only tested.
+
+That nobody sets someone else's name isn't proved, but is checked on every change.
 
 ## What's only tested
 
-Everything on the page, the forecast, time zones and accounts. The tests open the page as each person and read its figures back, compare weeks of use with a plain model, and try strangers, stale screens, simultaneous ticks, lost replies and crashes.
+Everything on the page, time zones, accounts, the names in the diary, and the exceptions above. The tests open the page as each person and read its figures back, and try strangers, former helpers, stale screens, simultaneous ticks, lost replies and crashes.
+
+src/season.tests plays weeks of use against a plain model. It changes pots and limits, enters visits and past days, and takes back ticks and rain. After each step it compares the round, the helper's list, the list of pots, the week ahead and the next visit.
 
 ## The code
 
 - src/garden.stet has the records, src/state.stet the tables and their rules, and src/access.stet says who may see and do what.
 - src/moisture.stet, round.stet, helper_list.stet and outlook.stet are the planner, which is all pure functions. The files that src/routes.stet names export what the page calls.
+- src/as_saved.stet says what's saved in the terms that claims use, and src/privacy.stet has the proof about strangers. Neither runs. Commit proofs/found/ when `stet prove` changes it.
 - site/ is the page, which starts in site/src/app.stet. It uses Stet's look, icons, avatars, dialogs, toasts and data table. The combobox is left out, since the one long list, time zones, is answered by the device. The days on the calendar, the week's chart and the pots are drawn by hand, since there's no part for them.
 - After changing a saved type, run `stet accept`.
 
