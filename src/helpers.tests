@@ -105,6 +105,17 @@ test "a helper who is removed loses the patio, and can't return by a spare link"
   })
 }
 
+test "nor can they keep the spare link alive, by leaving just before she removes them" {
+  play(() => {
+    (maya, patio) = gardener()
+    (sam, spare) = (helper_of(maya, patio), new_code(maya, patio))
+    removing = Server.helpers.remove(patio, helper_id(maya, patio, "Sam"))
+    sam.send(Server.helpers.leave(patio))
+    maya.send(removing)
+    expect sam.send(Server.helpers.accept(patio, spare)) fails e and e.kind is :not_found
+  })
+}
+
 test "a helper can leave, but the gardener can't" with test_tabs {
   play(() => {
     (maya, patio) = gardener()
