@@ -87,7 +87,8 @@ export mutation accept(edit db: State, edit tx: Tx, patio_id: Text, code: Text) 
 
 // Any open invitation goes too, since the helper may have been sent it.
 export mutation remove(user: User, edit db: State, patio_id: Text, helper_id: Text) {
-  claim if succeeds and (old db).helpers.has((patio_id, helper_id)) {
+  // Whenever she's told that it's done, they're out, and no link is left to let them back in.
+  claim if succeeds {
     not db.helpers.has((patio_id, helper_id)) and not db.invitations.has(patio_id)
   }
 
