@@ -93,7 +93,6 @@ export mutation remove(user: User, edit db: State, patio_id: Text, helper_id: Te
   }
 
   _ = access.gardener(db, user, patio_id)
-  if not db.helpers.has((patio_id, helper_id)) { return }
   db.helpers.remove((patio_id, helper_id))
   db.invitations.remove(patio_id)
 }
