@@ -4,7 +4,7 @@ import ./account { join_by_form, joined, sign_in_by_form }
 import ./helpers { helper_of }
 import ./main { play }
 import ./plans { id_of, legend_on, planted_patio, round_of, round_on }
-import ./pots { day }
+import ./pots { add_pot, day, pot }
 import ./watering
 import ./calendar
 
@@ -148,5 +148,30 @@ test "moving to an earlier time zone keeps today's limit and what she has spent"
     tab.click("Round")
     expect tab.is_visible("Sunday, February 28, 2027")
     expect legend_on(tab) == ["3 done", "0 to go", "0 spare"]
+  })
+}
+
+// It's 11 at night on Sunday in Honolulu, and just after midnight in Anchorage.
+test "moving to a later time zone doesn't give her a raised limit to spend twice" {
+  play(() => {
+    (maya, patio) = gardener(usual_limit: 2, zone: "Pacific/Honolulu")
+    ids = ["Fig", "Olive"].map(name => add_pot(maya, patio, pot(name, effort: 5)))
+    maya.send(Server.patios.set_todays_limit(patio, 5))
+    maya.send(Server.watering.record(patio, ids[0]))
+    maya.send(Server.patios.set_zone(patio, "America/Anchorage"))
+    expect round_of(maya, patio) == []
+  })
+}
+
+test "a rest day outlasts a move to a time zone where that day is about to begin" {
+  play(() => {
+    (maya, patio) = planted_patio()
+    maya.send(Server.patios.set_todays_limit(patio, 0))
+    maya.send(Server.patios.set_zone(patio, "Pacific/Honolulu"))
+    expect round_of(maya, patio) == []
+    wait(1h)
+    expect round_of(maya, patio) == []
+    wait(24h)
+    expect round_of(maya, patio) == ["Tomato", "Mint"]
   })
 }
