@@ -131,6 +131,15 @@ export mutation nudge_todays_limit(
 }
 
 export mutation set_zone(user: User, edit db: State, now: Now, patio_id: Text, zone: Text) {
+  // She's never asked for more than she was just before, or than she chose for any day to come.
+  claim if succeeds and as_saved.patio(old db, patio_id) is some(was) {
+    as_saved.patio(db, patio_id) is some(moved)
+      and as_saved.limit(moved, moved.today(now)) <= as_saved.limit(was, was.today(now))
+      and every day: Date {
+        day < moved.today(now) or as_saved.limit(moved, day) <= as_saved.limit(was, day)
+      }
+  }
+
   claim if succeeds and as_saved.patio(old db, patio_id) is some(was) {
     has_chosen(db, patio_id, Patio { ..was, zone }, now, as_saved.limit(was, was.today(now)))
   }
