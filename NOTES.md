@@ -8,7 +8,7 @@ The brief leaves these open. Each has the answer that the app gives today.
 - **What does the helper water "early"?** A pot that's still moist, that the gardener can't water herself, and that would dry out before the visit after this one. If no later visit is entered, the app assumes one in a week.
 - **May she water more than her limit?** Yes. The app never asks her to, but it records what she says she did, and then asks for nothing more that day.
 - **Does forecast rain count?** No. Rain can be entered only for today or earlier, so no pot goes dry waiting for rain that never came.
-- **Does a change of time zone start a new day?** If it moves the date forward, yes. Today's limit goes with it, but what she has watered stays on the old date, so she gets a fresh round.
+- **Does a change of time zone start a new day?** If it moves the date forward, yes. What she has watered stays on the old date, so she gets a fresh round, of at most her usual limit, as she would at midnight. That can be minutes after she finished the last. The alternative is to carry her effort over, which could leave a whole day with no round.
 
 ## Rules that must always hold
 
@@ -24,6 +24,7 @@ Who may see and do what:
 The plan:
 
 - Her round never exceeds her effort limit. What she has already watered that day counts against it, so ticking off a pot never makes room for another.
+- A change of time zone never raises her limit, for now or for any day to come.
 - Her round never includes a pot that's out of reach.
 - Her round has only pots that are dry, driest first. A dry pot within reach is left off only if it doesn't fit after those that are at least as dry.
 - Rain never counts for a sheltered pot, nor for a day when the pot was still under shelter.
@@ -45,5 +46,6 @@ The plan:
 - She can record that someone else watered a pot, which costs her no effort. That's the only way that she can tick one that's out of reach.
 - Watering and rain can be entered or taken back for the last 14 days, including today. Visits can be entered for the next 42.
 - Days follow the patio's time zone, which comes from the gardener's device, wherever a helper is.
-- If a change of zone changes the date, today's limit moves to the new date, and ticks and rain keep their dates. Ticks that are then a day ahead count against today's limit too. Rain that a pot has missed stays missed.
+- If a change of zone changes the date, a limit that she chose keeps its date. One that she lowered holds on the new date too. Choosing again replaces it on both.
+- Ticks, rain and visits keep their dates as well. Ticks that are then a day ahead count against today's limit too, and rain that's a day ahead counts only once its date comes. Rain that a pot has missed stays missed.
 - An invitation is a link that works once, for a week. A patio has one at a time. The gardener can withdraw it, and removing a helper does too, so that they have no spare to get back in with.

@@ -31,6 +31,7 @@ Of every mutation, including any that's added later. These are also checked on e
 Of today's mutations, one by one:
 
 - Setting a limit, adding or editing a pot, ticking, taking a tick back, and marking rain or a visit each save what was asked. That a fair request is accepted, and that one outside the bounds in NOTES.md is refused, is mostly only tested.
+- A change of time zone never raises her limit, for now or for any day to come. One that moves the date forward does start a fresh round.
 - A newcomer gets in just when they have the code of an invitation that hasn't expired, which takes a week. Removing a helper withdraws it.
 
 Of who sees what:

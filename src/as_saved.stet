@@ -13,10 +13,12 @@ pub spec fn patio(db: State, patio_id: Str) -> Patio? {
 // The day that it is on the patio.
 pub spec fn date(db: State, patio_id: Str, now: Moment) -> Date? { patio(db, patio_id)?.today(now) }
 
-// The limit that she chose for that day, or else her usual one.
+// The limit that she chose for that day, or a lower one whose day is still to come, or else her
+// usual one.
 pub spec fn limit(saved: Patio, day: Date) -> Int {
   match saved.day_limit {
     some(chosen) if chosen.day == day => chosen.limit
+    some(chosen) if chosen.day > day and chosen.limit < saved.usual_limit => chosen.limit
     else => saved.usual_limit
   }
 }

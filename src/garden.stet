@@ -18,14 +18,18 @@ pub data Patio {
   visits: List<Date> = [],
 }
 
+// A move to an earlier time zone can put the day that she chose for ahead of her. If she lowered her
+// limit, that holds in the meantime too.
 pub fn Patio.limit_on(self, day: Date) -> Limit {
-  if @day_limit is some(chosen) and chosen.day == day { chosen.limit } else { @usual_limit }
+  chosen = @day_limit else return @usual_limit
+  if day > chosen.day { return @usual_limit }
+  if day == chosen.day { chosen.limit } else { min(chosen.limit, @usual_limit) }
 }
 
 // Choosing her usual limit takes back any other, so that the day follows a change to the usual one.
 pub fn Patio.choose_limit(edit self, day: Date, limit: Limit) {
   claim @limit_on(day) == limit
-  claim every other: Date { other == day or @limit_on(other) == old @usual_limit }
+  claim every other: Date { other <= day or @limit_on(other) == old @usual_limit }
 
   @day_limit = if limit == @usual_limit { none } else { DayLimit { day, limit } }
 }

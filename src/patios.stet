@@ -93,14 +93,14 @@ export mutation set_todays_limit(
   db.patios.put(patio_id, Private(patio_id, patio))
 }
 
-// Whether the saved patio is `was`, with `limit` for today and her usual one for every other day.
+// Whether the saved patio is `was`, with `limit` for today and her usual one for every later day.
 spec fn has_chosen(db: State, patio_id: Str, was: Patio, now: Moment, limit: Int) -> Bool {
   saved = as_saved.patio(db, patio_id) else return false
   today = saved.today(now)
   saved == Patio { ..was, day_limit: saved.day_limit }
     and as_saved.limit(saved, today) == limit
     and every day: Date {
-      day == today or as_saved.limit(saved, day) == was.usual_limit
+      day <= today or as_saved.limit(saved, day) == was.usual_limit
     }
 }
 
@@ -140,16 +140,19 @@ export mutation set_zone(user: User, edit db: State, now: Now, patio_id: Text, z
       }
   }
 
+  // Nothing else changes but today's limit, and that goes no lower than it was just before.
   claim if succeeds and as_saved.patio(old db, patio_id) is some(was) {
-    has_chosen(db, patio_id, Patio { ..was, zone }, now, as_saved.limit(was, was.today(now)))
+    as_saved.patio(db, patio_id) == Patio { ..was, zone }
+      or has_chosen(db, patio_id, Patio { ..was, zone }, now, as_saved.limit(was, was.today(now)))
   }
 
   saved = access.gardener(db, user, patio_id).patio(db)
   check_zone(zone)
   var patio = Patio { ..saved, zone }
 
-  // The date may change with the zone, and a rest day that she has chosen has to go with it.
-  patio.choose_limit(patio.today(now), saved.limit_on(saved.today(now)))
+  // The date may change with the zone. A rest day has to go with it, but a raised limit mustn't.
+  (today, limit) = (patio.today(now), saved.limit_on(saved.today(now)))
+  if limit < patio.limit_on(today) { patio.choose_limit(today, limit) }
   db.patios.put(patio_id, Private(patio_id, patio))
 }
 

@@ -175,3 +175,13 @@ test "a rest day outlasts a move to a time zone where that day is about to begin
     expect round_of(maya, patio) == ["Tomato", "Mint"]
   })
 }
+
+test "a rest day goes with her to a later time zone" {
+  play(() => {
+    (maya, patio) = gardener(zone: "Pacific/Honolulu")
+    maya.send(Server.patios.set_todays_limit(patio, 0))
+    maya.send(Server.patios.set_zone(patio, "America/Anchorage"))
+    expect maya.send(Server.plans.ahead(patio)).week[..2].map(it => (it.day, it.limit))
+      == [(day(0), 0), (day(1), 8)]
+  })
+}
