@@ -100,6 +100,17 @@ test "quick presses on a slow connection all count" with test_tabs {
   })
 }
 
+test "a rest day isn't undone by presses that she made before it" with test_tabs {
+  play(() => {
+    tab = planted_patio().0.open_tab("/")
+    tab.set_network(:late_request(2s))
+    for _ in 0..3 { tab.click("Raise today's limit") }
+    tab.click("Rest day")
+    wait(30s)
+    expect tab.texts(css(".limit strong")) == ["0 points"] and round_on(tab) == []
+  })
+}
+
 test "a new usual limit applies at once, unless she has chosen another for today" with test_tabs {
   play(() => {
     (maya, patio) = planted_patio()
