@@ -111,6 +111,44 @@ test "a rest day isn't undone by presses that she made before it" with test_tabs
   })
 }
 
+table LimitButton | label: Str {
+  lower           | "Lower today's limit"
+  raise           | "Raise today's limit"
+  rest            | "Rest day"
+  gentle          | "Gentle: 3"
+  usual           | "Usual: 6"
+}
+
+type TenthsOfASecond = Int where 0 <= it <= 15
+
+test "her presses take effect in order, however quick" (
+  presses: List<(LimitButton, TenthsOfASecond)>,
+) with test_tabs {
+  set_time_limit(2m)
+  play(() => {
+    (maya, patio) = planted_patio()
+    tab = maya.open_tab("/")
+    tab.set_network(:late_request(2s), optional: true)
+    var wanted = 6
+    for (button, pause) in presses[..min(presses.size, 8)] {
+      if tab.is_disabled(button.label) { continue }
+      tab.click(button.label)
+      wanted = match button {
+        :lower => max(0, wanted - 1)
+        :raise => wanted + 1
+        :rest => 0
+        :gentle => 3
+        :usual => 6
+      }
+
+      wait(100ms * pause)
+    }
+
+    wait(30s)
+    expect maya.send(Server.plans.today(patio)).plan.limit == wanted
+  })
+}
+
 test "a new usual limit applies at once, unless she has chosen another for today" with test_tabs {
   play(() => {
     (maya, patio) = planted_patio()
