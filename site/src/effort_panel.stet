@@ -6,14 +6,19 @@ import ../../src/patios { Nudge, Overview }
 import ../../src/plans { Today }
 import ./words
 
+type Press = nudge(Nudge) | preset(limit: Int)
+
 pub view EffortPanel(patio: Overview, today: Today) {
   live limit = today.plan.limit
 
-  // Each press waits its turn, so that several quick ones all count.
-  action nudge(direction: Nudge) {
+  // Each press waits its turn, so that several quick ones all count, in the order she made them.
+  action send(press: Press) {
     queue if running
 
-    await Server.patios.nudge_todays_limit(patio.id, direction)
+    match press {
+      :nudge(direction) => await Server.patios.nudge_todays_limit(patio.id, direction)
+      :preset(limit) => await Server.patios.set_todays_limit(patio.id, limit)
+    }
   }
 
   <section class="card stack effort-panel" aria-label="Effort">
@@ -22,13 +27,13 @@ pub view EffortPanel(patio: Overview, today: Today) {
         <small>"Today's limit"</small> <strong>{words.points(@limit)}</strong>
       </p>
       if patio.is_gardener {
-        <button aria-label="Lower today's limit" disabled={@limit == 0} on.click={nudge(:down)}>
+        <button aria-label="Lower today's limit" disabled={@limit == 0} on.click={send(:nudge(:down))}>
           <Icon name={icons.minus}/>
         </button>
         <button
           aria-label="Raise today's limit"
           disabled={@limit == max_limit}
-          on.click={nudge(:up)}
+          on.click={send(:nudge(:up))}
         >
           <Icon name={icons.plus}/>
         </button>
@@ -37,13 +42,13 @@ pub view EffortPanel(patio: Overview, today: Today) {
     <Meter plan={today.plan}/>
     if patio.is_gardener {
       <div class="row">
-        <Preset patio_id={patio.id} limit={0} current={@limit}>"Rest day"</Preset>
+        <Preset limit={0} current={@limit} on.press={send(value)}>"Rest day"</Preset>
         if today.usual_limit > 1 {
           half = today.usual_limit / 2
-          <Preset patio_id={patio.id} limit={half} current={@limit}>"Gentle: {half}"</Preset>
+          <Preset limit={half} current={@limit} on.press={send(value)}>"Gentle: {half}"</Preset>
         }
         if today.usual_limit > 0 {
-          <Preset patio_id={patio.id} limit={today.usual_limit} current={@limit}>
+          <Preset limit={today.usual_limit} current={@limit} on.press={send(value)}>
             "Usual: {today.usual_limit}"
           </Preset>
         }
@@ -52,12 +57,8 @@ pub view EffortPanel(patio: Overview, today: Today) {
   </section>
 }
 
-view Preset(patio_id: Text, limit: Int, current: Int, children: view()) {
-  <button
-    class="preset"
-    aria-pressed={limit == current}
-    on.click={await Server.patios.set_todays_limit(patio_id, limit)}
-  >
+view Preset(limit: Int, current: Int, on.press: Press, children: view()) {
+  <button class="preset" aria-pressed={limit == current} on.click={on.press(:preset(limit))}>
     children()
   </button>
 }
