@@ -59,6 +59,15 @@ test "a pot that's added as dry isn't watered by rain that was entered before" {
   })
 }
 
+test "a pot that needs water now still does once she has entered the rain of earlier days" {
+  play(() => {
+    (maya, patio) = gardener()
+    fern = add_pot(maya, patio, pot("Fern", moist_days: 5))
+    maya.send(Server.calendar.set_rain(patio, day(each(-1, -13)), true))
+    expect days_left(maya, patio, fern) == 0
+  })
+}
+
 test "rain can't be entered ahead, or for long ago, or twice" {
   play(() => {
     (maya, patio) = gardener()
