@@ -18,8 +18,8 @@ pub data Patio {
   visits: List<Date> = [],
 }
 
-// A move to an earlier time zone can put the day that she chose for ahead of her. If she lowered her
-// limit, that holds in the meantime too.
+// A move to an earlier time zone can put the day that she chose for ahead of her. If she lowered
+// her limit, that holds in the meantime too.
 pub fn Patio.limit_on(self, day: Date) -> Limit {
   chosen = @day_limit else return @usual_limit
   if day > chosen.day { return @usual_limit }

@@ -27,7 +27,11 @@ pub view EffortPanel(patio: Overview, today: Today) {
         <small>"Today's limit"</small> <strong>{words.points(@limit)}</strong>
       </p>
       if patio.is_gardener {
-        <button aria-label="Lower today's limit" disabled={@limit == 0} on.click={send(:nudge(:down))}>
+        <button
+          aria-label="Lower today's limit"
+          disabled={@limit == 0}
+          on.click={send(:nudge(:down))}
+        >
           <Icon name={icons.minus}/>
         </button>
         <button
