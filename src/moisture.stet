@@ -113,3 +113,16 @@ pub proof fn missed_rain_never_counts(
   spec later_rain = rain.filter(day => day > moved_on and not rain_by_then.has(day))
   claim state_of(id, moved, ticked, rain, today) == state_of(id, moved, ticked, later_rain, today)
 }
+
+// Rain never leaves a pot drier than it would have been.
+pub proof fn rain_never_dries_a_pot(id: Str, pot: Pot, ticked: Date?, rain: [Date], today: Date) {
+  claim state_of(id, pot, ticked, rain, today).days_left
+    >= state_of(id, pot, ticked, [], today).days_left
+}
+
+// A pot that needed water when she added it goes on needing it until it's ticked off or it rains.
+pub proof fn dry_pot_waits_for_water(id: Str, pot: Pot, rain: [Date], today: Date) {
+  require pot.watered_before_adding is none and rain.all(day => day < pot.added_on)
+
+  claim state_of(id, pot, none, rain, today).days_left <= 0
+}
