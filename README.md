@@ -16,7 +16,7 @@ Of the plans that the server sends, whatever is saved:
 - **Her round never exceeds her limit, and never includes a pot that's out of reach.** That's the limit that she saved for the day, less the effort of her own saved ticks, and each pot is as she described it.
 - The same goes for each day of the week ahead, and for the preview of the next visit, which is the first one entered after today. Which pots the forecast expects to be dry is only tested.
 - **Each pot has the days left that its saved waterings and rain give it,** counted from the latest. That's so on today's round, today's helper's list, the pot's own screen, and the list of pots, which has each of them once.
-- **Rain makes no difference to a sheltered pot's days left,** in any of those. In the open it counts, apart from the rain that the pot missed, whatever falls later.
+- **Rain makes no difference to a sheltered pot's days left,** in any of those. In the open it counts, apart from the rain that the pot missed, whatever falls later. Rain never makes a pot drier, and one that she added as dry gets none from earlier days.
 - Today, each dry pot is on her round or among the helper's dry pots, and never both, and no moist pot is on either. Her round has each pot once, driest first. A dry pot within reach is left off only if it doesn't fit after those that are at least as dry.
 - A moist pot is watered early just when it's out of reach or over her usual limit, isn't freshly watered, and won't last until the next visit, or for a week if there's none. The order of the helper's list is only tested.
 

@@ -46,7 +46,7 @@ test "a pot that's moved into the open gets only the rain that falls afterward" 
   })
 }
 
-test "a pot that's added as dry isn't watered by rain that was entered before" {
+test "a pot that's added as dry is watered only by rain that may have fallen since" {
   play(() => {
     (maya, patio) = gardener()
     maya.send(Server.calendar.set_rain(patio, day(-2), true))
@@ -55,7 +55,9 @@ test "a pot that's added as dry isn't watered by rain that was entered before" {
     expect days_left(maya, patio, dry) == 0 and days_left(maya, patio, old_hand) == 1
 
     maya.send(Server.calendar.set_rain(patio, day(-1), true))
-    expect days_left(maya, patio, dry) == 2
+    expect days_left(maya, patio, dry) == 0 and days_left(maya, patio, old_hand) == 2
+    maya.send(Server.calendar.set_rain(patio, day(0), true))
+    expect days_left(maya, patio, dry) == 3
   })
 }
 

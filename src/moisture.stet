@@ -59,6 +59,7 @@ pub spec fn got_rain(pot: Pot, rainy_days: [Date], today: Date, day: Date) -> Bo
     and day <= today
     and not pot.details.is_sheltered
     and not (pot.rain_counts_after is some(missed) and day <= missed)
+    and not (pot.watered_before_adding is none and day < pot.added_on)
 }
 
 // A pot dries out `moist_days` after it's soaked. If it never was, it has been dry since it was
@@ -74,6 +75,9 @@ pub spec fn days_left_after(pot: Pot, soaking: Soaking?, today: Date) -> Int {
 
 fn was_rained_on(pot: Pot, day: Date) -> Bool {
   if pot.details.is_sheltered { return false }
+
+  // With no last watering, she has said that it needed water on the day that she added it.
+  if pot.watered_before_adding is none and day < pot.added_on { return false }
   if pot.rain_counts_after is some(missed) { day > missed } else { true }
 }
 

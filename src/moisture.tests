@@ -22,10 +22,10 @@ test "the latest watering counts, whether it was ticked or entered with the pot"
 }
 
 test "the latest rain counts as a watering, unless it hasn't fallen yet" {
-  rained_on = state_of("", basil(), day(-4), [day(-1), day(2), day(-3)], day(0))
+  rained_on = state_of("", basil(day(-9)), day(-4), [day(-1), day(2), day(-3)], day(0))
   expect rained_on.days_left == 2
     and rained_on.last_soaking == Soaking { day: day(-1), was_rain: true }
 
-  watered_since = state_of("", basil(), day(0), [day(-1)], day(0))
+  watered_since = state_of("", basil(day(-9)), day(0), [day(-1)], day(0))
   expect watered_since.days_left == 3 and watered_since.last_soaking == Soaking { day: day(0) }
 }

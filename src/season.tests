@@ -30,7 +30,7 @@ data ModelPot {
   details: PotDetails,
   added_on: Int = 0,
   watered_before: Int? = none,
-  missed_rain: List<Int> = [],
+  missed_rain: List<Int> = [-1],
 }
 
 data Model {
@@ -187,7 +187,7 @@ fn Model.take_step(edit self, step: Step, people: People) {
         details: gone.details,
         added_on: @today,
         watered_before,
-        missed_rain: if ago is none { @rain } else { [] },
+        missed_rain: if ago is none { @rain + [@today - 1] } else { [] },
       })
     }
     :next_day => {
