@@ -1,6 +1,11 @@
 #!/usr/bin/env python3
-"""Starts the built server with no data, fills a patio with 200 pots, and reads its plan."""
+"""Starts the built server with no data, fills a patio with 200 pots, reads its plan, and
+ticks off as much as one person may in a day."""
 import datetime, http.client, json, os, pathlib, re, subprocess, tempfile, time, uuid
+
+
+class Refused(Exception):
+    pass
 
 
 class Client:
@@ -17,6 +22,8 @@ class Client:
         })
         reply = connection.getresponse()
         body = reply.read()
+        if reply.status == 400:
+            raise Refused(json.loads(body)["message"])
         assert reply.status < 300, (export, reply.status, body)
         self.cookie = reply.getheader("set-cookie", self.cookie).split(";")[0]
         return json.loads(body) if body else None
@@ -30,8 +37,7 @@ def wait_for(log, pattern):
     raise TimeoutError(f"the server never logged {pattern}:\n{log.read_text()}")
 
 
-def check_largest_patio(maya):
-    patio = maya.call("patios/set_up", zone="UTC", usual_limit=99)
+def check_largest_patio(maya, patio):
     for number in range(200):
         details = {"name": f"Pot {number}", "effort": 1, "is_out_of_reach": number % 4 == 0}
         maya.call("pots/add", patio_id=patio, details=details, last_watered=None)
@@ -48,6 +54,29 @@ def check_largest_patio(maya):
     assert ahead["next_visit"]["day"] == visit
 
 
+def check_busiest_day(maya, patio):
+    """She may tick off every pot, replace them all, and tick off those, but no more."""
+    def tick(pot_id, day):
+        maya.call("watering/record", patio_id=patio, pot_id=pot_id, day=day, by_someone_else=True)
+
+    today = maya.call("patios/overview", patio_id=patio)["today"]
+    for _ in range(2):
+        for pot in maya.call("pots/list", patio_id=patio):
+            tick(pot["id"], today)
+            maya.call("pots/remove", patio_id=patio, seen={"id": pot["id"], "details": pot["details"]})
+            newest = maya.call("pots/add", patio_id=patio, details=pot["details"], last_watered=None)
+
+    try:
+        tick(newest, today)
+    except Refused as refusal:
+        assert "up to 400" in str(refusal), refusal
+    diary = maya.call("watering/recent", patio_id=patio)
+    assert len(diary) == 400, len(diary)
+
+    yesterday = str(datetime.date.fromisoformat(today) - datetime.timedelta(days=1))
+    tick(newest, yesterday)
+
+
 with tempfile.TemporaryDirectory() as folder:
     port, log = int(os.environ["PORT"]), pathlib.Path(folder, "log")
     settings = {**os.environ, "SMTP": "log", "DATA": f"{folder}/data"}
@@ -59,7 +88,9 @@ with tempfile.TemporaryDirectory() as folder:
         account = {"name": "Maya", "email": "maya@example.com", "password": "a-long-password"}
         maya.call("account/join", code=None, **account)
         maya.call("account/join", code=wait_for(log, r"mail: +(\w+-\w+-\w+)"), **account)
-        check_largest_patio(maya)
+        patio = maya.call("patios/set_up", zone="UTC", usual_limit=99)
+        check_largest_patio(maya, patio)
+        check_busiest_day(maya, patio)
     finally:
         server.terminate()
         server.wait()
