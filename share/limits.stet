@@ -5,6 +5,10 @@ pub const max_effort = 5
 pub const max_moist_days = 60
 pub const max_pots = 200
 
+// For one person, on one patio. A tick outlives its pot, so `max_pots` doesn't bound them. This is
+// enough to water every pot, replace them all, and water those.
+pub const max_ticks_a_day = 2 * max_pots
+
 // Watering and rain can be entered or taken back for this many days, including today.
 pub const days_on_record = 14
 

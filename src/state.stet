@@ -6,6 +6,7 @@ import server/private_rows
 import server/private_rows { Private }
 import server/saved_state
 import server/store
+import ../share/limits { max_ticks_a_day }
 import ./garden { Patio, Pot, Watering }
 
 pub type UserName = Text
@@ -23,11 +24,15 @@ pub data Invitation { code: Text, expires: Moment }
 // The patio, the day, the pot, and the user who recorded it.
 pub type WateringKey = (Text, Date, Text, Text)
 
-pub data WateringIndexes { pot: store.Index<(Text, Text)> }
+pub data WateringIndexes {
+  pot: store.Index<(Text, Text)>,
+  days_work: store.Index<(Text, Date, Text)>,  // by patio, day and recorder
+}
 
 pub WateringIndexes is store.Indexes<WateringKey, Private<Watering>> {
   fn add_keys(edit self, key: WateringKey, _watering: Private<Watering>) {
     @pot.add((key.0, key.2))
+    @days_work.add((key.0, key.1, key.3))
   }
 }
 
@@ -99,6 +104,10 @@ pub State is saved_state.Stored {
     kept_efforts = tx.keeps_rule("a tick keeps the effort that its pot had then", ticks_are_true)
     proved require kept_efforts
 
+    ticks_are_few = none_tick_too_much(before, after)
+    kept_ticks_few = tx.keeps_rule("nobody piles up ticks without end", ticks_are_few)
+    proved require kept_ticks_few
+
     stays_missed = missed_rain_stays_missed(before, after, tx.now)
     kept_shelter = tx.keeps_rule("a pot never gets the rain that it missed", stays_missed)
     proved require kept_shelter
@@ -163,6 +172,13 @@ fn ticks_match_pots(before: State, after: State) -> Bool {
     tick = opened(stored, patio_id) else return stored is none
     pot = opened(before.pots.get((patio_id, pot_id)), patio_id) else return false
     was is none and tick.effort == pot.details.effort
+  })
+}
+
+fn none_tick_too_much(before: State, after: State) -> Bool {
+  after.waterings.all_changes(before.waterings, ((patio_id, day, _, recorder_id), _, tick) => {
+    made = after.waterings.count_by(it => it.days_work, (patio_id, day, recorder_id))
+    tick is none or made <= max_ticks_a_day
   })
 }
 

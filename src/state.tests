@@ -110,6 +110,20 @@ test "a tick keeps the effort that its pot had then" {
   }
 }
 
+test "nobody piles up ticks without end, or uses up another person's or another day's" {
+  (made, user, on_day) = (each(399, 400), each("maya", "sam"), each(0, -1))
+  watering = Watering { pot_name: "Gone", effort: 1, by_someone_else: false }
+  expect ((made, user, on_day) != (400, "sam", 0)) == is_allowed_after(
+    db => {
+      for number in 0..made {
+        db.waterings.put(("maya", day(0), "pot {number}", "sam"), Private("maya", watering))
+      }
+    },
+    user,
+    db => tick_as(edit db, user, on_day),
+  )
+}
+
 // Whether Maya may move her sheltered mint into the open, saying that it missed the rain up to
 // `missed`.
 fn may_move_mint(missed: Date?, rainy_days: [Date] = [], missed_before: Date? = none) -> Bool {
