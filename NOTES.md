@@ -36,7 +36,7 @@ The plan:
 - A pot that's watered on Monday and stays moist for 3 days is dry on Thursday. A rainy day counts as a full watering.
 - Marking a pot as sheltered discounts all earlier rain. Once it's back in the open, rain counts from the next day.
 - A pot that's added with no last watering is dry from that day. Rain on earlier days never counts for it, and that day's counts only if it's entered afterward. A tick counts even for a day before the pot was added. A last watering that's given with a new pot has to be within a year, costs no effort, and isn't in the diary.
-- A pot's effort is 1 to 5 points, and it stays moist for 1 to 60 days. A limit is 0 to 99 points, and 0 is a rest day. A patio has up to 200 pots.
+- A pot's effort is 1 to 5 points, and it stays moist for 1 to 60 days. A limit is 0 to 99 points, and 0 is a rest day. A patio has up to 200 pots, and each person can make up to 400 ticks there for one day.
 - No two pots on a patio have the same name.
 - She has a usual limit, and can choose another for today alone. Changing the usual one leaves today's choice as it is. Choosing the usual one for today takes that choice back.
 - If the next driest pot doesn't fit, lighter ones may still fill the round.

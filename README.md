@@ -23,7 +23,7 @@ Of the plans that the server sends, whatever is saved:
 Of every mutation, including any that's added later. These are also checked on every change:
 
 - **Only the gardener can change her limit, her pots, or her rainy days and visits.**
-- Only she and her helpers can tick off watering, each in their own name, and only she can take back another's tick. A tick has the effort that its pot had then, and is never edited.
+- Only she and her helpers can tick off watering, each in their own name, and only she can take back another's tick. A tick has the effort that its pot had then, and is never edited. Nobody makes over 400 on a patio for one day.
 - No tick, rain or new pot's last watering is saved for a day that hasn't come.
 - A pot that's moved into the open has missed the rain up to that day, and all that had been entered. Rain that a pot has missed stays missed.
 - Only she can invite a helper or remove another person, and each helper who joins uses up an invitation.

@@ -3,6 +3,7 @@ import calls
 import time { Date }
 import server/backend { Now, Tx, User }
 import server/private_rows { Private }
+import ../share/limits { max_ticks_a_day }
 import ./access { Viewer }
 import ./account
 import ./as_saved
@@ -75,6 +76,11 @@ export mutation record(
   if viewer.watering(db, key) is some(first) {
     if first.by_someone_else == by_someone_else { return }
     fail calls.invalid("You've already said who watered it that day. Undo that tick to change it.")
+  }
+
+  made = db.waterings.count_by(it => it.days_work, (patio_id, watered_on, tx.user_id))
+  if made >= max_ticks_a_day {
+    fail calls.invalid("You can tick off up to {max_ticks_a_day} pots for one day.")
   }
 
   watering = Watering { pot_name: details.name, effort: details.effort, by_someone_else }
