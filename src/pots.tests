@@ -83,6 +83,15 @@ test "a mistake in a new pot is explained, and what was typed stays" with test_t
   })
 }
 
+test "two pots can't have names that differ only in their spacing" {
+  play(() => {
+    (maya, patio) = gardener()
+    _ = add_pot(maya, patio, pot("Big fern"))
+    expect add_pot(maya, patio, pot(each("Big  fern", "Big\u{a0}fern", "Big\nfern"))) fails e
+      and e.message.contains("Another pot has that name")
+  })
+}
+
 test "a helper can't add, change or remove a pot, or decide what she can reach" with test_tabs {
   play(() => {
     (maya, patio) = gardener()
