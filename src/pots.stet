@@ -144,10 +144,13 @@ fn check_last_watered(day: Date, today: Date) {
 
 // A helper goes by a pot's name, so two with the same one could get the wrong pot watered.
 fn check_name_is_free(db: State, gardener: Viewer, pot_id: Str, name: Str) {
-  key = unicode.name_key(name)
+  key = name_key(name)
   for (id, pot) in gardener.pots(db) {
-    if id != pot_id and unicode.name_key(pot.details.name) == key {
+    if id != pot_id and name_key(pot.details.name) == key {
       fail calls.invalid("Another pot has that name. Add a word to tell them apart.", field: "name")
     }
   }
 }
+
+// A page draws any run of spaces as one.
+fn name_key(name: Str) -> Text { unicode.name_key(unicode.words(name).join(" ")) }
