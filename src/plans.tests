@@ -156,6 +156,21 @@ test "an empty round says why it's empty" with test_tabs {
   })
 }
 
+test "a rest day promises a round tomorrow only if her usual limit allows one" with test_tabs {
+  play(() => {
+    usual_limit = each(0, 1, 99)
+    (maya, patio) = gardener(usual_limit: usual_limit)
+    _ = add_pot(maya, patio, pot("Aloe", effort: 1))
+    maya.send(Server.patios.set_todays_limit(patio, 0))
+    tab = maya.open_tab("/")
+    is_promised = tab.is_visible("The round starts again tomorrow.")
+    expect is_promised != tab.is_visible("So is every day, while the usual limit is 0.")
+    tab.close()
+    wait(24h)
+    expect is_promised == (round_of(maya, patio) == ["Aloe"])
+  })
+}
+
 // ## The helper's list
 
 // This adds two moist pots that are out of reach. Ivy dries on day 2, and Rose on day 5.
