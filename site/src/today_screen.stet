@@ -66,7 +66,11 @@ view NothingToWater(patio: Overview, today: Today) {
       <p>"Time to enjoy the patio."</p>
     } else if today.plan.limit == 0 {
       <h2>"It's a rest day"</h2>
-      <p>"The round starts again tomorrow."</p>
+      if today.usual_limit > 0 {
+        <p>"The round starts again tomorrow."</p>
+      } else {
+        <p>"So is every day, while the usual limit is 0."</p>
+      }
     } else if today.plan.for_helper.dry.is_empty() {
       <h2>"Nothing needs water today"</h2>
       <p>"Every pot is still moist."</p>
