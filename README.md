@@ -23,16 +23,16 @@ Of the plans that the server sends, whatever is saved:
 Of every mutation, including any that's added later. These are also checked on every change:
 
 - **Only the gardener can change her limit, her pots, or her rainy days and visits.**
-- Only she and her helpers can tick off watering, each in their own name, and only she can take back another's tick. A tick has the effort that its pot had then, and is never edited. Nobody makes over 400 on a patio for one day.
+- Only she and her helpers can tick off watering, each under their own account. Only she can take back another's tick, or credit one to someone else, and none credits her with a pot that's out of her reach. A tick has the effort that its pot had then, and is never edited. Nobody makes over 400 on a patio for one day.
 - No tick, rain or new pot's last watering is saved for a day that hasn't come.
 - A pot that's moved into the open has missed the rain up to that day, and all that had been entered. Rain that a pot has missed stays missed.
 - Only she can invite a helper or remove another person, and each helper who joins uses up an invitation.
 
 Of today's mutations, one by one:
 
-- Setting a limit, adding or editing a pot, ticking, taking a tick back, and marking rain or a visit each save what was asked. That a fair request is accepted, and that one outside the bounds in NOTES.md is refused, is mostly only tested.
+- Setting a limit, adding, editing or removing a pot, ticking, taking a tick back, and marking rain or a visit each save what was asked. Removing a pot keeps its ticks. That a fair request is accepted, and that one outside the bounds in NOTES.md is refused, is mostly only tested.
 - A change of time zone never raises her limit, for now or for any day to come. One that moves the date forward does start a fresh round.
-- A newcomer gets in just when they have the code of an invitation that hasn't expired, which takes a week. Removing a helper withdraws it.
+- A newcomer gets in just when they have the code of an invitation that hasn't expired, which takes a week. Removing a helper withdraws it, even if they've just left.
 
 Of who sees what:
 

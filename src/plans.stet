@@ -50,6 +50,13 @@ export query today(user: User, db: State, now: Now, patio_id: Text) -> Today {
     every pot in result.plan.round { as_saved.describes(db, patio_id, pot) }
   }
 
+  claim if succeeds {
+    as_saved.patio(db, patio_id) is some(saved)
+      and result.usual_limit == saved.usual_limit
+      and result.next_visit == helper_list.visit_after(saved.visits, result.plan.day)
+      and result.has_rained == saved.rainy_days.has(result.plan.day)
+  }
+
   // Both lists are made from all of her pots, each as moist as the saved ticks and rain make it.
   claim if succeeds {
     as_saved.patio(db, patio_id) is some(saved) and any all_pots: List<PotState> {

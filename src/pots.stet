@@ -122,6 +122,13 @@ export mutation update(
 }
 
 export mutation remove(user: User, edit db: State, patio_id: Text, seen: Seen<PotToEdit>) {
+  // Only that pot goes. Its ticks stay, so the effort that she has spent on it still counts.
+  claim if succeeds {
+    not db.pots.has((patio_id, seen.value.id))
+      and db.pots.differs_only_at(old db.pots, (patio_id, seen.value.id))
+      and identical(db.waterings, old db.waterings)
+  }
+
   id = seen.value.id
   saved = access.gardener(db, user, patio_id).pot(db, id)
   seen.check_unchanged(PotToEdit { id, details: saved.details })

@@ -104,6 +104,10 @@ pub State is saved_state.Stored {
     kept_efforts = tx.keeps_rule("a tick keeps the effort that its pot had then", ticks_are_true)
     proved require kept_efforts
 
+    credit_is_due = ticks_credit_who_could_water(before, after)
+    kept_credit = tx.keeps_rule("a tick credits someone who could have watered", credit_is_due)
+    proved require kept_credit
+
     ticks_are_few = none_tick_too_much(before, after)
     kept_ticks_few = tx.keeps_rule("nobody piles up ticks without end", ticks_are_few)
     proved require kept_ticks_few
@@ -172,6 +176,16 @@ fn ticks_match_pots(before: State, after: State) -> Bool {
     tick = opened(stored, patio_id) else return stored is none
     pot = opened(before.pots.get((patio_id, pot_id)), patio_id) else return false
     was is none and tick.effort == pot.details.effort
+  })
+}
+
+// Only she can say that someone else watered a pot, and she has to if it's out of her reach.
+fn ticks_credit_who_could_water(before: State, after: State) -> Bool {
+  after.waterings.all_changes(before.waterings, ((patio_id, _, pot_id, recorder_id), _, stored) => {
+    tick = opened(stored, patio_id) else return stored is none
+    pot = opened(before.pots.get((patio_id, pot_id)), patio_id) else return false
+    is_hers = recorder_id == patio_id
+    if tick.by_someone_else { is_hers } else { not (is_hers and pot.details.is_out_of_reach) }
   })
 }
 

@@ -20,8 +20,9 @@ fn put_fern(edit db: State, is_out_of_reach: Bool) {
   put_pot(edit db, new_pot(PotDetails { name: "Fern", is_out_of_reach }))
 }
 
+// The fern is out of Maya's reach, so her tick is for someone else's work.
 fn tick_as(edit db: State, recorder_id: Str, on_day: Int = 0, effort: Int = 2) {
-  watering = Watering { pot_name: "Fern", effort, by_someone_else: false }
+  watering = Watering { pot_name: "Fern", effort, by_someone_else: recorder_id == "maya" }
   db.waterings.put(("maya", day(on_day), "fern", recorder_id), Private("maya", watering))
 }
 
@@ -108,6 +109,20 @@ test "a tick keeps the effort that its pot had then" {
       db => tick_as(edit db, user, effort: 1),
     )
   }
+}
+
+test "a tick credits someone who could have watered" {
+  (user, is_out_of_reach, by_someone_else) =
+    (each("maya", "sam"), each(true, false), each(true, false))
+  watering = Watering { pot_name: "Fern", effort: 2, by_someone_else }
+  is_refused = not is_allowed_after(
+    db => put_fern(edit db, is_out_of_reach),
+    user,
+    db => db.waterings.put(("maya", day(0), "fern", user), Private("maya", watering)),
+  )
+
+  expect is_refused
+    == ((user, is_out_of_reach, by_someone_else) is ("sam", _, true) | ("maya", true, false))
 }
 
 test "nobody piles up ticks without end, or uses up another person's or another day's" {
