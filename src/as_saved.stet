@@ -13,13 +13,31 @@ pub spec fn patio(db: State, patio_id: Str) -> Patio? {
 // The day that it is on the patio.
 pub spec fn date(db: State, patio_id: Str, now: Moment) -> Date? { patio(db, patio_id)?.today(now) }
 
-// The limit that she chose for that day, or a lower one whose day is still to come, or else her
-// usual one.
+// The limit that she chose for that day, or else her usual one.
 pub spec fn limit(saved: Patio, day: Date) -> Int {
-  match saved.day_limit {
-    some(chosen) if chosen.day == day => chosen.limit
-    some(chosen) if chosen.day > day and chosen.limit < saved.usual_limit => chosen.limit
-    else => saved.usual_limit
+  match saved.chosen_limits.get(day) {
+    some(chosen) => chosen
+    none => saved.usual_limit
+  }
+}
+
+// Whether the saved patio is `was`, with `wanted` as the limit from `first` through `last`. Her
+// usual limit leaves those days with no choice, and no other day's choice changes.
+pub spec fn has_chosen(
+  db: State,
+  patio_id: Str,
+  was: Patio,
+  first: Date,
+  last: Date,
+  wanted: Int,
+) -> Bool {
+  saved = patio(db, patio_id) else return false
+  saved == Patio { ..was, chosen_limits: saved.chosen_limits } and every day: Date {
+    if first <= day <= last {
+      limit(saved, day) == wanted and saved.chosen_limits.has(day) == (wanted != was.usual_limit)
+    } else {
+      saved.chosen_limits.get(day) == was.chosen_limits.get(day)
+    }
   }
 }
 

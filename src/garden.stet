@@ -2,36 +2,36 @@
 import calls
 import time { Date }
 import tzdata
+import server/store
 import ../share/limits { days_on_record, max_effort, max_limit, max_moist_days }
+import ./old_patio { PatioV1 }
 
 // The most effort that the gardener will spend in a day. 0 is a day of rest.
 pub type Limit = Int where 0 <= it <= max_limit, "Choose a limit from 0 to 99 points."
-
-pub data DayLimit { day: Date, limit: Limit }
 
 // `zone` is the name of the time zone that the patio's days follow.
 pub data Patio {
   zone: Text,
   usual_limit: Limit,
-  day_limit: DayLimit? = none,
+  chosen_limits: Map<Date, Limit> = Map(),  // Past ones stay, since a change of zone can go back.
   rainy_days: List<Date> = [],
   visits: List<Date> = [],
 }
 
-// A move to an earlier time zone can put the day that she chose for ahead of her. If she lowered
-// her limit, that holds in the meantime too.
-pub fn Patio.limit_on(self, day: Date) -> Limit {
-  chosen = @day_limit else return @usual_limit
-  if day > chosen.day { return @usual_limit }
-  if day == chosen.day { chosen.limit } else { min(chosen.limit, @usual_limit) }
+pub Patio is store.Row {
+  version = 2
+  fn upgrade(take old: PatioV1) -> Patio { old.upgraded() }
 }
+
+pub fn Patio.limit_on(self, day: Date) -> Limit { @chosen_limits.get(day) else @usual_limit }
 
 // Choosing her usual limit takes back any other, so that the day follows a change to the usual one.
 pub fn Patio.choose_limit(edit self, day: Date, limit: Limit) {
-  claim @limit_on(day) == limit
-  claim every other: Date { other <= day or @limit_on(other) == old @usual_limit }
-
-  @day_limit = if limit == @usual_limit { none } else { DayLimit { day, limit } }
+  if limit == @usual_limit {
+    _ = @chosen_limits.swap_remove(day)
+  } else {
+    @chosen_limits[day] = limit
+  }
 }
 
 pub fn is_known_zone(name: Str) -> Bool { tzdata.load(name) is not none }

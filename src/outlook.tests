@@ -1,9 +1,15 @@
-import ./garden { DayLimit }
 import ./pots { day, out_of_reach, pot }
 import ./round { DrawnPot, names, pots_from, with_days_left }
 
+// A patio with a limit chosen for each of those days.
+pub fn with_limits(usual_limit: Int, chosen: [(Int, Int)] = []) -> Patio {
+  var patio = Patio { zone: "UTC", usual_limit }
+  for (offset, limit) in chosen { patio.choose_limit(day(offset), limit) }
+  patio
+}
+
 test "a pot comes round again when it has dried, and today's limit is only for today" {
-  patio = Patio { zone: "UTC", usual_limit: 3, day_limit: DayLimit { day: day(0), limit: 0 } }
+  patio = with_limits(3, [(0, 0)])
   pots = [
     with_days_left(0, pot("Basil", moist_days: 2)),
     with_days_left(1, pot("Sage", moist_days: 4)),
@@ -34,6 +40,6 @@ test "after a visit, no pot that she can't reach dries before the next, if any w
 }
 
 test "a rest day doesn't send the helper to water her moist pots early" {
-  patio = Patio { zone: "UTC", usual_limit: 3, day_limit: DayLimit { day: day(0), limit: 0 } }
+  patio = with_limits(3, [(0, 0)])
   expect plan_for(patio, [with_days_left(1, pot("Sage"))], day(0), 0).for_helper.early.is_empty()
 }

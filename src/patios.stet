@@ -85,23 +85,13 @@ export mutation set_todays_limit(
 ) {
   claim succeeds == (user.id == patio_id and (old db).patios.has(patio_id))
   claim if succeeds {
-    as_saved.patio(old db, patio_id) is some(was) and has_chosen(db, patio_id, was, now, limit)
+    as_saved.patio(old db, patio_id) is some(was)
+      and as_saved.has_chosen(db, patio_id, was, was.today(now), was.today(now), limit)
   }
 
   var patio = access.gardener(db, user, patio_id).patio(db)
   patio.choose_limit(patio.today(now), limit)
   db.patios.put(patio_id, Private(patio_id, patio))
-}
-
-// Whether the saved patio is `was`, with `limit` for today and her usual one for every later day.
-spec fn has_chosen(db: State, patio_id: Str, was: Patio, now: Moment, limit: Int) -> Bool {
-  saved = as_saved.patio(db, patio_id) else return false
-  today = saved.today(now)
-  saved == Patio { ..was, day_limit: saved.day_limit }
-    and as_saved.limit(saved, today) == limit
-    and every day: Date {
-      day <= today or as_saved.limit(saved, day) == was.usual_limit
-    }
 }
 
 pub type Nudge = down | up
@@ -117,7 +107,7 @@ export mutation nudge_todays_limit(
   claim if succeeds and as_saved.patio(old db, patio_id) is some(was) {
     wanted = as_saved.limit(was, was.today(now)) + (if nudge is :up { 1 } else { -1 })
     if 0 <= wanted <= 99 {
-      has_chosen(db, patio_id, was, now, wanted)
+      as_saved.has_chosen(db, patio_id, was, was.today(now), was.today(now), wanted)
     } else {
       identical(db, old db)
     }
@@ -140,19 +130,34 @@ export mutation set_zone(user: User, edit db: State, now: Now, patio_id: Text, z
       }
   }
 
-  // Nothing else changes but today's limit, and that goes no lower than it was just before.
+  // Every choice keeps its date. Only the new date, and any others that she has gone back over, can
+  // have their limits cut, and those go no lower than hers was just before.
   claim if succeeds and as_saved.patio(old db, patio_id) is some(was) {
-    as_saved.patio(db, patio_id) == Patio { ..was, zone }
-      or has_chosen(db, patio_id, Patio { ..was, zone }, now, as_saved.limit(was, was.today(now)))
+    as_saved.patio(db, patio_id) is some(moved)
+      and moved == Patio { ..was, zone, chosen_limits: moved.chosen_limits }
+      and every day: Date {
+        before = as_saved.limit(was, was.today(now))
+        is_brought_in = day == moved.today(now) or moved.today(now) < day < was.today(now)
+        if is_brought_in and as_saved.limit(was, day) > before {
+          as_saved.limit(moved, day) == before
+        } else {
+          moved.chosen_limits.get(day) == was.chosen_limits.get(day)
+        }
+      }
   }
 
   saved = access.gardener(db, user, patio_id).patio(db)
   check_zone(zone)
   var patio = Patio { ..saved, zone }
 
-  // The date may change with the zone. A rest day has to go with it, but a raised limit mustn't.
-  (today, limit) = (patio.today(now), saved.limit_on(saved.today(now)))
-  if limit < patio.limit_on(today) { patio.choose_limit(today, limit) }
+  // The date may change with the zone, by up to two days. A rest day has to go with it, but a
+  // raised limit mustn't.
+  (old_today, today) = (saved.today(now), patio.today(now))
+  limit = saved.limit_on(old_today)
+  for day in today.through(max(today, old_today)) {
+    if limit < patio.limit_on(day) { patio.choose_limit(day, limit) }
+  }
+
   db.patios.put(patio_id, Private(patio_id, patio))
 }
 

@@ -234,3 +234,30 @@ test "a rest day goes with her to a later time zone" {
       == [(day(0), 0), (day(1), 8)]
   })
 }
+
+pub fn weeks_limits(client: TestClient, patio: Str) -> List<Int> {
+  client.send(Server.plans.ahead(patio)).week.map(it => it.limit)
+}
+
+test "after a move to an earlier time zone, the buttons change only the new date" {
+  play(() => {
+    (maya, patio) = gardener(usual_limit: 6)
+    maya.send(Server.patios.set_todays_limit(patio, 3))
+    maya.send(Server.patios.set_zone(patio, "Pacific/Honolulu"))
+    expect weeks_limits(maya, patio)[..3] == [3, 3, 6]
+    maya.send(Server.patios.nudge_todays_limit(patio, :up))
+    expect weeks_limits(maya, patio)[..3] == [4, 3, 6]
+  })
+}
+
+// At 10:30 UTC on Monday, it's Tuesday in Kiritimati, and still Sunday in Pago Pago.
+test "a rest day outlasts a move back by two dates" {
+  play(() => {
+    (maya, patio) = gardener(usual_limit: 6, zone: "Pacific/Kiritimati")
+    wait(90m)
+    maya.send(Server.patios.set_todays_limit(patio, 0))
+    maya.send(Server.patios.set_zone(patio, "Pacific/Pago_Pago"))
+    expect maya.send(Server.patios.overview(patio)).today == day(-1)
+    expect weeks_limits(maya, patio)[..4] == [0, 0, 0, 6]
+  })
+}
