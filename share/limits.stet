@@ -12,5 +12,5 @@ pub const max_ticks_a_day = 2 * max_pots
 // Watering and rain can be entered or taken back for this many days, including today.
 pub const days_on_record = 14
 
-// Visits can be entered for this many days, including today.
+// Visits and limits can be entered for this many days, including today.
 pub const days_to_book = 42

@@ -31,6 +31,7 @@ test "a stranger can't tell her limit, or when a helper is coming" with scenario
     _ = mal.send(Server.patios.set_up("UTC", 8))
     _ = worlds.secretly(owner: maya, outsiders: [mal, anonymous()], () => {
       maya.send(Server.patios.set_todays_limit(patio, 0))
+      maya.send(Server.calendar.set_limits(patio, day(3), day(5), 1))
       maya.post_call(Server.calendar.set_visit(patio, day(2), true))
     })
   })
@@ -71,6 +72,7 @@ fn set_up_users(name: Str) -> Customer {
   patio = owner.send(Server.patios.set_up("UTC", 8))
   owner.send(Server.watering.record(patio, add_pot(owner, patio, pot("{name}'s basil"))))
   owner.send(Server.calendar.set_visit(patio, day(name.size), true))
+  owner.send(Server.calendar.set_limits(patio, day(1), day(name.size), 3))
   helper = helper_of(owner, patio, "helper-{name}")
   leaver = helper_of(owner, patio, "left-{name}")
   removing = Server.helpers.remove(patio, helper_id(owner, patio, "left-{name}"))

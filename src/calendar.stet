@@ -7,21 +7,63 @@ import ../share/limits { days_to_book }
 import ./access
 import ./as_saved
 import ./garden
-import ./garden { Patio }
+import ./garden { Limit, Patio }
 import ./state { State }
 
 // Only the latest rain decides how moist a pot is, and this many can't all be taken back.
 const rainy_days_kept = 60
 
-pub data Marks { rainy_days: List<Date>, visits: List<Date> }
+pub data DayLimit { key day: Date, limit: Int, is_chosen: Bool }
+
+// `limits` has each day that a limit can be set for.
+pub data Marks { rainy_days: List<Date>, visits: List<Date>, limits: List<DayLimit> }
 
 export query marks(user: User, db: State, now: Now, patio_id: Text) -> Marks {
+  claim if succeeds {
+    as_saved.patio(db, patio_id) is some(saved)
+      and result.limits.size == 42
+      and every offset, shown in result.limits {
+        saved.today(now).plus_days(offset) == shown.day
+          and shown.limit == as_saved.limit(saved, shown.day)
+      }
+  }
+
   patio = access.viewer(db, user, patio_id).patio(db)
   today = patio.today(now)
+  last_day = today.plus_days(days_to_book - 1) else panic("today isn't in the year 9999")
   Marks {
     rainy_days: patio.rainy_days.filter(day => day >= garden.first_day_on_record(today)),
     visits: patio.visits.filter(day => day >= today),
+    limits: today.through(last_day).map(day => {
+      DayLimit { day, limit: patio.limit_on(day), is_chosen: patio.chosen_limits.has(day) }
+    }),
   }
+}
+
+// Sets her limit for each day from `first` through `last`.
+export mutation set_limits(
+  user: User,
+  edit db: State,
+  now: Now,
+  patio_id: Text,
+  first: Date,
+  last: Date,
+  limit: Limit,
+) {
+  claim succeeds
+    == (user.id == patio_id
+      and as_saved.date(old db, patio_id, now) is some(today)
+      and today <= first <= last
+      and time.days_between(today, last) < 42)
+  claim if succeeds {
+    as_saved.patio(old db, patio_id) is some(was)
+      and as_saved.has_chosen(db, patio_id, was, first, last, limit)
+  }
+
+  var patio = access.gardener(db, user, patio_id).patio(db)
+  check_can_plan(first, last, patio.today(now))
+  for day in first.through(last) { patio.choose_limit(day, limit) }
+  db.patios.put(patio_id, Private(patio_id, patio))
 }
 
 export mutation set_rain(
@@ -100,6 +142,17 @@ fn check_can_book(day: Date, today: Date) {
   if day < today { fail calls.invalid("That day has already passed.") }
   if time.days_between(today, day) >= days_to_book {
     fail calls.invalid("Visits can be entered for the next {days_to_book} days.")
+  }
+}
+
+fn check_can_plan(first: Date, last: Date, today: Date) {
+  if last < first {
+    fail calls.invalid("The last day can't come before the first.")
+  }
+
+  if first < today { fail calls.invalid("That day has already passed.") }
+  if time.days_between(today, last) >= days_to_book {
+    fail calls.invalid("Limits can be set for the next {days_to_book} days.")
   }
 }
 

@@ -1,11 +1,14 @@
+import calls { Edit }
+import tasks
 import test_tabs { css }
-import server/scenarios { wait }
+import server/scenarios { TestClient, wait }
 import ./account { signed_in }
 import ./helpers { helper_of }
 import ./main { play }
-import ./patios { gardener }
+import ./patios { gardener, weeks_limits }
 import ./pots { add_pot, change_pot, day, pot, sheltered }
 import ./watering { days_left }
+import ./plans
 
 with scenarios
 
@@ -162,5 +165,105 @@ test "nor does sheltering it again after that move" {
     wait(2h)
     maya.send(Server.calendar.set_rain(patio, day(0), true))
     expect days_left(maya, patio, fern) == -1
+  })
+}
+
+// ## Limits for days to come
+
+pub fn plan_limits(client: TestClient, patio: Str, first: Int, last: Int, limit: Int) {
+  client.send(Server.calendar.set_limits(patio, day(first), day(last), limit))
+}
+
+test "she sets limits for runs of days, and her usual limit takes one back" {
+  play(() => {
+    (maya, patio) = gardener(usual_limit: 6)
+    plan_limits(maya, patio, 2, 4, 0)
+    plan_limits(maya, patio, 3, 3, 3)
+    expect weeks_limits(maya, patio) == [6, 6, 0, 3, 0, 6, 6]
+
+    plan_limits(maya, patio, 4, 4, 6)
+    _ = maya.send(Server.patios.set_usual_limit(patio, Edit.of(6, 8)))
+    expect weeks_limits(helper_of(maya, patio), patio) == [8, 8, 0, 3, 8, 8, 8]
+
+    plan_limits(maya, patio, 41, 41, 99)
+    expect maya.send(Server.calendar.marks(patio)).limits
+        .filter(it => it.is_chosen)
+        .map(it => { (it.day, it.limit) })
+      == [(day(2), 0), (day(3), 3), (day(41), 99)]
+  })
+}
+
+test "a run that's backward or partly out of range is refused whole, and so is a helper's" {
+  play(() => {
+    (maya, patio) = gardener(usual_limit: 6)
+    sam = helper_of(maya, patio)
+    plan_limits(maya, patio, 2, 4, 0)
+    before = maya.send(Server.calendar.marks(patio))
+    expect plan_limits(maya, patio, 40, 42, 1) fails e
+      and e.message == "Limits can be set for the next 42 days."
+    for last in [-1, 1] {
+      expect plan_limits(maya, patio, -1, last, 1) fails e
+        and e.message == "That day has already passed."
+    }
+
+    expect plan_limits(maya, patio, 4, 2, 1) fails e
+      and e.message == "The last day can't come before the first."
+    expect plan_limits(sam, patio, 2, 2, 1) fails e and e.kind is :forbidden
+    for (limit, status) in [(100, 400), (-1, 400), (0, 200)] {
+      run = `"first":"2027-03-03","last":"2027-03-03"`
+      body = "\{\"patio_id\":\"{patio}\",{run},\"limit\":{limit}}"
+      expect maya.post("/_calls/calendar/set_limits", body).status() == status
+    }
+
+    expect maya.send(Server.calendar.marks(patio)) == before
+  })
+}
+
+test "a planned limit becomes today's, and the buttons change only that day" {
+  play(() => {
+    (maya, patio) = gardener(usual_limit: 6)
+    plan_limits(maya, patio, 1, 3, 2)
+    wait(24h)
+    expect maya.send(Server.plans.today(patio)).plan.limit == 2
+    maya.send(Server.patios.nudge_todays_limit(patio, :up))
+    expect weeks_limits(maya, patio) == [3, 2, 2, 6, 6, 6, 6]
+    maya.send(Server.patios.set_todays_limit(patio, 6))
+    expect weeks_limits(maya, patio) == [6, 2, 2, 6, 6, 6, 6]
+  })
+}
+
+test "limits that she sets from several devices at once are all kept" {
+  play(() => {
+    (maya, patio) = gardener(usual_limit: 6)
+    _ = tasks.map_index(3, it => plan_limits(maya, patio, 2 * it, 2 * it + 1, it))
+    expect weeks_limits(maya, patio) == [0, 0, 1, 1, 2, 2, 6]
+  })
+}
+
+// At 23:00 UTC on Monday, it's Tuesday in Tokyo.
+test "planned limits keep their dates in a later time zone, which never raises her limit" {
+  play(() => {
+    (mondays, tuesdays, expected) = each((6, 10, 6), (6, 2, 2), (8, 10, 8), (0, 10, 0))
+    (maya, patio) = gardener(usual_limit: 6)
+    wait(14h)
+    plan_limits(maya, patio, 0, 0, mondays)
+    plan_limits(maya, patio, 1, 1, tuesdays)
+    plan_limits(maya, patio, 3, 3, 0)
+    maya.send(Server.patios.set_zone(patio, "Asia/Tokyo"))
+    expect maya.send(Server.patios.overview(patio)).today == day(1)
+    expect weeks_limits(maya, patio) == [expected, 6, 0, 6, 6, 6, 6]
+  })
+}
+
+// It's just after midnight UTC on Tuesday, and still Monday in New York.
+test "a move back to yesterday finds its limit, unless that's more than today's" {
+  play(() => {
+    (mondays, expected) = each((0, 0), (10, 4))
+    (maya, patio) = gardener(usual_limit: 6)
+    plan_limits(maya, patio, 0, 0, mondays)
+    wait(15h)
+    plan_limits(maya, patio, 1, 2, 4)
+    maya.send(Server.patios.set_zone(patio, "America/New_York"))
+    expect weeks_limits(maya, patio) == [expected, 4, 4, 6, 6, 6, 6]
   })
 }

@@ -37,7 +37,7 @@ data Model {
   pots: List<ModelPot>,  // in the order that they were added
   today: Int = 0,
   usual_limit: Int = 5,
-  todays_limit: Int? = none,
+  choices: List<(Int, Int?)> = [],  // each day that she set a limit for, in the order that she did
   ticks: List<ModelTick> = [],
   rain: List<Int> = [],
   visits: List<Int> = [],
@@ -68,7 +68,16 @@ fn Model.spent(self) -> Int {
   @ticks.filter(tick => tick.day == @today and tick.who is :gardener).sum(tick => tick.effort)
 }
 
-fn Model.limit(self) -> Int { @todays_limit else @usual_limit }
+fn Model.limit_on(self, on: Int) -> Int {
+  (_, chosen) = @choices.last_where(choice => choice.0 == on) else return @usual_limit
+  chosen else @usual_limit
+}
+
+fn Model.choose(edit self, on: Int, limit: Int) {
+  @choices.push((on, if limit == @usual_limit { none } else { limit }))
+}
+
+fn Model.limit(self) -> Int { @limit_on(@today) }
 fn Model.next_visit(self) -> Int? { @visits.filter(visit => visit > @today).min() }
 
 fn Model.lists(self) -> Lists {
@@ -97,7 +106,7 @@ fn Model.lists(self) -> Lists {
   lists
 }
 
-fn Model.start_next_day(edit self) { (@today, @todays_limit) = (@today + 1, none) }
+fn Model.start_next_day(edit self) { @today += 1 }
 
 // Everyone does what today's plan asks of them.
 fn Model.follow_plan(edit self) {
@@ -126,6 +135,7 @@ type Step =
   | rain(DaysAgo, has_rained: Bool)
   | visit(DaysAhead, is_coming: Bool)
   | choose_limit(SmallLimit)
+  | plan_limits(first: DaysAhead, more_days: DaysAhead, limit: SmallLimit)
   | change_usual_limit(SmallLimit)
   | change_reach(Position)
   | change_shelter(Position)
@@ -165,7 +175,12 @@ fn Model.take_step(edit self, step: Step, people: People) {
     }
     :choose_limit(limit) => {
       maya.send(Server.patios.set_todays_limit(patio, limit))
-      @todays_limit = if limit == @usual_limit { none } else { limit }
+      @choose(@today, limit)
+    }
+    :plan_limits(ahead, more_days, limit) => {
+      (first, last) = (@today + ahead, @today + ahead + more_days)
+      maya.send(Server.calendar.set_limits(patio, day(first), day(last), limit))
+      for on in first..=last { @choose(on, limit) }
     }
     :change_usual_limit(limit) => {
       _ = maya.send(Server.patios.set_usual_limit(patio, Edit.of(SmallLimit(@usual_limit), limit)))
@@ -307,7 +322,7 @@ test "they go on matching it for weeks" {
   for _ in 0..100 {
     at = Position(dice.below(5))
     ago = DaysAgo(if dice.below(3) == 0 { 1 + dice.below(most_days_ago) } else { 0 })
-    steps.push(match dice.below(24) {
+    steps.push(match dice.below(27) {
       0..=3 => :water(at, :gardener, ago)
       4 | 5 => :water(at, :helper, ago)
       6 => :water(at, :someone_else, ago)
@@ -322,6 +337,8 @@ test "they go on matching it for weeks" {
       17 => :change_effort(at, 1 + dice.below(5))
       18 => :change_moist_days(at, 1 + dice.below(9))
       19 => :replace_pot(at, if dice.below(2) == 0 { none } else { ago })
+      20 | 21 => :plan_limits(dice.below(4), dice.below(6), 0)
+      22 => :plan_limits(dice.below(10), dice.below(10), dice.below(11))
       else => :next_day
     })
   }
