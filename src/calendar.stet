@@ -13,30 +13,30 @@ import ./state { State }
 // Only the latest rain decides how moist a pot is, and this many can't all be taken back.
 const rainy_days_kept = 60
 
-pub data DayLimit { key day: Date, limit: Int, is_chosen: Bool }
-
-// `limits` has each day that a limit can be set for.
-pub data Marks { rainy_days: List<Date>, visits: List<Date>, limits: List<DayLimit> }
+pub data Marks {
+  rainy_days: List<Date>,
+  visits: List<Date>,
+  usual_limit: Limit,
+  chosen_limits: Map<Date, Limit>,
+}
 
 export query marks(user: User, db: State, now: Now, patio_id: Text) -> Marks {
   claim if succeeds {
-    as_saved.patio(db, patio_id) is some(saved)
-      and result.limits.size == 42
-      and every offset, shown in result.limits {
-        saved.today(now).plus_days(offset) == shown.day
-          and shown.limit == as_saved.limit(saved, shown.day)
-      }
+    as_saved.patio(db, patio_id) is some(saved) and every day: Date {
+      day < saved.today(now)
+        or (result.chosen_limits.get(day) else result.usual_limit) == as_saved.limit(saved, day)
+    }
   }
 
   patio = access.viewer(db, user, patio_id).patio(db)
   today = patio.today(now)
-  last_day = today.plus_days(days_to_book - 1) else panic("today isn't in the year 9999")
+  var chosen_limits = copy patio.chosen_limits
+  chosen_limits.retain((day, _) => day >= today)
   Marks {
     rainy_days: patio.rainy_days.filter(day => day >= garden.first_day_on_record(today)),
     visits: patio.visits.filter(day => day >= today),
-    limits: today.through(last_day).map(day => {
-      DayLimit { day, limit: patio.limit_on(day), is_chosen: patio.chosen_limits.has(day) }
-    }),
+    usual_limit: patio.usual_limit,
+    chosen_limits,
   }
 }
 

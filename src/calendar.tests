@@ -1,6 +1,6 @@
 import calls { Edit }
 import tasks
-import test_tabs { css }
+import test_tabs { BrowserTab, css }
 import server/scenarios { TestClient, wait }
 import ./account { signed_in }
 import ./helpers { helper_of }
@@ -186,10 +186,8 @@ test "she sets limits for runs of days, and her usual limit takes one back" {
     expect weeks_limits(helper_of(maya, patio), patio) == [8, 8, 0, 3, 8, 8, 8]
 
     plan_limits(maya, patio, 41, 41, 99)
-    expect maya.send(Server.calendar.marks(patio)).limits
-        .filter(it => it.is_chosen)
-        .map(it => { (it.day, it.limit) })
-      == [(day(2), 0), (day(3), 3), (day(41), 99)]
+    expect maya.send(Server.calendar.marks(patio)).chosen_limits
+      == Map.of([(2, 0), (3, 3), (41, 99)], it => (day(it.0), Limit(it.1)))
   })
 }
 
@@ -265,5 +263,47 @@ test "a move back to yesterday finds its limit, unless that's more than today's"
     plan_limits(maya, patio, 1, 2, 4)
     maya.send(Server.patios.set_zone(patio, "America/New_York"))
     expect weeks_limits(maya, patio) == [expected, 4, 4, 6, 6, 6, 6]
+  })
+}
+
+fn limits_on(tab: BrowserTab) -> List<Text> { tab.texts(css(".limits .points")) }
+
+test "she picks days on the calendar and sets their limit, and her helper sees it" with test_tabs {
+  play(() => {
+    (maya, patio) = gardener(usual_limit: 6)
+    tab = maya.open_tab("/patios/{patio}/calendar")
+    expect limits_on(tab) == List.filled(42, "6 pts")
+    tab.click("Limit on Wednesday, Mar 3: 6 points")
+    tab.click("Limit on Friday, Mar 5: 6 points")
+    expect tab.texts(css(".limits [aria-pressed=true] span")) == ["3", "4", "5"]
+    tab.click("Set limit")
+    tab.click("Limit on Thursday, Mar 4: 0 points")
+    tab.type("Limit", "3")
+    tab.click("Set limit")
+    expect weeks_limits(maya, patio) == [6, 6, 0, 3, 0, 6, 6]
+    expect tab.texts(css(".limits .chosen span")) == ["3", "4", "5"]
+
+    his = helper_of(maya, patio).open_tab("/patios/{patio}/calendar")
+    expect limits_on(his)[..6] == ["6 pts", "6 pts", "Rest", "3 pts", "Rest", "6 pts"]
+    expect his.is_disabled("Limit on Thursday, Mar 4: 3 points") and not his.is_visible("Set limit")
+  })
+}
+
+test "she can type the days instead, and is told why a run or a limit is refused" with test_tabs {
+  play(() => {
+    (maya, patio) = gardener(usual_limit: 6)
+    tab = maya.open_tab("/patios/{patio}/calendar")
+    tab.type("First day", "2027-04-10")
+    tab.type("Last day", "2027-04-12")
+    tab.click("Set limit")
+    expect tab.is_visible("Limits can be set for the next 42 days.")
+    tab.type("Last day", "2027-04-11")
+    tab.type("Limit", "100")
+    tab.click("Set limit")
+    expect tab.is_visible("Choose a limit from 0 to 99 points.")
+    expect tab.count(css(".limits .chosen")) == 0
+    tab.type("Limit", "1")
+    tab.click("Set limit")
+    expect limits_on(tab)[39..] == ["6 pts", "1 pt", "1 pt"]
   })
 }

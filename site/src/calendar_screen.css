@@ -1,6 +1,6 @@
 .calendars { --column-width: 24rem; align-items: start }
 .rain { --mark: var(--water-deep); --on-mark: white }
-.visits { --mark: var(--primary); --on-mark: var(--primary-foreground) }
+.visits, .limits { --mark: var(--primary); --on-mark: var(--primary-foreground) }
 
 .day-grid { display: grid; grid-template-columns: repeat(7, 1fr); gap: 0.3rem; text-align: center }
 .weekday { font-size: 0.8rem; color: var(--muted-foreground) }
@@ -22,4 +22,7 @@
 .day:enabled:hover { box-shadow: inset 0 0 0 2px var(--mark) }
 .day:disabled { opacity: 1; cursor: default }
 .day[aria-current] { box-shadow: inset 0 0 0 2px var(--foreground); font-weight: 700 }
+.day.chosen { background: color-mix(in srgb, var(--warning-mark) 35%, var(--card)) }
 .day[aria-pressed=true] { background: var(--mark); color: var(--on-mark) }
+
+.run-fields { --column-width: 9rem }

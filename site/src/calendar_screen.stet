@@ -1,11 +1,14 @@
-// The calendar, where the gardener marks rainy days and her helper's visits.
+// The calendar, where the gardener marks rainy days and her helper's visits, and plans her limits.
 import icons { Icon }
 import locale
 import time { Date }
+import widgets/toasts
 import ../../share/limits { days_on_record, days_to_book }
-import ../../src/calendar
+import ../../src/calendar { Marks }
+import ../../src/garden { Limit }
 import ../../src/patios { Overview }
-import ./layout { PatioLayout }
+import ./layout { Field, PatioLayout }
+import ./words
 
 view Calendar(patio_id: Text) at "/patios/{patio_id}/calendar" in PatioLayout {
   live patio = await Server.patios.overview(patio_id)
@@ -14,8 +17,11 @@ view Calendar(patio_id: Text) at "/patios/{patio_id}/calendar" in PatioLayout {
   <title>"Calendar"</title>
   <h1>"Calendar"</h1>
   <div class="columns calendars">
-    <RainyDays patio={@patio} marked={@marks.rainy_days}/>
-    <Visits patio={@patio} marked={@marks.visits}/>
+    <div class="stack">
+      <RainyDays patio={@patio} marked={@marks.rainy_days}/>
+      <Visits patio={@patio} marked={@marks.visits}/>
+    </div>
+    <Limits patio={@patio} marks={@marks}/>
   </div>
 }
 
@@ -30,7 +36,7 @@ view RainyDays(patio: Overview, marked: List<Date>) {
       patio={patio}
       first={1 - days_on_record}
       last={0}
-      label="Rain on"
+      label="Rain"
       marked={marked}
       on.choose={await Server.calendar.set_rain(patio.id, value.0, value.1)}
     >
@@ -50,13 +56,90 @@ view Visits(patio: Overview, marked: List<Date>) {
       patio={patio}
       first={0}
       last={days_to_book - 1}
-      label="Visit on"
+      label="Visit"
       marked={marked}
       on.choose={await Server.calendar.set_visit(patio.id, value.0, value.1)}
     >
       <Icon name={icons.hand_helping}/>
     </DayGrid>
   </section>
+}
+
+view Limits(patio: Overview, marks: Marks) {
+  var first: Date? = none
+  var last: Date? = none
+
+  // One press picks a day, and a second, on a later day, makes it a run.
+  fn pick(day: Date) {
+    if @first is some(start) and @last is none and start < day {
+      @last = day
+    } else {
+      @first = day
+      @last = none
+    }
+  }
+
+  <section class="card stack limits">
+    <h2><Icon name={icons.gauge}/>"Daily limits"</h2>
+    <p class="muted">
+      if patio.is_gardener {
+        "Choose a day, or the first and last of a run, and set its limit. "
+      }
+      "The usual limit is {words.points(marks.usual_limit)}, and 0 is a rest day."
+    </p>
+    <div class="day-grid">
+      <Weekdays/>
+      for offset in 0..days_to_book {
+        day = patio.today.plus_days(offset) else continue
+        limit = marks.chosen_limits.get(day) else marks.usual_limit
+        <button
+          class="plain day"
+          class.chosen={marks.chosen_limits.has(day)}
+          style.grid-column-start={day.weekday()}
+          aria-label="Limit {words.on_date(day)}: {words.points(limit)}"
+          aria-pressed={@first is some(start) and start <= day <= (@last else start)}
+          aria-current={if offset == 0 { "date" }}
+          disabled={not patio.is_gardener}
+          on.click={pick(day)}
+        >
+          if day.day == 1 { <small>{locale.date(day, :short_month)}</small> }
+          <span>"{day.day}"</span>
+          <small class="points">
+            if limit == 0 { "Rest" } else { {limit.with_noun("pt", "pts")} }
+          </small>
+        </button>
+      }
+    </div>
+    if patio.is_gardener {
+      <LimitsForm patio={patio} first={edit @first} last={edit @last}/>
+    }
+  </section>
+}
+
+view LimitsForm(patio: Overview, edit first: Date?, edit last: Date?) {
+  fn save(limit: Limit) {
+    start = @first else return
+    await Server.calendar.set_limits(patio.id, start, @last else start, limit)
+    @first = none
+    @last = none
+    toasts.show("Your limit is saved.", kind: :success)
+  }
+
+  <form on.submit={await save(form)}>
+    <div class="columns run-fields">
+      <Field label="First day" type="date" value={edit @first} required/>
+      <Field label="Last day" hint="Blank for one day." type="date" value={edit @last}/>
+    </div>
+    <Field
+      label="Limit"
+      hint="In points. Your usual limit takes back what you chose for those days."
+      name="limit"
+      type="number"
+      value="0"
+      required
+    />
+    <footer><button class="primary">"Set limit"</button></footer>
+  </form>
 }
 
 // A button for each day from `first` to `last`, which are counted from today, in weeks that start
@@ -71,16 +154,14 @@ view DayGrid(
   children: view(),
 ) {
   <div class="day-grid">
-    for weekday in 1..=7 {
-      <span class="weekday" aria-hidden="true">{locale.weekday_name(weekday, short: true)}</span>
-    }
+    <Weekdays/>
     for offset in first..=last {
       day = patio.today.plus_days(offset) else continue
       is_marked = marked.has(day)
       <button
         class="plain day"
         style.grid-column-start={day.weekday()}
-        aria-label="{label} {locale.date(day, :weekday)}, {locale.date(day, :month_and_day)}"
+        aria-label="{label} {words.on_date(day)}"
         aria-pressed={is_marked}
         aria-current={if offset == 0 { "date" }}
         disabled={not patio.is_gardener}
@@ -97,4 +178,10 @@ view DayGrid(
       </button>
     }
   </div>
+}
+
+view Weekdays() {
+  for weekday in 1..=7 {
+    <span class="weekday" aria-hidden="true">{locale.weekday_name(weekday, short: true)}</span>
+  }
 }

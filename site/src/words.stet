@@ -21,6 +21,10 @@ pub fn day(date: Date, today: Date) -> Text {
 // A day that's to come, inside a sentence, as in "tomorrow" or "on Thursday, Mar 4".
 pub fn on_day(date: Date, today: Date) -> Text {
   if time.days_between(today, date) == 1 { return "tomorrow" }
+  on_date(date)
+}
+
+pub fn on_date(date: Date) -> Text {
   "on {locale.date(date, :weekday)}, {locale.date(date, :month_and_day)}"
 }
 
