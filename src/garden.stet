@@ -34,6 +34,13 @@ pub fn Patio.choose_limit(edit self, day: Date, limit: Limit) {
   }
 }
 
+// The first day after `day` that isn't a rest day, if there is one.
+pub fn Patio.working_day_after(self, day: Date) -> Date? {
+  last_chosen = max(day, @chosen_limits.keys().max() else day)
+  days = (try day.plus_days(1)).through(try last_chosen.plus_days(1))
+  days.first_where(later => @limit_on(later) > 0)
+}
+
 pub fn is_known_zone(name: Str) -> Bool { tzdata.load(name) is not none }
 
 pub fn Patio.today(self, now: Moment) -> Date {

@@ -18,6 +18,7 @@ pub data Today {
   done: List<Tick>,
   usual_limit: Int,
   next_visit: Date?,  // the first one after today
+  next_working_day: Date?,
   has_rained: Bool,
   has_pots: Bool,
 }
@@ -93,6 +94,7 @@ export query today(user: User, db: State, now: Now, patio_id: Text) -> Today {
     done,
     usual_limit: patio.usual_limit,
     next_visit: helper_list.visit_after(patio.visits, day),
+    next_working_day: patio.working_day_after(day),
     has_rained: patio.rainy_days.has(day),
     has_pots: not all_pots.is_empty(),
   }

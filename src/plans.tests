@@ -4,7 +4,7 @@ import ./helpers { helper_of }
 import ./main { play }
 import ./patios { gardener }
 import ./pots { add_pot, change_pot, day, out_of_reach, pot, remove_pot, sheltered }
-import ./calendar
+import ./calendar { plan_limits }
 
 with scenarios
 
@@ -168,6 +168,17 @@ test "a rest day promises a round tomorrow only if her usual limit allows one" w
     tab.close()
     wait(24h)
     expect is_promised == (round_of(maya, patio) == ["Aloe"])
+  })
+}
+
+test "a rest day says when the round starts again, by the limits that she has planned"
+    with test_tabs {
+  play(() => {
+    (usual_limit, first, last, limit) = each((6, 0, 8, 0), (0, 9, 10, 4))
+    (maya, patio) = gardener(usual_limit: usual_limit)
+    _ = add_pot(maya, patio, pot("Aloe"))
+    plan_limits(maya, patio, first, last, limit)
+    expect maya.open_tab("/").is_visible("The round starts again on Wednesday, Mar 10.")
   })
 }
 

@@ -10,6 +10,7 @@ import ./layout { PatioLayout }
 import ./pot_drawing { Drawing }
 import ./pot_parts { DoneToday, PotRow, TickButton }
 import ./week_ahead { WeekAhead }
+import ./words
 
 view TodayScreen(patio_id: Text) at "/patios/{patio_id}" in PatioLayout {
   live patio = await Server.patios.overview(patio_id)
@@ -66,8 +67,8 @@ view NothingToWater(patio: Overview, today: Today) {
       <p>"Time to enjoy the patio."</p>
     } else if today.plan.limit == 0 {
       <h2>"It's a rest day"</h2>
-      if today.usual_limit > 0 {
-        <p>"The round starts again tomorrow."</p>
+      if today.next_working_day is some(day) {
+        <p>"The round starts again {words.on_day(day, patio.today)}."</p>
       } else {
         <p>"So is every day, while the usual limit is 0."</p>
       }
