@@ -6,12 +6,18 @@ import ./round
 // With no later visit entered, the helper is taken to be back in a week.
 const usual_gap = 7
 
-// `dry` needs water now, and isn't on her round. `early` is still moist, but she can't water it,
-// and it would dry out before the next visit.
+// `dry` needs water now, and isn't on her round. `early` is still moist, but would dry out
+// before the next visit. Either she can't water it, or it's at risk and doesn't fit her round.
 pub data HelperList { dry: List<PotState>, early: List<PotState> }
 
 // `gap` is the number of days until the next visit.
-pub fn build(pots: [PotState], her_round: [PotState], usual_limit: Int, gap: Int) -> HelperList {
+pub fn build(
+  pots: [PotState],
+  her_round: [PotState],
+  at_risk: [PotState],
+  usual_limit: Int,
+  gap: Int,
+) -> HelperList {
   // No dry pot is forgotten, and none is given to both of them.
   claim every pot in pots {
     if pot.days_left <= 0 { result.dry.has(pot) != her_round.has(pot) }
@@ -19,29 +25,29 @@ pub fn build(pots: [PotState], her_round: [PotState], usual_limit: Int, gap: Int
 
   claim every pot in result.dry { pots.has(pot) and pot.days_left <= 0 }
 
-  // A moist pot is watered early just when she can't water it, it won't last, and it isn't full.
+  // A moist pot is watered early just when she can't water it, it won't last, and it isn't full,
+  // or else when it's at risk and she has no room for it.
   claim every pot in result.early { pots.has(pot) }
   claim every pot in pots {
     result.early.has(pot)
-      == ((pot.details.is_out_of_reach or pot.details.effort > usual_limit)
-        and 0 < pot.days_left < gap
-        and pot.days_left < pot.details.moist_days)
+      == (((pot.details.is_out_of_reach or pot.details.effort > usual_limit)
+          and 0 < pot.days_left < gap
+          and pot.days_left < pot.details.moist_days)
+        or (at_risk.has(pot) and not her_round.has(pot)))
   }
 
   in_order = round.driest_first(pots)
   HelperList {
     dry: in_order.filter(pot => pot.is_dry() and not her_round.has(pot)),
-    early: in_order.filter(pot => is_awkward(pot, usual_limit) and needs_topping_up(pot, gap)),
+    early: in_order.filter(pot => {
+      (is_awkward(pot, usual_limit) and pot.can_be_topped_up() and pot.days_left < gap)
+        or (at_risk.has(pot) and not her_round.has(pot))
+    }),
   }
 }
 
-fn is_awkward(pot: PotState, usual_limit: Int) -> Bool {
+pub fn is_awkward(pot: PotState, usual_limit: Int) -> Bool {
   pot.details.is_out_of_reach or pot.details.effort > usual_limit
-}
-
-// Watering a pot again on the day that it was soaked wouldn't make it last any longer.
-fn needs_topping_up(pot: PotState, gap: Int) -> Bool {
-  not pot.is_dry() and pot.days_left < gap and pot.days_left < pot.details.moist_days
 }
 
 pub fn visit_after(visits: [Date], day: Date) -> Date? {

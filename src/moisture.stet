@@ -15,6 +15,13 @@ pub data PotState {
 
 pub fn PotState.is_dry(self) -> Bool { @days_left <= 0 }
 
+// Watering a pot again on the day that it was soaked wouldn't make it last any longer.
+pub fn PotState.can_be_topped_up(self) -> Bool { 0 < @days_left < @details.moist_days }
+
+pub fn PotState.days_left_tomorrow(self, is_watered: Bool) -> Int {
+  (if is_watered { @details.moist_days } else { @days_left }) - 1
+}
+
 // `last_ticked` is the latest day on which anyone ticked this pot off.
 pub fn state_of(
   id: Str,

@@ -4,9 +4,11 @@ import ./garden { Patio }
 import ./helper_list
 import ./helper_list { HelperList }
 import ./moisture { PotState }
+import ./risk
 import ./round
 
-// `for_helper` is what a helper should water if they come, whether or not it's a visit day.
+// `round` has her dry pots, and then the moist ones that she's to water early. `for_helper` is what
+// a helper should water if they come, whether or not it's a visit day.
 pub data DayPlan {
   key day: Date,
   limit: Int,
@@ -30,22 +32,42 @@ pub fn plan_for(patio: Patio, pots: [PotState], day: Date, spent: Size) -> DayPl
   claim result.round.is_empty()
     or spent + result.round.sum(pot => pot.details.effort) <= result.limit
   claim every pot in result.round { not pot.details.is_out_of_reach }
-  claim result.round == round.build(pots, result.limit, spent)
+
+  // Her round starts with the dry pots that it would have by itself, and has no others. What they
+  // leave of her limit goes to the pots at risk, and the helper gets the rest of those.
+  spec dry_part = round.build(pots, patio.limit_on(day), spent)
+  spec risky = risk.pots_at_risk(patio, pots, dry_part, day)
+  claim result.round.filter(pot => pot.days_left <= 0) == dry_part
+  claim result.round == dry_part + round.fit(risky, result.limit, effort_after(dry_part, spent))
   claim result.for_helper == helper_list.build(
     pots,
     result.round,
+    risky,
     patio.usual_limit,
     helper_list.gap_after(patio.visits, day),
   )
+
+  // No pot that's dry or at risk is forgotten, and no pot is given to both of them.
   claim every pot in pots {
     if pot.days_left <= 0 { result.round.has(pot) != result.for_helper.dry.has(pot) }
   }
 
+  claim every pot in risky { result.round.has(pot) != result.for_helper.early.has(pot) }
+  claim every pot in result.round {
+    not result.for_helper.dry.has(pot) and not result.for_helper.early.has(pot)
+  }
+
   limit = patio.limit_on(day)
-  her_round = round.build(pots, limit, spent)
+  dry_round = round.build(pots, limit, spent)
+  at_risk = risk.pots_at_risk(patio, pots, dry_round, day)
+  her_round = dry_round + round.fit(at_risk, limit, effort_after(dry_round, spent))
   gap = helper_list.gap_after(patio.visits, day)
-  for_helper = helper_list.build(pots, her_round, patio.usual_limit, gap)
+  for_helper = helper_list.build(pots, her_round, at_risk, patio.usual_limit, gap)
   DayPlan { day, limit, spent, round: her_round, for_helper, is_visit_day: patio.visits.has(day) }
+}
+
+fn effort_after(pots: [PotState], spent: Size) -> Size {
+  Size(spent + pots.sum(pot => pot.details.effort))
 }
 
 // The plans for `days` days, starting today, if everyone follows them and it doesn't rain.
@@ -84,9 +106,7 @@ pub fn forecast(
 
     day = today.plus_days(offset) else break
     plan = plan_for(patio, projected, day, if offset == 0 { spent } else { 0 })
-    for edit pot in projected {
-      pot.days_left = if plan.waters(pot) { pot.details.moist_days - 1 } else { pot.days_left - 1 }
-    }
+    for edit pot in projected { pot.days_left = pot.days_left_tomorrow(plan.waters(pot)) }
 
     plans.push(plan)
   }

@@ -25,6 +25,26 @@ test "a pot that's out of reach stays dry until a visit" {
     == [0, 1, 1, 0, 0, 1]
 }
 
+type SmallLimit = Int where 0 <= it <= 12
+
+test "ticking off any pot on the round, dry or early, leaves both lists as they were otherwise" (
+  drawn: List<DrawnPot>,
+  limits: (SmallLimit, SmallLimit, SmallLimit, SmallLimit),
+) {
+  patio = with_limits(4, [(0, limits.0), (1, limits.1), (2, limits.2), (3, limits.3)])
+  pots = pots_from(drawn).map(it => PotState { ..it, days_left: min(it.days_left, 3) })
+  plan = plan_for(patio, pots, day(0), 0)
+  for ticked in plan.round {
+    afterward = pots.map(it => {
+      if it == ticked { with_days_left(it.details.moist_days, it.details) } else { it }
+    })
+
+    next = plan_for(patio, afterward, day(0), ticked.details.effort)
+    expect next.round == plan.round.filter(other => other != ticked)
+    expect next.for_helper == plan.for_helper
+  }
+}
+
 type Gap = Int where 1 <= it <= 9
 
 test "after a visit, no pot that she can't reach dries before the next, if any watering could prevent it" (

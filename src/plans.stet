@@ -72,10 +72,10 @@ export query today(user: User, db: State, now: Now, patio_id: Text) -> Today {
     }
   }
 
-  // No dry pot is forgotten, none is given to both of them, and she's sent to no other.
+  // No dry pot is forgotten, none is given to both of them, and no other is listed as dry.
   claim if succeeds {
     every id: Text {
-      is_hers = result.plan.round.any(pot => pot.id == id)
+      is_hers = result.plan.round.any(pot => pot.id == id and pot.days_left <= 0)
       is_helpers = result.plan.for_helper.dry.any(pot => pot.id == id)
       if as_saved.is_dry(db, patio_id, id, result.plan.day) {
         is_hers != is_helpers

@@ -240,8 +240,8 @@ test "she ticks a pot for her helper, at no cost to her round" with test_tabs {
 // ## The days ahead
 
 // Mint is due on days 0, 2, 4 and 6, and so is Tomato, which it shares the limit of 6 with. Lemon
-// waits until day 1, and again on day 6. Basket is dry until the visit on day 3, and again on
-// day 6.
+// waits until day 1, and wouldn't fit on day 6 either, so it's watered early on day 5. Basket is
+// dry until the visit on day 3, and again on day 6.
 test "the week ahead shows each day's effort, and the pots that will be left dry" with test_tabs {
   play(() => {
     (maya, patio) = planted_patio()
@@ -250,9 +250,9 @@ test "the week ahead shows each day's effort, and the pots that will be left dry
     tab.click("Mark watered: Tomato")
     expect tab.texts(css(".week .day-name")) == ["Today", "Tue", "Wed", "Thu", "Fri", "Sat", "Sun"]
     expect tab.texts(css(".week .figure"))
-      == ["5 of 6", "4 of 6", "5 of 6", "0 of 6", "5 of 6", "0 of 6", "5 of 6"]
+      == ["5 of 6", "4 of 6", "5 of 6", "0 of 6", "5 of 6", "4 of 6", "5 of 6"]
     expect tab.texts(css(".week .remark")).filter(it => not it.is_empty())
-      == ["2 left dry", "1 left dry", "1 left dry", "Visit", "2 left dry"]
+      == ["2 left dry", "1 left dry", "1 left dry", "Visit", "1 left dry"]
     expect tab.attribute(css(".week li:nth-child(2) .bar"), "style")?.contains("66%") == true
     expect tab.attribute(css(".week li:nth-child(2) .track"), "style")?.contains("100%") == true
   })

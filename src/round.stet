@@ -1,8 +1,8 @@
 // The gardener's daily round.
 import ./moisture { PotState }
 
-// Returns the pots that she has still to water today. `spent` is the effort of those that she has
-// already watered.
+// Returns the dry pots that she has still to water today. `spent` is the effort of those that she
+// has already watered.
 pub fn build(pots: [PotState], limit: Int, spent: Size) -> List<PotState> {
   // She's never asked for more than her limit, or for a pot that she can't reach.
   claim result.is_empty() or spent + result.sum(pot => pot.details.effort) <= limit
@@ -23,8 +23,25 @@ pub fn build(pots: [PotState], limit: Int, spent: Size) -> List<PotState> {
     }
   }
 
-  candidates = driest_first(pots)
-  proof permutation_distinct(candidates, pots, pot => pot.id)
+  fit(pots.filter(pot => pot.is_dry() and not pot.details.is_out_of_reach), limit, spent)
+}
+
+// Takes each of `wanted` that fits in what's left of her limit, driest first.
+pub fn fit(wanted: [PotState], limit: Int, spent: Size) -> List<PotState> {
+  claim result.is_empty() or spent + result.sum(pot => pot.details.effort) <= limit
+  claim every pot in result { wanted.has(pot) }
+  claim if wanted.all_distinct(pot => pot.id) { result.all_distinct(pot => pot.id) }
+  claim every i in 1..result.size {
+    (result[i - 1].days_left, result[i - 1].details.moist_days)
+      <= (result[i].days_left, result[i].details.moist_days)
+  }
+
+  claim every pot in wanted {
+    result.has(pot) or spent + effort_as_dry_as(result, pot) + pot.details.effort > limit
+  }
+
+  candidates = driest_first(wanted)
+  proof permutation_distinct(candidates, wanted, pot => pot.id)
   var round = List<PotState>(), effort: Int = spent
   for at, pot in candidates {
     // Each pot that's passed over didn't fit at the time, when the round had none less dry.
@@ -32,13 +49,11 @@ pub fn build(pots: [PotState], limit: Int, spent: Size) -> List<PotState> {
     invariant every chosen in round { candidates[..at].has(chosen) }
     invariant if candidates.all_distinct(it => it.id) { round.all_distinct(it => it.id) }
     invariant every passed in candidates[..at] {
-      if passed.days_left <= 0 and not passed.details.is_out_of_reach and not round.has(passed) {
-        spent + effort_as_dry_as(round, passed) + passed.details.effort > limit
-      }
+      round.has(passed) or spent + effort_as_dry_as(round, passed) + passed.details.effort > limit
     }
 
     prove every chosen in round { chosen.days_left <= pot.days_left }
-    if pot.is_dry() and not pot.details.is_out_of_reach and effort + pot.details.effort <= limit {
+    if effort + pot.details.effort <= limit {
       round.push(pot)
       effort += pot.details.effort
     }

@@ -5,7 +5,7 @@ import calls { Edit }
 import random
 import server/scenarios { TestClient, wait }
 import ./calendar
-import ./garden { Effort, PotDetails }
+import ./garden { Effort, Patio, PotDetails }
 import ./helpers { helper_of }
 import ./main { play }
 import ./moisture { PotState }
@@ -80,26 +80,69 @@ fn Model.choose(edit self, on: Int, limit: Int) {
 fn Model.limit(self) -> Int { @limit_on(@today) }
 fn Model.next_visit(self) -> Int? { @visits.filter(visit => visit > @today).min() }
 
-fn Model.lists(self) -> Lists {
-  var lists = Lists { round: [], dry: [], early: [] }, room = @limit() - @spent()
-  var waiting = @pots.map(it => (copy it, @days_left(it)))
+// Each pot comes with the days that it has left.
+fn Model.driest_first(self) -> List<(ModelPot, Int)> {
+  var waiting = @pots.map(it => (copy it, @days_left(it))), in_order = List<(ModelPot, Int)>()
   while not waiting.is_empty() {
     driest = waiting.find_where(((it, left)) => waiting.all(((other, others_left)) => {
       (left, it.details.moist_days) <= (others_left, other.details.moist_days)
     }))
 
-    (it, left) = waiting.remove(driest else panic("one of them is the driest"))
-    PotDetails { effort, is_out_of_reach, moist_days, .. } = it.details
-    if left > 0 {
-      wont_last = @today + left < (@next_visit() else @today + 7)
-      if (is_out_of_reach or effort > @usual_limit) and wont_last and left != moist_days {
-        lists.early.push((it.id, left))
-      }
-    } else if is_out_of_reach or effort > room {
+    in_order.push(waiting.remove(driest else panic("one of them is the driest")))
+  }
+
+  in_order
+}
+
+// The lists with no early pots, and what that leaves of her limit.
+fn Model.dry_lists(self) -> (Lists, Int) {
+  var lists = Lists { round: [], dry: [], early: [] }, room = @limit() - @spent()
+  for (it, left) in @driest_first() {
+    if left > 0 { break }
+    if it.details.is_out_of_reach or it.details.effort > room {
       lists.dry.push((it.id, left))
     } else {
       lists.round.push((it.id, left))
-      room -= effort
+      room -= it.details.effort
+    }
+  }
+
+  (lists, room)
+}
+
+fn Model.is_at_risk(self, it: ModelPot, dries_on: Int) -> Bool {
+  days_to_come = List.filled_by(dries_on - @today, i => @today + 1 + i)
+  if days_to_come.any(on => @visits.has(on)) { return false }
+  if days_to_come.all(on => @is_off(it, on)) { return true }
+  if days_to_come.size <= 3
+      and @is_off(it, dries_on)
+      and not @is_off(it, @today + it.details.moist_days) {
+    return true
+  }
+
+  if dries_on != @today + 1 { return false }
+  var tomorrow = copy self
+  tomorrow.follow(@dry_lists().0)
+  tomorrow.start_next_day()
+  tomorrow.dry_lists().0.dry.any(listed => listed.0 == it.id)
+}
+
+fn Model.is_off(self, it: ModelPot, on: Int) -> Bool { @limit_on(on) < it.details.effort }
+
+fn Model.lists(self) -> Lists {
+  var (lists, room) = @dry_lists()
+  for (it, left) in @driest_first() {
+    PotDetails { effort, is_out_of_reach, .. } = it.details
+    if left <= 0 or @was_soaked(it, @today) { continue }
+    if is_out_of_reach or effort > @usual_limit {
+      if @today + left < (@next_visit() else @today + 7) { lists.early.push((it.id, left)) }
+    } else if @is_at_risk(it, @today + left) {
+      if effort > room {
+        lists.early.push((it.id, left))
+      } else {
+        lists.round.push((it.id, left))
+        room -= effort
+      }
     }
   }
 
@@ -109,8 +152,9 @@ fn Model.lists(self) -> Lists {
 fn Model.start_next_day(edit self) { @today += 1 }
 
 // Everyone does what today's plan asks of them.
-fn Model.follow_plan(edit self) {
-  lists = @lists()
+fn Model.follow_plan(edit self) { @follow(@lists()) }
+
+fn Model.follow(edit self, take lists: Lists) {
   for it in copy @pots {
     is_hers = lists.round.any(listed => listed.0 == it.id)
     is_his = @visits.has(@today) and (lists.dry + lists.early).any(listed => listed.0 == it.id)
@@ -344,4 +388,46 @@ test "they go on matching it for weeks" {
   }
 
   check_against_model(steps)
+}
+
+// ## The planner by itself, which is quick enough to try on many more patios
+
+// A crowded patio with some days off and few visits, as the model and the planner each take it.
+fn random_patio(seed: u64) -> (Model, Patio, List<PotState>) {
+  var dice = random.new(seed)
+  var model = Model { pots: [], usual_limit: 2 + dice.below(8) }
+  for number in 0..dice.below(8) {
+    var details = pot("Pot {9 - number}", moist_days: 1 + dice.below(9), effort: 1 + dice.below(5))
+    details.is_out_of_reach = dice.below(6) == 0
+    model.pots.push(ModelPot { id: details.name, details, watered_before: -dice.below(5) })
+  }
+
+  var patio = Patio { zone: "UTC", usual_limit: model.usual_limit }
+  for _ in 0..dice.below(5) {
+    (first, limit) = (dice.below(12), if dice.below(2) == 0 { 0 } else { dice.below(11) })
+    for on in first..=first + dice.below(6) {
+      model.choose(on, limit)
+      patio.choose_limit(day(on), limit)
+    }
+  }
+
+  for _ in 0..dice.below(4) { model.visits.push(dice.below(16)) }
+  patio.visits = model.visits.map(day)
+  states = model.pots.map(it => {
+    PotState { id: it.id, details: it.details, days_left: model.days_left(it) }
+  })
+
+  (model, patio, states)
+}
+
+test "each day of a fortnight's forecast matches the model" {
+  set_time_limit(2m)
+  for seed in 0..500 {
+    var (model, patio, states) = random_patio(u64(seed))
+    for plan in outlook.forecast(patio, states, day(0), 0, 14) {
+      model.expect_plan(plan)
+      model.follow_plan()
+      model.start_next_day()
+    }
+  }
 }

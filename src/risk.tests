@@ -1,0 +1,95 @@
+import server/scenarios { TestClient, wait }
+import ./calendar { plan_limits }
+import ./garden { PotDetails }
+import ./main { play }
+import ./patios { gardener }
+import ./plans { id_of, round_of }
+import ./pots { add_pot, day, pot, sheltered }
+import ./round { names }
+import ./watering
+
+with scenarios
+
+// Maya's usual limit is 6. Each pot comes with the day that it next dries.
+pub fn patio_with(pots: [(PotDetails, Int)]) -> (TestClient, Text) {
+  (maya, patio) = gardener(usual_limit: 6)
+  for (details, dries_on) in pots {
+    _ = add_pot(maya, patio, details, watered: dries_on - details.moist_days)
+  }
+
+  (maya, patio)
+}
+
+fn three_dry_tomorrow() -> (TestClient, Text) {
+  patio_with([
+    (pot("Thyme", 5, 1), 1),
+    (pot("Fern", 4, 2), 1),
+    (sheltered(pot("Mint", 3, 2)), 1),
+    (pot("Tomato", 2, 3), 0),
+  ])
+}
+
+pub fn resting_wednesday_to_friday() -> (TestClient, Text) {
+  (maya, patio) =
+    patio_with([(pot("Rose", 5, 2), 3), (pot("Basil", 3, 2), 2), (pot("Bay", 10, 2), 4)])
+  plan_limits(maya, patio, 2, 4, 0)
+  (maya, patio)
+}
+
+fn helpers_early(client: TestClient, patio: Str) -> List<Text> {
+  names(client.send(Server.plans.today(patio)).plan.for_helper.early)
+}
+
+test "before a rest day she waters early what fits, and the helper gets the rest" {
+  play(() => {
+    (maya, patio) = three_dry_tomorrow()
+    expect round_of(maya, patio) == ["Tomato"] and helpers_early(maya, patio) == []
+    plan_limits(maya, patio, 1, 1, 0)
+    expect round_of(maya, patio) == ["Tomato", "Mint", "Thyme"]
+    expect helpers_early(maya, patio) == ["Fern"]
+    maya.send(Server.watering.record(patio, id_of(maya, patio, "Mint")))
+    expect round_of(maya, patio) == ["Tomato", "Thyme"] and helpers_early(maya, patio) == ["Fern"]
+  })
+}
+
+test "an early pot never takes a dry one's place, and a visit in time ends the risk" {
+  play(() => {
+    (maya, patio) = three_dry_tomorrow()
+    plan_limits(maya, patio, 1, 1, 0)
+    maya.send(Server.patios.set_todays_limit(patio, 3))
+    expect round_of(maya, patio) == ["Tomato"]
+    expect helpers_early(maya, patio) == ["Mint", "Fern", "Thyme"]
+    maya.send(Server.patios.set_todays_limit(patio, 6))
+    maya.send(Server.calendar.set_visit(patio, day(1), true))
+    expect round_of(maya, patio) == ["Tomato"] and helpers_early(maya, patio) == []
+  })
+}
+
+test "today's rain ends the risk, apart from under shelter" {
+  play(() => {
+    (maya, patio) = three_dry_tomorrow()
+    plan_limits(maya, patio, 1, 9, 0)
+    maya.send(Server.calendar.set_rain(patio, day(0), true))
+    expect round_of(maya, patio) == ["Mint"] and helpers_early(maya, patio) == []
+  })
+}
+
+test "a pot that wouldn't fit tomorrow's round is watered today" {
+  play(() => {
+    (maya, patio) =
+      patio_with([(pot("Basil", 2, 3), 1), (pot("Rose", 3, 3), 1), (pot("Lemon", 5, 4), 1)])
+    expect round_of(maya, patio) == ["Lemon"]
+    plan_limits(maya, patio, 1, 1, 10)
+    expect round_of(maya, patio) == []
+  })
+}
+
+test "a pot is watered days ahead only if that gets it past her rest, or it's her last chance" {
+  play(() => {
+    (maya, patio) = resting_wednesday_to_friday()
+    expect round_of(maya, patio) == ["Rose"]
+    maya.send(Server.watering.record(patio, id_of(maya, patio, "Rose")))
+    wait(24h)
+    expect round_of(maya, patio) == ["Basil", "Bay"]
+  })
+}
