@@ -1,9 +1,11 @@
+import test_tabs { css }
 import server/scenarios { TestClient, wait }
 import ./calendar { plan_limits }
 import ./garden { PotDetails }
+import ./helpers { helper_of }
 import ./main { play }
 import ./patios { gardener }
-import ./plans { id_of, round_of }
+import ./plans { id_of, legend_on, round_of, round_on }
 import ./pots { add_pot, day, pot, sheltered }
 import ./round { names }
 import ./watering
@@ -91,5 +93,34 @@ test "a pot is watered days ahead only if that gets it past her rest, or it's he
     maya.send(Server.watering.record(patio, id_of(maya, patio, "Rose")))
     wait(24h)
     expect round_of(maya, patio) == ["Basil", "Bay"]
+  })
+}
+
+test "early pots are marked on her round, and cost her the usual effort" with test_tabs {
+  play(() => {
+    (maya, patio) = three_dry_tomorrow()
+    plan_limits(maya, patio, 1, 1, 0)
+    tab = maya.open_tab("/")
+    expect tab.texts(css(".round .moisture")) == ["Dry today", "Dries tomorrow", "Dries tomorrow"]
+    expect tab.texts(css(".round .badge")) == ["Water early", "Water early"]
+    expect tab.count(css(".round li:first-child .badge")) == 0
+    expect tab.texts(css(".week .figure"))[..3] == ["6 of 6", "0 of 0", "5 of 6"]
+    tab.click("Mark watered: Mint")
+    expect round_on(tab) == ["Tomato", "Thyme"]
+    expect legend_on(tab) == ["2 done", "4 to go", "0 spare"]
+    expect tab.texts(css(".for-helper li a")) == ["Fern"]
+    expect helper_of(maya, patio).open_tab("/").texts(css(".early .name")) == ["Fern"]
+  })
+}
+
+test "while she's away, the helper is asked for a pot that dries over a week from now"
+    with test_tabs {
+  play(() => {
+    (maya, patio) = patio_with([(pot("Aloe", 14, 1), 9)])
+    plan_limits(maya, patio, 0, 9, 0)
+    tab = helper_of(maya, patio).open_tab("/")
+    expect tab.texts(css(".early .name")) == ["Aloe"] and not tab.screen().contains("within a week")
+    plan_limits(maya, patio, 8, 8, 1)
+    expect helpers_early(maya, patio) == []
   })
 }

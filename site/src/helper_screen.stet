@@ -59,8 +59,10 @@ view TodaysList(patio: Overview, today: Today) {
       <p>
         if today.next_visit is some(visit) {
           "Still moist, but they'd dry out before the visit {words.on_day(visit, patio.today)}."
-        } else {
+        } else if @list.early.all(pot => pot.days_left < 7) {
           "Still moist, but they'd dry out within a week, and no later visit is entered."
+        } else {
+          "Still moist, but they'd dry out with nobody to water them, and no later visit is entered."
         }
       </p>
     </hgroup>

@@ -40,7 +40,7 @@ pub view UndoButton(patio: Overview, tick: Tick) {
 }
 
 // A pot on a list of those to water. The children go at the row's end.
-pub view PotRow(patio_id: Text, pot: PotState, children: view()) {
+pub view PotRow(patio_id: Text, pot: PotState, is_early: Bool = false, children: view()) {
   live details = pot.details
 
   <li class="card pot-row">
@@ -48,6 +48,7 @@ pub view PotRow(patio_id: Text, pot: PotState, children: view()) {
     <div class="about">
       <a class="name" href="/patios/{patio_id}/pots/{pot.id}">{@details.name}</a>
       <p class="row">
+        if is_early { <span class="badge primary">"Water early"</span> }
         <Moisture pot={pot}/>
         <span class="effort muted">{words.points(@details.effort)}</span>
         if not @details.place.is_blank() { <span class="muted">{@details.place}</span> }

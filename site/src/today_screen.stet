@@ -31,7 +31,7 @@ view TodayScreen(patio_id: Text) at "/patios/{patio_id}" in PatioLayout {
       if @today.plan.round.is_empty() { <NothingToWater patio={@patio} today={@today}/> }
       <ol class="pot-rows round" aria-label="To water, driest first" tabindex="-1">
         for pot in @today.plan.round {
-          <PotRow patio_id={patio_id} pot={pot}>
+          <PotRow patio_id={patio_id} pot={pot} is_early={pot.days_left > 0}>
             <TickButton patio_id={patio_id} pot={pot}/>
           </PotRow>
         }
