@@ -14,3 +14,6 @@ pub const days_on_record = 14
 
 // Visits and limits can be entered for this many days, including today.
 pub const days_to_book = 42
+
+// The warning of pots that will be left dry looks this many days ahead, including today.
+pub const days_of_warning = 14

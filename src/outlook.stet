@@ -27,6 +27,11 @@ pub spec fn DayPlan.is_within_her_means(self) -> Bool {
     and @round.all(pot => not pot.details.is_out_of_reach)
 }
 
+// The pots that end the day dry, if the plan is followed.
+pub fn DayPlan.left_dry(self) -> [PotState] {
+  if @is_visit_day { [] } else { @for_helper.dry }
+}
+
 pub fn plan_for(patio: Patio, pots: [PotState], day: Date, spent: Size) -> DayPlan {
   claim result.day == day and result.limit == patio.limit_on(day) and result.spent == spent
   claim result.round.is_empty()

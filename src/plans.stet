@@ -4,6 +4,8 @@ import time { Date }
 import server/backend { Now, User }
 import ./access
 import ./as_saved
+import ./drought
+import ./drought { Warning }
 import ./helper_list
 import ./moisture { PotState }
 import ./outlook
@@ -182,7 +184,26 @@ fn in_brief(plan: DayPlan) -> DayInBrief {
     day: plan.day,
     effort: plan.spent + plan.round.sum(pot => pot.details.effort),
     limit: plan.limit,
-    left_dry: if plan.is_visit_day { 0 } else { plan.for_helper.dry.size },
+    left_dry: plan.left_dry().size,
     is_visit_day: plan.is_visit_day,
   }
+}
+
+export query warning(user: User, db: State, now: Now, patio_id: Text) -> Warning {
+  // It's worked out from her saved limits and visits, all of her pots, and the effort she has
+  // spent.
+  claim if succeeds {
+    as_saved.patio(db, patio_id) is some(saved) and any all_pots: List<PotState> {
+      any spent: Size {
+        as_saved.are_all_pots(db, patio_id, saved.today(now), all_pots)
+          and spent == as_saved.effort_spent(db, patio_id, saved.today(now))
+          and result == drought.warning(saved, all_pots, saved.today(now), spent)
+      }
+    }
+  }
+
+  viewer = access.viewer(db, user, patio_id)
+  (patio, all_pots) = (viewer.patio(db), pots.states(db, viewer, now))
+  day = patio.today(now)
+  drought.warning(patio, all_pots, day, effort_spent(watering.ticks_since(db, viewer, day)))
 }

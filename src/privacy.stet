@@ -16,6 +16,7 @@ pub type Query =
   | settings
   | todays_plan
   | days_ahead
+  | warning
   | pot_list
   | pot_status(pot_id: Text)
   | pot_to_edit(pot_id: Text)
@@ -29,6 +30,7 @@ fn ask(query: Query, user: User, db: State, now: Now, patio_id: Text) {
     :settings => _ = patios.settings(user, db, patio_id)
     :todays_plan => _ = plans.today(user, db, now, patio_id)
     :days_ahead => _ = plans.ahead(user, db, now, patio_id)
+    :warning => _ = plans.warning(user, db, now, patio_id)
     :pot_list => _ = pots.list(user, db, now, patio_id)
     :pot_status(pot_id) => _ = pots.status(user, db, now, patio_id, pot_id)
     :pot_to_edit(pot_id) => _ = pots.one(user, db, patio_id, pot_id)

@@ -5,6 +5,7 @@ import calls { Edit }
 import random
 import server/scenarios { TestClient, wait }
 import ./calendar
+import ./drought { DryPot, ExtraVisit, Warning }
 import ./garden { Effort, Patio, PotDetails }
 import ./helpers { helper_of }
 import ./main { play }
@@ -163,6 +164,40 @@ fn Model.follow(edit self, take lists: Lists) {
       @ticks.push(ModelTick { day: @today, pot_id: it.id, who, effort: it.details.effort })
     }
   }
+}
+
+// Each day of the next 14, with each pot that's dry at its end.
+fn Model.dry_days(self) -> List<(Int, Text)> {
+  var future = copy self, found = List<(Int, Text)>()
+  for _ in 0..14 {
+    future.follow_plan()
+    for it in future.pots.sorted_by(it => it.details.name) {
+      if future.days_left(it) <= 0 { found.push((future.today, it.id)) }
+    }
+
+    future.start_next_day()
+  }
+
+  found
+}
+
+fn Model.warning(self) -> Warning {
+  dry_days = @dry_days()
+  var named = List<DryPot>(), visits = List<ExtraVisit>()
+  for (on, id) in dry_days {
+    if named.any(it => it.id == id) { continue }
+    name = @pots.first_where(it => it.id == id)?.details.name else panic("it's one of the pots")
+    named.push(DryPot { id, name, first_day: day(on), days: dry_days.count(it => it.1 == id) })
+  }
+
+  for on in @today + 1..=@today + 13 {
+    days_saved = dry_days.size - Model { ..self, visits: @visits + [on] }.dry_days().size
+    if not @visits.has(on) and days_saved > 0 {
+      visits.push(ExtraVisit { day: day(on), days_saved })
+    }
+  }
+
+  Warning { pots: named, best_visit: visits.min_by(it => (-it.days_saved, it.day)) }
 }
 
 // ## Steps, which are taken on both the server and the model
@@ -350,6 +385,11 @@ fn check_against_model(steps: [Step]) {
       reader = if i % 2 == 0 { people.maya } else { people.sam }
       model.expect_today(reader, patio)
       model.expect_forecast(reader, patio)
+
+      // The model's warning lives through 14 fortnights, which is too slow for every step.
+      if i % 20 == 19 or i == steps.size - 1 {
+        expect reader.send(Server.plans.warning(patio)) == model.warning()
+      }
     }
   })
 }
@@ -429,5 +469,13 @@ test "each day of a fortnight's forecast matches the model" {
       model.follow_plan()
       model.start_next_day()
     }
+  }
+}
+
+test "the warning and its suggested visit match the model" {
+  set_time_limit(2m)
+  for seed in 0..150 {
+    (model, patio, states) = random_patio(u64(seed))
+    expect drought.warning(patio, states, day(0), 0) == model.warning()
   }
 }

@@ -1,0 +1,120 @@
+// The pots that will be left dry, and the day on which one more visit would help them most.
+import time { Date }
+import unicode
+import ../share/limits { days_of_warning }
+import ./garden { Patio }
+import ./moisture { PotState }
+import ./outlook
+import ./outlook { DayPlan }
+
+// `days` counts the days that the pot ends dry, which needn't follow one another.
+pub data DryPot { key id: Text, name: Text, first_day: Date, days: Int }
+
+pub data ExtraVisit { day: Date, days_saved: Int }
+pub data Warning { pots: List<DryPot>, best_visit: ExtraVisit? }
+
+pub fn warning(patio: Patio, pots: [PotState], today: Date, spent: Size) -> Warning {
+  spec fortnight = outlook.forecast(patio, pots, today, spent, 14)
+  claim result.pots == left_dry(pots, fortnight)
+  claim is_best_visit(result.best_visit, patio, pots, today, spent)
+
+  plans = outlook.forecast(patio, pots, today, spent, days_of_warning)
+  Warning {
+    pots: left_dry(pots, plans),
+    best_visit: best_visit(patio, pots, today, spent, dry_days(plans)),
+  }
+}
+
+fn left_dry(pots: [PotState], plans: [DayPlan]) -> List<DryPot> {
+  // Each pot that ends a day dry is named, with the first such day and their number.
+  claim every pot in pots {
+    plans.all(plan => not ends_dry(plan, pot.id)) or result.any(named => named.id == pot.id)
+  }
+
+  claim every named in result {
+    pots.any(pot => pot.id == named.id and pot.details.name == named.name)
+      and plans.first_where(plan => ends_dry(plan, named.id))?.day == named.first_day
+      and plans.count(plan => ends_dry(plan, named.id)) == named.days
+  }
+
+  claim every i in 1..result.size { result[i - 1].first_day <= result[i].first_day }
+
+  found = pots.filter_map(pot => {
+    first_day = try plans.first_where(plan => leaves_dry(plan, pot.id))?.day
+    days = plans.count(plan => leaves_dry(plan, pot.id))
+    some(DryPot { id: pot.id, name: pot.details.name, first_day, days })
+  })
+
+  found.sorted_by(pot => (pot.first_day, unicode.lower(pot.name)))
+}
+
+fn leaves_dry(plan: DayPlan, pot_id: Str) -> Bool { plan.left_dry().any(pot => pot.id == pot_id) }
+
+spec fn ends_dry(plan: DayPlan, pot_id: Str) -> Bool {
+  not plan.is_visit_day and plan.for_helper.dry.any(pot => pot.id == pot_id)
+}
+
+fn dry_days(plans: [DayPlan]) -> Int { plans.sum(plan => plan.left_dry().size) }
+
+// A visit changes what's watered early before it, today included, so each gets a whole forecast.
+// `total` is the number of dry days without one.
+fn best_visit(patio: Patio, pots: [PotState], today: Date, spent: Size, total: Int) -> ExtraVisit? {
+  if total == 0 { return none }
+  var best: ExtraVisit? = none
+  for ahead in 1..days_of_warning {
+    day = today.plus_days(ahead) else break
+    if patio.visits.has(day) { continue }
+    plans = outlook.forecast(with_visit(patio, day), pots, today, spent, days_of_warning)
+    days_saved = total - dry_days(plans)
+    if days_saved > (best?.days_saved else 0) { best = ExtraVisit { day, days_saved } }
+  }
+
+  best
+}
+
+fn with_visit(patio: Patio, day: Date) -> Patio {
+  claim result == Patio { ..patio, visits: result.visits }
+  claim every other: Date {
+    result.visits.has(other) == (other == day or patio.visits.has(other))
+  }
+
+  Patio { ..patio, visits: patio.visits + [day] }
+}
+
+// Whether that's the free day, of the 13 after today, that saves most, and the earliest of any that
+// save as many. It's none just when no day saves any.
+spec fn is_best_visit(
+  best: ExtraVisit?,
+  patio: Patio,
+  pots: [PotState],
+  today: Date,
+  spent: Size,
+) -> Bool {
+  saves_as_shown = match best {
+    some(visit) => is_free(patio, today, visit.day)
+      and 0 < visit.days_saved
+      and visit.days_saved == saving(patio, pots, today, spent, visit.day)
+    none => true
+  }
+
+  saves_as_shown and every day: Date {
+    saved = saving(patio, pots, today, spent, day)
+    not is_free(patio, today, day) or match best {
+      some(visit) => saved < visit.days_saved or (saved == visit.days_saved and visit.day <= day)
+      none => saved <= 0
+    }
+  }
+}
+
+spec fn is_free(patio: Patio, today: Date, day: Date) -> Bool {
+  1 <= time.days_between(today, day) <= 13 and not patio.visits.has(day)
+}
+
+spec fn saving(patio: Patio, pots: [PotState], today: Date, spent: Size, day: Date) -> Int {
+  total_dry(outlook.forecast(patio, pots, today, spent, 14))
+    - total_dry(outlook.forecast(with_visit(patio, day), pots, today, spent, 14))
+}
+
+spec fn total_dry(plans: [DayPlan]) -> Int {
+  plans.sum(plan => if plan.is_visit_day { 0 } else { plan.for_helper.dry.size })
+}
