@@ -16,6 +16,7 @@ h1 { font-size: 2rem }
 h2 { font: 600 1.3rem / 1.25 var(--font-heading) }
 h2:has(> svg) { display: flex; align-items: center; gap: 0.5rem }
 h2 > svg { color: var(--primary-text) }
+h2 > svg.warning { color: var(--warning-mark) }
 h1, hgroup, .about, .note, .list li > div, .pot-card h2 { overflow-wrap: anywhere }
 .brand { min-width: 0; max-width: 16rem }
 .brand span { overflow: hidden; text-overflow: ellipsis; white-space: nowrap }

@@ -1,5 +1,7 @@
-import server/scenarios { TestClient }
+import test_tabs { BrowserTab, css }
+import server/scenarios { TestClient, becomes_true }
 import ./calendar { plan_limits }
+import ./helpers { helper_of }
 import ./main { play }
 import ./plans { id_of, round_of }
 import ./pots { day, out_of_reach, pot }
@@ -72,5 +74,44 @@ test "a pot that's left dry only today, by the effort she has spent, gets no sug
     expect named_by(maya, patio) == []
     maya.send(Server.watering.record(patio, id_of(maya, patio, "Olive")))
     expect named_by(maya, patio) == [("Fig", day(0), 1)] and suggested_to(maya, patio) is none
+  })
+}
+
+fn warning_on(tab: BrowserTab) -> List<Text> {
+  tab.texts(css(".dry-warning :is(h2, li a, li small, .suggestion)"))
+}
+
+test "both of them see the warning, and she alone can enter its visit" with test_tabs {
+  play(() => {
+    (maya, patio) = away_for_a_week()
+    (hers, his) = (maya.open_tab("/"), helper_of(maya, patio).open_tab("/"))
+    expect warning_on(hers) == [
+      "2 pots will be left dry",
+      "Basket",
+      "From Thursday, Mar 4 · 8 days in all",
+      "Fern",
+      "From Friday, Mar 5 · 3 days in all",
+      "One more visit, on Thursday, Mar 4, would save 6 dry days.",
+    ]
+    expect warning_on(his) == warning_on(hers) and his.count(css(".dry-warning button")) == 0
+
+    hers.click("Enter that visit")
+    expect maya.send(Server.calendar.marks(patio)).visits == [day(0), day(3), day(7)]
+    expect warning_on(hers) == [
+      "1 pot will be left dry",
+      "Basket",
+      "From Sunday, Mar 7 · 5 days in all",
+      "One more visit, on Thursday, Mar 11, would save 3 dry days.",
+    ]
+    expect hers.is_visible("A visit is entered for Thursday, Mar 4.")
+    expect becomes_true(5s, () => warning_on(his) == warning_on(hers))
+  })
+}
+
+test "if no pot will be left dry, it says so and suggests no visit" with test_tabs {
+  play(() => {
+    (maya, patio) = patio_with([(pot("Mint", 2, 2), 0)])
+    tab = maya.open_tab("/patios/{patio}{each("", "/helper")}")
+    expect warning_on(tab) == ["No pot will be left dry"] and not tab.is_visible("Enter that visit")
   })
 }

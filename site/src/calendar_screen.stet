@@ -96,7 +96,7 @@ view Limits(patio: Overview, marks: Marks) {
           class="plain day"
           class.chosen={marks.chosen_limits.has(day)}
           style.grid-column-start={day.weekday()}
-          aria-label="Limit {words.on_date(day)}: {words.points(limit)}"
+          aria-label="Limit on {words.long_day(day)}: {words.points(limit)}"
           aria-pressed={@first is some(start) and start <= day <= (@last else start)}
           aria-current={if offset == 0 { "date" }}
           disabled={not patio.is_gardener}
@@ -161,7 +161,7 @@ view DayGrid(
       <button
         class="plain day"
         style.grid-column-start={day.weekday()}
-        aria-label="{label} {words.on_date(day)}"
+        aria-label="{label} on {words.long_day(day)}"
         aria-pressed={is_marked}
         aria-current={if offset == 0 { "date" }}
         disabled={not patio.is_gardener}

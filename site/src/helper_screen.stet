@@ -8,6 +8,7 @@ import ../../src/plans { Today }
 import ./layout { PatioLayout }
 import ./pot_drawing { Drawing }
 import ./pot_parts { DoneToday, PotLine, PotRow, TickButton }
+import ./warning_panel { DryWarning }
 import ./words
 import ../../src/watering
 
@@ -15,6 +16,7 @@ view HelperScreen(patio_id: Text) at "/patios/{patio_id}/helper" in PatioLayout 
   live patio = await Server.patios.overview(patio_id)
   live today = await Server.plans.today(patio_id)
   live ahead = await Server.plans.ahead(patio_id)
+  live warning = await Server.plans.warning(patio_id)
 
   <title>"Helper's list"</title>
   <header>
@@ -32,7 +34,10 @@ view HelperScreen(patio_id: Text) at "/patios/{patio_id}/helper" in PatioLayout 
       <TodaysList patio={@patio} today={@today}/>
       <DoneToday patio={@patio} ticks={@today.done}/>
     </div>
-    <NextVisit patio={@patio} visit={@ahead.next_visit}/>
+    <div class="stack">
+      <DryWarning patio={@patio} warning={@warning}/>
+      <NextVisit patio={@patio} visit={@ahead.next_visit}/>
+    </div>
   </div>
 }
 

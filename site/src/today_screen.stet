@@ -9,6 +9,7 @@ import ./for_helper_panel { ForHelper }
 import ./layout { PatioLayout }
 import ./pot_drawing { Drawing }
 import ./pot_parts { DoneToday, PotRow, TickButton }
+import ./warning_panel { DryWarning }
 import ./week_ahead { WeekAhead }
 import ./words
 
@@ -16,6 +17,7 @@ view TodayScreen(patio_id: Text) at "/patios/{patio_id}" in PatioLayout {
   live patio = await Server.patios.overview(patio_id)
   live today = await Server.plans.today(patio_id)
   live ahead = await Server.plans.ahead(patio_id)
+  live warning = await Server.plans.warning(patio_id)
   live title = if @patio.is_gardener { "Today's round" } else { "{@patio.gardener}'s round" }
 
   <title>{@title}</title>
@@ -37,6 +39,7 @@ view TodayScreen(patio_id: Text) at "/patios/{patio_id}" in PatioLayout {
         }
       </ol>
       <DoneToday patio={@patio} ticks={@today.done}/>
+      <DryWarning patio={@patio} warning={@warning}/>
     </div>
     <ForHelper patio={@patio} today={@today}/>
   </div>

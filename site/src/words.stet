@@ -8,6 +8,11 @@ pub fn points(count: Int) -> Text { count.with_noun("point", "points") }
 pub fn days(count: Int) -> Text { count.with_noun("day", "days") }
 pub fn pots(count: Int) -> Text { count.with_noun("pot", "pots") }
 
+// As in "Thursday, Mar 4".
+pub fn long_day(date: Date) -> Text {
+  "{locale.date(date, :weekday)}, {locale.date(date, :month_and_day)}"
+}
+
 // A day that stands by itself, as in "Yesterday" or "Thu, Mar 4".
 pub fn day(date: Date, today: Date) -> Text {
   match time.days_between(today, date) {
@@ -21,11 +26,7 @@ pub fn day(date: Date, today: Date) -> Text {
 // A day that's to come, inside a sentence, as in "tomorrow" or "on Thursday, Mar 4".
 pub fn on_day(date: Date, today: Date) -> Text {
   if time.days_between(today, date) == 1 { return "tomorrow" }
-  on_date(date)
-}
-
-pub fn on_date(date: Date) -> Text {
-  "on {locale.date(date, :weekday)}, {locale.date(date, :month_and_day)}"
+  "on {long_day(date)}"
 }
 
 pub fn moisture(days_left: Int) -> Text {

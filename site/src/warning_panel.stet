@@ -1,0 +1,56 @@
+// The pots that will be left dry, and the best day for one more visit.
+import icons { Icon }
+import widgets/toasts
+import ../../share/limits { days_of_warning }
+import ../../src/calendar
+import ../../src/drought { ExtraVisit, Warning }
+import ../../src/patios { Overview }
+import ./words
+
+pub view DryWarning(patio: Overview, warning: Warning) {
+  <section class="card stack dry-warning">
+    <hgroup>
+      if warning.pots.is_empty() {
+        <h2><Icon name={icons.circle_check}/>"No pot will be left dry"</h2>
+      } else {
+        <h2>
+          <Icon name={icons.triangle_alert} class="warning"/>
+          "{words.pots(warning.pots.size)} will be left dry"
+        </h2>
+      }
+      <p>
+        "In the {days_of_warning} days from today, if the plan is followed, visits are as entered, "
+        "and it doesn't rain."
+      </p>
+    </hgroup>
+    <ul class="list">
+      for pot in warning.pots {
+        <li>
+          <div>
+            <a href="/patios/{patio.id}/pots/{pot.id}">{pot.name}</a>
+            <small>"From {words.long_day(pot.first_day)} · {words.days(pot.days)} in all"</small>
+          </div>
+        </li>
+      }
+    </ul>
+    if warning.best_visit is some(visit) { <Suggestion patio={patio} visit={visit}/> }
+  </section>
+}
+
+view Suggestion(patio: Overview, visit: ExtraVisit) {
+  live saved = visit.days_saved.with_noun("dry day", "dry days")
+
+  <p class="suggestion">"One more visit, on {words.long_day(visit.day)}, would save {@saved}."</p>
+  if patio.is_gardener {
+    <button
+      on.click={
+        day = visit.day  // By the time it's saved, another may be suggested.
+        await Server.calendar.set_visit(patio.id, day, true)
+        toasts.show("A visit is entered for {words.long_day(day)}.", kind: :success)
+      }
+    >
+      <Icon name={icons.calendar_plus}/>
+      "Enter that visit"
+    </button>
+  }
+}
