@@ -128,6 +128,11 @@ button[aria-pressed=true]:not(.plain) {
   h1 { font-size: 1.6rem }
   .pot-row { --drawing-size: 4.2rem }
   .tick { flex-basis: 100%; min-height: 3rem }
+
+  /* Her first pot's button has to show on a small phone. If a long name or note would push it
+     off the screen, it waits above the bar at the bottom. */
+  .today { gap: 0.7rem }
+  .round > :first-child .tick { position: sticky; bottom: calc(3.7rem + env(safe-area-inset-bottom)) }
 }
 
 @media (min-width: 40rem) {

@@ -2,7 +2,10 @@
 import test_tabs { css }
 import server/scenarios
 import ./account { joined }  // so that stet eval has it
+import ./calendar
+import ./garden
 import ./helpers { helper_of }
+import ./patios
 import ./plans { planted_patio }
 import ./pots { add_pot, pot }
 import ./watering
@@ -42,6 +45,31 @@ test "every screen fits a small phone, even with the longest names" with scenari
       tab.visit("/patios/{patio}{path}")
       expect not tab.overflows_horizontally(css("html"))
     }
+  })
+}
+
+test "her first pot's button shows whole on a phone, without scrolling" with scenarios, test_tabs {
+  set_time_limit(2m)
+  play(() => {
+    (maya, patio) = patios.gardener(usual_limit: 99)
+    var first = pot("Tomato", moist_days: 5)
+    if each(false, true) {
+      first = garden.PotDetails {
+        name: "W".repeat(40),
+        place: "W".repeat(60),
+        note: "W".repeat(200),
+      }
+    }
+
+    // It's either dry, or to be watered early before a rest day.
+    _ = add_pot(maya, patio, first, watered: each(0, 1) - first.moist_days)
+    calendar.plan_limits(maya, patio, 1, 1, 0)
+    tab = maya.open_tab("/")
+    tab.resize(375, 667)
+    button = tab.bounding_box("Mark watered: {first.name}")
+    expect button.y > tab.bounding_box(css(".round .name")).y and button.height >= 48.0
+    expect button.y + button.height <= tab.bounding_box(css("nav")).y
+    expect tab.bounding_box(css("nav")).y < 667.0
   })
 }
 

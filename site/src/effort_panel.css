@@ -26,3 +26,9 @@
 
 .row { --gap: 0.5rem }
 .preset { flex: 1; padding-inline: 0.5rem; white-space: nowrap }
+
+@media (max-width: 40rem) {
+  .effort-panel { gap: 0.5rem; padding-block: 0.7rem }
+  .limit p, .legend { margin-block: 0 }
+  .meter { height: 0.9rem }
+}
