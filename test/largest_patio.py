@@ -1,6 +1,6 @@
 #!/usr/bin/env python3
-"""Starts the built server with no data, fills a patio with 200 pots, reads its plan, and
-ticks off as much as one person may in a day."""
+"""Starts the built server with no data, fills a patio with 200 pots, reads its plan and its
+warning, and ticks off as much as one person may in a day."""
 import datetime, http.client, json, os, pathlib, re, subprocess, tempfile, time, uuid
 
 
@@ -54,6 +54,22 @@ def check_largest_patio(maya, patio):
     assert ahead["next_visit"]["day"] == visit
 
 
+def check_longest_time_away(maya, patio):
+    """She rests for all 42 days, so every pot is dry until the one more visit that's suggested."""
+    today = datetime.date.fromisoformat(maya.call("patios/overview", patio_id=patio)["today"])
+    run = {"first": str(today), "last": str(today + datetime.timedelta(days=41))}
+    maya.call("calendar/set_limits", patio_id=patio, limit=0, **run)
+    assert len(maya.call("calendar/marks", patio_id=patio)["chosen_limits"]) == 42
+
+    started = time.monotonic()
+    warning = maya.call("plans/warning", patio_id=patio)
+    print(f"The warning took {time.monotonic() - started:.3f} s.")
+    assert [pot["days"] for pot in warning["pots"]] == [14] * 200
+    tomorrow = str(today + datetime.timedelta(days=1))
+    assert warning["best_visit"] == {"day": tomorrow, "days_saved": 200 * 3}
+    maya.call("calendar/set_limits", patio_id=patio, limit=99, **run)
+
+
 def check_busiest_day(maya, patio):
     """She may tick off every pot, replace them all, and tick off those, but no more."""
     def tick(pot_id, day):
@@ -90,6 +106,7 @@ with tempfile.TemporaryDirectory() as folder:
         maya.call("account/join", code=wait_for(log, r"mail: +(\w+-\w+-\w+)"), **account)
         patio = maya.call("patios/set_up", zone="UTC", usual_limit=99)
         check_largest_patio(maya, patio)
+        check_longest_time_away(maya, patio)
         check_busiest_day(maya, patio)
     finally:
         server.terminate()
