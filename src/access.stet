@@ -85,7 +85,7 @@ fn Viewer.open<T: Copy>(self, stored: Private<T>) -> T {
 }
 
 pub fn Viewer.patio(self, db: State) -> Patio {
-  claim as_saved.patio(db, @patio_id) == result
+  claim identical(as_saved.patio(db, @patio_id), some(result))
 
   @open(db.patios.get(@patio_id) else panic("a Viewer is only made for a patio that exists"))
 }

@@ -32,7 +32,7 @@ pub spec fn has_chosen(
   wanted: Int,
 ) -> Bool {
   saved = patio(db, patio_id) else return false
-  saved == Patio { ..was, chosen_limits: saved.chosen_limits } and every day: Date {
+  identical(saved, Patio { ..was, chosen_limits: saved.chosen_limits }) and every day: Date {
     if first <= day <= last {
       limit(saved, day) == wanted and saved.chosen_limits.has(day) == (wanted != was.usual_limit)
     } else {

@@ -62,8 +62,10 @@ export mutation set_limits(
 
   var patio = access.gardener(db, user, patio_id).patio(db)
   check_can_plan(first, last, patio.today(now))
-  for day in first.through(last) { patio.choose_limit(day, limit) }
+  patio.choose_limits(first, last, limit)
+  spec chosen = patio
   db.patios.put(patio_id, Private(patio_id, patio))
+  prove identical(as_saved.patio(db, patio_id), some(chosen))
 }
 
 export mutation set_rain(

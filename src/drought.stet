@@ -16,7 +16,7 @@ pub data Warning { pots: List<DryPot>, best_visit: ExtraVisit? }
 pub fn warning(patio: Patio, pots: [PotState], today: Date, spent: Size) -> Warning {
   spec fortnight = outlook.forecast(patio, pots, today, spent, 14)
   claim result.pots == left_dry(pots, fortnight)
-  claim is_best_visit(result.best_visit, patio, pots, today, spent)
+  claim is_best_within(result.best_visit, patio, pots, today, spent, 13)
 
   plans = outlook.forecast(patio, pots, today, spent, days_of_warning)
   Warning {
@@ -59,9 +59,14 @@ fn dry_days(plans: [DayPlan]) -> Int { plans.sum(plan => plan.left_dry().size) }
 // A visit changes what's watered early before it, today included, so each gets a whole forecast.
 // `total` is the number of dry days without one.
 fn best_visit(patio: Patio, pots: [PotState], today: Date, spent: Size, total: Int) -> ExtraVisit? {
-  if total == 0 { return none }
+  proved require total == total_dry(outlook.forecast(patio, pots, today, spent, 14))
+
+  claim is_best_within(result, patio, pots, today, spent, 13)
+
   var best: ExtraVisit? = none
   for ahead in 1..days_of_warning {
+    invariant is_best_within(best, patio, pots, today, spent, ahead - 1)
+
     day = today.plus_days(ahead) else break
     if patio.visits.has(day) { continue }
     plans = outlook.forecast(with_visit(patio, day), pots, today, spent, days_of_warning)
@@ -81,17 +86,18 @@ fn with_visit(patio: Patio, day: Date) -> Patio {
   Patio { ..patio, visits: patio.visits + [day] }
 }
 
-// Whether that's the free day, of the 13 after today, that saves most, and the earliest of any that
-// save as many. It's none just when no day saves any.
-spec fn is_best_visit(
+// Whether that's the free day, of the `days` after today, that saves most, and the earliest of any
+// that save as many. It's none just when no day saves any.
+spec fn is_best_within(
   best: ExtraVisit?,
   patio: Patio,
   pots: [PotState],
   today: Date,
   spent: Size,
+  days: Int,
 ) -> Bool {
   saves_as_shown = match best {
-    some(visit) => is_free(patio, today, visit.day)
+    some(visit) => is_free(patio, today, days, visit.day)
       and 0 < visit.days_saved
       and visit.days_saved == saving(patio, pots, today, spent, visit.day)
     none => true
@@ -99,15 +105,15 @@ spec fn is_best_visit(
 
   saves_as_shown and every day: Date {
     saved = saving(patio, pots, today, spent, day)
-    not is_free(patio, today, day) or match best {
+    not is_free(patio, today, days, day) or match best {
       some(visit) => saved < visit.days_saved or (saved == visit.days_saved and visit.day <= day)
       none => saved <= 0
     }
   }
 }
 
-spec fn is_free(patio: Patio, today: Date, day: Date) -> Bool {
-  1 <= time.days_between(today, day) <= 13 and not patio.visits.has(day)
+spec fn is_free(patio: Patio, today: Date, days: Int, day: Date) -> Bool {
+  1 <= time.days_between(today, day) <= days and not patio.visits.has(day)
 }
 
 spec fn saving(patio: Patio, pots: [PotState], today: Date, spent: Size, day: Date) -> Int {

@@ -27,10 +27,65 @@ pub fn Patio.limit_on(self, day: Date) -> Limit { @chosen_limits.get(day) else @
 
 // Choosing her usual limit takes back any other, so that the day follows a change to the usual one.
 pub fn Patio.choose_limit(edit self, day: Date, limit: Limit) {
+  claim identical(self, Patio { ..old self, chosen_limits: @chosen_limits })
+  claim @limit_on(day) == limit and @chosen_limits.has(day) == (limit != @usual_limit)
+  claim every other: Date {
+    other == day or @chosen_limits.get(other) == (old @chosen_limits).get(other)
+  }
+
   if limit == @usual_limit {
     _ = @chosen_limits.swap_remove(day)
   } else {
     @chosen_limits[day] = limit
+  }
+}
+
+pub fn Patio.choose_limits(edit self, first: Date, last: Date, limit: Limit) {
+  claim identical(self, Patio { ..old self, chosen_limits: @chosen_limits })
+  claim every day: Date {
+    if first <= day <= last {
+      @limit_on(day) == limit and @chosen_limits.has(day) == (limit != @usual_limit)
+    } else {
+      @chosen_limits.get(day) == (old @chosen_limits).get(day)
+    }
+  }
+
+  for at, day in first.through(last) {
+    invariant identical(self, Patio { ..old self, chosen_limits: @chosen_limits })
+    invariant every other: Date {
+      if 0 <= time.days_between(first, other) < at {
+        @limit_on(other) == limit and @chosen_limits.has(other) == (limit != @usual_limit)
+      } else {
+        @chosen_limits.get(other) == (old @chosen_limits).get(other)
+      }
+    }
+
+    @choose_limit(day, limit)
+  }
+}
+
+// Lowers to `most` each limit from `first` through `last` that's higher.
+pub fn Patio.cap_limits(edit self, first: Date, last: Date, most: Limit) {
+  claim identical(self, Patio { ..old self, chosen_limits: @chosen_limits })
+  claim every day: Date {
+    if first <= day <= last and (old self).limit_on(day) > most {
+      @limit_on(day) == most
+    } else {
+      @chosen_limits.get(day) == (old @chosen_limits).get(day)
+    }
+  }
+
+  for at, day in first.through(last) {
+    invariant identical(self, Patio { ..old self, chosen_limits: @chosen_limits })
+    invariant every other: Date {
+      if 0 <= time.days_between(first, other) < at and (old self).limit_on(other) > most {
+        @limit_on(other) == most
+      } else {
+        @chosen_limits.get(other) == (old @chosen_limits).get(other)
+      }
+    }
+
+    if @limit_on(day) > most { @choose_limit(day, most) }
   }
 }
 

@@ -34,6 +34,7 @@ pub fn DayPlan.left_dry(self) -> [PotState] {
 
 pub fn plan_for(patio: Patio, pots: [PotState], day: Date, spent: Size) -> DayPlan {
   claim result.day == day and result.limit == patio.limit_on(day) and result.spent == spent
+  claim result.is_visit_day == patio.visits.has(day)
   claim result.round.is_empty()
     or spent + result.round.sum(pot => pot.details.effort) <= result.limit
   claim every pot in result.round { not pot.details.is_out_of_reach }
@@ -62,10 +63,35 @@ pub fn plan_for(patio: Patio, pots: [PotState], day: Date, spent: Size) -> DayPl
     not result.for_helper.dry.has(pot) and not result.for_helper.early.has(pot)
   }
 
+  claim every pot in result.listed() { pots.has(pot) }
+  claim every pot in result.for_helper.dry { pot.days_left <= 0 }
+
+  // She's never sent to a pot that's full, or to a moist one that a visit will come in time for.
+  claim every pot in result.round {
+    if pot.days_left > 0 {
+      pot.days_left < pot.details.moist_days
+        and patio.visits.all(visit => not (0 < time.days_between(day, visit) <= pot.days_left))
+    }
+  }
+
+  // If she rests tomorrow and nobody comes, each pot that would dry then is on a list today.
+  claim if day.plus_days(1) is some(tomorrow)
+      and patio.limit_on(tomorrow) == 0
+      and not patio.visits.has(tomorrow) {
+    every pot in pots {
+      if 1 == pot.days_left < pot.details.moist_days {
+        result.round.has(pot) or result.for_helper.early.has(pot)
+      }
+    }
+  }
+
   limit = patio.limit_on(day)
   dry_round = round.build(pots, limit, spent)
   at_risk = risk.pots_at_risk(patio, pots, dry_round, day)
-  her_round = dry_round + round.fit(at_risk, limit, effort_after(dry_round, spent))
+  early = round.fit(at_risk, limit, effort_after(dry_round, spent))
+  prove dry_round.filter(pot => pot.days_left <= 0) == dry_round
+  prove early.filter(pot => pot.days_left <= 0).is_empty()
+  her_round = dry_round + early
   gap = helper_list.gap_after(patio.visits, day)
   for_helper = helper_list.build(pots, her_round, at_risk, patio.usual_limit, gap)
   DayPlan { day, limit, spent, round: her_round, for_helper, is_visit_day: patio.visits.has(day) }
@@ -103,6 +129,14 @@ pub fn forecast(
   var plans = List<DayPlan>(), projected: List<PotState> = pots
   for offset in 0..days {
     invariant plans.size == offset
+    invariant every at, plan in plans {
+      today.plus_days(at) == plan.day
+        and plan.limit == patio.limit_on(plan.day)
+        and plan.spent == (if at == 0 { spent } else { 0 })
+        and plan.is_visit_day == patio.visits.has(plan.day)
+        and plan.is_within_her_means()
+    }
+
     invariant if offset == 0 {
       identical(projected, pots)
     } else {

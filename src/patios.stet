@@ -134,7 +134,7 @@ export mutation set_zone(user: User, edit db: State, now: Now, patio_id: Text, z
   // have their limits cut, and those go no lower than hers was just before.
   claim if succeeds and as_saved.patio(old db, patio_id) is some(was) {
     as_saved.patio(db, patio_id) is some(moved)
-      and moved == Patio { ..was, zone, chosen_limits: moved.chosen_limits }
+      and identical(moved, Patio { ..was, zone, chosen_limits: moved.chosen_limits })
       and every day: Date {
         before = as_saved.limit(was, was.today(now))
         is_brought_in = day == moved.today(now) or moved.today(now) < day < was.today(now)
@@ -153,12 +153,10 @@ export mutation set_zone(user: User, edit db: State, now: Now, patio_id: Text, z
   // The date may change with the zone, by up to two days. A rest day has to go with it, but a
   // raised limit mustn't.
   (old_today, today) = (saved.today(now), patio.today(now))
-  limit = saved.limit_on(old_today)
-  for day in today.through(max(today, old_today)) {
-    if limit < patio.limit_on(day) { patio.choose_limit(day, limit) }
-  }
-
+  patio.cap_limits(today, max(today, old_today), saved.limit_on(old_today))
+  spec capped = patio
   db.patios.put(patio_id, Private(patio_id, patio))
+  prove identical(as_saved.patio(db, patio_id), some(capped))
 }
 
 fn check_zone(zone: Str) {

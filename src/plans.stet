@@ -91,8 +91,21 @@ export query today(user: User, db: State, now: Now, patio_id: Text) -> Today {
   (patio, all_pots) = (viewer.patio(db), pots.states(db, viewer, now))
   day = patio.today(now)
   done = watering.ticks_since(db, viewer, day)
+  plan = outlook.plan_for(patio, all_pots, day, effort_spent(done))
+  prove every pot in all_pots {
+    as_saved.is_dry(db, patio_id, pot.id, day) == (pot.days_left <= 0)
+  } by {
+    as_saved.dry_pots_are_shown_as_dry(db, patio_id, day, pot)
+  }
+
+  prove every pot in all_pots {
+    plan.round.any(it => it.id == pot.id and it.days_left <= 0)
+        == (plan.round.has(pot) and pot.days_left <= 0)
+      and plan.for_helper.dry.any(it => it.id == pot.id) == plan.for_helper.dry.has(pot)
+  }
+
   Today {
-    plan: outlook.plan_for(patio, all_pots, day, effort_spent(done)),
+    plan,
     done,
     usual_limit: patio.usual_limit,
     next_visit: helper_list.visit_after(patio.visits, day),
