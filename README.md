@@ -1,6 +1,6 @@
 # Patio Care Within Reach
 
-A watering planner for a gardener who uses a wheelchair. She lists her pots, and enters rainy days, her effort limit and her helper's visits. Each day she gets a round that fits her limit, driest pots first, and a forecast of the week. Her helper joins by a link, and gets the awkward pots, including those to water early. Both tick off watering, and see each other's ticks as they're made. NOTES.md has the rules.
+A watering planner for a gardener who uses a wheelchair. She lists her pots, and enters rainy days, her helper's visits and her effort limit, which she can plan up to six weeks ahead. Each day she gets a round that fits her limit, and a forecast of the week. The round has the driest pots first, and then moist ones to water early, before a rest day or a crowded one. Her helper joins by a link, and gets the awkward pots and those that don't fit. Both tick off watering, and see each other's ticks as they're made. They also see which pots will be left dry in the next two weeks, and the best day for one more visit. NOTES.md has the rules.
 
     stet run --watch    # serves it at http://127.0.0.1:8081, and prints the code to join with
     stet test           # needs Node 22.15 or later, and Chromium
@@ -13,12 +13,17 @@ Create an account, set up a patio, and add a pot. To try it as the helper, make 
 
 Of the plans that the server sends, whatever is saved:
 
-- **Her round never exceeds her limit, and never includes a pot that's out of reach.** That's the limit that she saved for the day, less the effort of her own saved ticks, and each pot is as she described it.
+- **Her round, early pots included, never exceeds her limit, and never includes a pot that's out of reach.** That's the limit that she saved for the day, less the effort of her own saved ticks, and each pot is as she described it.
 - The same goes for each day of the week ahead, and for the preview of the next visit, which is the first one entered after today. Which pots the forecast expects to be dry is only tested.
 - **Each pot has the days left that its saved waterings and rain give it,** counted from the latest. That's so on today's round, today's helper's list, the pot's own screen, and the list of pots, which has each of them once.
 - **Rain makes no difference to a sheltered pot's days left,** in any of those. In the open it counts, apart from the rain that the pot missed, whatever falls later. Rain never makes a pot drier, and one that she added as dry gets none from earlier days.
-- Today, each dry pot is on her round or among the helper's dry pots, and never both, and no moist pot is on either. Her round has each pot once, driest first. A dry pot within reach is left off only if it doesn't fit after those that are at least as dry.
-- A moist pot is watered early just when it's out of reach or over her usual limit, isn't freshly watered, and won't last until the next visit, or for a week if there's none. The order of the helper's list is only tested.
+- Today, each dry pot is on her round or among the helper's dry pots, and no moist pot is listed as dry. No pot is on both her round and the helper's list. Her round starts with its dry pots, each once, driest first. A dry pot within reach is left off only if it doesn't fit after those that are at least as dry.
+- **Watering early never takes a dry pot's place.** Today's round has the same dry pots, in the same order, as it would without it.
+- The rest of today's round is pots at risk, as NOTES.md defines them, soonest to dry first. One is left off only if it doesn't fit after those that dry at least as soon, and then it's among the helper's early pots. Working out tomorrow's round, which the first kind of risk depends on, is only tested.
+- She's never sent to a pot that was soaked today, or to a moist one that a later visit comes in time for. If tomorrow is a rest day with no visit, each pot that dries then, and wasn't soaked today, is on one of today's lists.
+- The helper's other early pots are just those that are out of reach or over her usual limit, aren't freshly watered, and won't last until the next visit, or for a week if there's none. The order of the helper's list is only tested.
+- The warning names just the pots that the forecast leaves dry in its 14 days, with each one's first such date and number of days, in order of that date. The suggested visit is on the free day whose forecast saves most, the earliest on a tie, and it's missing only if none saves any. The forecast's own figures, the order by name, and that no pot is named twice are only tested.
+- The calendar is sent the limit that's saved for today and each later day. The day that a rest day says her round starts again is only tested.
 
 Of every mutation, including any that's added later. These are also checked on every change:
 
@@ -31,7 +36,8 @@ Of every mutation, including any that's added later. These are also checked on e
 Of today's mutations, one by one:
 
 - Setting a limit, adding, editing or removing a pot, ticking, taking a tick back, and marking rain or a visit each save what was asked. Removing a pot keeps its ticks. That a fair request is accepted, and that one outside the bounds in NOTES.md is refused, is mostly only tested.
-- A change of time zone never raises her limit, for now or for any day to come. One that moves the date forward does start a fresh round.
+- **Setting a limit for some days changes no other day's.** A run of days is accepted just when it's hers, runs forward, and is within the 42 that start today.
+- A change of time zone never raises her limit, for now or for any day to come. It changes only the limits of the new date and any that she has gone back over, and cuts those no lower than hers was just before. One that moves the date forward does start a fresh round.
 - A newcomer gets in just when they have the code of an invitation that hasn't expired, which takes a week. Removing a helper withdraws it, even if they've just left.
 
 Of who sees what:
@@ -43,17 +49,17 @@ That nobody sets someone else's name isn't proved, but is checked on every chang
 
 ## What's only tested
 
-Everything on the page, time zones, accounts, the names in the diary, and the exceptions above. The tests open the page as each person and read its figures back, and try strangers, former helpers, stale screens, simultaneous ticks, lost replies and crashes.
+Everything on the page, time zones, accounts, the names in the diary, the upgrade of a patio that an earlier release saved, and the exceptions above. The tests open the page as each person and read its figures back, and try strangers, former helpers, stale screens, simultaneous ticks, lost replies and crashes.
 
-src/season.tests plays weeks of use against a plain model. It changes pots and limits, enters visits and past days, and takes back ticks and rain. After each step it compares the round, the helper's list, the list of pots, the week ahead and the next visit.
+src/season.tests plays weeks of use against a plain model. It changes pots and limits, plans limits ahead, enters visits and past days, and takes back ticks and rain. After each step it compares the round, the helper's list, the list of pots, the week ahead and the next visit, and every 20 steps the warning. It also compares the forecast and the warning on hundreds of generated patios.
 
 ## The code
 
 - src/garden.stet has the records, src/state.stet the tables and their rules, and src/access.stet says who may see and do what.
-- src/moisture.stet, round.stet, helper_list.stet and outlook.stet are the planner, which is all pure functions. The files that src/routes.stet names export what the page calls.
+- src/moisture.stet, round.stet, risk.stet, helper_list.stet, outlook.stet and drought.stet are the planner, which is all pure functions. The files that src/routes.stet names export what the page calls.
 - src/as_saved.stet says what's saved in the terms that claims use, and src/privacy.stet has the proof about strangers. Neither runs. Commit proofs/found/ when `stet prove` changes it.
 - site/ is the page, which starts in site/src/app.stet. It uses Stet's look, icons, avatars, dialogs, toasts and data table. The combobox is left out, since the one long list, time zones, is answered by the device. The days on the calendar, the week's chart and the pots are drawn by hand, since there's no part for them.
-- After changing a saved type, run `stet accept`.
+- After changing a saved type, run `stet accept`. src/old_patio.stet upgrades the patios that were saved before she could plan limits. Going back to a release from before that takes a backup.
 
 ## Putting it online
 Stet's pages are experimental. Anyone who can reach the server can join and set up a patio, and there's no administrator.
