@@ -4,8 +4,8 @@
 
 Each has the answer that the app gives today.
 
-- **If a change of zone moves the date forward, may the fresh round be over her usual limit?** Only if she had chosen a higher limit for both dates, and then it's the lower of the two. The earlier answer was "at most her usual limit", but planned limits keep their dates. The alternative is to cut the new date to her usual limit.
-- **Should a planned limit come back if a change of zone is undone?** It doesn't. If a move to Tokyo cuts Tuesday's 10 to 6, it stays 6 when she moves back, since that move mustn't raise it. She can set it again.
+- **If rain ended a wilting mark, and she then marks the pot as sheltered, is it wilting again?** It is, unless it has been watered since, because rain never counts for a sheltered pot. She can press "Not wilting".
+- **What becomes of a wilting mark that a move to an earlier time zone puts ahead of today?** It takes the new date, so that the next watering ends it. If the pot was already watered or rained on for that date or a later one, the mark keeps its own date, and counts only once that comes, in forecasts too.
 
 ## Rules that must always hold
 
@@ -13,6 +13,7 @@ Who may see and do what:
 
 - Anyone may join, and set up one patio. They're its **gardener**. Nobody is in charge of the whole site.
 - Only the gardener decides her limit and what she can reach. Only she changes her pots, rainy days and visits, and invites or removes helpers.
+- Only she marks a pot as wilting, or takes a mark off.
 - A **helper** sees the whole of a patio that they help with, records their own watering, takes back their own ticks, and may leave. They can change nothing else.
 - Nobody becomes a helper without the gardener's invitation.
 - Nobody else sees anything of a patio, and that includes a helper who has left or been removed. Someone who holds an invitation sees the gardener's name.
@@ -28,6 +29,7 @@ The plan:
 - Watering early never takes a dry pot's place. Her round has the same dry pots, in the same order, as it would without it.
 - Rain never counts for a sheltered pot, nor for a day when the pot was still under shelter.
 - No dry pot is forgotten: it's on her round or on the helper's list. No pot, dry or moist, is on both.
+- A wilting mark changes no pot's details, and no other pot's moisture.
 - Nothing is recorded as watered or rained on for a day that hasn't come.
 
 ## Other rules that a user would notice
@@ -45,6 +47,15 @@ Pots and ticks:
 - Watering and rain can be entered or taken back for the last 14 days, including today. Forecast rain can't be entered, so it never counts. Visits can be entered for the 42 days that start today.
 - Ticks are never deleted for being old, though only 14 days of them are shown.
 
+Wilting pots:
+
+- One press of "It's wilting", on a pot's screen, marks it as wilting today. It counts as dry from that day, or from when it dried if that's earlier. Every forecast, and the warning, follows the marks.
+- She and her helpers see "Wilting" on its screen, in the list of pots and in today's lists. So they do in the preview of the next visit, if it will still be waiting then.
+- A mark lasts until the pot is watered or rained on, on the day of the mark or later. The pot then stays moist for its usual time. Watering or rain for an earlier day leaves the mark.
+- Taking back the tick or rain that ended a mark brings it back, even if she has marked the pot again since. The pot is then dry from the earlier mark.
+- "Not wilting" takes off each mark that still lasts, as if it had never been made. It changes nothing for a pot that isn't wilting.
+- Marking a pot that's already wilting changes nothing. Marking one that was watered or rained on today is refused, with the reason. Rain that didn't reach the pot doesn't stop her.
+
 Her limit:
 
 - She has a usual limit, and can choose another for one day or a run of days, among the 42 that start today. A run that's backward or partly outside those is refused whole. Helpers see these limits, and every forecast uses them.
@@ -54,7 +65,7 @@ Her limit:
 
 The round and the helper's list:
 
-- The driest pot is the one that has been dry for the most days. Of two that dry on the same day, the one that holds its water for less time comes first.
+- A wilting pot is drier than any that isn't, on her round and on the helper's list. Otherwise the driest pot is the one that has been dry for the most days. Of two that dry on the same day, the one that holds its water for less time comes first.
 - If the next driest pot doesn't fit, lighter ones may still fill the round.
 - A pot that takes more effort than her usual limit is saved for the helper, as one that's out of reach is, unless it's dry and that day's limit is high enough for it.
 - The helper waters such a pot early if it's moist, wasn't watered or rained on today, and would dry out before the visit after this one. If no later visit is entered, the app assumes one in a week.
@@ -64,6 +75,7 @@ The round and the helper's list:
   - It dries within three days, on an off day, and if watered today it would dry on a day that isn't off.
 - What the dry pots leave of her limit goes to pots at risk, soonest to dry first. Ties go as for dry pots, and lighter ones may fill in. They follow the dry ones, marked "Water early", and a tick costs her the usual effort.
 - A pot at risk that doesn't fit joins the helper's early pots, which are all in that same order. Every forecast includes all this early watering.
+- The panel "For the helper" says "No pot is kept waiting" only when it has no pots, dry or early.
 
 The warning:
 
@@ -74,7 +86,8 @@ Time zones:
 
 - Days follow the patio's time zone, which comes from the gardener's device, wherever a helper is.
 - If a change of zone changes the date, the limits that she chose keep their dates. The new date's limit is cut to the one that she had just before, if that was lower. After a move back by two days, so is the day between.
-- A move that puts the date forward starts a fresh round, as midnight would. What she has watered stays on the old date.
+- A limit that's been cut doesn't come back if she changes the zone back. She can set it again.
+- A move that puts the date forward starts a fresh round, as midnight would. What she has watered stays on the old date. That round's limit is over her usual one only if she had chosen a higher limit for both dates, and then it's the lower of the two.
 - Ticks, rain and visits keep their dates as well. Ticks that are then a day ahead count against today's limit too, and rain that's a day ahead counts only once its date comes. Rain that a pot has missed stays missed.
 
 People and screens:
