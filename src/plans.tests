@@ -225,6 +225,20 @@ test "with no visit entered, the helper waters for a week, and she's asked for o
   })
 }
 
+test "the panel says that no pot is kept waiting only when it has no pots" with test_tabs {
+  play(() => {
+    (maya, patio) = gardener(usual_limit: 10)
+    basket = add_pot(maya, patio, out_of_reach(pot("Basket", 3, 1)), watered: -2)
+    tab = maya.open_tab("/")
+    expect tab.texts(css(".for-helper li a")) == ["Basket"]
+    expect not tab.is_visible("No pot is kept waiting.")
+
+    helper_of(maya, patio).send(Server.watering.record(patio, basket))
+    expect becomes_true(5s, () => tab.is_visible("No pot is kept waiting."))
+    expect tab.count(css(".for-helper li")) == 0
+  })
+}
+
 test "she ticks a pot for her helper, at no cost to her round" with test_tabs {
   play(() => {
     tab = planted_patio().0.open_tab("/")

@@ -14,7 +14,7 @@ pub view ForHelper(patio: Overview, today: Today) {
   <section class="card stack for-helper">
     <h2><Icon name={icons.hand_helping}/>"For the helper"</h2>
     <NextVisitLine patio={patio} today={today}/>
-    if @list.dry.is_empty() {
+    if @list.dry.is_empty() and @list.early.is_empty() {
       <p class="muted">"No pot is kept waiting."</p>
     }
     <ul class="list">
