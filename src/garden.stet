@@ -134,6 +134,10 @@ pub data Pot {
   // The pot is known to have missed the rain up to this day, since it was under shelter until then,
   // or was dry after it.
   rain_counts_after: Date? = none,
+
+  // The days on which she marked it as wilting. A mark that has ended stays, since the watering or
+  // rain that ended it may be taken back.
+  wilting_marks: List<Date> = [],
 }
 
 // Rain on the day of a move into the open may have come before it, so that day doesn't count. After

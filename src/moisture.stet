@@ -11,6 +11,7 @@ pub data PotState {
   details: PotDetails,
   days_left: Int,
   last_soaking: Soaking? = none,
+  is_wilting: Bool = false,
 }
 
 pub fn PotState.is_dry(self) -> Bool { @days_left <= 0 }
@@ -18,8 +19,15 @@ pub fn PotState.is_dry(self) -> Bool { @days_left <= 0 }
 // Watering a pot again on the day that it was soaked wouldn't make it last any longer.
 pub fn PotState.can_be_topped_up(self) -> Bool { 0 < @days_left < @details.moist_days }
 
-pub fn PotState.days_left_tomorrow(self, is_watered: Bool) -> Int {
-  (if is_watered { @details.moist_days } else { @days_left }) - 1
+pub fn PotState.pass_day(edit self, is_watered: Bool) {
+  @days_left = (if is_watered { @details.moist_days } else { @days_left }) - 1
+  if is_watered { @is_wilting = false }
+}
+
+// Whether a wilting mark holds today. One that a change of time zone has left ahead waits for its
+// day, as rain does.
+pub fn mark_lasts(marked_on: Date, last_soaking: Soaking?, today: Date) -> Bool {
+  marked_on <= today and not (last_soaking is some(soaking) and soaking.day >= marked_on)
 }
 
 // `last_ticked` is the latest day on which anyone ticked this pot off.
@@ -47,17 +55,20 @@ pub fn state_of(
   }
 
   claim result.days_left == days_left_after(pot, result.last_soaking, today)
+  claim result.is_wilting == (wilting_since(pot, result.last_soaking, today) is not none)
 
   last_watered = later_of(pot.watered_before_adding, last_ticked)
   last_rain = rainy_days.filter(day => day <= today and was_rained_on(pot, day)).max()
   last_soaking =
     later_of(last_watered, last_rain).map(day => Soaking { day, was_rain: last_watered != day })
-  days_left = match last_soaking {
+  var days_left = match last_soaking {
     some(soaking) => pot.details.moist_days - time.days_between(soaking.day, today)
     none => min(0, time.days_between(today, pot.added_on))
   }
 
-  PotState { id, details: pot.details, days_left, last_soaking }
+  first_mark = pot.wilting_marks.filter(day => mark_lasts(day, last_soaking, today)).min()
+  if first_mark is some(day) { days_left = min(days_left, time.days_between(today, day)) }
+  PotState { id, details: pot.details, days_left, last_soaking, is_wilting: first_mark is not none }
 }
 
 // Whether rain on `day` counts for the pot, as of `today`.
@@ -70,14 +81,27 @@ pub spec fn got_rain(pot: Pot, rainy_days: [Date], today: Date, day: Date) -> Bo
 }
 
 // A pot dries out `moist_days` after it's soaked. If it never was, it has been dry since it was
-// added.
+// added. A wilting pot has been dry since it was marked, unless it dried before that.
 pub spec fn days_left_after(pot: Pot, soaking: Soaking?, today: Date) -> Int {
   dries_on = match soaking {
     some(it) => it.day.day_number() + pot.details.moist_days
     none => min(pot.added_on.day_number(), today.day_number())
   }
 
-  dries_on - today.day_number()
+  match wilting_since(pot, soaking, today) {
+    some(marked_on) => min(dries_on, marked_on.day_number()) - today.day_number()
+    none => dries_on - today.day_number()
+  }
+}
+
+// The earliest of her marks that was made after the pot was last soaked.
+pub spec fn wilting_since(pot: Pot, soaking: Soaking?, today: Date) -> Date? {
+  pot.wilting_marks
+    .filter(day => match soaking {
+      some(it) => it.day < day <= today
+      none => day <= today
+    })
+    .min()
 }
 
 fn was_rained_on(pot: Pot, day: Date) -> Bool {

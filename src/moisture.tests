@@ -29,3 +29,28 @@ test "the latest rain counts as a watering, unless it hasn't fallen yet" {
   watered_since = state_of("", basil(day(-9)), day(0), [day(-1)], day(0))
   expect watered_since.days_left == 3 and watered_since.last_soaking == Soaking { day: day(0) }
 }
+
+// How the basil is on day 4, as whether it's wilting and the days that it has left.
+fn on_day_4(marks: [Int], ticked: Int?, rain: [Int] = []) -> (Bool, Int) {
+  marked = Pot { ..basil(), wilting_marks: marks.map(day) }
+  state = state_of("", marked, ticked.map(day), rain.map(day), day(4))
+  (state.is_wilting, state.days_left)
+}
+
+test "a wilting pot is dry from its mark, or from when it dried if that's earlier" {
+  expect on_day_4([4], ticked: 3) == (true, 0)
+  expect on_day_4([3], ticked: 2) == (true, -1)
+  expect on_day_4([4], ticked: -1) == (true, -2)
+  expect on_day_4([4], ticked: none) == (true, -4)
+}
+
+test "watering or rain ends a mark only on its day or later" {
+  expect [2, 3, 4].map(n => on_day_4([3], ticked: n)) == [(true, -1), (false, 2), (false, 3)]
+  expect [2, 3, 4, 5].map(n => on_day_4([3], ticked: 1, rain: [n]))
+    == [(true, -1), (false, 2), (false, 3), (true, -1)]
+}
+
+test "the earliest mark that lasts is the one that counts, and one that's ahead waits" {
+  expect on_day_4([4, 0, 2], ticked: 1) == (true, -2)
+  expect on_day_4([5], ticked: 3) == (false, 2)
+}

@@ -145,7 +145,7 @@ pub fn forecast(
 
     day = today.plus_days(offset) else break
     plan = plan_for(patio, projected, day, if offset == 0 { spent } else { 0 })
-    for edit pot in projected { pot.days_left = pot.days_left_tomorrow(plan.waters(pot)) }
+    for edit pot in projected { pot.pass_day(plan.waters(pot)) }
 
     plans.push(plan)
   }

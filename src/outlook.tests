@@ -1,5 +1,5 @@
 import ./pots { day, out_of_reach, pot }
-import ./round { DrawnPot, names, pots_from, with_days_left }
+import ./round { DrawnPot, names, pots_from, wilting, with_days_left }
 
 // A patio with a limit chosen for each of those days.
 pub fn with_limits(usual_limit: Int, chosen: [(Int, Int)] = []) -> Patio {
@@ -23,6 +23,13 @@ test "a pot that's out of reach stays dry until a visit" {
   pots = [with_days_left(1, out_of_reach(pot("Basket", moist_days: 3)))]
   expect forecast(patio, pots, day(0), 0, 6).map(plan => plan.for_helper.dry.size)
     == [0, 1, 1, 0, 0, 1]
+}
+
+test "a pot stays first until the forecast waters it, and is then like any other" {
+  patio = with_limits(2, [(0, 0)])
+  pots = [wilting(0, pot("Basil", moist_days: 1)), with_days_left(-3, pot("Sage", moist_days: 9))]
+  rounds = forecast(patio, pots, day(0), 0, 4).map(plan => names(plan.round).join(" "))
+  expect rounds == ["", "Basil", "Sage", "Basil"]
 }
 
 type SmallLimit = Int where 0 <= it <= 12

@@ -60,10 +60,10 @@ pub fn tomorrows_round(
 ) -> List<PotState> {
   tomorrow = today.plus_days(1) else return []
   is_visit_day = patio.visits.has(today)
-  projected = pots.map(pot => {
-    is_watered = pot.is_dry() and (is_visit_day or dry_round.has(pot))
-    PotState { ..pot, days_left: pot.days_left_tomorrow(is_watered) }
-  })
+  var projected: List<PotState> = pots
+  for edit pot in projected {
+    pot.pass_day(pot.is_dry() and (is_visit_day or dry_round.has(pot)))
+  }
 
   round.build(projected, patio.limit_on(tomorrow), 0)
 }

@@ -11,10 +11,7 @@ pub fn build(pots: [PotState], limit: Int, spent: Size) -> List<PotState> {
   // The round has only her own dry pots, each once, driest first.
   claim every pot in result { pots.has(pot) and pot.days_left <= 0 }
   claim if pots.all_distinct(pot => pot.id) { result.all_distinct(pot => pot.id) }
-  claim every i in 1..result.size {
-    (result[i - 1].days_left, result[i - 1].details.moist_days)
-      <= (result[i].days_left, result[i].details.moist_days)
-  }
+  claim every i in 1..result.size { may_come_before(result[i - 1], result[i]) }
 
   // A dry pot within reach is left off only if it doesn't fit after those that are at least as dry.
   claim every pot in pots {
@@ -31,10 +28,7 @@ pub fn fit(wanted: [PotState], limit: Int, spent: Size) -> List<PotState> {
   claim result.is_empty() or spent + result.sum(pot => pot.details.effort) <= limit
   claim every pot in result { wanted.has(pot) }
   claim if wanted.all_distinct(pot => pot.id) { result.all_distinct(pot => pot.id) }
-  claim every i in 1..result.size {
-    (result[i - 1].days_left, result[i - 1].details.moist_days)
-      <= (result[i].days_left, result[i].details.moist_days)
-  }
+  claim every i in 1..result.size { may_come_before(result[i - 1], result[i]) }
 
   claim every pot in wanted {
     result.has(pot) or spent + effort_as_dry_as(result, pot) + pot.details.effort > limit
@@ -52,7 +46,7 @@ pub fn fit(wanted: [PotState], limit: Int, spent: Size) -> List<PotState> {
       round.has(passed) or spent + effort_as_dry_as(round, passed) + passed.details.effort > limit
     }
 
-    prove every chosen in round { chosen.days_left <= pot.days_left }
+    prove every chosen in round { is_as_dry_as(chosen, pot) }
     if effort + pot.details.effort <= limit {
       round.push(pot)
       effort += pot.details.effort
@@ -62,11 +56,22 @@ pub fn fit(wanted: [PotState], limit: Int, spent: Size) -> List<PotState> {
   round
 }
 
-spec fn effort_as_dry_as(round: [PotState], pot: PotState) -> Int {
-  round.sum(other => if other.days_left <= pot.days_left { other.details.effort } else { 0 })
+// A wilting pot is drier than any that isn't.
+spec fn is_as_dry_as(pot: PotState, other: PotState) -> Bool {
+  if pot.is_wilting == other.is_wilting { pot.days_left <= other.days_left } else { pot.is_wilting }
 }
 
-// Of two pots that dried on the same day, the one that holds less water is the drier.
+spec fn may_come_before(pot: PotState, other: PotState) -> Bool {
+  is_as_dry_as(pot, other)
+    and (not is_as_dry_as(other, pot) or pot.details.moist_days <= other.details.moist_days)
+}
+
+spec fn effort_as_dry_as(round: [PotState], pot: PotState) -> Int {
+  round.sum(other => if is_as_dry_as(other, pot) { other.details.effort } else { 0 })
+}
+
+// Wilting pots come first. Of two that dried on the same day, the one that holds less water is the
+// drier.
 pub fn driest_first(pots: [PotState]) -> List<PotState> {
-  pots.sorted_by(pot => (pot.days_left, pot.details.moist_days))
+  pots.sorted_by(pot => (not pot.is_wilting, pot.days_left, pot.details.moist_days))
 }

@@ -5,6 +5,10 @@ pub fn with_days_left(days_left: Int, details: PotDetails) -> PotState {
   PotState { id: details.name, details, days_left }
 }
 
+pub fn wilting(days_left: Int, details: PotDetails) -> PotState {
+  PotState { ..with_days_left(days_left, details), is_wilting: true }
+}
+
 pub fn names(pots: [PotState]) -> List<Text> { pots.map(it => Text(it.details.name)) }
 
 fn sample_pots() -> List<PotState> {
@@ -40,17 +44,28 @@ test "of two pots that dried on one day, the thirstier comes first" {
   expect names(build(pots, 2, 0)) == ["Basil"]
 }
 
+test "wilting pots come first, if they fit and she can reach them" {
+  pots = sample_pots() + [
+    wilting(0, pot("Fern", moist_days: 5, effort: 1)),
+    wilting(0, pot("Sage", moist_days: 2, effort: 1)),
+    wilting(-1, pot("Olive", moist_days: 9, effort: 5)),
+    wilting(-2, out_of_reach(pot("Ivy", effort: 1))),
+  ]
+
+  expect names(build(pots, 10, 0)) == ["Olive", "Sage", "Fern", "Tomato"]
+  expect names(build(pots, 4, 0)) == ["Sage", "Fern", "Mint"]
+}
+
 pub type DaysLeft = Int where -4 <= it <= 9
-pub data DrawnPot { days_left: DaysLeft, effort: Effort, is_out_of_reach: Bool }
+pub data DrawnPot { days_left: DaysLeft, effort: Effort, is_out_of_reach: Bool, is_marked: Bool }
 
 pub fn pots_from(drawn: [DrawnPot]) -> List<PotState> {
   var pots = List<PotState>()
   for i, it in drawn {
     details = pot("Pot {i}", moist_days: max(it.days_left, 1 + i % 9), effort: it.effort)
-    pots.push(with_days_left(it.days_left, PotDetails {
-      ..details,
-      is_out_of_reach: it.is_out_of_reach,
-    }))
+    state =
+      with_days_left(it.days_left, PotDetails { ..details, is_out_of_reach: it.is_out_of_reach })
+    pots.push(PotState { ..state, is_wilting: it.is_marked and it.days_left <= 0 })
   }
 
   pots

@@ -32,6 +32,7 @@ data ModelPot {
   added_on: Int = 0,
   watered_before: Int? = none,
   missed_rain: List<Int> = [-1],
+  marks: List<Int> = [],  // the days on which she said that it was wilting
 }
 
 data Model {
@@ -44,8 +45,10 @@ data Model {
   visits: List<Int> = [],
 }
 
-// Each pot comes with the days that it has left.
-data Lists { round: List<(Text, Int)>, dry: List<(Text, Int)>, early: List<(Text, Int)> }
+// A pot, the days that it has left, and whether it's wilting.
+type Listed = (Text, Int, Bool)
+
+data Lists { round: List<Listed>, dry: List<Listed>, early: List<Listed> }
 
 const most_days_ago = 4
 
@@ -59,11 +62,23 @@ fn Model.was_soaked(self, it: ModelPot, on: Int) -> Bool {
 fn Model.days_left(self, it: ModelPot) -> Int {
   var left = it.added_on + most_days_ago + 1
   for on in -most_days_ago..=@today {
-    left = if @was_soaked(it, on) { it.details.moist_days } else { left - 1 }
+    left -= 1
+    if it.marks.has(on) { left = min(left, 0) }
+    if @was_soaked(it, on) { left = it.details.moist_days }
   }
 
   left
 }
+
+fn Model.has_ended(self, it: ModelPot, mark: Int) -> Bool {
+  for on in mark..=@today {
+    if @was_soaked(it, on) { return true }
+  }
+
+  false
+}
+
+fn Model.is_wilting(self, it: ModelPot) -> Bool { it.marks.any(mark => not @has_ended(it, mark)) }
 
 fn Model.spent(self) -> Int {
   @ticks.filter(tick => tick.day == @today and tick.who is :gardener).sum(tick => tick.effort)
@@ -83,7 +98,12 @@ fn Model.next_visit(self) -> Int? { @visits.filter(visit => visit > @today).min(
 
 // Each pot comes with the days that it has left.
 fn Model.driest_first(self) -> List<(ModelPot, Int)> {
-  var waiting = @pots.map(it => (copy it, @days_left(it))), in_order = List<(ModelPot, Int)>()
+  @by_dryness(@pots.filter(it => @is_wilting(it)))
+    + @by_dryness(@pots.filter(it => not @is_wilting(it)))
+}
+
+fn Model.by_dryness(self, pots: [ModelPot]) -> List<(ModelPot, Int)> {
+  var waiting = pots.map(it => (copy it, @days_left(it))), in_order = List<(ModelPot, Int)>()
   while not waiting.is_empty() {
     driest = waiting.find_where(((it, left)) => waiting.all(((other, others_left)) => {
       (left, it.details.moist_days) <= (others_left, other.details.moist_days)
@@ -101,9 +121,9 @@ fn Model.dry_lists(self) -> (Lists, Int) {
   for (it, left) in @driest_first() {
     if left > 0 { break }
     if it.details.is_out_of_reach or it.details.effort > room {
-      lists.dry.push((it.id, left))
+      lists.dry.push((it.id, left, @is_wilting(it)))
     } else {
-      lists.round.push((it.id, left))
+      lists.round.push((it.id, left, @is_wilting(it)))
       room -= it.details.effort
     }
   }
@@ -136,12 +156,14 @@ fn Model.lists(self) -> Lists {
     PotDetails { effort, is_out_of_reach, .. } = it.details
     if left <= 0 or @was_soaked(it, @today) { continue }
     if is_out_of_reach or effort > @usual_limit {
-      if @today + left < (@next_visit() else @today + 7) { lists.early.push((it.id, left)) }
+      if @today + left < (@next_visit() else @today + 7) {
+        lists.early.push((it.id, left, @is_wilting(it)))
+      }
     } else if @is_at_risk(it, @today + left) {
       if effort > room {
-        lists.early.push((it.id, left))
+        lists.early.push((it.id, left, @is_wilting(it)))
       } else {
-        lists.round.push((it.id, left))
+        lists.round.push((it.id, left, @is_wilting(it)))
         room -= effort
       }
     }
@@ -331,7 +353,9 @@ fn Model.take_back(edit self, people: People, newer_ticks: Int) {
 
 // ## Comparing them
 
-fn in_short(pots: [PotState]) -> List<(Text, Int)> { pots.map(it => (copy it.id, it.days_left)) }
+fn in_short(pots: [PotState]) -> List<Listed> {
+  pots.map(it => (copy it.id, it.days_left, it.is_wilting))
+}
 
 fn Model.expect_plan(self, plan: DayPlan) {
   expect (plan.day, plan.limit, plan.spent) == (day(@today), @limit(), @spent())
@@ -453,8 +477,17 @@ fn random_patio(seed: u64) -> (Model, Patio, List<PotState>) {
 
   for _ in 0..dice.below(4) { model.visits.push(dice.below(16)) }
   patio.visits = model.visits.map(day)
+  for edit it in model.pots {
+    if dice.below(4) == 0 { it.marks.push(-dice.below(3)) }
+  }
+
   states = model.pots.map(it => {
-    PotState { id: it.id, details: it.details, days_left: model.days_left(it) }
+    PotState {
+      id: it.id,
+      details: it.details,
+      days_left: model.days_left(it),
+      is_wilting: model.is_wilting(it),
+    }
   })
 
   (model, patio, states)
