@@ -9,6 +9,7 @@ import ./patios
 import ./pots { add_pot, day, pot }
 import ./watering
 import ./calendar
+import ./wilting
 
 // This fails if a user can see or change what's another's. It finds each export by itself.
 test "each route keeps users apart" with scenarios {
@@ -71,6 +72,15 @@ fn set_up_users(name: Str) -> Customer {
   expect signed_out.post("/_calls/sign_out", "").status() == 204
   patio = owner.send(Server.patios.set_up("UTC", 8))
   owner.send(Server.watering.record(patio, add_pot(owner, patio, pot("{name}'s basil"))))
+  fern = add_pot(owner, patio, pot("{name}'s fern"))
+  owner.send(Server.wilting.set(patio, fern, true))
+  owner.send(Server.watering.record(patio, fern))
+  owner.send(Server.watering.take_back(patio, watering.TickId {
+    day: day(0),
+    pot_id: fern,
+    recorder_id: patio,
+  }))
+
   owner.send(Server.calendar.set_visit(patio, day(name.size), true))
   owner.send(Server.calendar.set_limits(patio, day(1), day(name.size), 3))
   helper = helper_of(owner, patio, "helper-{name}")

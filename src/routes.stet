@@ -11,6 +11,7 @@ import ./pots
 import ./reset
 import ./state { database }
 import ./watering
+import ./wilting
 
 pub fn config() -> http.Config {
   http.Config {
@@ -28,6 +29,7 @@ pub fn add(edit router: backend.Router) {
   pots.add_routes(edit router)
   reset.add_routes(edit router)
   watering.add_routes(edit router)
+  wilting.add_routes(edit router)
   backend.add_sign_out(edit router, database)
   router.background(() => account_mail.send_codes(database))
   router.background(() => account_mail.send_links(database))

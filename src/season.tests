@@ -15,6 +15,7 @@ import ./patios { gardener }
 import ./plans
 import ./pots { add_pot, change_pot, day, out_of_reach, pot, remove_pot, sheltered }
 import ./watering
+import ./wilting
 
 with scenarios
 
@@ -233,6 +234,7 @@ type FewDays = Int where 1 <= it <= 9
 type Step =
   | water(Position, Waterer, DaysAgo)
   | take_back(newer_ticks: Position)
+  | mark(Position, is_wilting: Bool)
   | rain(DaysAgo, has_rained: Bool)
   | visit(DaysAhead, is_coming: Bool)
   | choose_limit(SmallLimit)
@@ -266,6 +268,7 @@ fn Model.take_step(edit self, step: Step, people: People) {
   match step {
     :water(at, who, ago) => @water(people, at, who, @today - ago)
     :take_back(newer_ticks) => @take_back(people, newer_ticks)
+    :mark(at, is_wilting) => @mark(people, at, is_wilting)
     :rain(ago, has_rained) => {
       maya.send(Server.calendar.set_rain(patio, day(@today - ago), has_rained))
       set_day(edit @rain, @today - ago, has_rained)
@@ -338,6 +341,17 @@ fn Model.water(edit self, people: People, at: Int, who: Waterer, on: Int) {
   }
 }
 
+fn Model.mark(edit self, people: People, at: Int, is_wilting: Bool) {
+  it = copy @pots[at]
+  is_refused = people.maya.send(Server.wilting.set(people.patio, it.id, is_wilting)) fails _
+  expect is_refused == (is_wilting and @was_soaked(it, @today))
+  if not is_wilting {
+    @pots[at].marks = it.marks.filter(mark => @has_ended(it, mark))
+  } else if not is_refused and not @is_wilting(it) {
+    @pots[at].marks.push(@today)
+  }
+}
+
 // Whoever made the tick takes it back, which is refused once it's 14 days old.
 fn Model.take_back(edit self, people: People, newer_ticks: Int) {
   at = @ticks.size - 1 - newer_ticks
@@ -373,8 +387,10 @@ fn Model.expect_today(self, client: TestClient, patio: Str) {
   expect today.done.size == @ticks.count(tick => tick.day == @today)
   expect (today.usual_limit, today.has_rained) == (@usual_limit, @rain.has(@today))
   expect today.next_visit == @next_visit().map(day)
-  expect client.send(Server.pots.list(patio)).map(it => (it.details, it.days_left))
-    == @pots.sorted_by(it => it.details.name).map(it => (it.details, @days_left(it)))
+  expect client.send(Server.pots.list(patio)).map(it => (it.details, it.days_left, it.is_wilting))
+    == @pots
+      .sorted_by(it => it.details.name)
+      .map(it => (it.details, @days_left(it), @is_wilting(it)))
 }
 
 // The forecast is what would happen if everyone followed each day's plan, and it didn't rain.
@@ -427,10 +443,10 @@ test "the plans and the list of pots match a plain model" (steps: List<Step>) {
 test "they go on matching it for weeks" {
   set_time_limit(5m)
   var dice = random.new(each(1, 2, 3, 4, 5, 6)), steps = List<Step>()
-  for _ in 0..100 {
+  for _ in 0..120 {
     at = Position(dice.below(5))
     ago = DaysAgo(if dice.below(3) == 0 { 1 + dice.below(most_days_ago) } else { 0 })
-    steps.push(match dice.below(27) {
+    steps.push(match dice.below(32) {
       0..=3 => :water(at, :gardener, ago)
       4 | 5 => :water(at, :helper, ago)
       6 => :water(at, :someone_else, ago)
@@ -447,6 +463,8 @@ test "they go on matching it for weeks" {
       19 => :replace_pot(at, if dice.below(2) == 0 { none } else { ago })
       20 | 21 => :plan_limits(dice.below(4), dice.below(6), 0)
       22 => :plan_limits(dice.below(10), dice.below(10), dice.below(11))
+      23..=26 => :mark(at, true)
+      27 => :mark(at, false)
       else => :next_day
     })
   }

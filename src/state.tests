@@ -76,6 +76,15 @@ test "only the gardener says what she can reach" {
   expect not is_allowed("sam", db => db.pots.remove(("maya", "fern")))
 }
 
+test "only the gardener marks a pot as wilting, or takes a mark off" {
+  (user, fern) = (each("maya", "sam"), new_pot(PotDetails { name: "Fern" }))
+  marked = Pot { ..fern, wilting_marks: [day(0)] }
+  for (was, now) in [(copy fern, copy marked), (marked, fern)] {
+    expect (user == "maya")
+      == is_allowed_after(db => put_pot(edit db, was), user, db => put_pot(edit db, now))
+  }
+}
+
 test "people tick only in their own name, where they help" {
   for user in ["maya", "sam"] { expect is_allowed(user, db => tick_as(edit db, user)) }
   expect not is_allowed("mal", db => tick_as(edit db, "mal"))
