@@ -105,6 +105,7 @@ button[aria-pressed=true]:not(.plain) {
 
 .pot-summary { --drawing-size: 11rem; align-items: center; text-align: center }
 .pot-summary .moisture { font-size: 1.2rem }
+.pot-summary > button { align-self: center; min-width: 9.5rem }
 .pot-summary .stats { width: 100% }
 .record-fields { --column-width: 10rem }
 

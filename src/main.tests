@@ -9,6 +9,7 @@ import ./patios
 import ./plans { planted_patio }
 import ./pots { add_pot, pot }
 import ./watering
+import ./wilting
 
 // Starts the server and runs a scene.
 pub fn play(scene: fn()) {
@@ -30,6 +31,7 @@ test "every screen fits a small phone, even with the longest names" with scenari
     (long.place, long.note) = ("W".repeat(60), "W".repeat(200))
     id = add_pot(maya, patio, long, watered: -9)
     maya.send(Server.watering.record(patio, id, pots.day(-5)))
+    maya.send(Server.wilting.set(patio, id, true))
     tab = maya.open_tab("/")
     tab.resize(340, 700)
     for path in [
@@ -61,8 +63,10 @@ test "her first pot's button shows whole on a phone, without scrolling" with sce
       }
     }
 
-    // It's either dry, or to be watered early before a rest day.
-    _ = add_pot(maya, patio, first, watered: each(0, 1) - first.moist_days)
+    // It's dry, or to be watered early before a rest day, or wilting.
+    (dries_on, is_wilting) = each((0, false), (1, false), (-2, true))
+    id = add_pot(maya, patio, first, watered: dries_on - first.moist_days)
+    maya.send(Server.wilting.set(patio, id, is_wilting))
     calendar.plan_limits(maya, patio, 1, 1, 0)
     tab = maya.open_tab("/")
     tab.resize(375, 667)

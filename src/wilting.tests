@@ -1,10 +1,11 @@
 import tasks
+import test_tabs { css }
 import server/scenarios { TestClient, kill, start, wait }
-import ./calendar
+import ./calendar { plan_limits }
 import ./helpers { helper_of }
 import ./main { play }
 import ./patios { gardener }
-import ./plans { id_of, round_of }
+import ./plans { id_of, legend_on, round_of, round_on }
 import ./pots { add_pot, change_pot, day, out_of_reach, pot, sheltered }
 import ./round { names }
 import ./watering { TickId }
@@ -196,5 +197,63 @@ test "a mark that's sent again after a crash is kept, and one press takes it off
     expect how_is(maya, patio, "Fern") == (true, 0)
     mark(maya, patio, "Fern", false)
     expect how_is(maya, patio, "Fern") == (false, 3)
+  })
+}
+
+// ## The page
+
+test "she marks a pot on its screen, and both see it, but only she has the buttons" with test_tabs {
+  play(() => {
+    (maya, patio) = four_pots()
+    ferns_screen = "/patios/{patio}/pots/{id_of(maya, patio, "Fern")}"
+    (hers, his) = (maya.open_tab(ferns_screen), helper_of(maya, patio).open_tab(ferns_screen))
+    expect not hers.is_visible("Wilting") and not hers.is_visible("Not wilting")
+    expect his.is_visible("Dries in 3 days") and not his.is_visible("It's wilting")
+    hers.click("It's wilting")
+    expect not hers.is_visible("It's wilting")
+    his.reload()
+    expect not his.is_visible("It's wilting") and not his.is_visible("Not wilting")
+    for tab in [copy hers, his] {
+      expect tab.is_visible("Wilting") and tab.is_visible("Dry today")
+      tab.visit("/patios/{patio}/pots")
+      expect tab.texts(css(".pot-card:has(.badge) h2")) == ["Fern"] and tab.is_visible("Wilting")
+      tab.visit("/patios/{patio}")
+      expect round_on(tab) == ["Fern", "Tomato", "Mint"]
+      expect legend_on(tab) == ["0 done", "7 to go", "3 spare"]
+      expect tab.texts(css(".round li:has(.badge) .name")) == ["Fern"] and tab.is_visible("Wilting")
+    }
+
+    hers.visit(ferns_screen)
+    hers.click("Not wilting")
+    expect not hers.is_visible("Wilting") and hers.is_visible("Dries in 3 days")
+  })
+}
+
+test "the helper's lists show a wilting pot that doesn't fit her round" with test_tabs {
+  play(() => {
+    (maya, patio) = four_pots()
+    plan_limits(maya, patio, 0, 1, 0)
+    maya.send(Server.calendar.set_visit(patio, day(1), true))
+    mark(maya, patio, "Fern")
+    tab = maya.open_tab("/")
+    expect tab.texts(css(".for-helper li a")) == ["Fern", "Tomato", "Mint"]
+    expect tab.texts(css(".for-helper li:has(.badge) a")) == ["Fern"] and tab.is_visible("Wilting")
+
+    his = helper_of(maya, patio).open_tab("/")
+    expect his.texts(css(".dry .name")) == ["Fern", "Tomato", "Mint"]
+    expect his.texts(css(".dry li:has(.badge) .name")) == ["Fern"]
+    expect his.texts(css(".visit-preview li:has(.badge) a")) == ["Fern"]
+    his.click("Mark watered: Fern")
+    expect not his.is_visible("Wilting")
+  })
+}
+
+test "she's told why a pot that was watered today can't be marked" with test_tabs {
+  play(() => {
+    (maya, patio) = gardener()
+    tab = maya.open_tab("/patios/{patio}/pots/{add_pot(maya, patio, pot("Fern"), watered: 0)}")
+    tab.click("It's wilting")
+    expect tab.is_visible("It was watered today, so it can't be marked as wilting.")
+    expect not tab.is_visible("Wilting")
   })
 }

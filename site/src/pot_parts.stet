@@ -18,6 +18,10 @@ pub view Moisture(pot: PotState) {
   </span>
 }
 
+pub view WiltingBadge(pot: PotState) {
+  if pot.is_wilting { <span class="badge danger">"Wilting"</span> }
+}
+
 pub view Badges(details: PotDetails) {
   if details.is_sheltered {
     <span class="badge"><Icon name={icons.umbrella}/>"Sheltered"</span>
@@ -49,6 +53,7 @@ pub view PotRow(patio_id: Text, pot: PotState, is_early: Bool = false, children:
       <a class="name" href="/patios/{patio_id}/pots/{pot.id}">{@details.name}</a>
       <p class="row">
         if is_early { <span class="badge primary">"Water early"</span> }
+        <WiltingBadge pot={pot}/>
         <Moisture pot={pot}/>
         <span class="effort muted">{words.points(@details.effort)}</span>
         if not @details.place.is_blank() { <span class="muted">{@details.place}</span> }
@@ -64,7 +69,10 @@ pub view PotLine(patio_id: Text, pot: PotState, remark: Text) {
   <li class="pot-line">
     <PotDrawing pot={pot}/>
     <div>
-      <a href="/patios/{patio_id}/pots/{pot.id}">{pot.details.name}</a>
+      <div class="row">
+        <a href="/patios/{patio_id}/pots/{pot.id}">{pot.details.name}</a>
+        <WiltingBadge pot={pot}/>
+      </div>
       <small>{remark}</small>
     </div>
   </li>

@@ -6,9 +6,10 @@ import ../../src/moisture { PotState }
 import ../../src/patios { Overview }
 import ../../src/pots
 import ../../src/watering
+import ../../src/wilting
 import ./layout { PatioLayout }
 import ./pot_drawing { PotDrawing }
-import ./pot_parts { Badges, Moisture, UndoButton }
+import ./pot_parts { Badges, Moisture, UndoButton, WiltingBadge }
 import ./words
 
 view PotScreen(patio_id: Text, pot_id: Text) at "/patios/{patio_id}/pots/{pot_id}" in PatioLayout {
@@ -50,8 +51,13 @@ view PotScreen(patio_id: Text, pot_id: Text) at "/patios/{patio_id}/pots/{pot_id
 view PotSummary(patio: Overview, pot: PotState) {
   <section class="card stack pot-summary">
     <PotDrawing pot={pot}/>
-    <Moisture pot={pot}/>
+    <p class="row"><WiltingBadge pot={pot}/><Moisture pot={pot}/></p>
     <p class="last-soaking">{words.last_soaking(pot.last_soaking, patio.today)}</p>
+    if patio.is_gardener {
+      <button on.click={await Server.wilting.set(patio.id, pot.id, not pot.is_wilting)}>
+        if pot.is_wilting { "Not wilting" } else { "It's wilting" }
+      </button>
+    }
     <dl class="stats">
       <div><dt>"Stays moist"</dt><dd>{words.days(pot.details.moist_days)}</dd></div>
       <div><dt>"Effort"</dt><dd>{words.points(pot.details.effort)}</dd></div>

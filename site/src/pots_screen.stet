@@ -5,7 +5,7 @@ import ../../src/patios
 import ../../src/pots
 import ./layout { PatioLayout }
 import ./pot_drawing { PotDrawing }
-import ./pot_parts { Badges, Moisture }
+import ./pot_parts { Badges, Moisture, WiltingBadge }
 import ./words
 
 view Pots(patio_id: Text) at "/patios/{patio_id}/pots" in PatioLayout {
@@ -36,6 +36,6 @@ view PotCard(patio_id: Text, pot: PotState) {
     <h2><a href="/patios/{patio_id}/pots/{pot.id}">{@details.name}</a></h2>
     <Moisture pot={pot}/>
     <p class="facts">"{words.points(@details.effort)} · every {words.days(@details.moist_days)}"</p>
-    <p class="row"><Badges details={@details}/></p>
+    <p class="row"><WiltingBadge pot={pot}/><Badges details={@details}/></p>
   </li>
 }
