@@ -9,6 +9,7 @@ import ./as_saved
 import ./garden
 import ./garden { Limit, Patio }
 import ./state { State }
+import ./wilting
 
 // What every screen of a patio needs to know.
 pub data Overview {
@@ -146,7 +147,8 @@ export mutation set_zone(user: User, edit db: State, now: Now, patio_id: Text, z
       }
   }
 
-  saved = access.gardener(db, user, patio_id).patio(db)
+  gardener = access.gardener(db, user, patio_id)
+  saved = gardener.patio(db)
   check_zone(zone)
   var patio = Patio { ..saved, zone }
 
@@ -154,6 +156,7 @@ export mutation set_zone(user: User, edit db: State, now: Now, patio_id: Text, z
   // raised limit mustn't.
   (old_today, today) = (saved.today(now), patio.today(now))
   patio.cap_limits(today, max(today, old_today), saved.limit_on(old_today))
+  if today < old_today { wilting.move_marks_back(edit db, gardener, old_today, today) }
   spec capped = patio
   db.patios.put(patio_id, Private(patio_id, patio))
   prove identical(as_saved.patio(db, patio_id), some(capped))

@@ -3,7 +3,8 @@ import calls
 import time { Date }
 import server/backend { Now, User }
 import server/private_rows { Private }
-import ./access
+import ./access { Viewer }
+import ./garden { Pot }
 import ./moisture { PotState }
 import ./state { State }
 
@@ -33,8 +34,24 @@ export mutation set(
 
 // Today's watering or rain would end the mark at once.
 fn check_not_soaked(pot: PotState, today: Date) {
-  soaking = pot.last_soaking else return
-  if soaking.day < today { return }
-  how = if soaking.was_rain { "rained on" } else { "watered" }
+  if not was_soaked_since(pot, today) { return }
+  how = if pot.last_soaking?.was_rain == true { "rained on" } else { "watered" }
   fail calls.invalid("It was {how} today, so it can't be marked as wilting.")
+}
+
+fn was_soaked_since(pot: PotState, day: Date) -> Bool {
+  pot.last_soaking is some(soaking) and soaking.day >= day
+}
+
+// For a move to an earlier time zone. A mark that's left ahead would outlast the next watering, so
+// it takes the new date, unless the pot has had water since then, which would end it.
+pub fn move_marks_back(edit db: State, gardener: Viewer, old_today: Date, today: Date) {
+  rain = copy gardener.patio(db).rainy_days
+  for (id, pot) in gardener.pots(db) {
+    if pot.wilting_marks.all(day => day <= today) { continue }
+    state = moisture.state_of(id, pot, gardener.last_ticked(db, id), rain, old_today)
+    if was_soaked_since(state, today) { continue }
+    moved = Pot { ..pot, wilting_marks: pot.wilting_marks.map(day => min(day, today)) }
+    db.pots.put((gardener.patio_id, id), Private(gardener.patio_id, moved))
+  }
 }

@@ -200,6 +200,60 @@ test "a mark that's sent again after a crash is kept, and one press takes it off
   })
 }
 
+// ## Time zones. For a scene's first hour, it's still Sunday in Honolulu.
+
+test "a mark goes with her to an earlier time zone, where that day's watering ends it for good" {
+  play(() => {
+    (maya, patio) = four_pots()
+    mark(maya, patio, "Fern")
+    maya.send(Server.patios.set_zone(patio, "Pacific/Honolulu"))
+    expect how_is(maya, patio, "Fern") == (true, 0) and round_of(maya, patio) == ["Fern", "Tomato"]
+    _ = water(maya, patio, "Fern", on: -1)
+    expect round_of(maya, patio) == ["Tomato"]
+    wait(1h)
+    expect how_is(maya, patio, "Fern") == (false, 4)
+  })
+}
+
+test "a move back to the day that a pot was watered doesn't lose its mark" {
+  play(() => {
+    (maya, patio) = four_pots()
+    _ = water(maya, patio, "Fern", on: -1)
+    mark(maya, patio, "Fern")
+    maya.send(Server.patios.set_zone(patio, "Pacific/Honolulu"))
+    expect how_is(maya, patio, "Fern") == (false, 5)
+    wait(1h)
+    expect how_is(maya, patio, "Fern") == (true, 0)
+  })
+}
+
+test "nor does it bring back a mark that has ended" {
+  play(() => {
+    (maya, patio) = four_pots()
+    mark(maya, patio, "Fern")
+    if each(false, true) {
+      _ = water(maya, patio, "Fern", on: 0)
+    } else {
+      maya.send(Server.calendar.set_rain(patio, day(0), true))
+    }
+
+    maya.send(Server.patios.set_zone(patio, "Pacific/Honolulu"))
+    expect not how_is(maya, patio, "Fern").0
+    wait(1h)
+    expect how_is(maya, patio, "Fern") == (false, 5)
+  })
+}
+
+test "a mark keeps its date in a move to a later time zone" {
+  play(() => {
+    (maya, patio) = gardener(zone: "Pacific/Honolulu")
+    _ = add_pot(maya, patio, pot("Fern", 5, 2), watered: -2)
+    mark(maya, patio, "Fern")
+    maya.send(Server.patios.set_zone(patio, "UTC"))
+    expect how_is(maya, patio, "Fern") == (true, -1)
+  })
+}
+
 // ## The page
 
 test "she marks a pot on its screen, and both see it, but only she has the buttons" with test_tabs {
