@@ -1,6 +1,6 @@
 #!/usr/bin/env python3
 """Starts the built server with no data, fills a patio with 200 pots, reads its plan and its
-warning, and ticks off as much as one person may in a day."""
+warning, marks them all as wilting, and ticks off as much as one person may in a day."""
 import datetime, http.client, json, os, pathlib, re, subprocess, tempfile, time, uuid
 
 
@@ -70,6 +70,29 @@ def check_longest_time_away(maya, patio):
     maya.call("calendar/set_limits", patio_id=patio, limit=99, **run)
 
 
+def check_all_wilting(maya, patio):
+    """Pago Pago is 25 hours behind Kiritimati, so the move between them takes every mark back."""
+    def count_wilting():
+        return sum(pot["is_wilting"] for pot in maya.call("pots/list", patio_id=patio))
+
+    maya.call("patios/set_zone", patio_id=patio, zone="Pacific/Kiritimati")
+    ids = [pot["id"] for pot in maya.call("pots/list", patio_id=patio)]
+    for pot_id in ids:
+        maya.call("wilting/set", patio_id=patio, pot_id=pot_id, is_wilting=True)
+
+    started = time.monotonic()
+    maya.call("patios/set_zone", patio_id=patio, zone="Pacific/Pago_Pago")
+    plan = maya.call("plans/today", patio_id=patio)["plan"]
+    warning = maya.call("plans/warning", patio_id=patio)
+    print(f"Moving 200 marks, the plan and the warning took {time.monotonic() - started:.3f} s.")
+    assert (count_wilting(), len(plan["round"]), len(warning["pots"])) == (200, 99, 101)
+
+    for pot_id in ids:
+        maya.call("wilting/set", patio_id=patio, pot_id=pot_id, is_wilting=False)
+    maya.call("patios/set_zone", patio_id=patio, zone="UTC")
+    assert count_wilting() == 0
+
+
 def check_busiest_day(maya, patio):
     """She may tick off every pot, replace them all, and tick off those, but no more."""
     def tick(pot_id, day):
@@ -107,6 +130,7 @@ with tempfile.TemporaryDirectory() as folder:
         patio = maya.call("patios/set_up", zone="UTC", usual_limit=99)
         check_largest_patio(maya, patio)
         check_longest_time_away(maya, patio)
+        check_all_wilting(maya, patio)
         check_busiest_day(maya, patio)
     finally:
         server.terminate()
