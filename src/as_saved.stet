@@ -53,7 +53,7 @@ pub spec fn describes(db: State, patio_id: Str, shown: PotState) -> Bool {
 }
 
 // Whether `shown` is as moist as the saved waterings and rain make it. Its days are counted from
-// the latest on which it was watered, or got rain that counts for it.
+// the latest on which it was watered, or got rain that counts for it, unless it's wilting.
 pub spec fn is_true_to_record(db: State, patio_id: Str, today: Date, shown: PotState) -> Bool {
   saved = pot(db, patio_id, shown.id) else return false
   rain = patio(db, patio_id)?.rainy_days else return false
@@ -73,10 +73,34 @@ pub spec fn is_true_to_record(db: State, patio_id: Str, today: Date, shown: PotS
     and misses_none
     and invents_none
     and shown.days_left == moisture.days_left_after(saved, shown.last_soaking, today)
+    and shown.is_wilting == is_wilting(db, patio_id, shown.id, today)
 }
 
 pub spec fn was_watered(db: State, patio_id: Str, pot_id: Str, day: Date) -> Bool {
   pot(db, patio_id, pot_id)?.watered_before_adding == day or was_ticked(db, patio_id, pot_id, day)
+}
+
+// Whether the pot was watered or rained on, on `first_day` or later.
+pub spec fn was_soaked_since(
+  db: State,
+  patio_id: Str,
+  pot_id: Str,
+  today: Date,
+  first_day: Date,
+) -> Bool {
+  saved = pot(db, patio_id, pot_id) else return false
+  rain = patio(db, patio_id)?.rainy_days else return false
+  any day: Date {
+    first_day <= day
+      and (was_watered(db, patio_id, pot_id, day) or moisture.got_rain(saved, rain, today, day))
+  }
+}
+
+// Whether she has marked the pot as wilting, and it has had no water on that day or since.
+pub spec fn is_wilting(db: State, patio_id: Str, pot_id: Str, today: Date) -> Bool {
+  pot(db, patio_id, pot_id) is some(saved) and any day in saved.wilting_marks {
+    day <= today and not was_soaked_since(db, patio_id, pot_id, today, day)
+  }
 }
 
 // Whether `pots` has each of the patio's pots once, and nothing else, just as they are today.
@@ -88,11 +112,11 @@ pub spec fn are_all_pots(db: State, patio_id: Str, today: Date, pots: [PotState]
     })
 }
 
-// Whether the pot has had no water for as many days as it stays moist.
+// Whether the pot is wilting, or has had no water for as many days as it stays moist.
 pub spec fn is_dry(db: State, patio_id: Str, pot_id: Str, today: Date) -> Bool {
   saved = pot(db, patio_id, pot_id) else return false
   rain = patio(db, patio_id)?.rainy_days else return false
-  every day: Date {
+  is_wilting(db, patio_id, pot_id, today) or every day: Date {
     if was_watered(db, patio_id, pot_id, day) or moisture.got_rain(saved, rain, today, day) {
       time.days_between(day, today) >= saved.details.moist_days
     }

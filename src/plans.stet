@@ -87,6 +87,13 @@ export query today(user: User, db: State, now: Now, patio_id: Text) -> Today {
     }
   }
 
+  // However a pot is marked, she's never asked to water it twice in a day.
+  claim if succeeds {
+    every pot in result.plan.round {
+      not as_saved.was_watered(db, patio_id, pot.id, result.plan.day)
+    }
+  }
+
   viewer = access.viewer(db, user, patio_id)
   (patio, all_pots) = (viewer.patio(db), pots.states(db, viewer, now))
   day = patio.today(now)

@@ -20,6 +20,19 @@ pub fn build(pots: [PotState], limit: Int, spent: Size) -> List<PotState> {
     }
   }
 
+  // A wilting pot never loses its place to one that isn't wilting.
+  claim every pot in pots {
+    if pot.is_wilting
+        and pot.days_left <= 0
+        and not pot.details.is_out_of_reach
+        and not result.has(pot) {
+      spent
+          + result.sum(it => if it.is_wilting { it.details.effort } else { 0 })
+          + pot.details.effort
+        > limit
+    }
+  }
+
   fit(pots.filter(pot => pot.is_dry() and not pot.details.is_out_of_reach), limit, spent)
 }
 
