@@ -1,6 +1,6 @@
 # Patio Care Within Reach
 
-A watering planner for a gardener who uses a wheelchair. She lists her pots, and enters rainy days, her helper's visits and her effort limit, which she can plan up to six weeks ahead. Each day she gets a round that fits her limit, and a forecast of the week. The round has the driest pots first, and then moist ones to water early, before a rest day or a crowded one. Her helper joins by a link, and gets the awkward pots and those that don't fit. Both tick off watering, and see each other's ticks as they're made. They also see which pots will be left dry in the next two weeks, and the best day for one more visit. NOTES.md has the rules.
+A watering planner for a gardener who uses a wheelchair. She lists her pots, and enters rainy days, her helper's visits and her effort limit, which she can plan up to six weeks ahead. Each day she gets a round that fits her limit, and a forecast of the week. The round has the driest pots first, and then moist ones to water early, before a rest day or a crowded one. If a pot wilts sooner than expected, one press on its screen puts it first. Her helper joins by a link, and gets the awkward pots and those that don't fit. Both tick off watering, and see each other's ticks as they're made. They also see which pots will be left dry in the next two weeks, and the best day for one more visit. NOTES.md has the rules.
 
     stet run --watch    # serves it at http://127.0.0.1:8081, and prints the code to join with
     stet test           # needs Node 22.15 or later, and Chromium
@@ -14,10 +14,10 @@ Create an account, set up a patio, and add a pot. To try it as the helper, make 
 Of the plans that the server sends, whatever is saved:
 
 - **Her round, early pots included, never exceeds her limit, and never includes a pot that's out of reach.** That's the limit that she saved for the day, less the effort of her own saved ticks, and each pot is as she described it.
-- The same goes for each day of the week ahead, and for the preview of the next visit, which is the first one entered after today. Which pots the forecast expects to be dry is only tested.
-- **Each pot has the days left that its saved waterings and rain give it,** counted from the latest. That's so on today's round, today's helper's list, the pot's own screen, and the list of pots, which has each of them once.
+- The same goes for each day of the week ahead, and for the preview of the next visit, which is the first one entered after today. Which pots the forecast expects to be dry or wilting is only tested.
+- **Each pot has the days left that its saved waterings, rain and wilting marks give it,** counted from the latest soaking. It's wilting just when it has a mark, for today or earlier, with no watering or rain on that day or since. It's then dry from the first such mark, or from when it dried if that's earlier. That's so on today's round, today's helper's list, the pot's own screen, and the list of pots, which has each of them once.
 - **Rain makes no difference to a sheltered pot's days left,** in any of those. In the open it counts, apart from the rain that the pot missed, whatever falls later. Rain never makes a pot drier, and one that she added as dry gets none from earlier days.
-- Today, each dry pot is on her round or among the helper's dry pots, and no moist pot is listed as dry. No pot is on both her round and the helper's list. Her round starts with its dry pots, each once, driest first. A dry pot within reach is left off only if it doesn't fit after those that are at least as dry.
+- Today, each dry pot is on her round or among the helper's dry pots, and no moist pot is listed as dry. No pot is on both her round and the helper's list. Her round starts with its dry pots, each once, wilting ones first and then the driest. A dry pot within reach is left off only if it doesn't fit after those that are at least as dry, so **a wilting pot never loses its place to one that isn't.**
 - **Watering early never takes a dry pot's place.** Today's round has the same dry pots, in the same order, as it would without it.
 - The rest of today's round is pots at risk, as NOTES.md defines them, soonest to dry first. One is left off only if it doesn't fit after those that dry at least as soon, and then it's among the helper's early pots. Working out tomorrow's round, which the first kind of risk depends on, is only tested.
 - She's never sent to a pot that was soaked today, or to a moist one that a later visit comes in time for. If tomorrow is a rest day with no visit, each pot that dries then, and wasn't soaked today, is on one of today's lists.
@@ -27,7 +27,7 @@ Of the plans that the server sends, whatever is saved:
 
 Of every mutation, including any that's added later. These are also checked on every change:
 
-- **Only the gardener can change her limit, her pots, or her rainy days and visits.**
+- **Only the gardener can change her limit, her pots and their wilting marks, or her rainy days and visits.**
 - Only she and her helpers can tick off watering, each under their own account. Only she can take back another's tick, or credit one to someone else, and none credits her with a pot that's out of her reach. A tick has the effort that its pot had then, and is never edited. Nobody makes over 400 on a patio for one day.
 - No tick, rain or new pot's last watering is saved for a day that hasn't come.
 - A pot that's moved into the open has missed the rain up to that day, and all that had been entered. Rain that a pot has missed stays missed.
@@ -37,7 +37,8 @@ Of today's mutations, one by one:
 
 - Setting a limit, adding, editing or removing a pot, ticking, taking a tick back, and marking rain or a visit each save what was asked. Removing a pot keeps its ticks. That a fair request is accepted, and that one outside the bounds in NOTES.md is refused, is mostly only tested.
 - **Setting a limit for some days changes no other day's.** A run of days is accepted just when it's hers, runs forward, and is within the 42 that start today.
-- A change of time zone never raises her limit, for now or for any day to come. It changes only the limits of the new date and any that she has gone back over, and cuts those no lower than hers was just before. One that moves the date forward does start a fresh round.
+- **Marking a pot as wilting, or taking the mark off, changes nothing but that pot's marks.** The pot is then as she said, and if it already was, nothing is saved. A new mark is for today, and one that has ended is kept, so that it can come back. On a pot of hers, she's refused only a mark when it has already had water that day.
+- A change of time zone never raises her limit, for now or for any day to come. It changes only the limits of the new date and any that she has gone back over, and cuts those no lower than hers was just before. One that moves the date forward does start a fresh round. What a move back does to the dates of wilting marks is only tested.
 - A newcomer gets in just when they have the code of an invitation that hasn't expired, which takes a week. Removing a helper withdraws it, even if they've just left.
 
 Of who sees what:
@@ -51,7 +52,7 @@ That nobody sets someone else's name isn't proved, but is checked on every chang
 
 Everything on the page, time zones, accounts, the names in the diary, the upgrade of a patio that an earlier release saved, and the exceptions above. The tests open the page as each person and read its figures back, and try strangers, former helpers, stale screens, simultaneous ticks, lost replies and crashes.
 
-src/season.tests plays weeks of use against a plain model. It changes pots and limits, plans limits ahead, enters visits and past days, and takes back ticks and rain. After each step it compares the round, the helper's list, the list of pots, the week ahead and the next visit, and every 20 steps the warning. It also compares the forecast and the warning on hundreds of generated patios.
+src/season.tests plays weeks of use against a plain model. It changes pots and limits, marks pots as wilting and takes marks off, plans limits ahead, enters visits and past days, and takes back ticks and rain. After each step it compares the round, the helper's list, the list of pots, the week ahead and the next visit, and every 20 steps the warning. It also compares the forecast and the warning on hundreds of generated patios.
 
 ## The code
 
@@ -59,7 +60,7 @@ src/season.tests plays weeks of use against a plain model. It changes pots and l
 - src/moisture.stet, round.stet, risk.stet, helper_list.stet, outlook.stet and drought.stet are the planner, which is all pure functions. The files that src/routes.stet names export what the page calls.
 - src/as_saved.stet says what's saved in the terms that claims use, and src/privacy.stet has the proof about strangers. Neither runs. Commit proofs/found/ when `stet prove` changes it.
 - site/ is the page, which starts in site/src/app.stet. It uses Stet's look, icons, avatars, dialogs, toasts and data table. The combobox is left out, since the one long list, time zones, is answered by the device. The days on the calendar, the week's chart and the pots are drawn by hand, since there's no part for them.
-- After changing a saved type, run `stet accept`. src/old_patio.stet upgrades the patios that were saved before she could plan limits. Going back to a release from before that takes a backup.
+- After changing a saved type, run `stet accept`. src/old_patio.stet upgrades the patios that were saved before she could plan limits. Going back to a release from before that, or from before wilting marks, takes a backup.
 
 ## Putting it online
 Stet's pages are experimental. Anyone who can reach the server can join and set up a patio, and there's no administrator.
