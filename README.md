@@ -38,7 +38,7 @@ Of today's mutations, one by one:
 - Setting a limit, adding, editing or removing a pot, ticking, taking a tick back, and marking rain or a visit each save what was asked. Removing a pot keeps its ticks. That a fair request is accepted, and that one outside the bounds in NOTES.md is refused, is mostly only tested.
 - **Setting a limit for some days changes no other day's.** A run of days is accepted just when it's hers, runs forward, and is within the 42 that start today.
 - **Marking a pot as wilting, or taking the mark off, changes nothing but that pot's marks.** The pot is then as she said, and if it already was, nothing is saved. A new mark is for today, and one that has ended is kept, so that it can come back. On a pot of hers, she's refused only a mark when it has already had water that day.
-- A change of time zone never raises her limit, for now or for any day to come. It changes only the limits of the new date and any that she has gone back over, and cuts those no lower than hers was just before. One that moves the date forward does start a fresh round. What a move back does to the dates of wilting marks is only tested.
+- A change of time zone never raises her limit, for now or for any day to come. The only limits that it changes are those of the new date and any that she has gone back over, and it cuts those no lower than hers was just before. One that moves the date forward does start a fresh round. What a move back does to the dates of wilting marks is only tested.
 - A newcomer gets in just when they have the code of an invitation that hasn't expired, which takes a week. Removing a helper withdraws it, even if they've just left.
 
 Of who sees what:
