@@ -11,18 +11,25 @@ Create an account, set up a patio, and add a pot. To try it as the helper, make 
 
 `stet prove` shows these for every input, taking Stet's store, sign-in and other libraries on trust. They're about what the server saves and sends, and say nothing of a call that panics. Which day it is in the patio's time zone is only tested, and so is the page.
 
+The week ahead, the preview of the next visit and the warning all come from one forecast. Which pots it expects to be dry, wilting or watered on the days after today is only tested, and so are the figures that follow from those.
+
 Of the plans that the server sends, whatever is saved:
 
-- **Her round, early pots included, never exceeds her limit, and never includes a pot that's out of reach.** That's the limit that she saved for the day, less the effort of her own saved ticks, and each pot is as she described it.
-- The same goes for each day of the week ahead, and for the preview of the next visit, which is the first one entered after today. Which pots the forecast expects to be dry or wilting is only tested.
-- **Each pot has the days left that its saved waterings, rain and wilting marks give it,** counted from the latest soaking. It's wilting just when it has a mark, for today or earlier, with no watering or rain on that day or since. It's then dry from the first such mark, or from when it dried if that's earlier. That's so on today's round, today's helper's list, the pot's own screen, and the list of pots, which has each of them once.
-- **Rain makes no difference to a sheltered pot's days left,** in any of those. In the open it counts, apart from the rain that the pot missed, whatever falls later. Rain never makes a pot drier, and one that she added as dry gets none from earlier days.
-- Today, each dry pot is on her round or among the helper's dry pots, and no moist pot is listed as dry. No pot is on both her round and the helper's list. Her round starts with its dry pots, each once, wilting ones first and then the driest. A dry pot within reach is left off only if it doesn't fit after those that are at least as dry, so **a wilting pot never loses its place to one that isn't.**
+- **Today's round, early pots included, never exceeds her limit, and never includes a pot that's out of reach.** That's the limit that she saved for the day, less the effort of her own ticks.
+- The rounds in the week ahead and in the preview of the next visit also keep to her limit and her reach. But for a day after today, the proof supposes that she has watered nothing yet. That can be wrong after a move to an earlier time zone, which is the bug in REVIEWS.md.
+- The preview is of the first visit that's entered after today.
+- **Each pot has the days left that its saved waterings, rain and wilting marks give it,** counted from the latest soaking. That's so in today's lists, on the pot's own screen, and in the list of pots, which has each of them once.
+- In those places, a pot is wilting just when she has marked it, today or earlier, and it has had no water on that day or since. It's then dry from the first such mark, or from when it dried if that's earlier.
+- **Rain makes no difference to a sheltered pot's days left,** and never makes any pot drier. In the open it counts, apart from any that the pot missed while it was sheltered. A pot that she adds as dry gets no rain that's already entered, and none from before the day that it's added. Saving the right date for that day is only tested.
+- Today, each dry pot is on her round or among the helper's dry pots, and no moist pot is listed as dry. No pot is on both her round and the helper's list.
+- Today's round starts with its dry pots, each once, wilting ones first and then the driest. A dry pot within reach is left off only if it doesn't fit after those that are at least as dry.
+- **A wilting pot never loses its place on the round to one that isn't wilting.** But if it's too heavy for what's left of her limit, it goes to the helper, and lighter pots may still fill the round.
 - **Watering early never takes a dry pot's place.** Today's round has the same dry pots, in the same order, as it would without it.
-- The rest of today's round is pots at risk, as NOTES.md defines them, soonest to dry first. One is left off only if it doesn't fit after those that dry at least as soon, and then it's among the helper's early pots. Working out tomorrow's round, which the first kind of risk depends on, is only tested.
+- The rest of today's round is pots at risk, as NOTES.md defines them, soonest to dry first. One is left off only if it doesn't fit after those that dry at least as soon, and then it's among the helper's early pots. A pot can be at risk because it wouldn't fit tomorrow's round, and working out that round is only tested.
 - She's never sent to a pot that was soaked today, or to a moist one that a later visit comes in time for. If tomorrow is a rest day with no visit, each pot that dries then, and wasn't soaked today, is on one of today's lists.
 - The helper's other early pots are just those that are out of reach or over her usual limit, aren't freshly watered, and won't last until the next visit, or for a week if there's none. The order of the helper's list is only tested.
-- The warning names just the pots that the forecast leaves dry in its 14 days, with each one's first such date and number of days, in order of that date. The suggested visit is on the free day whose forecast saves most, the earliest on a tie, and it's missing only if none saves any. The forecast's own figures, the order by name, and that no pot is named twice are only tested.
+- The warning names just the pots that the forecast leaves dry in its 14 days, with each one's first such date and number of days, in order of that date. The order by name, and that no pot is named twice, are only tested.
+- The suggested visit is on the free day that the forecast says would save the most dry days, the earliest on a tie. It's missing only if no day saves any.
 - The calendar is sent the limit that's saved for today and each later day. The day that a rest day says her round starts again is only tested.
 
 Of every mutation, including any that's added later. These are also checked on every change:
@@ -33,13 +40,13 @@ Of every mutation, including any that's added later. These are also checked on e
 - A pot that's moved into the open has missed the rain up to that day, and all that had been entered. Rain that a pot has missed stays missed.
 - Only she can invite a helper or remove another person, and each helper who joins uses up an invitation.
 
-Of today's mutations, one by one:
+Of the mutations that the app has now:
 
 - Setting a limit, adding, editing or removing a pot, ticking, taking a tick back, and marking rain or a visit each save what was asked. Removing a pot keeps its ticks. That a fair request is accepted, and that one outside the bounds in NOTES.md is refused, is mostly only tested.
 - **Setting a limit for some days changes no other day's.** A run of days is accepted just when it's hers, runs forward, and is within the 42 that start today.
-- **Marking a pot as wilting, or taking the mark off, changes nothing but that pot's marks.** The pot is then as she said, and if it already was, nothing is saved. A new mark is for today, and one that has ended is kept, so that it can come back. On a pot of hers, she's refused only a mark when it has already had water that day.
-- A change of time zone never raises her limit, for now or for any day to come. The only limits that it changes are those of the new date and any that she has gone back over, and it cuts those no lower than hers was just before. One that moves the date forward does start a fresh round. What a move back does to the dates of wilting marks is only tested.
-- A newcomer gets in just when they have the code of an invitation that hasn't expired, which takes a week. Removing a helper withdraws it, even if they've just left.
+- **Marking a pot as wilting, or taking the mark off, changes nothing but that pot's marks.** The pot is then as she said, and if it already was, nothing is saved. A new mark is for today, and one that has ended is kept, so that it can come back. She can always take a mark off, and can mark any pot of hers that hasn't had water today.
+- A change of time zone never raises her limit, for now or for any day to come. It can lower only the limits of the new date and of any day that she has gone back over, and only to the limit that she had just before. A move to a later date does start a fresh round, so she may be asked for two in one day. What a move back does to the dates of wilting marks is only tested.
+- A newcomer gets in just when they have the code of an open invitation, which lasts a week. Removing a helper withdraws the invitation, even if that helper has just left.
 
 Of who sees what:
 
