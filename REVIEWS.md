@@ -34,3 +34,33 @@ Each of these was seen. NOTES.md allows them or is silent, but they could hurt a
 4. **A pot that's added as dry is watered by rain that fell before.** She adds Basil as needing water now, and then enters that morning's rain. Basil is moist for 3 days. If she enters the rain first, Basil stays dry, even if she takes that rain back and enters a later shower.
 5. **A mark that a move leaves ahead outlasts the next watering.** She marks Fern and ticks it on Monday, moves to Honolulu, and takes the tick back. Fern isn't wilting, though the ticket says that this brings a mark back. She waters it, and at midnight it's wilting. This follows from the second open question in NOTES.md.
 6. **A move to a later date gives her a second round at once.** She spends her 4 points in Honolulu, changes to UTC, and is asked for 4 more in the same minute.
+
+## 2027-01-09, second review, at d8ab1fc
+
+This one looked where the first didn't. It found one small bug, which also takes a change of time zone. The code hasn't changed since the first, so that bug and its six cases still stand.
+
+### What was tried
+
+- **Following the plan for 14 days, on 300 generated patios.** Each had planned limits, visits and some wilting marks, and she and her helper ticked in a random order. The warning, the week's efforts and the preview of the next visit came true every time.
+- **The built server in Chromium, by mouse, touch and keyboard.** Double presses 60 to 450 ms apart and a held Enter never ticked the next pot. Presses on her limit kept their order on a slow connection, even when she left the screen and came back. Also half-typed dates, nine tabs, devices in other zones and languages, plain HTTP under a local name, and a diary of 2,731 ticks.
+- **Accounts.** Joining from an invitation with a wrong code and a reload, a taken address, odd addresses and passwords, and a helper who's removed with his screen open. Reset links that were used, altered or older than a change of password, and a session that ends with the page open.
+- **Data from earlier releases.** Folders that a0531ef, da829cd and beb6e67 had saved kept their pots, ticks, calendar, helpers and sessions. Those releases then refused to start on them, as README.md warns.
+- **A damaged data folder.** Each file was cut short, changed, emptied and removed, with DATA_THERE set. The server either still had every pot or refused to start. It also refused a missing folder, and one that another server was using.
+- **Not tried:** a real mail relay or proxy, and `stet deploy docker` with its backup and restore, since this toolchain lacks the tool for it.
+
+### Bug: a move to an earlier date can lose today's visit
+
+**Input.** Her patio is on UTC, and her only pot is Basket, which is dry, out of reach and moist for 30 days. She enters a visit for Monday 1 March. At 02:00 UTC on Tuesday, which is 21:00 on Monday in New York, she enters another for 21 March. She then changes the zone to America/New_York.
+
+**The right answer.** It's Monday again, and there's a visit today, so no pot will be left dry. NOTES.md says that visits keep their dates through a change of zone, and she never took this one back. That's what the app shows if she doesn't enter the second visit.
+
+**What it did.** Monday's visit is gone from the calendar, with no word of it. The panel says "The next visit is on Sunday, Mar 21", and the warning has Basket dry "From Monday, Mar 1 · 14 days in all", and suggests a visit on Tuesday. She can enter the visit again, if she notices. The same happened through the page in Chromium, in a move from London to Honolulu.
+
+### For the owner to decide
+
+Each of these was seen. NOTES.md allows them or is unclear, but they could hurt a user. The first matters most.
+
+1. **A pot that wilts after the helper has gone gets no warning that day.** There's a visit today, and he has ticked off his whole list. She then marks Basket, which is out of reach, as wilting. It's on his list, but the warning says "No pot will be left dry" and suggests no visit, since today's counts as still to come until midnight. Without today's visit, it says that Basket is dry for 14 days, and that one tomorrow would save 13.
+2. **Rest days that she plans while her usual limit is 0 aren't kept.** She sets 0 for three days next week, and is told "Your limit is saved". She later raises her usual limit to 8, and is given a round on each of them. This follows from "Choosing her usual limit for a day takes that day's choice back".
+3. **A helper who waters a pot on her round doesn't shorten it.** With a limit of 4, and Sage and Mint dry at 4 points each, her round is Sage and his list is Mint. He ticks Sage, and Mint moves from his list to her round. That's within her limit, but "ticking off a pot never makes room for another", in NOTES.md, holds only of her own watering.
+4. **After a move to an earlier date, today's rain misses a pot that was just added as dry.** She adds Basil at 02:00 UTC on Tuesday, changes to New York, where it's Monday, and enters rain for today. Basil is still "Dry today". A wilting mark takes the new date in such a move, but the day that a pot was added doesn't.
