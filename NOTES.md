@@ -2,10 +2,7 @@
 
 ## Open questions
 
-Each has the answer that the app gives today.
-
-- **If rain ended a wilting mark, and she then marks the pot as sheltered, is it wilting again?** It is, unless it has been watered since, because rain never counts for a sheltered pot. She can press "Not wilting".
-- **What becomes of a wilting mark that a move to an earlier time zone puts ahead of today?** It takes the new date, so that the next watering ends it. If the pot was already watered or rained on for that date or a later one, the mark keeps its own date, and counts only once that comes, in forecasts too.
+There are none.
 
 ## Rules that must always hold
 
@@ -21,7 +18,7 @@ Who may see and do what:
 
 The plan:
 
-- Her round, early pots included, never exceeds that day's limit. What she has already watered that day counts against it, so ticking off a pot never makes room for another.
+- Her round, early pots included, never exceeds that day's limit. What she has already watered that day counts against it, so her own watering never makes room for another pot.
 - Setting a limit for some days changes no other day's.
 - A change of time zone never raises her limit, for now or for any day to come.
 - Her round never includes a pot that's out of reach.
@@ -38,7 +35,7 @@ Pots and ticks:
 
 - A pot that's watered on Monday and stays moist for 3 days is dry on Thursday. A rainy day counts as a full watering.
 - Marking a pot as sheltered discounts all earlier rain. Once it's back in the open, rain counts from the next day.
-- A pot that's added with no last watering is dry from that day. Rain on earlier days never counts for it, and that day's counts only if it's entered afterward. A tick counts even for a day before the pot was added. A last watering that's given with a new pot has to be within a year, costs no effort even if it was today, and isn't in the diary.
+- A pot that's added with no last watering is dry from that day. Rain on earlier days never counts for it, and that day's counts only if it's entered afterward. A tick counts even for a day before the pot was added. A last watering that's given with a new pot has to be within a year, costs no effort even if it was today, and isn't in the diary. To correct it, she removes the pot and adds it again.
 - A pot's effort is 1 to 5 points, and it stays moist for 1 to 60 days. A limit is 0 to 99 points, and 0 is a rest day. A patio has up to 200 pots, and each person can make up to 400 ticks there for one day.
 - No two pots on a patio have the same name, ignoring case and spacing.
 - A tick keeps the effort that the pot had then, even if the pot is later changed or removed.
@@ -53,6 +50,7 @@ Wilting pots:
 - She and her helpers see "Wilting" on its screen, in the list of pots and in today's lists. So they do in the preview of the next visit, if it will still be waiting then.
 - A mark lasts until the pot is watered or rained on, on the day of the mark or later. The pot then stays moist for its usual time. Watering or rain for an earlier day leaves the mark.
 - Taking back the tick or rain that ended a mark brings it back, even if she has marked the pot again since. The pot is then dry from the earlier mark.
+- A mark that rain ended comes back if she marks the pot as sheltered, unless it has been watered since.
 - "Not wilting" takes off each mark that still lasts, as if it had never been made. It changes nothing for a pot that isn't wilting.
 - Marking a pot that's already wilting changes nothing. Marking one that was watered or rained on today is refused, with the reason. Rain that didn't reach the pot doesn't stop her.
 
@@ -66,7 +64,8 @@ Her limit:
 The round and the helper's list:
 
 - A wilting pot is drier than any that isn't, on her round and on the helper's list. Otherwise the driest pot is the one that has been dry for the most days. Of two that dry on the same day, the one that holds its water for less time comes first.
-- If the next driest pot doesn't fit, lighter ones may still fill the round.
+- If the next driest pot doesn't fit, even a wilting one, it goes to the helper's list, and lighter ones may still fill the round.
+- When someone else waters a pot on her round, another may move from the helper's list to take its place.
 - A pot that takes more effort than her usual limit is saved for the helper, as one that's out of reach is, unless it's dry and that day's limit is high enough for it.
 - The helper waters such a pot early if it's moist, wasn't watered or rained on today, and would dry out before the visit after this one. If no later visit is entered, the app assumes one in a week.
 - A day is *off* for a pot if that day's limit is below the pot's effort. Take a moist pot that's within her reach and her usual limit, and wasn't watered or rained on today. It's *at risk* if no visit is entered from tomorrow through the day it dries, and any of these is true:
@@ -89,6 +88,8 @@ Time zones:
 - A limit that's been cut doesn't come back if she changes the zone back. She can set it again.
 - A move that puts the date forward starts a fresh round, as midnight would. What she has watered stays on the old date. That round's limit is over her usual one only if she had chosen a higher limit for both dates, and then it's the lower of the two.
 - Ticks, rain and visits keep their dates as well. Ticks that are then a day ahead count against today's limit too, and rain that's a day ahead counts only once its date comes. Rain that a pot has missed stays missed.
+- A pot keeps the date that it was added on, so after a move back, today's rain can miss one that was just added as dry.
+- A wilting mark that a move puts ahead of today takes the new date, so that the next watering ends it. If the pot was already watered or rained on for that date or a later one, the mark keeps its own date, even if that's then taken back. It counts only once its date comes, in forecasts too.
 
 People and screens:
 
