@@ -191,6 +191,21 @@ test "she sets limits for runs of days, and her usual limit takes one back" {
   })
 }
 
+test "rest days that she plans while her usual limit is 0 outlast it" {
+  play(() => {
+    (maya, patio) = gardener(usual_limit: 0)
+    _ = add_pot(maya, patio, pot("Mint", 1, 2))
+    plan_limits(maya, patio, 2, 4, 0)
+    _ = maya.send(Server.patios.set_usual_limit(patio, Edit.of(0, 8)))
+    expect weeks_limits(maya, patio) == [8, 8, 0, 0, 0, 8, 8]
+    expect maya.send(Server.plans.ahead(patio)).week.map(it => it.effort) == [2, 2, 0, 0, 0, 2, 2]
+
+    plan_limits(maya, patio, 3, 3, 8)
+    _ = maya.send(Server.patios.set_usual_limit(patio, Edit.of(8, 6)))
+    expect weeks_limits(maya, patio) == [6, 6, 0, 6, 0, 6, 6]
+  })
+}
+
 test "a run that's backward or partly out of range is refused whole, and so is a helper's" {
   play(() => {
     (maya, patio) = gardener(usual_limit: 6)

@@ -166,6 +166,23 @@ test "a new usual limit applies at once, unless she has chosen another for today
   })
 }
 
+test "a rest day that she chooses for today outlasts a usual limit of 0" with test_tabs {
+  play(() => {
+    (maya, patio) = gardener(usual_limit: 0)
+    _ = add_pot(maya, patio, pot("Mint"))
+    tab = maya.open_tab("/")
+    if each(false, true) {
+      tab.click("Rest day")
+    } else {
+      tab.click("Raise today's limit")
+      tab.click("Lower today's limit")
+    }
+
+    _ = maya.send(Server.patios.set_usual_limit(patio, Edit.of(0, 8)))
+    expect weeks_limits(maya, patio)[..2] == [0, 8] and round_of(maya, patio) == []
+  })
+}
+
 test "a helper sees her limit and her round, but can't change the limit" with test_tabs {
   play(() => {
     (maya, patio) = planted_patio()
