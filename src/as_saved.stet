@@ -2,7 +2,7 @@
 // itself, and shares only `Patio.today` with the code that it's there to check.
 import time { Date }
 import server/private_rows
-import ./garden { Patio, Pot, Watering }
+import ./garden { Limit, Patio, Pot, Watering }
 import ./moisture { PotState }
 import ./state { Invitation, State, WateringKey }
 
@@ -37,6 +37,15 @@ pub spec fn has_chosen(
       limit(saved, day) == wanted and saved.chosen_limits.has(day) == (wanted != was.usual_limit)
     } else {
       saved.chosen_limits.get(day) == was.chosen_limits.get(day)
+    }
+  }
+}
+
+// Whether she rests from `first` through `last`, whatever her usual limit becomes.
+pub spec fn is_sure_to_rest(db: State, patio_id: Str, first: Date, last: Date) -> Bool {
+  patio(db, patio_id) is some(saved) and every usual_limit: Limit {
+    every day: Date {
+      if first <= day <= last { limit(Patio { ..saved, usual_limit }, day) == 0 }
     }
   }
 }

@@ -60,6 +60,8 @@ export mutation set_limits(
       and as_saved.has_chosen(db, patio_id, was, first, last, limit)
   }
 
+  claim if succeeds and limit == 0 { as_saved.is_sure_to_rest(db, patio_id, first, last) }
+
   var patio = access.gardener(db, user, patio_id).patio(db)
   check_can_plan(first, last, patio.today(now))
   patio.choose_limits(first, last, limit)

@@ -90,6 +90,10 @@ export mutation set_todays_limit(
       and as_saved.has_chosen(db, patio_id, was, was.today(now), was.today(now), limit)
   }
 
+  claim if succeeds and limit == 0 and as_saved.date(old db, patio_id, now) is some(today) {
+    as_saved.is_sure_to_rest(db, patio_id, today, today)
+  }
+
   var patio = access.gardener(db, user, patio_id).patio(db)
   patio.choose_limit(patio.today(now), limit)
   db.patios.put(patio_id, Private(patio_id, patio))
@@ -112,6 +116,11 @@ export mutation nudge_todays_limit(
     } else {
       identical(db, old db)
     }
+  }
+
+  claim if succeeds and nudge is :down and as_saved.patio(old db, patio_id) is some(was) {
+    today = was.today(now)
+    as_saved.limit(was, today) != 1 or as_saved.is_sure_to_rest(db, patio_id, today, today)
   }
 
   var patio = access.gardener(db, user, patio_id).patio(db)
