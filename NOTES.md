@@ -20,6 +20,7 @@ The plan:
 
 - Her round, early pots included, never exceeds that day's limit. What she has already watered that day counts against it, so her own watering never makes room for another pot.
 - Setting a limit for some days changes no other day's.
+- A rest day that she chose stays one until she sets another limit for that day.
 - A change of time zone never raises her limit, for now or for any day to come.
 - Her round never includes a pot that's out of reach.
 - Her round starts with dry pots, driest first. A dry pot within reach is left off only if it doesn't fit after those that are at least as dry.
@@ -57,7 +58,7 @@ Wilting pots:
 Her limit:
 
 - She has a usual limit, and can choose another for one day or a run of days, among the 42 that start today. A run that's backward or partly outside those is refused whole. Helpers see these limits, and every forecast uses them.
-- Choosing her usual limit for a day takes that day's choice back. Changing the usual one leaves her choices alone, even those that are higher.
+- Choosing her usual limit for a day takes that day's choice back, if that limit is above 0. A limit of 0 that she chooses, on the calendar or for today, is always kept, and the calendar's hint says which applies. Changing the usual one leaves her choices alone, even those that are higher.
 - When its day comes, a planned limit is today's limit. The buttons change only that day, and her presses take effect in the order that she made them.
 - She may water more than her limit. The app never asks her to, but it records what she says she did, and then asks for nothing more that day.
 
@@ -85,7 +86,7 @@ Time zones:
 
 - Days follow the patio's time zone, which comes from the gardener's device, wherever a helper is.
 - If a change of zone changes the date, the limits that she chose keep their dates. The new date's limit is cut to the one that she had just before, if that was lower. After a move back by two days, so is the day between.
-- A limit that's been cut doesn't come back if she changes the zone back. She can set it again.
+- A limit that's been cut doesn't come back if she changes the zone back. She can set it again. One that's cut to her usual limit follows the usual one from then on, unless it's cut to a rest day that she had chosen.
 - A move that puts the date forward starts a fresh round, as midnight would. What she has watered stays on the old date. That round's limit is over her usual one only if she had chosen a higher limit for both dates, and then it's the lower of the two.
 - Ticks, rain and visits keep their dates as well. Ticks that are then a day ahead count against today's limit too, and rain that's a day ahead counts only once its date comes. Rain that a pot has missed stays missed.
 - A pot keeps the date that it was added on, so after a move back, today's rain can miss one that was just added as dry.

@@ -22,7 +22,7 @@ pub spec fn limit(saved: Patio, day: Date) -> Int {
 }
 
 // Whether the saved patio is `was`, with `wanted` as the limit from `first` through `last`. Her
-// usual limit leaves those days with no choice, and no other day's choice changes.
+// usual limit leaves those days with no choice, unless it's 0, and no other day's choice changes.
 pub spec fn has_chosen(
   db: State,
   patio_id: Str,
@@ -34,7 +34,7 @@ pub spec fn has_chosen(
   saved = patio(db, patio_id) else return false
   identical(saved, Patio { ..was, chosen_limits: saved.chosen_limits }) and every day: Date {
     if first <= day <= last {
-      limit(saved, day) == wanted and saved.chosen_limits.has(day) == (wanted != was.usual_limit)
+      limit(saved, day) == wanted and saved.chosen_limits.has(day) == (wanted == 0 or wanted != was.usual_limit)
     } else {
       saved.chosen_limits.get(day) == was.chosen_limits.get(day)
     }

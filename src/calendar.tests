@@ -268,6 +268,20 @@ test "planned limits keep their dates in a later time zone, which never raises h
   })
 }
 
+test "a limit that a move cuts to 0 outlasts a usual limit of 0 only if she had chosen to rest" {
+  play(() => {
+    (has_chosen_rest, expected) = each((true, 0), (false, 8))
+    (maya, patio) = gardener(usual_limit: 0)
+    wait(14h)
+    if has_chosen_rest { plan_limits(maya, patio, 0, 0, 0) }
+    plan_limits(maya, patio, 1, 1, 5)
+    maya.send(Server.patios.set_zone(patio, "Asia/Tokyo"))
+    expect weeks_limits(maya, patio)[0] == 0
+    _ = maya.send(Server.patios.set_usual_limit(patio, Edit.of(0, 8)))
+    expect weeks_limits(maya, patio)[0] == expected
+  })
+}
+
 // It's just after midnight UTC on Tuesday, and still Monday in New York.
 test "a move back to yesterday finds its limit, unless that's more than today's" {
   play(() => {
@@ -320,5 +334,21 @@ test "she can type the days instead, and is told why a run or a limit is refused
     tab.type("Limit", "1")
     tab.click("Set limit")
     expect limits_on(tab)[39..] == ["6 pts", "1 pt", "1 pt"]
+  })
+}
+
+test "the hint says whether her usual limit takes a choice back" with test_tabs {
+  play(() => {
+    usual_limit = each(0, 1)
+    (maya, patio) = gardener(usual_limit: usual_limit)
+    plan_limits(maya, patio, 2, 2, 5)
+    tab = maya.open_tab("/patios/{patio}/calendar")
+    tab.click("Limit on Wednesday, Mar 3: 5 points")
+    tab.type("Limit", "{usual_limit}")
+    tab.click("Set limit")
+    is_kept = tab.texts(css(".limits .chosen span")) == ["3"]
+    expect is_kept == (usual_limit == 0)
+    expect is_kept == tab.screen().contains("A rest day is kept")
+    expect is_kept != tab.screen().contains("Your usual limit takes back what you chose")
   })
 }

@@ -26,14 +26,15 @@ pub Patio is store.Row {
 pub fn Patio.limit_on(self, day: Date) -> Limit { @chosen_limits.get(day) else @usual_limit }
 
 // Choosing her usual limit takes back any other, so that the day follows a change to the usual one.
+// A rest day is always kept.
 pub fn Patio.choose_limit(edit self, day: Date, limit: Limit) {
   claim identical(self, Patio { ..old self, chosen_limits: @chosen_limits })
-  claim @limit_on(day) == limit and @chosen_limits.has(day) == (limit != @usual_limit)
+  claim @limit_on(day) == limit and @chosen_limits.has(day) == (limit == 0 or limit != @usual_limit)
   claim every other: Date {
     other == day or @chosen_limits.get(other) == (old @chosen_limits).get(other)
   }
 
-  if limit == @usual_limit {
+  if limit == @usual_limit and limit > 0 {
     _ = @chosen_limits.swap_remove(day)
   } else {
     @chosen_limits[day] = limit
@@ -44,7 +45,7 @@ pub fn Patio.choose_limits(edit self, first: Date, last: Date, limit: Limit) {
   claim identical(self, Patio { ..old self, chosen_limits: @chosen_limits })
   claim every day: Date {
     if first <= day <= last {
-      @limit_on(day) == limit and @chosen_limits.has(day) == (limit != @usual_limit)
+      @limit_on(day) == limit and @chosen_limits.has(day) == (limit == 0 or limit != @usual_limit)
     } else {
       @chosen_limits.get(day) == (old @chosen_limits).get(day)
     }
@@ -54,7 +55,7 @@ pub fn Patio.choose_limits(edit self, first: Date, last: Date, limit: Limit) {
     invariant identical(self, Patio { ..old self, chosen_limits: @chosen_limits })
     invariant every other: Date {
       if 0 <= time.days_between(first, other) < at {
-        @limit_on(other) == limit and @chosen_limits.has(other) == (limit != @usual_limit)
+        @limit_on(other) == limit and @chosen_limits.has(other) == (limit == 0 or limit != @usual_limit)
       } else {
         @chosen_limits.get(other) == (old @chosen_limits).get(other)
       }
@@ -64,8 +65,11 @@ pub fn Patio.choose_limits(edit self, first: Date, last: Date, limit: Limit) {
   }
 }
 
-// Lowers to `most` each limit from `first` through `last` that's higher.
-pub fn Patio.cap_limits(edit self, first: Date, last: Date, most: Limit) {
+// Lowers to `most` each limit from `first` through `last` that's higher. Unless she chose `most`,
+// such a day follows her usual limit, so this never makes a rest day that she didn't ask for.
+pub fn Patio.cap_limits(edit self, first: Date, last: Date, most: Limit, is_chosen: Bool) {
+  proved require is_chosen or most == @usual_limit
+
   claim identical(self, Patio { ..old self, chosen_limits: @chosen_limits })
   claim every day: Date {
     if first <= day <= last and (old self).limit_on(day) > most {
@@ -85,7 +89,8 @@ pub fn Patio.cap_limits(edit self, first: Date, last: Date, most: Limit) {
       }
     }
 
-    if @limit_on(day) > most { @choose_limit(day, most) }
+    if @limit_on(day) <= most { continue }
+    if is_chosen { @choose_limit(day, most) } else { _ = @chosen_limits.swap_remove(day) }
   }
 }
 

@@ -164,7 +164,8 @@ export mutation set_zone(user: User, edit db: State, now: Now, patio_id: Text, z
   // The date may change with the zone, by up to two days. A rest day has to go with it, but a
   // raised limit mustn't.
   (old_today, today) = (saved.today(now), patio.today(now))
-  patio.cap_limits(today, max(today, old_today), saved.limit_on(old_today))
+  is_chosen = saved.chosen_limits.has(old_today)
+  patio.cap_limits(today, max(today, old_today), saved.limit_on(old_today), is_chosen)
   if today < old_today { wilting.move_marks_back(edit db, gardener, old_today, today) }
   spec capped = patio
   db.patios.put(patio_id, Private(patio_id, patio))

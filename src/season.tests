@@ -91,7 +91,7 @@ fn Model.limit_on(self, on: Int) -> Int {
 }
 
 fn Model.choose(edit self, on: Int, limit: Int) {
-  @choices.push((on, if limit == @usual_limit { none } else { limit }))
+  @choices.push((on, if 0 < limit == @usual_limit { none } else { limit }))
 }
 
 fn Model.limit(self) -> Int { @limit_on(@today) }

@@ -111,12 +111,18 @@ view Limits(patio: Overview, marks: Marks) {
       }
     </div>
     if patio.is_gardener {
-      <LimitsForm patio={patio} first={edit @first} last={edit @last}/>
+      <LimitsForm patio={patio} usual_limit={marks.usual_limit} first={edit @first} last={edit @last}/>
     }
   </section>
 }
 
-view LimitsForm(patio: Overview, edit first: Date?, edit last: Date?) {
+view LimitsForm(patio: Overview, usual_limit: Limit, edit first: Date?, edit last: Date?) {
+  live hint = if usual_limit > 0 {
+    "In points. Your usual limit takes back what you chose for those days."
+  } else {
+    "In points. A rest day is kept, even if you raise your usual limit."
+  }
+
   fn save(limit: Limit) {
     start = @first else return
     await Server.calendar.set_limits(patio.id, start, @last else start, limit)
@@ -132,7 +138,7 @@ view LimitsForm(patio: Overview, edit first: Date?, edit last: Date?) {
     </div>
     <Field
       label="Limit"
-      hint="In points. Your usual limit takes back what you chose for those days."
+      hint={@hint}
       name="limit"
       type="number"
       value="0"
