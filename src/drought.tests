@@ -3,11 +3,13 @@ import server/scenarios { TestClient, becomes_true }
 import ./calendar { plan_limits }
 import ./helpers { helper_of }
 import ./main { play }
+import ./patios { gardener }
 import ./plans { id_of, round_of }
-import ./pots { day, out_of_reach, pot }
+import ./pots { add_pot, day, out_of_reach, pot }
 import ./risk { patio_with, resting_wednesday_to_friday }
 import ./round { names }
 import ./watering
+import ./wilting { mark }
 
 with scenarios
 
@@ -113,5 +115,72 @@ test "if no pot will be left dry, it says so and suggests no visit" with test_ta
     (maya, patio) = patio_with([(pot("Mint", 2, 2), 0)])
     tab = maya.open_tab("/patios/{patio}{each("", "/helper")}")
     expect warning_on(tab) == ["No pot will be left dry"] and not tab.is_visible("Enter that visit")
+  })
+}
+
+// ## Pots that are wilting on a visit day
+
+const still_waiting = "wilting, and still waiting for today's visit"
+
+// Returns Maya, Sam and the patio, once Sam has ticked off his whole list.
+fn after_todays_visit() -> (TestClient, TestClient, Text) {
+  (maya, patio) = gardener(usual_limit: 4)
+  maya.send(Server.calendar.set_visit(patio, day(0), true))
+  ivy = add_pot(maya, patio, out_of_reach(pot("Ivy", 30, 1)))
+  _ = add_pot(maya, patio, out_of_reach(pot("Basket", 30, 1)), watered: -2)
+  sam = helper_of(maya, patio)
+  sam.send(Server.watering.record(patio, ivy))
+  (maya, sam, patio)
+}
+
+test "a pot that wilts after the helper has gone is in the warning until it's ticked"
+    with test_tabs {
+  play(() => {
+    (maya, sam, patio) = after_todays_visit()
+    (hers, his) = (maya.open_tab("/"), sam.open_tab("/"))
+    expect warning_on(hers) == ["No pot will be left dry"]
+    mark(maya, patio, "Basket")
+    for tab in [copy hers, copy his] {
+      expect becomes_true(5s, () => not tab.is_visible("No pot will be left dry"))
+      expect warning_on(tab) == ["1 wilting pot needs water", "Basket", still_waiting]
+      expect tab.count(css(".dry-warning svg")) == 1 == tab.count(css(".dry-warning svg.warning"))
+    }
+
+    his.click("Mark watered: Basket")
+    expect warning_on(his) == ["No pot will be left dry"]
+    expect becomes_true(5s, () => warning_on(hers) == ["No pot will be left dry"])
+  })
+}
+
+test "once she takes today's visit back, the warning counts that pot's dry days" with test_tabs {
+  play(() => {
+    (maya, _, patio) = after_todays_visit()
+    mark(maya, patio, "Basket")
+    maya.send(Server.calendar.set_visit(patio, day(0), false))
+    expect warning_on(maya.open_tab("/")) == [
+      "1 pot will be left dry",
+      "Basket",
+      "From Monday, Mar 1 · 14 days in all",
+      "One more visit, on Tuesday, Mar 2, would save 13 dry days.",
+    ]
+  })
+}
+
+test "the pots that are waiting leave the rest of the warning as it was" with test_tabs {
+  play(() => {
+    (maya, patio) = away_for_a_week()
+    for name in ["Aloe", "Basket"] { mark(maya, patio, name) }
+    expect warning_on(maya.open_tab("/")) == [
+      "2 pots will be left dry",
+      "Basket",
+      still_waiting,
+      "Aloe",
+      still_waiting,
+      "Basket",
+      "From Thursday, Mar 4 · 8 days in all",
+      "Fern",
+      "From Friday, Mar 5 · 3 days in all",
+      "One more visit, on Thursday, Mar 4, would save 6 dry days.",
+    ]
   })
 }
