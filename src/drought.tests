@@ -1,3 +1,4 @@
+import random
 import test_tabs { BrowserTab, css }
 import server/scenarios { TestClient, becomes_true }
 import ./calendar { plan_limits }
@@ -182,5 +183,29 @@ test "the pots that are waiting leave the rest of the warning as it was" with te
       "From Friday, Mar 5 · 3 days in all",
       "One more visit, on Thursday, Mar 4, would save 6 dry days.",
     ]
+  })
+}
+
+test "the warning never gives comfort while a pot is wilting on the helper's list" with test_tabs {
+  set_time_limit(2m)
+  play(() => {
+    var dice = random.new(u64(each(0..12)))
+    (maya, patio) = gardener(usual_limit: dice.below(7))
+    is_visit_day = dice.below(4) > 0
+    maya.send(Server.calendar.set_visit(patio, day(0), is_visit_day))
+    for name in ["Aloe", "Box", "Fig", "Ivy"] {
+      var details = pot(name, moist_days: 15 + dice.below(9), effort: 1 + dice.below(5))
+      details.is_out_of_reach = dice.below(2) == 0
+      id = add_pot(maya, patio, details, watered: -1 - dice.below(25))
+      if dice.below(3) > 0 { mark(maya, patio, name) }
+      if dice.below(4) == 0 { maya.send(Server.watering.record(patio, id, none, true)) }
+    }
+
+    tab = maya.open_tab("/patios/{patio}/helper")
+    wilting_for_him = tab.texts(css(".pot-rows li:has(.badge.danger) .name"))
+    expect wilting_for_him.is_empty() or not tab.is_visible("No pot will be left dry")
+    shown = warning_on(tab)
+    waiting = List.filled_by(shown.size, i => i).filter(i => shown[i] == still_waiting)
+    expect waiting.map(i => copy shown[i - 1]) == (if is_visit_day { wilting_for_him } else { [] })
   })
 }
