@@ -79,8 +79,9 @@ The round and the helper's list:
 
 The warning:
 
-- She and her helpers see which pots will end a day dry, in the 14 days that start today, if the plan is followed, visits happen only as entered, and it doesn't rain. Each has its first such date and its number of such days. They're ordered by that date and then by name, ignoring case. If there's none, it says so.
-- With it goes the best day for one more visit: of the 13 after today that have none, the one that would cut the total of those dry days most, the earliest on a tie. It shows how many that saves, and nothing is suggested if no day saves any. She alone can enter it, with one press.
+- She and her helpers see which pots will end a day dry, in the 14 days that start today, if the plan is followed, visits happen only as entered, and it doesn't rain. Each has its first such date and its number of such days. They're ordered by that date and then by name, ignoring case. If there's none, and no pot is waiting as below, it says "No pot will be left dry", with a green tick.
+- On a visit day, it first names each wilting pot on the helper's list, in that list's order, as "wilting, and still waiting for today's visit". That changes none of its dates or counts, or the suggested visit, so a pot can be named twice.
+- With the warning goes the best day for one more visit: of the 13 after today that have none, the one that would cut the total of those dry days most, the earliest on a tie. It shows how many that saves, and nothing is suggested if no day saves any. She alone can enter it, with one press.
 
 Time zones:
 

@@ -2,6 +2,8 @@
 
 A watering planner for a gardener who uses a wheelchair. She lists her pots, and enters rainy days, her helper's visits and her effort limit, which she can plan up to six weeks ahead. Each day she gets a round that fits her limit, and a forecast of the week. The round has the driest pots first, and then moist ones to water early, before a rest day or a crowded one. If a pot wilts sooner than expected, one press on its screen puts it first. Her helper joins by a link, and gets the awkward pots and those that don't fit. Both tick off watering, and see each other's ticks as they're made. They also see which pots will be left dry in the next two weeks, and the best day for one more visit. NOTES.md has the rules.
 
+The app can't know that a helper has gone, so until midnight its dates, counts and suggested visit take today's visit to be still to come. On a visit day, the warning therefore names each wilting pot on his list as still waiting, whether he has been or not. If he has gone, she can take today's visit back, and it then counts the days that those pots will be dry.
+
     stet run --watch    # serves it at http://127.0.0.1:8081, and prints the code to join with
     stet test           # needs Node 22.15 or later, and Chromium
 

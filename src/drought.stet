@@ -10,19 +10,44 @@ import ./outlook { DayPlan }
 // `days` counts the days that the pot ends dry, which needn't follow one another.
 pub data DryPot { key id: Text, name: Text, first_day: Date, days: Int }
 
+pub data WaitingPot { key id: Text, name: Text }
 pub data ExtraVisit { day: Date, days_saved: Int }
-pub data Warning { pots: List<DryPot>, best_visit: ExtraVisit? }
+
+// `waiting` has the wilting pots that rely on today's visit. The forecast takes that to be still to
+// come, but the helper may have gone.
+pub data Warning { waiting: List<WaitingPot>, pots: List<DryPot>, best_visit: ExtraVisit? }
 
 pub fn warning(patio: Patio, pots: [PotState], today: Date, spent: Size) -> Warning {
   spec fortnight = outlook.forecast(patio, pots, today, spent, 14)
   claim result.pots == left_dry(pots, fortnight)
   claim is_best_within(result.best_visit, patio, pots, today, spent, 13)
+  claim result.waiting == waiting_for_visit(fortnight[0])
+
+  // Visit or no visit, the warning is never silent about a wilting pot that isn't on her round.
+  claim every pot in pots {
+    if pot.is_wilting and pot.days_left <= 0 and not fortnight[0].round.has(pot) {
+      result.waiting.any(it => it.id == pot.id) or result.pots.any(it => it.id == pot.id)
+    }
+  }
 
   plans = outlook.forecast(patio, pots, today, spent, days_of_warning)
   Warning {
+    waiting: waiting_for_visit(plans[0]),
     pots: left_dry(pots, plans),
     best_visit: best_visit(patio, pots, today, spent, dry_days(plans)),
   }
+}
+
+fn waiting_for_visit(plan: DayPlan) -> List<WaitingPot> {
+  claim result.map(pot => pot.id)
+    == plan.for_helper.dry.filter(pot => plan.is_visit_day and pot.is_wilting).map(pot => pot.id)
+  claim every pot in plan.for_helper.dry {
+    if plan.is_visit_day and pot.is_wilting { result.any(it => it.id == pot.id) }
+  }
+
+  if not plan.is_visit_day { return [] }
+  wilting = plan.for_helper.dry.filter(pot => pot.is_wilting)
+  wilting.map(pot => WaitingPot { id: pot.id, name: pot.details.name })
 }
 
 fn left_dry(pots: [PotState], plans: [DayPlan]) -> List<DryPot> {

@@ -27,6 +27,12 @@ pub spec fn DayPlan.is_within_her_means(self) -> Bool {
     and @round.all(pot => not pot.details.is_out_of_reach)
 }
 
+spec fn DayPlan.lists_each_dry_pot(self, pots: [PotState]) -> Bool {
+  every pot in pots {
+    pot.days_left > 0 or @round.has(pot) or @for_helper.dry.has(pot)
+  }
+}
+
 // The pots that end the day dry, if the plan is followed.
 pub fn DayPlan.left_dry(self) -> [PotState] {
   if @is_visit_day { [] } else { @for_helper.dry }
@@ -125,6 +131,7 @@ pub fn forecast(
 
   claim every offset in 0..days { today.plus_days(offset) is none or offset < result.size }
   claim if result.first() is some(first) { first == plan_for(patio, pots, today, spent) }
+  claim if result.first() is some(first) { first.lists_each_dry_pot(pots) }
 
   var plans = List<DayPlan>(), projected: List<PotState> = pots
   for offset in 0..days {
@@ -140,7 +147,7 @@ pub fn forecast(
     invariant if offset == 0 {
       identical(projected, pots)
     } else {
-      plans[0] == plan_for(patio, pots, today, spent)
+      plans[0] == plan_for(patio, pots, today, spent) and plans[0].lists_each_dry_pot(pots)
     }
 
     day = today.plus_days(offset) else break

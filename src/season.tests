@@ -5,7 +5,7 @@ import calls { Edit }
 import random
 import server/scenarios { TestClient, wait }
 import ./calendar
-import ./drought { DryPot, ExtraVisit, Warning }
+import ./drought { DryPot, ExtraVisit, WaitingPot, Warning }
 import ./garden { Effort, Patio, PotDetails }
 import ./helpers { helper_of }
 import ./main { play }
@@ -204,12 +204,16 @@ fn Model.dry_days(self) -> List<(Int, Text)> {
   found
 }
 
+fn Model.name_of(self, id: Str) -> Text {
+  @pots.first_where(it => it.id == id)?.details.name else panic("it's one of the pots")
+}
+
 fn Model.warning(self) -> Warning {
   dry_days = @dry_days()
   var named = List<DryPot>(), visits = List<ExtraVisit>()
   for (on, id) in dry_days {
     if named.any(it => it.id == id) { continue }
-    name = @pots.first_where(it => it.id == id)?.details.name else panic("it's one of the pots")
+    name = @name_of(id)
     named.push(DryPot { id, name, first_day: day(on), days: dry_days.count(it => it.1 == id) })
   }
 
@@ -220,7 +224,13 @@ fn Model.warning(self) -> Warning {
     }
   }
 
-  Warning { pots: named, best_visit: visits.min_by(it => (-it.days_saved, it.day)) }
+  var waiting = List<WaitingPot>()
+  lists = @lists()
+  for (id, _, is_wilting) in lists.dry + lists.early {
+    if is_wilting and @visits.has(@today) { waiting.push(WaitingPot { id, name: @name_of(id) }) }
+  }
+
+  Warning { waiting, pots: named, best_visit: visits.min_by(it => (-it.days_saved, it.day)) }
 }
 
 // ## Steps, which are taken on both the server and the model

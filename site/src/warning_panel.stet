@@ -10,20 +10,25 @@ import ./words
 pub view DryWarning(patio: Overview, warning: Warning) {
   <section class="card stack dry-warning">
     <hgroup>
-      if warning.pots.is_empty() {
-        <h2><Icon name={icons.circle_check}/>"No pot will be left dry"</h2>
+      if not warning.pots.is_empty() {
+        <Alert>"{words.pots(warning.pots.size)} will be left dry"</Alert>
+        <Supposing/>
+      } else if not warning.waiting.is_empty() {
+        <Alert>"{warning.waiting.size.with_noun("wilting pot needs", "wilting pots need")} water"</Alert>
       } else {
-        <h2>
-          <Icon name={icons.triangle_alert} class="warning"/>
-          "{words.pots(warning.pots.size)} will be left dry"
-        </h2>
+        <h2><Icon name={icons.circle_check}/>"No pot will be left dry"</h2>
+        <Supposing/>
       }
-      <p>
-        "In the {days_of_warning} days from today, if the plan is followed, visits are as entered, "
-        "and it doesn't rain."
-      </p>
     </hgroup>
     <ul class="list">
+      for pot in warning.waiting {
+        <li>
+          <div>
+            <a href="/patios/{patio.id}/pots/{pot.id}">{pot.name}</a>
+            <small>"wilting, and still waiting for today's visit"</small>
+          </div>
+        </li>
+      }
       for pot in warning.pots {
         <li>
           <div>
@@ -35,6 +40,17 @@ pub view DryWarning(patio: Overview, warning: Warning) {
     </ul>
     if warning.best_visit is some(visit) { <Suggestion patio={patio} visit={visit}/> }
   </section>
+}
+
+view Alert(children: view()) {
+  <h2><Icon name={icons.triangle_alert} class="warning"/>children()</h2>
+}
+
+view Supposing() {
+  <p>
+    "In the {days_of_warning} days from today, if the plan is followed, visits are as entered, "
+    "and it doesn't rain."
+  </p>
 }
 
 view Suggestion(patio: Overview, visit: ExtraVisit) {
