@@ -96,6 +96,19 @@ test "a pot is watered days ahead only if that gets it past her rest, or it's he
   })
 }
 
+// Mint dries on Monday, or else on Tuesday, which is a rest day. It's still Sunday in Honolulu.
+test "a pot is watered early if she has already spent the limit that it would need" {
+  play(() => {
+    (maya, patio) = patio_with([(pot("Sage", 30, 5), 0), (pot("Mint", 3, 2), each(0, 1))])
+    plan_limits(maya, patio, 1, 2, 0)
+    maya.send(Server.watering.record(patio, id_of(maya, patio, "Sage")))
+    maya.send(Server.patios.set_zone(patio, "Pacific/Honolulu"))
+    expect round_of(maya, patio) == [] and helpers_early(maya, patio) == ["Mint"]
+    maya.send(Server.patios.set_todays_limit(patio, 7))
+    expect round_of(maya, patio) == ["Mint"] and helpers_early(maya, patio) == []
+  })
+}
+
 test "early pots are marked on her round, and cost her the usual effort" with test_tabs {
   play(() => {
     (maya, patio) = three_dry_tomorrow()
