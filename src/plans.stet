@@ -135,7 +135,7 @@ export query ahead(user: User, db: State, now: Now, patio_id: Text) -> Ahead {
     result.week.size == 7
       and as_saved.date(db, patio_id, now) is some(today)
       and every offset, brief in result.week {
-        today.plus_days(offset) == brief.day and sums_up_suitable_plan(db, patio_id, today, brief)
+        today.plus_days(offset) == brief.day and sums_up_suitable_plan(db, patio_id, brief)
       }
   }
 
@@ -143,7 +143,7 @@ export query ahead(user: User, db: State, now: Now, patio_id: Text) -> Ahead {
   claim if succeeds and result.next_visit is some(plan) {
     as_saved.date(db, patio_id, now) is some(today)
       and today < plan.day
-      and suits_her(db, patio_id, today, plan)
+      and suits_her(db, patio_id, plan)
   }
 
   // That's the first visit after today, and it's left out only if there's none.
@@ -163,9 +163,9 @@ export query ahead(user: User, db: State, now: Now, patio_id: Text) -> Ahead {
   }
 
   prove every offset, plan in plans { (plan.day == day) == (offset == 0) and day <= plan.day }
-  prove every plan in plans { suits_her(db, patio_id, day, plan) }
-  prove every plan in plans { sums_up_suitable_plan(db, patio_id, day, in_brief(plan)) } by {
-    brief_sums_up(db, patio_id, day, plan)
+  prove every plan in plans { suits_her(db, patio_id, plan) }
+  prove every plan in plans { sums_up_suitable_plan(db, patio_id, in_brief(plan)) } by {
+    brief_sums_up(db, patio_id, plan)
   }
 
   Ahead {
@@ -174,29 +174,28 @@ export query ahead(user: User, db: State, now: Now, patio_id: Text) -> Ahead {
   }
 }
 
-// Whether a plan, for today or a later day, keeps to her saved limit and her pots as she described
-// them.
-spec fn suits_her(db: State, patio_id: Str, today: Date, plan: DayPlan) -> Bool {
+// Whether a plan, for today or a later day, keeps to what her ticks leave of her saved limit, and
+// to her pots as she described them.
+spec fn suits_her(db: State, patio_id: Str, plan: DayPlan) -> Bool {
   saved = as_saved.patio(db, patio_id) else return false
   plan.is_within_her_means()
     and plan.limit == as_saved.limit(saved, plan.day)
-    and plan.spent
-      == (if plan.day == today { as_saved.effort_spent(db, patio_id, today) } else { 0 })
+    and plan.spent == as_saved.effort_spent(db, patio_id, plan.day)
     and plan.listed().all(pot => as_saved.describes(db, patio_id, pot))
 }
 
-spec fn sums_up_suitable_plan(db: State, patio_id: Str, today: Date, brief: DayInBrief) -> Bool {
+spec fn sums_up_suitable_plan(db: State, patio_id: Str, brief: DayInBrief) -> Bool {
   any plan: DayPlan {
-    suits_her(db, patio_id, today, plan)
+    suits_her(db, patio_id, plan)
       and (brief.day, brief.limit) == (plan.day, plan.limit)
       and brief.effort == plan.spent + plan.round.sum(pot => pot.details.effort)
   }
 }
 
-proof fn brief_sums_up(db: State, patio_id: Str, today: Date, plan: DayPlan) {
-  require suits_her(db, patio_id, today, plan)
+proof fn brief_sums_up(db: State, patio_id: Str, plan: DayPlan) {
+  require suits_her(db, patio_id, plan)
 
-  claim sums_up_suitable_plan(db, patio_id, today, in_brief(plan))
+  claim sums_up_suitable_plan(db, patio_id, in_brief(plan))
 }
 
 fn in_brief(plan: DayPlan) -> DayInBrief {

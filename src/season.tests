@@ -81,9 +81,12 @@ fn Model.has_ended(self, it: ModelPot, mark: Int) -> Bool {
 
 fn Model.is_wilting(self, it: ModelPot) -> Bool { it.marks.any(mark => not @has_ended(it, mark)) }
 
-fn Model.spent(self) -> Int {
-  @ticks.filter(tick => tick.day == @today and tick.who is :gardener).sum(tick => tick.effort)
+// A tick that a change of zone has put ahead counts on every day until its own has passed.
+fn Model.spent_on(self, on: Int) -> Int {
+  @ticks.filter(tick => tick.day >= on and tick.who is :gardener).sum(tick => tick.effort)
 }
+
+fn Model.spent(self) -> Int { @spent_on(@today) }
 
 fn Model.limit_on(self, on: Int) -> Int {
   (_, chosen) = @choices.last_where(choice => choice.0 == on) else return @usual_limit
@@ -149,7 +152,9 @@ fn Model.is_at_risk(self, it: ModelPot, dries_on: Int) -> Bool {
   tomorrow.dry_lists().0.dry.any(listed => listed.0 == it.id)
 }
 
-fn Model.is_off(self, it: ModelPot, on: Int) -> Bool { @limit_on(on) < it.details.effort }
+fn Model.is_off(self, it: ModelPot, on: Int) -> Bool {
+  @limit_on(on) - @spent_on(on) < it.details.effort
+}
 
 fn Model.lists(self) -> Lists {
   var (lists, room) = @dry_lists()
@@ -509,6 +514,12 @@ fn random_patio(seed: u64) -> (Model, Patio, List<PotState>) {
     if dice.below(4) == 0 { it.marks.push(-dice.below(3)) }
   }
 
+  // She has watered pots that are now gone, perhaps before a move back by a day or two.
+  for _ in 0..dice.below(3) {
+    (on, effort) = (dice.below(3), 1 + dice.below(5))
+    model.ticks.push(ModelTick { day: on, pot_id: "gone", who: :gardener, effort })
+  }
+
   states = model.pots.map(it => {
     PotState {
       id: it.id,
@@ -525,7 +536,7 @@ test "each day of a fortnight's forecast matches the model" {
   set_time_limit(2m)
   for seed in 0..500 {
     var (model, patio, states) = random_patio(u64(seed))
-    for plan in outlook.forecast(patio, states, day(0), 0, 14) {
+    for plan in outlook.forecast(patio, states, day(0), model.spent(), 14) {
       model.expect_plan(plan)
       model.follow_plan()
       model.start_next_day()
@@ -537,6 +548,6 @@ test "the warning and its suggested visit match the model" {
   set_time_limit(2m)
   for seed in 0..150 {
     (model, patio, states) = random_patio(u64(seed))
-    expect drought.warning(patio, states, day(0), 0) == model.warning()
+    expect drought.warning(patio, states, day(0), model.spent()) == model.warning()
   }
 }
