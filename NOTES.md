@@ -18,7 +18,7 @@ Who may see and do what:
 
 The plan:
 
-- Her round, early pots included, never exceeds that day's limit. What she has already watered that day counts against it, so her own watering never makes room for another pot.
+- No round, today's or forecast, early pots included, exceeds what's left of that day's limit. What she has already watered that day counts against it, so her own watering never makes room for another pot.
 - Setting a limit for some days changes no other day's.
 - A rest day that she chose stays one until she sets another limit for that day.
 - A change of time zone never raises her limit, for now or for any day to come.
@@ -69,7 +69,7 @@ The round and the helper's list:
 - When someone else waters a pot on her round, another may move from the helper's list to take its place.
 - A pot that takes more effort than her usual limit is saved for the helper, as one that's out of reach is, unless it's dry and that day's limit is high enough for it.
 - The helper waters such a pot early if it's moist, wasn't watered or rained on today, and would dry out before the visit after this one. If no later visit is entered, the app assumes one in a week.
-- A day is *off* for a pot if that day's limit is below the pot's effort. Take a moist pot that's within her reach and her usual limit, and wasn't watered or rained on today. It's *at risk* if no visit is entered from tomorrow through the day it dries, and any of these is true:
+- A day is *off* for a pot if what her ticks leave of that day's limit is below the pot's effort. Take a moist pot that's within her reach and her usual limit, and wasn't watered or rained on today. It's *at risk* if no visit is entered from tomorrow through the day it dries, and any of these is true:
   - It dries tomorrow, and wouldn't fit among the dry pots of tomorrow's round, supposing that only today's dry pots are watered, as planned. The helper's dry pots count as watered only if there's a visit today.
   - Every day from tomorrow through the day it dries is off.
   - It dries within three days, on an off day, and if watered today it would dry on a day that isn't off.
@@ -89,7 +89,7 @@ Time zones:
 - If a change of zone changes the date, the limits that she chose keep their dates. The new date's limit is cut to the one that she had just before, if that was lower. After a move back by two days, so is the day between.
 - A limit that's been cut doesn't come back if she changes the zone back. She can set it again. One that's cut to her usual limit follows the usual one from then on, unless it's cut to a rest day that she had chosen.
 - A move that puts the date forward starts a fresh round, as midnight would. What she has watered stays on the old date. That round's limit is over her usual one only if she had chosen a higher limit for both dates, and then it's the lower of the two.
-- Ticks, rain and visits keep their dates as well. Ticks that are then a day ahead count against today's limit too, and rain that's a day ahead counts only once its date comes. Rain that a pot has missed stays missed.
+- Ticks, rain and visits keep their dates as well. A tick of hers that's then ahead counts against the limit of each day from today through its own, in every forecast and in watering early too. Rain that's ahead counts only once its date comes. Rain that a pot has missed stays missed.
 - A pot keeps the date that it was added on, so after a move back, today's rain can miss one that was just added as dry.
 - A wilting mark that a move puts ahead of today takes the new date, so that the next watering ends it. If the pot was already watered or rained on for that date or a later one, the mark keeps its own date, even if that's then taken back. It counts only once its date comes, in forecasts too.
 

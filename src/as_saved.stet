@@ -4,6 +4,7 @@ import time { Date }
 import server/private_rows
 import ./garden { Limit, Patio, Pot, Watering }
 import ./moisture { PotState }
+import ./spending { Spending }
 import ./state { Invitation, State, WateringKey }
 
 pub spec fn patio(db: State, patio_id: Str) -> Patio? {
@@ -220,6 +221,11 @@ pub spec fn her_effort(db: State, key: WateringKey) -> Int {
 // This includes any ticks that a move to an earlier time zone has put after today.
 pub spec fn effort_spent(db: State, patio_id: Str, today: Date) -> Int {
   tick_keys(db, patio_id, today).sum(key => her_effort(db, key))
+}
+
+// Whether `spending` gives today, and each later day, the effort that will count when that day comes.
+pub spec fn is_her_spending(db: State, patio_id: Str, today: Date, spending: Spending) -> Bool {
+  every day: Date { day < today or spending.on(day) == effort_spent(db, patio_id, day) }
 }
 
 // ## Invitations

@@ -6,6 +6,7 @@ import ./garden { Patio }
 import ./moisture { PotState }
 import ./outlook
 import ./outlook { DayPlan }
+import ./spending { Spending }
 
 // `days` counts the days that the pot ends dry, which needn't follow one another.
 pub data DryPot { key id: Text, name: Text, first_day: Date, days: Int }
@@ -17,10 +18,10 @@ pub data ExtraVisit { day: Date, days_saved: Int }
 // come, but the helper may have gone.
 pub data Warning { waiting: List<WaitingPot>, pots: List<DryPot>, best_visit: ExtraVisit? }
 
-pub fn warning(patio: Patio, pots: [PotState], today: Date, spent: Size) -> Warning {
-  spec fortnight = outlook.forecast(patio, pots, today, spent, 14)
+pub fn warning(patio: Patio, pots: [PotState], today: Date, spending: Spending) -> Warning {
+  spec fortnight = outlook.forecast(patio, pots, today, spending, 14)
   claim result.pots == left_dry(pots, fortnight)
-  claim is_best_within(result.best_visit, patio, pots, today, spent, 13)
+  claim is_best_within(result.best_visit, patio, pots, today, spending, 13)
   claim result.waiting == waiting_for_visit(fortnight[0])
 
   // Visit or no visit, the warning is never silent about a wilting pot that isn't on her round.
@@ -30,11 +31,11 @@ pub fn warning(patio: Patio, pots: [PotState], today: Date, spent: Size) -> Warn
     }
   }
 
-  plans = outlook.forecast(patio, pots, today, spent, days_of_warning)
+  plans = outlook.forecast(patio, pots, today, spending, days_of_warning)
   Warning {
     waiting: waiting_for_visit(plans[0]),
     pots: left_dry(pots, plans),
-    best_visit: best_visit(patio, pots, today, spent, dry_days(plans)),
+    best_visit: best_visit(patio, pots, today, spending, dry_days(plans)),
   }
 }
 
@@ -83,18 +84,24 @@ fn dry_days(plans: [DayPlan]) -> Int { plans.sum(plan => plan.left_dry().size) }
 
 // A visit changes what's watered early before it, today included, so each gets a whole forecast.
 // `total` is the number of dry days without one.
-fn best_visit(patio: Patio, pots: [PotState], today: Date, spent: Size, total: Int) -> ExtraVisit? {
-  proved require total == total_dry(outlook.forecast(patio, pots, today, spent, 14))
+fn best_visit(
+  patio: Patio,
+  pots: [PotState],
+  today: Date,
+  spending: Spending,
+  total: Int,
+) -> ExtraVisit? {
+  proved require total == total_dry(outlook.forecast(patio, pots, today, spending, 14))
 
-  claim is_best_within(result, patio, pots, today, spent, 13)
+  claim is_best_within(result, patio, pots, today, spending, 13)
 
   var best: ExtraVisit? = none
   for ahead in 1..days_of_warning {
-    invariant is_best_within(best, patio, pots, today, spent, ahead - 1)
+    invariant is_best_within(best, patio, pots, today, spending, ahead - 1)
 
     day = today.plus_days(ahead) else break
     if patio.visits.has(day) { continue }
-    plans = outlook.forecast(with_visit(patio, day), pots, today, spent, days_of_warning)
+    plans = outlook.forecast(with_visit(patio, day), pots, today, spending, days_of_warning)
     days_saved = total - dry_days(plans)
     if days_saved > (best?.days_saved else 0) { best = ExtraVisit { day, days_saved } }
   }
@@ -118,18 +125,18 @@ spec fn is_best_within(
   patio: Patio,
   pots: [PotState],
   today: Date,
-  spent: Size,
+  spending: Spending,
   days: Int,
 ) -> Bool {
   saves_as_shown = match best {
     some(visit) => is_free(patio, today, days, visit.day)
       and 0 < visit.days_saved
-      and visit.days_saved == saving(patio, pots, today, spent, visit.day)
+      and visit.days_saved == saving(patio, pots, today, spending, visit.day)
     none => true
   }
 
   saves_as_shown and every day: Date {
-    saved = saving(patio, pots, today, spent, day)
+    saved = saving(patio, pots, today, spending, day)
     not is_free(patio, today, days, day) or match best {
       some(visit) => saved < visit.days_saved or (saved == visit.days_saved and visit.day <= day)
       none => saved <= 0
@@ -141,9 +148,9 @@ spec fn is_free(patio: Patio, today: Date, days: Int, day: Date) -> Bool {
   1 <= time.days_between(today, day) <= days and not patio.visits.has(day)
 }
 
-spec fn saving(patio: Patio, pots: [PotState], today: Date, spent: Size, day: Date) -> Int {
-  total_dry(outlook.forecast(patio, pots, today, spent, 14))
-    - total_dry(outlook.forecast(with_visit(patio, day), pots, today, spent, 14))
+spec fn saving(patio: Patio, pots: [PotState], today: Date, spending: Spending, day: Date) -> Int {
+  total_dry(outlook.forecast(patio, pots, today, spending, 14))
+    - total_dry(outlook.forecast(with_visit(patio, day), pots, today, spending, 14))
 }
 
 spec fn total_dry(plans: [DayPlan]) -> Int {

@@ -6,6 +6,7 @@ import ./helper_list { HelperList }
 import ./moisture { PotState }
 import ./risk
 import ./round
+import ./spending { Spending }
 
 // `round` has her dry pots, and then the moist ones that she's to water early. `for_helper` is what
 // a helper should water if they come, whether or not it's a visit day.
@@ -38,19 +39,21 @@ pub fn DayPlan.left_dry(self) -> [PotState] {
   if @is_visit_day { [] } else { @for_helper.dry }
 }
 
-pub fn plan_for(patio: Patio, pots: [PotState], day: Date, spent: Size) -> DayPlan {
-  claim result.day == day and result.limit == patio.limit_on(day) and result.spent == spent
+pub fn plan_for(patio: Patio, pots: [PotState], day: Date, spending: Spending) -> DayPlan {
+  claim result.day == day and result.limit == patio.limit_on(day)
+  claim result.spent == spending.on(day)
   claim result.is_visit_day == patio.visits.has(day)
   claim result.round.is_empty()
-    or spent + result.round.sum(pot => pot.details.effort) <= result.limit
+    or result.spent + result.round.sum(pot => pot.details.effort) <= result.limit
   claim every pot in result.round { not pot.details.is_out_of_reach }
 
   // Her round starts with the dry pots that it would have by itself, and has no others. What they
   // leave of her limit goes to the pots at risk, and the helper gets the rest of those.
-  spec dry_part = round.build(pots, patio.limit_on(day), spent)
-  spec risky = risk.pots_at_risk(patio, pots, dry_part, day)
+  spec dry_part = round.build(pots, patio.limit_on(day), result.spent)
+  spec risky = risk.pots_at_risk(patio, pots, dry_part, day, spending)
   claim result.round.filter(pot => pot.days_left <= 0) == dry_part
-  claim result.round == dry_part + round.fit(risky, result.limit, effort_after(dry_part, spent))
+  claim result.round
+    == dry_part + round.fit(risky, result.limit, effort_after(dry_part, result.spent))
   claim result.for_helper == helper_list.build(
     pots,
     result.round,
@@ -91,9 +94,9 @@ pub fn plan_for(patio: Patio, pots: [PotState], day: Date, spent: Size) -> DayPl
     }
   }
 
-  limit = patio.limit_on(day)
+  (limit, spent) = (patio.limit_on(day), spending.on(day))
   dry_round = round.build(pots, limit, spent)
-  at_risk = risk.pots_at_risk(patio, pots, dry_round, day)
+  at_risk = risk.pots_at_risk(patio, pots, dry_round, day, spending)
   early = round.fit(at_risk, limit, effort_after(dry_round, spent))
   prove dry_round.filter(pot => pot.days_left <= 0) == dry_round
   prove early.filter(pot => pot.days_left <= 0).is_empty()
@@ -112,13 +115,13 @@ pub fn forecast(
   patio: Patio,
   pots: [PotState],
   today: Date,
-  spent: Size,
+  spending: Spending,
   days: Int,
 ) -> List<DayPlan> {
   claim every offset, plan in result {
     today.plus_days(offset) == plan.day
       and plan.limit == patio.limit_on(plan.day)
-      and plan.spent == (if offset == 0 { spent } else { 0 })
+      and plan.spent == spending.on(plan.day)
       and plan.is_visit_day == patio.visits.has(plan.day)
       and plan.is_within_her_means()
   }
@@ -130,7 +133,7 @@ pub fn forecast(
   }
 
   claim every offset in 0..days { today.plus_days(offset) is none or offset < result.size }
-  claim if result.first() is some(first) { first == plan_for(patio, pots, today, spent) }
+  claim if result.first() is some(first) { first == plan_for(patio, pots, today, spending) }
   claim if result.first() is some(first) { first.lists_each_dry_pot(pots) }
 
   var plans = List<DayPlan>(), projected: List<PotState> = pots
@@ -139,7 +142,7 @@ pub fn forecast(
     invariant every at, plan in plans {
       today.plus_days(at) == plan.day
         and plan.limit == patio.limit_on(plan.day)
-        and plan.spent == (if at == 0 { spent } else { 0 })
+        and plan.spent == spending.on(plan.day)
         and plan.is_visit_day == patio.visits.has(plan.day)
         and plan.is_within_her_means()
     }
@@ -147,11 +150,11 @@ pub fn forecast(
     invariant if offset == 0 {
       identical(projected, pots)
     } else {
-      plans[0] == plan_for(patio, pots, today, spent) and plans[0].lists_each_dry_pot(pots)
+      plans[0] == plan_for(patio, pots, today, spending) and plans[0].lists_each_dry_pot(pots)
     }
 
     day = today.plus_days(offset) else break
-    plan = plan_for(patio, projected, day, if offset == 0 { spent } else { 0 })
+    plan = plan_for(patio, projected, day, spending)
     for edit pot in projected { pot.pass_day(plan.waters(pot)) }
 
     plans.push(plan)

@@ -11,6 +11,7 @@ import ./moisture { PotState }
 import ./outlook
 import ./outlook { DayPlan }
 import ./pots
+import ./spending { Spending }
 import ./state { State }
 import ./watering
 import ./watering { Tick }
@@ -63,8 +64,11 @@ export query today(user: User, db: State, now: Now, patio_id: Text) -> Today {
   // Both lists are made from all of her pots, each as moist as the saved ticks and rain make it.
   claim if succeeds {
     as_saved.patio(db, patio_id) is some(saved) and any all_pots: List<PotState> {
-      as_saved.are_all_pots(db, patio_id, result.plan.day, all_pots)
-        and result.plan == outlook.plan_for(saved, all_pots, result.plan.day, result.plan.spent)
+      any spending: Spending {
+        as_saved.are_all_pots(db, patio_id, result.plan.day, all_pots)
+          and as_saved.is_her_spending(db, patio_id, result.plan.day, spending)
+          and result.plan == outlook.plan_for(saved, all_pots, result.plan.day, spending)
+      }
     }
   }
 
@@ -98,7 +102,7 @@ export query today(user: User, db: State, now: Now, patio_id: Text) -> Today {
   (patio, all_pots) = (viewer.patio(db), pots.states(db, viewer, now))
   day = patio.today(now)
   done = watering.ticks_since(db, viewer, day)
-  plan = outlook.plan_for(patio, all_pots, day, effort_spent(done))
+  plan = outlook.plan_for(patio, all_pots, day, watering.her_spending(db, viewer, day))
   prove every pot in all_pots {
     as_saved.is_dry(db, patio_id, pot.id, day) == (pot.days_left <= 0)
   } by {
@@ -121,8 +125,6 @@ export query today(user: User, db: State, now: Now, patio_id: Text) -> Today {
     has_pots: not all_pots.is_empty(),
   }
 }
-
-fn effort_spent(ticks: [Tick]) -> Size { Size(ticks.sum(tick => tick.her_effort)) }
 
 // `effort` is all that the day takes of her, and `left_dry` counts the pots that nobody gets to.
 pub data DayInBrief { key day: Date, effort: Int, limit: Int, left_dry: Int, is_visit_day: Bool }
@@ -155,9 +157,8 @@ export query ahead(user: User, db: State, now: Now, patio_id: Text) -> Ahead {
   viewer = access.viewer(db, user, patio_id)
   (patio, all_pots) = (viewer.patio(db), pots.states(db, viewer, now))
   day = patio.today(now)
-  spent = effort_spent(watering.ticks_since(db, viewer, day))
   days = max(7, helper_list.gap_after(patio.visits, day) + 1)
-  plans = outlook.forecast(patio, all_pots, day, spent, days)
+  plans = outlook.forecast(patio, all_pots, day, watering.her_spending(db, viewer, day), days)
   prove every plan in plans {
     plan.listed().all(pot => as_saved.describes(db, patio_id, pot))
   }
@@ -213,10 +214,10 @@ export query warning(user: User, db: State, now: Now, patio_id: Text) -> Warning
   // spent.
   claim if succeeds {
     as_saved.patio(db, patio_id) is some(saved) and any all_pots: List<PotState> {
-      any spent: Size {
+      any spending: Spending {
         as_saved.are_all_pots(db, patio_id, saved.today(now), all_pots)
-          and spent == as_saved.effort_spent(db, patio_id, saved.today(now))
-          and result == drought.warning(saved, all_pots, saved.today(now), spent)
+          and as_saved.is_her_spending(db, patio_id, saved.today(now), spending)
+          and result == drought.warning(saved, all_pots, saved.today(now), spending)
       }
     }
   }
@@ -224,5 +225,5 @@ export query warning(user: User, db: State, now: Now, patio_id: Text) -> Warning
   viewer = access.viewer(db, user, patio_id)
   (patio, all_pots) = (viewer.patio(db), pots.states(db, viewer, now))
   day = patio.today(now)
-  drought.warning(patio, all_pots, day, effort_spent(watering.ticks_since(db, viewer, day)))
+  drought.warning(patio, all_pots, day, watering.her_spending(db, viewer, day))
 }

@@ -4,6 +4,7 @@ import ./garden { Patio }
 import ./helper_list
 import ./moisture { PotState }
 import ./round
+import ./spending { Spending }
 
 // A pot is watered up to this many days early, if that gets it past the days that are off.
 const days_of_notice = 3
@@ -14,36 +15,49 @@ pub fn pots_at_risk(
   pots: [PotState],
   dry_round: [PotState],
   today: Date,
+  spending: Spending,
 ) -> List<PotState> {
   claim every pot in result { pots.has(pot) }
   claim every pot in pots {
-    result.has(pot) == is_at_risk(patio, pot, today, tomorrows_round(patio, pots, dry_round, today))
+    result.has(pot) == is_at_risk(
+      patio,
+      pot,
+      today,
+      spending,
+      tomorrows_round(patio, pots, dry_round, today, spending),
+    )
   }
 
-  tomorrows = tomorrows_round(patio, pots, dry_round, today)
+  tomorrows = tomorrows_round(patio, pots, dry_round, today, spending)
   next_visit = helper_list.visit_after(patio.visits, today)
   pots.filter(pot => {
     left = pot.days_left
     if not pot.can_be_topped_up() or helper_list.is_awkward(pot, patio.usual_limit) { return false }
     if next_visit is some(visit) and time.days_between(today, visit) <= left { return false }
     (left == 1 and not tomorrows.any(it => it.id == pot.id))
-      or are_all_off(patio, pot, today, left)
+      or are_all_off(patio, pot, today, spending, left)
       or (left <= days_of_notice
-        and is_off(patio, pot, today, left)
-        and not is_off(patio, pot, today, pot.details.moist_days))
+        and is_off(patio, pot, today, spending, left)
+        and not is_off(patio, pot, today, spending, pot.details.moist_days))
   })
 }
 
 // The rule, as NOTES.md has it.
-pub spec fn is_at_risk(patio: Patio, pot: PotState, today: Date, tomorrows: [PotState]) -> Bool {
+pub spec fn is_at_risk(
+  patio: Patio,
+  pot: PotState,
+  today: Date,
+  spending: Spending,
+  tomorrows: [PotState],
+) -> Bool {
   (left, details) = (pot.days_left, pot.details)
   is_hers = not details.is_out_of_reach and details.effort <= patio.usual_limit
   has_visit = any visit in patio.visits { 1 <= time.days_between(today, visit) <= left }
   wont_fit = left == 1 and every listed in tomorrows { listed.id != pot.id }
-  has_no_chance = every ahead in 1..=left { is_off(patio, pot, today, ahead) }
+  has_no_chance = every ahead in 1..=left { is_off(patio, pot, today, spending, ahead) }
   can_be_carried_over = left <= 3
-    and is_off(patio, pot, today, left)
-    and not is_off(patio, pot, today, details.moist_days)
+    and is_off(patio, pot, today, spending, left)
+    and not is_off(patio, pot, today, spending, details.moist_days)
 
   is_hers
     and 0 < left < details.moist_days
@@ -57,6 +71,7 @@ pub fn tomorrows_round(
   pots: [PotState],
   dry_round: [PotState],
   today: Date,
+  spending: Spending,
 ) -> List<PotState> {
   tomorrow = today.plus_days(1) else return []
   is_visit_day = patio.visits.has(today)
@@ -65,20 +80,22 @@ pub fn tomorrows_round(
     pot.pass_day(pot.is_dry() and (is_visit_day or dry_round.has(pot)))
   }
 
-  round.build(projected, patio.limit_on(tomorrow), 0)
+  round.build(projected, patio.limit_on(tomorrow), spending.on(tomorrow))
 }
 
-fn is_off(patio: Patio, pot: PotState, today: Date, days_ahead: Int) -> Bool {
+fn is_off(patio: Patio, pot: PotState, today: Date, spending: Spending, days_ahead: Int) -> Bool {
   claim result == any day: Date {
-    time.days_between(today, day) == days_ahead and patio.limit_on(day) < pot.details.effort
+    time.days_between(today, day) == days_ahead
+      and patio.limit_on(day) - spending.on(day) < pot.details.effort
   }
 
-  today.plus_days(days_ahead) is some(day) and patio.limit_on(day) < pot.details.effort
+  today.plus_days(days_ahead) is some(day)
+    and patio.limit_on(day) - spending.on(day) < pot.details.effort
 }
 
-fn are_all_off(patio: Patio, pot: PotState, today: Date, days: Int) -> Bool {
+fn are_all_off(patio: Patio, pot: PotState, today: Date, spending: Spending, days: Int) -> Bool {
   for ahead in 1..=days {
-    if not is_off(patio, pot, today, ahead) { return false }
+    if not is_off(patio, pot, today, spending, ahead) { return false }
   }
 
   true

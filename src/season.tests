@@ -14,6 +14,7 @@ import ./outlook { DayPlan }
 import ./patios { gardener }
 import ./plans
 import ./pots { add_pot, change_pot, day, out_of_reach, pot, remove_pot, sheltered }
+import ./spending { Spending }
 import ./watering
 import ./wilting
 
@@ -532,11 +533,15 @@ fn random_patio(seed: u64) -> (Model, Patio, List<PotState>) {
   (model, patio, states)
 }
 
+fn Model.spending(self) -> Spending {
+  Spending { by_day: Map.of([0, 1, 2], on => (day(on), Size(@spent_on(on)))) }
+}
+
 test "each day of a fortnight's forecast matches the model" {
   set_time_limit(2m)
   for seed in 0..500 {
     var (model, patio, states) = random_patio(u64(seed))
-    for plan in outlook.forecast(patio, states, day(0), model.spent(), 14) {
+    for plan in outlook.forecast(patio, states, day(0), model.spending(), 14) {
       model.expect_plan(plan)
       model.follow_plan()
       model.start_next_day()
@@ -548,6 +553,6 @@ test "the warning and its suggested visit match the model" {
   set_time_limit(2m)
   for seed in 0..150 {
     (model, patio, states) = random_patio(u64(seed))
-    expect drought.warning(patio, states, day(0), model.spent()) == model.warning()
+    expect drought.warning(patio, states, day(0), model.spending()) == model.warning()
   }
 }

@@ -9,6 +9,7 @@ import ./account
 import ./as_saved
 import ./garden
 import ./garden { Watering }
+import ./spending { Spending }
 import ./state { State, WateringKey }
 
 pub data TickId { day: Date, pot_id: Text, recorder_id: Text }
@@ -29,6 +30,29 @@ pub fn ticks_since(db: State, viewer: Viewer, first_day: Date) -> List<Tick> {
   claim result.map(tick => tick.her_effort) == keys.map(key => as_saved.her_effort(db, key))
 
   viewer.waterings_since(db, first_day).map(((key, watering)) => tick_of(db, viewer, key, watering))
+}
+
+// A tick counts against the limit of each day from today through its own.
+pub fn her_spending(db: State, viewer: Viewer, today: Date) -> Spending {
+  claim as_saved.is_her_spending(db, viewer.patio_id, today, result)
+
+  last_ticked = viewer.waterings_since(db, today).map(((key, _)) => key.1).max() else today
+  prove every key in as_saved.tick_keys(db, viewer.patio_id, today) { key.1 <= last_ticked }
+  prove every day: Date {
+    day <= last_ticked or as_saved.tick_keys(db, viewer.patio_id, day).is_empty()
+  }
+
+  var spending = Spending {}
+  for at, day in today.through(last_ticked) {
+    invariant every other: Date {
+      is_done = 0 <= time.days_between(today, other) < at
+      spending.on(other) == (if is_done { as_saved.effort_spent(db, viewer.patio_id, other) } else { 0 })
+    }
+
+    spending.by_day[day] = Size(ticks_since(db, viewer, day).sum(tick => tick.her_effort))
+  }
+
+  spending
 }
 
 fn tick_of(db: State, viewer: Viewer, key: WateringKey, watering: Watering) -> Tick {
