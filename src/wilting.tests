@@ -28,7 +28,7 @@ pub fn mark(client: TestClient, patio: Str, name: Str, is_wilting: Bool = true) 
 }
 
 // Whether the pot is wilting, and the days that it has left.
-fn how_is(client: TestClient, patio: Str, name: Str) -> (Bool, Int) {
+pub fn how_is(client: TestClient, patio: Str, name: Str) -> (Bool, Int) {
   state = client.send(Server.pots.status(patio, id_of(client, patio, name)))
   (state.is_wilting, state.days_left)
 }

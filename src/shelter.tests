@@ -1,0 +1,103 @@
+// Sheltering a pot, and putting it back in the open.
+import server/scenarios { TestClient, wait }
+import ./calendar
+import ./garden { PotDetails }
+import ./main { play }
+import ./patios { gardener }
+import ./plans { id_of }
+import ./pots { add_pot, change_pot, day, pot, sheltered }
+import ./wilting { how_is, mark }
+
+with scenarios
+
+fn set_shelter(maya: TestClient, patio: Str, name: Str, is_sheltered: Bool) {
+  id = id_of(maya, patio, name)
+  details = maya.send(Server.pots.one(patio, id)).details
+  change_pot(maya, patio, id, PotDetails { ..details, is_sheltered })
+}
+
+fn enter_rain(maya: TestClient, patio: Str, on: Int) {
+  maya.send(Server.calendar.set_rain(patio, day(on), true))
+}
+
+test "a pot keeps its rain if it's put back on the day that she sheltered it, and not later" {
+  play(() => {
+    (pause, expected) = each((0h, (false, 5)), (24h, (true, -5)))
+    (maya, patio) = gardener(usual_limit: 10)
+    _ = add_pot(maya, patio, pot("Fern", 5, 2), watered: -2)
+    mark(maya, patio, "Fern")
+    enter_rain(maya, patio, on: 0)
+    wait(96h)
+    enter_rain(maya, patio, on: 4)
+    set_shelter(maya, patio, "Fern", true)
+    expect how_is(maya, patio, "Fern") == (true, -4)
+    wait(pause)
+    set_shelter(maya, patio, "Fern", false)
+    expect how_is(maya, patio, "Fern") == expected
+  })
+}
+
+test "it doesn't get the rain that fell meanwhile, and one that was added as sheltered gets none" {
+  play(() => {
+    (maya, patio) = gardener(usual_limit: 10)
+    _ = add_pot(maya, patio, pot("Ivy", 4, 2), watered: -20)
+    _ = add_pot(maya, patio, sheltered(pot("Aloe", 4, 2)), watered: -20)
+    enter_rain(maya, patio, on: -1)
+    set_shelter(maya, patio, "Ivy", true)
+    enter_rain(maya, patio, on: 0)
+    for name in ["Ivy", "Aloe"] { set_shelter(maya, patio, name, false) }
+    expect how_is(maya, patio, "Ivy") == (false, 3) and how_is(maya, patio, "Aloe") == (false, -16)
+  })
+}
+
+// Ivy stays moist for 4 days, and has had only the rain of Friday, February 26.
+fn rained_on_ivy() -> (TestClient, Text) {
+  (maya, patio) = gardener()
+  _ = add_pot(maya, patio, pot("Ivy", 4, 2), watered: -20)
+  enter_rain(maya, patio, on: -3)
+  (maya, patio)
+}
+
+test "neither another edit nor a second slip changes which rain counts" {
+  play(() => {
+    (maya, patio) = rained_on_ivy()
+    set_shelter(maya, patio, "Ivy", true)
+    change_pot(maya, patio, id_of(maya, patio, "Ivy"), sheltered(pot("Ivy", 4, 3)))
+    set_shelter(maya, patio, "Ivy", false)
+    enter_rain(maya, patio, on: 0)
+    for is_sheltered in [true, false] { set_shelter(maya, patio, "Ivy", is_sheltered) }
+    expect how_is(maya, patio, "Ivy") == (false, 1)
+    enter_rain(maya, patio, on: -1)
+    expect how_is(maya, patio, "Ivy") == (false, 3)
+  })
+}
+
+// ## Time zones. For a scene's first hour, it's still Sunday in Honolulu.
+
+test "a move to an earlier date, before or during a slip, loses none of the rain that it had" {
+  play(() => {
+    (maya, patio) = rained_on_ivy()
+    enter_rain(maya, patio, on: 0)
+    if each(false, true) { maya.send(Server.patios.set_zone(patio, "Pacific/Honolulu")) }
+    set_shelter(maya, patio, "Ivy", true)
+    maya.send(Server.patios.set_zone(patio, "Pacific/Honolulu"))
+    enter_rain(maya, patio, on: -1)
+    set_shelter(maya, patio, "Ivy", false)
+    expect how_is(maya, patio, "Ivy") == (false, 2)
+    wait(1h)
+    expect how_is(maya, patio, "Ivy") == (false, 4)
+  })
+}
+
+test "a move back to the day that she sheltered it doesn't give it the next day's rain" {
+  play(() => {
+    (maya, patio) = rained_on_ivy()
+    set_shelter(maya, patio, "Ivy", true)
+    wait(17h)
+    enter_rain(maya, patio, on: 1)
+    maya.send(Server.patios.set_zone(patio, "America/New_York"))
+    set_shelter(maya, patio, "Ivy", false)
+    wait(4h)
+    expect how_is(maya, patio, "Ivy") == (false, 0)
+  })
+}
