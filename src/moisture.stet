@@ -149,6 +149,32 @@ pub proof fn missed_rain_never_counts(
   claim state_of(id, moved, ticked, rain, today) == state_of(id, moved, ticked, later_rain, today)
 }
 
+// A pot that she shelters, and puts back before the date has moved on, keeps the rain of earlier
+// days and all that had been entered. It gets none that may have fallen while it was sheltered.
+pub proof fn a_slip_loses_no_rain(
+  pot: Pot,
+  by_mistake: PotDetails,
+  sheltered_on: Date,
+  rain_before: [Date],
+  details: PotDetails,
+  back_on: Date,
+  rain_by_then: [Date],
+  rain: [Date],
+  today: Date,
+) {
+  require not pot.details.is_sheltered and by_mistake.is_sheltered and not details.is_sheltered
+  require back_on <= sheltered_on
+
+  spec in_shelter = pot.changed_to(by_mistake, sheltered_on, rain_before)
+  spec back = in_shelter.changed_to(details, back_on, rain_by_then)
+  claim every day: Date {
+    may_have_missed = back_on <= day
+      and (day <= sheltered_on or rain_by_then.has(day))
+      and not rain_before.has(day)
+    got_rain(back, rain, today, day) == (got_rain(pot, rain, today, day) and not may_have_missed)
+  }
+}
+
 // Rain never leaves a pot drier than it would have been.
 pub proof fn rain_never_dries_a_pot(id: Str, pot: Pot, ticked: Date?, rain: [Date], today: Date) {
   claim state_of(id, pot, ticked, rain, today).days_left

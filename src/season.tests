@@ -34,7 +34,10 @@ data ModelPot {
   added_on: Int = 0,
   watered_before: Int? = none,
   missed_rain: List<Int> = [-1],
-  marks: List<Int> = [],  // the days on which she said that it was wilting
+  sheltered_on: Int? = none,    // when she last moved it under shelter
+  had_rain_then: Bool = false,  // whether that day's rain had already reached it
+  slips: List<Int> = [],        // the days whose own rain it missed, by being sheltered for a while
+  marks: List<Int> = [],        // the days on which she said that it was wilting
 }
 
 data Model {
@@ -54,11 +57,15 @@ data Lists { round: List<Listed>, dry: List<Listed>, early: List<Listed> }
 
 const most_days_ago = 4
 
-fn Model.was_soaked(self, it: ModelPot, on: Int) -> Bool {
+fn Model.was_rained_on(self, it: ModelPot, on: Int) -> Bool {
   was_in_the_open = not it.details.is_sheltered and it.missed_rain.all(missed => missed < on)
+  was_in_the_open and not it.slips.has(on) and @rain.has(on)
+}
+
+fn Model.was_soaked(self, it: ModelPot, on: Int) -> Bool {
   it.watered_before == on
     or @ticks.any(tick => tick.pot_id == it.id and tick.day == on)
-    or (was_in_the_open and @rain.has(on))
+    or @was_rained_on(it, on)
 }
 
 fn Model.days_left(self, it: ModelPot) -> Int {
@@ -307,10 +314,7 @@ fn Model.take_step(edit self, step: Step, people: People) {
       @usual_limit = limit
     }
     :change_reach(at) => @change(people, at, it => { it.is_out_of_reach = not it.is_out_of_reach })
-    :change_shelter(at) => {
-      @change(people, at, it => { it.is_sheltered = not it.is_sheltered })
-      @pots[at].missed_rain.push(@today)
-    }
+    :change_shelter(at) => @change_shelter(people, at)
     :change_effort(at, effort) => @change(people, at, it => { it.effort = effort })
     :change_moist_days(at, days) => @change(people, at, it => { it.moist_days = days })
     :replace_pot(at, ago) => {
@@ -339,6 +343,20 @@ fn set_day(edit days: List<Int>, on: Int, is_marked: Bool) {
 fn Model.change(edit self, people: People, at: Int, make_edit: fn(edit PotDetails)) {
   make_edit(edit @pots[at].details)
   change_pot(people.maya, people.patio, @pots[at].id, @pots[at].details)
+}
+
+fn Model.change_shelter(edit self, people: People, at: Int) {
+  was = copy @pots[at]
+  if not was.details.is_sheltered {
+    @pots[at].sheltered_on = @today
+    @pots[at].had_rain_then = @was_rained_on(was, @today)
+  } else if was.sheltered_on != @today {
+    @pots[at].missed_rain.push(@today)
+  } else if not was.had_rain_then {
+    @pots[at].slips.push(@today)
+  }
+
+  @change(people, at, it => { it.is_sheltered = not it.is_sheltered })
 }
 
 fn Model.water(edit self, people: People, at: Int, who: Waterer, on: Int) {
@@ -481,6 +499,25 @@ test "they go on matching it for weeks" {
       22 => :plan_limits(dice.below(10), dice.below(10), dice.below(11))
       23..=26 => :mark(at, true)
       27 => :mark(at, false)
+      else => :next_day
+    })
+  }
+
+  check_against_model(steps)
+}
+
+// Those weeks seldom move one pot twice in a day.
+test "they match it while two pots go in and out of shelter, in showery weather" {
+  set_time_limit(5m)
+  var dice = random.new(each(1, 2, 3, 4)), steps = List<Step>()
+  for _ in 0..100 {
+    (at, ago) = (Position(3 + dice.below(2)), DaysAgo(dice.below(2) * dice.below(3)))
+    steps.push(match dice.below(16) {
+      0..=6 => :change_shelter(at)
+      7..=10 => :rain(ago, dice.below(4) > 0)
+      11 => :change_effort(at, 1 + dice.below(5))
+      12 => :mark(at, true)
+      13 => :replace_pot(at, if dice.below(2) == 0 { none } else { DaysAgo(most_days_ago) })
       else => :next_day
     })
   }
