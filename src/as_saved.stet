@@ -35,7 +35,8 @@ pub spec fn has_chosen(
   saved = patio(db, patio_id) else return false
   identical(saved, Patio { ..was, chosen_limits: saved.chosen_limits }) and every day: Date {
     if first <= day <= last {
-      limit(saved, day) == wanted and saved.chosen_limits.has(day) == (wanted == 0 or wanted != was.usual_limit)
+      limit(saved, day) == wanted
+        and saved.chosen_limits.has(day) == (wanted == 0 or wanted != was.usual_limit)
     } else {
       saved.chosen_limits.get(day) == was.chosen_limits.get(day)
     }
@@ -223,9 +224,12 @@ pub spec fn effort_spent(db: State, patio_id: Str, today: Date) -> Int {
   tick_keys(db, patio_id, today).sum(key => her_effort(db, key))
 }
 
-// Whether `spending` gives today, and each later day, the effort that will count when that day comes.
+// Whether `spending` gives today, and each later day, the effort that will count when that day
+// comes.
 pub spec fn is_her_spending(db: State, patio_id: Str, today: Date, spending: Spending) -> Bool {
-  every day: Date { day < today or spending.on(day) == effort_spent(db, patio_id, day) }
+  every day: Date {
+    day < today or spending.on(day) == effort_spent(db, patio_id, day)
+  }
 }
 
 // ## Invitations

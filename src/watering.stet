@@ -46,7 +46,8 @@ pub fn her_spending(db: State, viewer: Viewer, today: Date) -> Spending {
   for at, day in today.through(last_ticked) {
     invariant every other: Date {
       is_done = 0 <= time.days_between(today, other) < at
-      spending.on(other) == (if is_done { as_saved.effort_spent(db, viewer.patio_id, other) } else { 0 })
+      spending.on(other)
+        == (if is_done { as_saved.effort_spent(db, viewer.patio_id, other) } else { 0 })
     }
 
     spending.by_day[day] = Size(ticks_since(db, viewer, day).sum(tick => tick.her_effort))

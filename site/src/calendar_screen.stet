@@ -111,7 +111,12 @@ view Limits(patio: Overview, marks: Marks) {
       }
     </div>
     if patio.is_gardener {
-      <LimitsForm patio={patio} usual_limit={marks.usual_limit} first={edit @first} last={edit @last}/>
+      <LimitsForm
+        patio={patio}
+        usual_limit={marks.usual_limit}
+        first={edit @first}
+        last={edit @last}
+      />
     }
   </section>
 }
@@ -136,14 +141,7 @@ view LimitsForm(patio: Overview, usual_limit: Limit, edit first: Date?, edit las
       <Field label="First day" type="date" value={edit @first} required/>
       <Field label="Last day" hint="Blank for one day." type="date" value={edit @last}/>
     </div>
-    <Field
-      label="Limit"
-      hint={@hint}
-      name="limit"
-      type="number"
-      value="0"
-      required
-    />
+    <Field label="Limit" hint={@hint} name="limit" type="number" value="0" required/>
     <footer><button class="primary">"Set limit"</button></footer>
   </form>
 }

@@ -14,7 +14,9 @@ pub view DryWarning(patio: Overview, warning: Warning) {
         <Alert>"{words.pots(warning.pots.size)} will be left dry"</Alert>
         <Supposing/>
       } else if not warning.waiting.is_empty() {
-        <Alert>"{warning.waiting.size.with_noun("wilting pot needs", "wilting pots need")} water"</Alert>
+        <Alert>
+          "{warning.waiting.size.with_noun("wilting pot needs", "wilting pots need")} water"
+        </Alert>
       } else {
         <h2><Icon name={icons.circle_check}/>"No pot will be left dry"</h2>
         <Supposing/>
