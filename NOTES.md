@@ -2,7 +2,9 @@
 
 ## Open questions
 
-There are none.
+Each has the answer that the app gives today.
+
+- **Is it still "the same day" if she shelters a pot, moves to an earlier date, and puts it back?** It is, since only a later date starts a new day. For the new date or a later one, rain that she had entered before she sheltered it counts, and any that may have fallen meanwhile doesn't.
 
 ## Rules that must always hold
 
@@ -25,7 +27,7 @@ The plan:
 - Her round never includes a pot that's out of reach.
 - Her round starts with dry pots, driest first. A dry pot within reach is left off only if it doesn't fit after those that are at least as dry.
 - Watering early never takes a dry pot's place. Her round has the same dry pots, in the same order, as it would without it.
-- Rain never counts for a sheltered pot, nor for a day when the pot was still under shelter.
+- Rain never counts for a sheltered pot, nor for a day when the pot was still under shelter. The one exception is rain that it had before she sheltered it, if it's put back that same day.
 - No dry pot is forgotten: it's on her round or on the helper's list. No pot, dry or moist, is on both.
 - A wilting mark changes no pot's details, and no other pot's moisture.
 - Nothing is recorded as watered or rained on for a day that hasn't come.
@@ -36,6 +38,7 @@ Pots and ticks:
 
 - A pot that's watered on Monday and stays moist for 3 days is dry on Thursday. A rainy day counts as a full watering.
 - Marking a pot as sheltered discounts all earlier rain. Once it's back in the open, rain counts from the next day.
+- But if she shelters a pot that was in the open, and puts it back on the same day, rain for earlier days counts as if she hadn't, whenever it's entered. That day's own rain counts only if it had been entered, and counted for the pot, before she sheltered it. This doesn't go for a pot that was added as sheltered.
 - A pot that's added with no last watering is dry from that day. Rain on earlier days never counts for it, and that day's counts only if it's entered afterward. A tick counts even for a day before the pot was added. A last watering that's given with a new pot has to be within a year, costs no effort even if it was today, and isn't in the diary. To correct it, she removes the pot and adds it again.
 - A pot's effort is 1 to 5 points, and it stays moist for 1 to 60 days. A limit is 0 to 99 points, and 0 is a rest day. A patio has up to 200 pots, and each person can make up to 400 ticks there for one day.
 - No two pots on a patio have the same name, ignoring case and spacing.

@@ -55,7 +55,8 @@ pub fn Patio.choose_limits(edit self, first: Date, last: Date, limit: Limit) {
     invariant identical(self, Patio { ..old self, chosen_limits: @chosen_limits })
     invariant every other: Date {
       if 0 <= time.days_between(first, other) < at {
-        @limit_on(other) == limit and @chosen_limits.has(other) == (limit == 0 or limit != @usual_limit)
+        @limit_on(other) == limit
+          and @chosen_limits.has(other) == (limit == 0 or limit != @usual_limit)
       } else {
         @chosen_limits.get(other) == (old @chosen_limits).get(other)
       }
@@ -131,6 +132,9 @@ pub data PotDetails {
   note: Note = "",
 }
 
+// The day that she moved a pot under shelter, and the rain that had been entered by then.
+pub data Sheltering { day: Date, rainy_days: List<Date> }
+
 pub data Pot {
   details: PotDetails,
   added_on: Date,
@@ -140,16 +144,37 @@ pub data Pot {
   // or was dry after it.
   rain_counts_after: Date? = none,
 
+  // Single days whose rain it has missed as well, by being sheltered and put back at once.
+  missed_rain: List<Date> = [],
+
+  // This is set when she shelters it, and cleared when it's put back, or edited on a later day.
+  sheltering: Sheltering? = none,
+
   // The days on which she marked it as wilting. A mark that has ended stays, since the watering or
   // rain that ended it may be taken back.
   wilting_marks: List<Date> = [],
 }
 
+// The pot's sheltering, if the date hasn't moved on since, so that she can still take it back.
+pub fn Pot.fresh_sheltering(self, today: Date) -> Sheltering? {
+  sheltering = try @sheltering
+  if @details.is_sheltered and today <= sheltering.day { sheltering } else { none }
+}
+
 // Rain on the day of a move into the open may have come before it, so that day doesn't count. After
-// a move to an earlier time zone, the pot may also have missed rain that's dated after today.
+// a move to an earlier time zone, the pot may also have missed rain that's dated after today. But a
+// pot that has only just been sheltered keeps the rain of earlier days, and any that it already
+// had.
 pub fn Pot.changed_to(self, details: PotDetails, today: Date, rainy_days: [Date]) -> Pot {
-  claim result == Pot { ..self, details, rain_counts_after: result.rain_counts_after }
-  claim if @details.is_sheltered {
+  claim result == Pot {
+    ..self,
+    details,
+    rain_counts_after: result.rain_counts_after,
+    missed_rain: result.missed_rain,
+    sheltering: result.sheltering,
+  }
+
+  claim if @details.is_sheltered and @fresh_sheltering(today) is none {
     result.rain_counts_after is some(missed)
       and today <= missed
       and rainy_days.all(day => day <= missed)
@@ -159,13 +184,35 @@ pub fn Pot.changed_to(self, details: PotDetails, today: Date, rainy_days: [Date]
     result.rain_counts_after == @rain_counts_after
   }
 
-  var changed = Pot { ..self, details }
-  if @details.is_sheltered {
+  claim every day: Date {
+    is_newly_missed = @fresh_sheltering(today) is some(it)
+      and not details.is_sheltered
+      and today <= day
+      and (day <= it.day or rainy_days.has(day))
+      and not it.rainy_days.has(day)
+    result.missed_rain.has(day) == (@missed_rain.has(day) or is_newly_missed)
+  }
+
+  var changed = Pot { ..self, details, sheltering: none }
+  if not @details.is_sheltered {
+    if details.is_sheltered { changed.sheltering = Sheltering { day: today, rainy_days } }
+  } else if @fresh_sheltering(today) is some(sheltering) {
+    if details.is_sheltered { return Pot { ..self, details } }
+    missed = sheltering.days_missed(today, rainy_days)
+    changed.missed_rain += missed.filter(day => not @missed_rain.has(day))
+  } else {
     last_missed = max(rainy_days.max() else today, @rain_counts_after else today)
     changed.rain_counts_after = max(today, last_missed)
   }
 
   changed
+}
+
+// The days whose rain may have fallen while the pot was sheltered, if it's put back `today`. That's
+// today at most, unless she has moved to an earlier time zone.
+fn Sheltering.days_missed(self, today: Date, rainy_days: [Date]) -> List<Date> {
+  days = today.through(@day) + rainy_days.filter(day => day > @day)
+  days.filter(day => not @rainy_days.has(day))
 }
 
 // This keeps the pot's name and effort as they were, since it may later be changed or removed.

@@ -77,6 +77,7 @@ pub spec fn got_rain(pot: Pot, rainy_days: [Date], today: Date, day: Date) -> Bo
     and day <= today
     and not pot.details.is_sheltered
     and not (pot.rain_counts_after is some(missed) and day <= missed)
+    and not pot.missed_rain.has(day)
     and not (pot.watered_before_adding is none and day < pot.added_on)
 }
 
@@ -105,7 +106,7 @@ pub spec fn wilting_since(pot: Pot, soaking: Soaking?, today: Date) -> Date? {
 }
 
 fn was_rained_on(pot: Pot, day: Date) -> Bool {
-  if pot.details.is_sheltered { return false }
+  if pot.details.is_sheltered or pot.missed_rain.has(day) { return false }
 
   // With no last watering, she has said that it needed water on the day that she added it.
   if pot.watered_before_adding is none and day < pot.added_on { return false }
@@ -130,8 +131,8 @@ pub proof fn rain_never_counts_under_shelter(
   }
 }
 
-// Nor does moving a pot into the open give it the rain that it missed. Whatever rain is entered
-// later, the pot is just as it would be if the only rain had come after the move.
+// Nor does moving a pot into the open give it the rain that it missed. Unless it was sheltered that
+// same day, it's just as it would be if the only rain had come after the move, whatever is entered.
 pub proof fn missed_rain_never_counts(
   id: Str,
   pot: Pot,
@@ -142,7 +143,7 @@ pub proof fn missed_rain_never_counts(
   rain: [Date],
   today: Date,
 ) {
-  require pot.details.is_sheltered
+  require pot.details.is_sheltered and not (pot.sheltering is some(it) and moved_on <= it.day)
 
   spec moved = pot.changed_to(details, moved_on, rain_by_then)
   spec later_rain = rain.filter(day => day > moved_on and not rain_by_then.has(day))
@@ -168,9 +169,8 @@ pub proof fn a_slip_loses_no_rain(
   spec in_shelter = pot.changed_to(by_mistake, sheltered_on, rain_before)
   spec back = in_shelter.changed_to(details, back_on, rain_by_then)
   claim every day: Date {
-    may_have_missed = back_on <= day
-      and (day <= sheltered_on or rain_by_then.has(day))
-      and not rain_before.has(day)
+    may_have_missed =
+      back_on <= day and (day <= sheltered_on or rain_by_then.has(day)) and not rain_before.has(day)
     got_rain(back, rain, today, day) == (got_rain(pot, rain, today, day) and not may_have_missed)
   }
 }

@@ -64,6 +64,7 @@ export mutation add(
   claim if succeeds {
     as_saved.pot(db, patio_id, result) is some(added)
       and (added.details, added.watered_before_adding) == (details, last_watered)
+      and added.missed_rain.is_empty()
       and db.pots.differs_only_at(old db.pots, (patio_id, result))
   }
 

@@ -7,7 +7,7 @@ import server/private_rows { Private }
 import server/saved_state
 import server/store
 import ../share/limits { max_ticks_a_day }
-import ./garden { Patio, Pot, Watering }
+import ./garden { Patio, Pot, Sheltering, Watering }
 
 pub type UserName = Text
   where not it.is_blank() and it.char_count() <= 100, "Enter a name of up to 100 characters."
@@ -116,6 +116,10 @@ pub State is saved_state.Stored {
     kept_shelter = tx.keeps_rule("a pot never gets the rain that it missed", stays_missed)
     proved require kept_shelter
 
+    shelterings_are_true = shelterings_match_patios(before, after, tx.now)
+    kept_shelterings = tx.keeps_rule("a sheltering has its own day and rain", shelterings_are_true)
+    proved require kept_shelterings
+
     only_she_invites = only_gardener_invites(before, after, tx.user_id)
     kept_invitations = tx.keeps_rule("only the gardener invites a helper", only_she_invites)
     proved require kept_invitations
@@ -197,14 +201,39 @@ fn none_tick_too_much(before: State, after: State) -> Bool {
 }
 
 // A pot that leaves its shelter has missed the rain up to that day, and any that has been entered.
+// If it was sheltered that same day, it keeps the earlier days' rain, and any that it already had.
 fn missed_rain_stays_missed(before: State, after: State, now: Moment) -> Bool {
   after.pots.all_changes(before.pots, ((patio_id, _), old_row, new_row) => {
     was = opened(old_row, patio_id) else return true
     pot = opened(new_row, patio_id) else return new_row is none
     if was.rain_counts_after is some(day) and not has_missed(pot, day) { return false }
+    if not was.missed_rain.all(day => pot.missed_rain.has(day)) { return false }
     if not was.details.is_sheltered or pot.details.is_sheltered { return true }
     patio = opened(before.patios.get(patio_id), patio_id) else return false
-    has_missed(pot, patio.today(now)) and patio.rainy_days.all(day => has_missed(pot, day))
+    today = patio.today(now)
+    if was.sheltering is some(it) and today <= it.day {
+      return today.through(it.day).all(day => had_or_missed(it, pot, day))
+        and patio.rainy_days.all(day => day < today or had_or_missed(it, pot, day))
+    }
+
+    has_missed(pot, today) and patio.rainy_days.all(day => has_missed(pot, day))
+  })
+}
+
+fn had_or_missed(sheltering: Sheltering, pot: Pot, day: Date) -> Bool {
+  sheltering.rainy_days.has(day) or pot.missed_rain.has(day)
+}
+
+// The rule above trusts a pot's sheltering, so one can be made only as the pot leaves the open.
+fn shelterings_match_patios(before: State, after: State, now: Moment) -> Bool {
+  after.pots.all_changes(before.pots, ((patio_id, _), old_row, new_row) => {
+    pot = opened(new_row, patio_id) else return true
+    sheltering = pot.sheltering else return true
+    was = opened(old_row, patio_id) else return false
+    leaves_the_open = pot.details.is_sheltered and not was.details.is_sheltered
+    if not leaves_the_open { return was.sheltering == sheltering }
+    patio = opened(before.patios.get(patio_id), patio_id) else return false
+    sheltering == Sheltering { day: patio.today(now), rainy_days: patio.rainy_days }
   })
 }
 

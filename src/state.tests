@@ -151,15 +151,8 @@ test "nobody piles up ticks without end, or uses up another person's or another 
 // Whether Maya may move her sheltered mint into the open, saying that it missed the rain up to
 // `missed`.
 fn may_move_mint(missed: Date?, rainy_days: [Date] = [], missed_before: Date? = none) -> Bool {
-  in_shelter = PotDetails { name: "Mint", is_sheltered: true }
-  is_allowed_after(
-    db => {
-      db.patios.put("maya", Private("maya", Patio { zone: "UTC", usual_limit: 8, rainy_days }))
-      put_pot(edit db, new_pot(in_shelter, rain_counts_after: missed_before))
-    },
-    "maya",
-    db => put_pot(edit db, new_pot(PotDetails { name: "Mint" }, rain_counts_after: missed)),
-  )
+  was = new_pot(PotDetails { name: "Mint", is_sheltered: true }, rain_counts_after: missed_before)
+  may_change_mint(was, new_pot(PotDetails { name: "Mint" }, rain_counts_after: missed), rainy_days)
 }
 
 test "a pot never gets the rain that it missed" {
@@ -169,6 +162,46 @@ test "a pot never gets the rain that it missed" {
     expect may_move_mint(day(offset), rainy_days: [day(1)]) == (offset == 1)
     expect may_move_mint(day(offset), missed_before: day(1)) == (offset == 1)
   }
+}
+
+// Whether Maya may save her mint as `now`, on a patio that has that rain.
+fn may_change_mint(was: Pot, now: Pot, rainy_days: [Date] = []) -> Bool {
+  is_allowed_after(
+    db => {
+      db.patios.put("maya", Private("maya", Patio { zone: "UTC", usual_limit: 8, rainy_days }))
+      put_pot(edit db, was)
+    },
+    "maya",
+    db => put_pot(edit db, now),
+  )
+}
+
+fn open_mint(missed_rain: [Date] = []) -> Pot {
+  Pot { ..new_pot(PotDetails { name: "Mint" }), missed_rain }
+}
+
+fn mint_sheltered_on(offset: Int, rainy_days: [Date] = []) -> Pot {
+  details = PotDetails { name: "Mint", is_sheltered: true }
+  Pot { ..new_pot(details), sheltering: Sheltering { day: day(offset), rainy_days } }
+}
+
+test "a pot that's put back on the same day keeps only earlier rain, and any that it had" {
+  rain = [day(-1), day(0)]
+  expect may_change_mint(mint_sheltered_on(0, rain), open_mint(), rain)
+  expect not may_change_mint(mint_sheltered_on(-1, rain), open_mint(), rain)
+  expect may_change_mint(mint_sheltered_on(0), open_mint([day(0)]), rain)
+  expect not may_change_mint(mint_sheltered_on(0), open_mint(), rain)
+  expect not may_change_mint(mint_sheltered_on(0), open_mint([day(0)]), [day(1)])
+  expect not may_change_mint(open_mint([day(0)]), open_mint())
+}
+
+test "a sheltering has its own day and rain" {
+  expect may_change_mint(open_mint(), mint_sheltered_on(0, [day(-1)]), [day(-1)])
+  expect may_change_mint(mint_sheltered_on(-1), mint_sheltered_on(-1))
+  expect not may_change_mint(open_mint(), mint_sheltered_on(1))
+  expect not may_change_mint(open_mint(), mint_sheltered_on(0, [day(0)]))
+  expect not may_change_mint(mint_sheltered_on(-1), mint_sheltered_on(0))
+  expect not is_allowed("maya", db => put_pot(edit db, mint_sheltered_on(0)))
 }
 
 test "only the gardener invites a helper" {
