@@ -6,7 +6,7 @@ import ./account { signed_in }
 import ./helpers { helper_of }
 import ./main { play }
 import ./patios { gardener, weeks_limits }
-import ./pots { add_pot, change_pot, day, pot, sheltered }
+import ./pots { add_pot, change_pot, day, out_of_reach, pot, sheltered }
 import ./watering { days_left }
 import ./plans
 
@@ -118,6 +118,37 @@ test "the gardener enters visits and cancels one, and past ones drop off" with t
     tab.close()
     wait(24h)
     expect maya.send(Server.calendar.marks(patio)).visits == [day(4), day(41)]
+  })
+}
+
+// At 02:00 UTC on Tuesday, it's still Monday in New York.
+test "a move back to yesterday finds its visit, though she has entered another since"
+    with test_tabs {
+  play(() => {
+    (maya, patio) = gardener(usual_limit: 4)
+    _ = add_pot(maya, patio, out_of_reach(pot("Basket", 30, 1)))
+    maya.send(Server.calendar.set_visit(patio, day(0), true))
+    wait(17h)
+    maya.send(Server.calendar.set_visit(patio, day(20), true))
+    maya.send(Server.patios.set_zone(patio, "America/New_York"))
+    expect maya.send(Server.calendar.marks(patio)).visits == [day(0), day(20)]
+    tab = maya.open_tab("/")
+    expect tab.is_visible("There's a visit today.") and tab.is_visible("No pot will be left dry")
+  })
+}
+
+// At 10:30 UTC on Monday, it's Tuesday in Kiritimati, and still Sunday in Pago Pago.
+test "so does a move back by two dates" with test_tabs {
+  play(() => {
+    (maya, patio) = gardener(zone: "Pacific/Pago_Pago")
+    maya.send(Server.calendar.set_visit(patio, day(-1), true))
+    wait(90m)
+    maya.send(Server.patios.set_zone(patio, "Pacific/Kiritimati"))
+    maya.send(Server.calendar.set_visit(patio, day(20), true))
+    maya.send(Server.patios.set_zone(patio, "Pacific/Pago_Pago"))
+    expect maya.send(Server.patios.overview(patio)).today == day(-1)
+    tab = maya.open_tab("/patios/{patio}/calendar")
+    expect tab.texts(css(".visits [aria-pressed=true]")) == ["28", "21"]
   })
 }
 
