@@ -28,6 +28,12 @@ export query marks(user: User, db: State, now: Now, patio_id: Text) -> Marks {
     }
   }
 
+  claim if succeeds {
+    as_saved.patio(db, patio_id) is some(saved) and every day: Date {
+      result.visits.has(day) == (day >= saved.today(now) and saved.visits.has(day))
+    }
+  }
+
   patio = access.viewer(db, user, patio_id).patio(db)
   today = patio.today(now)
   var chosen_limits = copy patio.chosen_limits
@@ -105,12 +111,12 @@ export mutation set_visit(
   day: Date,
   is_coming: Bool,
 ) {
+  // No other day's visit comes or goes, even a past one, since a change of zone can go back.
   claim if succeeds and as_saved.patio(old db, patio_id) is some(was) {
     as_saved.patio(db, patio_id) is some(saved)
       and saved == Patio { ..was, visits: saved.visits }
       and every other: Date {
-        is_booked = if other == day { is_coming } else { was.visits.has(other) }
-        saved.visits.has(other) == (is_booked and other >= was.today(now))
+        saved.visits.has(other) == (if other == day { is_coming } else { was.visits.has(other) })
       }
   }
 

@@ -11,10 +11,10 @@ import ./patios { Nudge, gardener }
 with scenarios
 
 // From 10:00 to 11:00 UTC, each of these has a different date.
-pub table Zone | id: Str {
-  behind       | "Pacific/Pago_Pago"
-  utc          | "UTC"
-  ahead        | "Pacific/Kiritimati"
+table Zone | id: Str {
+  behind   | "Pacific/Pago_Pago"
+  utc      | "UTC"
+  ahead    | "Pacific/Kiritimati"
 }
 
 type TinyLimit = Int where 0 <= it <= 2
@@ -25,10 +25,11 @@ type Step =
   | choose_limit(TinyLimit)
   | nudge(Nudge)
   | change_usual_limit(TinyLimit)
+  | visit(DaysAhead, is_coming: Bool)
   | move(Zone)
   | next_day
 
-data Said { rest_days: List<Date> = [] }
+data Said { rest_days: List<Date> = [], visits: List<Date> = [] }
 
 fn Said.set_limit(edit self, day: Date, limit: Int) {
   if limit == 0 { @rest_days.push(day) } else { @rest_days.retain(other => other != day) }
@@ -60,6 +61,12 @@ fn Said.take_step(edit self, step: Step, maya: TestClient, patio: Str) {
     :change_usual_limit(limit) => {
       _ = maya.send(Server.patios.set_usual_limit(patio, Edit.of(marks.usual_limit, limit)))
     }
+    :visit(ahead, is_coming) => {
+      day = later(today, ahead)
+      maya.send(Server.calendar.set_visit(patio, day, is_coming))
+      @visits.retain(other => other != day)
+      if is_coming { @visits.push(day) }
+    }
     :move(zone) => maya.send(Server.patios.set_zone(patio, zone.id))
     :next_day => wait(24h)
   }
@@ -68,6 +75,7 @@ fn Said.take_step(edit self, step: Step, maya: TestClient, patio: Str) {
 fn Said.expect_on_calendar(self, maya: TestClient, patio: Str) {
   today = maya.send(Server.patios.overview(patio)).today
   marks = maya.send(Server.calendar.marks(patio))
+  expect marks.visits == @visits.filter(it => it >= today).sorted()
   for day in @rest_days.filter(it => it >= today) {
     expect (marks.chosen_limits.get(day) else marks.usual_limit) == 0
   }
@@ -94,13 +102,14 @@ test "what she has put on her calendar lasts until she changes it" (steps: List<
 test "it lasts through weeks of changes and moves" {
   set_time_limit(2m)
   var dice = random.new(each(1, 2, 3, 4)), steps = List<Step>()
-  for _ in 0..120 {
-    steps.push(match dice.below(10) {
+  for _ in 0..160 {
+    steps.push(match dice.below(13) {
       0 | 1 => :plan_limits(dice.below(3), dice.below(3), dice.below(3))
       2 => :choose_limit(dice.below(3))
       3 => :nudge(Nudge.all[dice.below(2)])
       4 | 5 => :change_usual_limit(dice.below(3))
       6 => :next_day
+      7..=9 => :visit(dice.below(3), dice.below(4) > 0)
       else => :move(Zone.all[dice.below(3)])
     })
   }
