@@ -24,6 +24,7 @@ The plan:
 - Setting a limit for some days changes no other day's.
 - A rest day that she chose stays one until she sets another limit for that day.
 - A change of time zone never raises her limit, for now or for any day to come.
+- Whatever the zone, a visit for today or later is there unless she took it back.
 - Her round never includes a pot that's out of reach.
 - Her round starts with dry pots, driest first. A dry pot within reach is left off only if it doesn't fit after those that are at least as dry.
 - Watering early never takes a dry pot's place. Her round has the same dry pots, in the same order, as it would without it.

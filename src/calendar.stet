@@ -121,15 +121,8 @@ export mutation set_visit(
   }
 
   var patio = access.gardener(db, user, patio_id).patio(db)
-  today = patio.today(now)
-  if is_coming { check_can_book(day, today) }
+  if is_coming { check_can_book(day, patio.today(now)) }
   mark(edit patio.visits, day, is_coming)
-  spec marked = patio.visits
-  patio.visits.retain(visit => visit >= today)
-  prove every other: Date {
-    patio.visits.has(other) == (marked.has(other) and other >= today)
-  }
-
   db.patios.put(patio_id, Private(patio_id, patio))
 }
 

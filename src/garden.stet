@@ -15,7 +15,7 @@ pub data Patio {
   usual_limit: Limit,
   chosen_limits: Map<Date, Limit> = Map(),  // Past ones stay, since a change of zone can go back.
   rainy_days: List<Date> = [],
-  visits: List<Date> = [],
+  visits: List<Date> = [],  // Past ones stay too.
 }
 
 pub Patio is store.Row {
