@@ -1,6 +1,7 @@
 #!/usr/bin/env python3
 """Starts the built server with no data, fills a patio with 200 pots, reads its plan and its
-warning, marks them all as wilting, and ticks off as much as one person may in a day."""
+warning, marks them all as wilting, shelters them all by mistake, and ticks off as much as one person
+may in a day."""
 import datetime, http.client, json, os, pathlib, re, subprocess, tempfile, time, uuid
 
 
@@ -87,10 +88,42 @@ def check_all_wilting(maya, patio):
     print(f"Moving 200 marks, the plan and the warning took {time.monotonic() - started:.3f} s.")
     assert (count_wilting(), len(plan["round"]), len(warning["pots"])) == (200, 99, 101)
 
+    maya.call("calendar/set_visit", patio_id=patio, day=plan["day"], is_coming=True)
+    waiting = maya.call("plans/warning", patio_id=patio)["waiting"]
+    assert [pot["id"] for pot in waiting] == [pot["id"] for pot in plan["for_helper"]["dry"]]
+    maya.call("calendar/set_visit", patio_id=patio, day=plan["day"], is_coming=False)
+
     for pot_id in ids:
         maya.call("wilting/set", patio_id=patio, pot_id=pot_id, is_wilting=False)
     maya.call("patios/set_zone", patio_id=patio, zone="UTC")
     assert count_wilting() == 0
+
+
+def check_all_sheltered_by_mistake(maya, patio):
+    """Every pot has had 14 days of rain, is saved as sheltered, and is put back."""
+    def pots():
+        return maya.call("pots/list", patio_id=patio)
+
+    def set_shelter(pot, is_sheltered):
+        after = {**pot["details"], "is_sheltered": is_sheltered}
+        change = {"was": pot["details"], "now": after}
+        maya.call("pots/update", patio_id=patio, pot_id=pot["id"], change=change)
+        return {**pot, "details": after}
+
+    # It's about noon in this zone, so the day can't end partway through.
+    hours_behind = datetime.datetime.now(datetime.timezone.utc).hour - 12
+    maya.call("patios/set_zone", patio_id=patio, zone=f"Etc/GMT{hours_behind:+}")
+    today = datetime.date.fromisoformat(maya.call("patios/overview", patio_id=patio)["today"])
+    for ago in range(14):
+        day = str(today - datetime.timedelta(days=ago))
+        maya.call("calendar/set_rain", patio_id=patio, day=day, has_rained=True)
+
+    before, started = pots(), time.monotonic()
+    for pot in [set_shelter(pot, True) for pot in before]:
+        set_shelter(pot, False)
+    print(f"Sheltering 200 pots and putting them back took {time.monotonic() - started:.3f} s.")
+    assert pots() == before and all(pot["last_soaking"]["was_rain"] for pot in before)
+    maya.call("patios/set_zone", patio_id=patio, zone="UTC")
 
 
 def check_busiest_day(maya, patio):
@@ -131,6 +164,7 @@ with tempfile.TemporaryDirectory() as folder:
         check_largest_patio(maya, patio)
         check_longest_time_away(maya, patio)
         check_all_wilting(maya, patio)
+        check_all_sheltered_by_mistake(maya, patio)
         check_busiest_day(maya, patio)
     finally:
         server.terminate()
