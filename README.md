@@ -18,11 +18,12 @@ The week ahead, the preview of the next visit and the warning all come from one 
 Of the plans that the server sends, whatever is saved:
 
 - **Today's round, early pots included, never exceeds her limit, and never includes a pot that's out of reach.** That's the limit that she saved for the day, less the effort of her own ticks.
-- The rounds in the week ahead and in the preview of the next visit also keep to her limit and her reach. But for a day after today, the proof supposes that she has watered nothing yet. That can be wrong after a move to an earlier time zone, which is the bug in REVIEWS.md.
+- The rounds in the week ahead and in the preview of the next visit also keep to her reach, and to what's left of each day's limit. **Each day counts the ticks that it will count when it comes,** even after a move to an earlier time zone. Watering early and the warning count those same ticks.
 - The preview is of the first visit that's entered after today.
 - **Each pot has the days left that its saved waterings, rain and wilting marks give it,** counted from the latest soaking. That's so in today's lists, on the pot's own screen, and in the list of pots, which has each of them once.
 - In those places, a pot is wilting just when she has marked it, today or earlier, and it has had no water on that day or since. It's then dry from the first such mark, or from when it dried if that's earlier.
 - **Rain makes no difference to a sheltered pot's days left,** and never makes any pot drier. In the open it counts, apart from any that the pot missed while it was sheltered. A pot that she adds as dry gets no rain that's already entered, and none from before the day that it's added. Saving the right date for that day is only tested.
+- **A pot that she shelters and puts back on the same day keeps the rain of earlier days.** That day's own rain counts just if it had been entered, and counted for the pot, before she sheltered it.
 - Today, each dry pot is on her round or among the helper's dry pots, and no moist pot is listed as dry. No pot is on both her round and the helper's list.
 - Today's round starts with its dry pots, each once, wilting ones first and then the driest. A dry pot within reach is left off only if it doesn't fit after those that are at least as dry.
 - **A wilting pot never loses its place on the round to one that isn't wilting.** But if it's too heavy for what's left of her limit, it goes to the helper, and lighter pots may still fill the round.
@@ -30,22 +31,25 @@ Of the plans that the server sends, whatever is saved:
 - The rest of today's round is pots at risk, as NOTES.md defines them, soonest to dry first. One is left off only if it doesn't fit after those that dry at least as soon, and then it's among the helper's early pots. A pot can be at risk because it wouldn't fit tomorrow's round, and working out that round is only tested.
 - She's never sent to a pot that was soaked today, or to a moist one that a later visit comes in time for. If tomorrow is a rest day with no visit, each pot that dries then, and wasn't soaked today, is on one of today's lists.
 - The helper's other early pots are just those that are out of reach or over her usual limit, aren't freshly watered, and won't last until the next visit, or for a week if there's none. The order of the helper's list is only tested.
-- The warning names just the pots that the forecast leaves dry in its 14 days, with each one's first such date and number of days, in order of that date. The order by name, and that no pot is named twice, are only tested.
+- **The warning names every wilting pot that isn't on her round.** On a visit day, those that it names as still waiting are just the wilting ones among the helper's dry pots, in that order. That the page then leaves out "No pot will be left dry" is only tested.
+- As left dry, the warning names just the pots that the forecast leaves dry in its 14 days, with each one's first such date and number of days, in order of that date. The order by name, and that none of them is in that list twice, are only tested.
 - The suggested visit is on the free day that the forecast says would save the most dry days, the earliest on a tie. It's missing only if no day saves any.
-- The calendar is sent the limit that's saved for today and each later day. The day that a rest day says her round starts again is only tested.
+- The calendar is sent the limit that's saved for today and each later day, and just the visits that are saved for those days. The day that a rest day says her round starts again is only tested.
 
 Of every mutation, including any that's added later. These are also checked on every change:
 
 - **Only the gardener can change her limit, her pots and their wilting marks, or her rainy days and visits.**
 - Only she and her helpers can tick off watering, each under their own account. Only she can take back another's tick, or credit one to someone else, and none credits her with a pot that's out of her reach. A tick has the effort that its pot had then, and is never edited. Nobody makes over 400 on a patio for one day.
 - No tick, rain or new pot's last watering is saved for a day that hasn't come.
-- A pot that's moved into the open has missed the rain up to that day, and all that had been entered. Rain that a pot has missed stays missed.
+- A pot that's moved into the open has missed the rain up to that day, and all that had been entered. If she had sheltered it that same day, that doesn't go for earlier days, or for rain that was entered before she did. Rain that a pot has missed stays missed.
 - Only she can invite a helper or remove another person, and each helper who joins uses up an invitation.
 
 Of the mutations that the app has now:
 
 - Setting a limit, adding, editing or removing a pot, ticking, taking a tick back, and marking rain or a visit each save what was asked. Removing a pot keeps its ticks. That a fair request is accepted, and that one outside the bounds in NOTES.md is refused, is mostly only tested.
 - **Setting a limit for some days changes no other day's.** A run of days is accepted just when it's hers, runs forward, and is within the 42 that start today.
+- **A limit of 0 that she chooses is a rest day, whatever her usual limit becomes.** No change to her usual limit, another day's limit, rain, visits or the time zone takes it away.
+- **Entering or taking back a visit changes no other day's, even a past one.** No change to her limits, rain or the time zone touches a visit.
 - **Marking a pot as wilting, or taking the mark off, changes nothing but that pot's marks.** The pot is then as she said, and if it already was, nothing is saved. A new mark is for today, and one that has ended is kept, so that it can come back. She can always take a mark off, and can mark any pot of hers that hasn't had water today.
 - A change of time zone never raises her limit, for now or for any day to come. It can lower only the limits of the new date and of any day that she has gone back over, and only to the limit that she had just before. A move to a later date does start a fresh round, so she may be asked for two in one day. What a move back does to the dates of wilting marks is only tested.
 - A newcomer gets in just when they have the code of an open invitation, which lasts a week. Removing a helper withdraws the invitation, even if that helper has just left.
@@ -61,15 +65,15 @@ That nobody sets someone else's name isn't proved, but is checked on every chang
 
 Everything on the page, time zones, accounts, the names in the diary, the upgrade of a patio that an earlier release saved, and the exceptions above. The tests open the page as each person and read its figures back, and try strangers, former helpers, stale screens, simultaneous ticks, lost replies and crashes.
 
-src/season.tests plays weeks of use against a plain model. It changes pots and limits, marks pots as wilting and takes marks off, plans limits ahead, enters visits and past days, and takes back ticks and rain. After each step it compares the round, the helper's list, the list of pots, the week ahead and the next visit, and every 20 steps the warning. It also compares the forecast and the warning on hundreds of generated patios.
+src/season.tests plays weeks of use against a plain model. It changes pots and limits, moves pots in and out of shelter, marks pots as wilting and takes marks off, plans limits ahead, enters visits and past days, and takes back ticks and rain. After each step it compares the round, the helper's list, the list of pots, the week ahead and the next visit, and every 20 steps the warning. It also compares the forecast and the warning on hundreds of generated patios, some with ticks that are ahead of today. src/lasting.tests mixes limits, visits and changes of zone, and checks that her rest days and visits stay on the calendar.
 
 ## The code
 
 - src/garden.stet has the records, src/state.stet the tables and their rules, and src/access.stet says who may see and do what.
-- src/moisture.stet, round.stet, risk.stet, helper_list.stet, outlook.stet and drought.stet are the planner, which is all pure functions. The files that src/routes.stet names export what the page calls.
+- src/moisture.stet, spending.stet, round.stet, risk.stet, helper_list.stet, outlook.stet and drought.stet are the planner, which is all pure functions. The files that src/routes.stet names export what the page calls.
 - src/as_saved.stet says what's saved in the terms that claims use, and src/privacy.stet has the proof about strangers. Neither runs. Commit proofs/found/ when `stet prove` changes it.
 - site/ is the page, which starts in site/src/app.stet. It uses Stet's look, icons, avatars, dialogs, toasts and data table. The combobox is left out, since the one long list, time zones, is answered by the device. The days on the calendar, the week's chart and the pots are drawn by hand, since there's no part for them.
-- After changing a saved type, run `stet accept`. src/old_patio.stet upgrades the patios that were saved before she could plan limits. Going back to a release from before that, or from before wilting marks, takes a backup.
+- After changing a saved type, run `stet accept`. src/old_patio.stet upgrades the patios that were saved before she could plan limits. Going back to a release that doesn't know a saved field, such as a pot's `wilting_marks` or `sheltering`, takes a backup.
 
 ## Putting it online
 Stet's pages are experimental. Anyone who can reach the server can join and set up a patio, and there's no administrator.

@@ -193,6 +193,11 @@ pub fn Pot.changed_to(self, details: PotDetails, today: Date, rainy_days: [Date]
     result.missed_rain.has(day) == (@missed_rain.has(day) or is_newly_missed)
   }
 
+  // Another edit in between doesn't stop her from taking the sheltering back.
+  claim if @fresh_sheltering(today) is not none and details.is_sheltered {
+    result == Pot { ..self, details }
+  }
+
   var changed = Pot { ..self, details, sheltering: none }
   if not @details.is_sheltered {
     if details.is_sheltered { changed.sheltering = Sheltering { day: today, rainy_days } }
