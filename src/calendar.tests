@@ -379,7 +379,7 @@ test "the hint says whether her usual limit takes a choice back" with test_tabs 
     tab.click("Set limit")
     is_kept = tab.texts(css(".limits .chosen span")) == ["3"]
     expect is_kept == (usual_limit == 0)
-    expect is_kept == tab.screen().contains("A rest day is kept")
+    expect is_kept == tab.screen().contains("A rest day that you set is kept")
     expect is_kept != tab.screen().contains("Your usual limit takes back what you chose")
   })
 }

@@ -163,8 +163,7 @@ pub fn Pot.fresh_sheltering(self, today: Date) -> Sheltering? {
 
 // Rain on the day of a move into the open may have come before it, so that day doesn't count. After
 // a move to an earlier time zone, the pot may also have missed rain that's dated after today. But a
-// pot that has only just been sheltered keeps the rain of earlier days, and any that it already
-// had.
+// pot that has only just been sheltered keeps the earlier days' rain, and any that it already had.
 pub fn Pot.changed_to(self, details: PotDetails, today: Date, rainy_days: [Date]) -> Pot {
   claim result == Pot {
     ..self,

@@ -125,7 +125,7 @@ view LimitsForm(patio: Overview, usual_limit: Limit, edit first: Date?, edit las
   live hint = if usual_limit > 0 {
     "In points. Your usual limit takes back what you chose for those days."
   } else {
-    "In points. A rest day is kept, even if you raise your usual limit."
+    "In points. A rest day that you set is kept, even if you raise your usual limit."
   }
 
   fn save(limit: Limit) {
