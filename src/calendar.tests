@@ -162,6 +162,27 @@ test "a visit can't be entered for a day that has passed, or too far ahead" {
   })
 }
 
+// Each day of that grid that has a word on it, as its number and then the word.
+fn words_under(tab: BrowserTab, grid: Str) -> List<Text> {
+  word = "small:not(.points)"
+  numbers = tab.texts(css("{grid} .day:has({word}) > span"))
+  words = tab.texts(css("{grid} .day {word}"))
+  List.filled_by(words.size, i => "{numbers[i]} {words[i]}")
+}
+
+test "each grid names today or a month in its own way, and a mark takes the word's place"
+    with test_tabs {
+  play(() => {
+    (maya, patio) = gardener()
+    maya.send(Server.calendar.set_visit(patio, day(31), true))
+    tab = maya.open_tab("/patios/{patio}/calendar")
+    expect words_under(tab, ".rain") == ["16 Feb", "1 Today"]
+    expect words_under(tab, ".visits") == ["1 Today"]
+    expect tab.count(css(`.visits [aria-label="Visit on Thursday, Apr 1"] svg`)) == 1
+    expect words_under(tab, ".limits") == ["1 Mar", "1 Apr"]
+  })
+}
+
 test "a helper sees the calendar, but can't change it" with test_tabs {
   play(() => {
     (maya, patio) = gardener()
@@ -346,6 +367,24 @@ test "she picks days on the calendar and sets their limit, and her helper sees i
     his = helper_of(maya, patio).open_tab("/patios/{patio}/calendar")
     expect limits_on(his)[..6] == ["6 pts", "6 pts", "Rest", "3 pts", "Rest", "6 pts"]
     expect his.is_disabled("Limit on Thursday, Mar 4: 3 points") and not his.is_visible("Set limit")
+  })
+}
+
+test "a press on an earlier day, or after a run is picked, starts afresh" with test_tabs {
+  play(() => {
+    (maya, patio) = gardener(usual_limit: 6)
+    tab = maya.open_tab("/patios/{patio}/calendar")
+    picked = css(".limits [aria-pressed=true] span")
+    tab.click("Limit on Friday, Mar 5: 6 points")
+    tab.click("Limit on Wednesday, Mar 3: 6 points")
+    expect tab.texts(picked) == ["3"]
+    tab.click("Limit on Saturday, Mar 6: 6 points")
+    expect tab.texts(picked) == ["3", "4", "5", "6"]
+    tab.click("Limit on Monday, Mar 8: 6 points")
+    expect tab.texts(picked) == ["8"]
+    tab.click("Set limit")
+    expect tab.is_visible("Your limit is saved.")
+    expect limits_on(tab) == List.filled_by(42, i => Text(if i == 7 { "Rest" } else { "6 pts" }))
   })
 }
 

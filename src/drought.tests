@@ -209,6 +209,22 @@ test "once she takes today's visit back, the warning counts that pot's dry days"
   })
 }
 
+test "a warning with only waiting pots counts them, and links to each" with test_tabs {
+  play(() => {
+    (maya, patio) = gardener(usual_limit: 4)
+    maya.send(Server.calendar.set_visit(patio, day(0), true))
+    ivy = add_pot(maya, patio, out_of_reach(pot("Ivy", 20, 1)), watered: -2)
+    _ = add_pot(maya, patio, out_of_reach(pot("Basket", 30, 1)), watered: -2)
+    for name in ["Basket", "Ivy"] { mark(maya, patio, name) }
+    tab = maya.open_tab("/")
+    expect warning_on(tab)
+      == ["2 wilting pots need water", "Ivy", still_waiting, "Basket", still_waiting]
+    expect not tab.screen().contains("14 days")
+    tab.click(css(".dry-warning a", text: "Ivy"))
+    expect tab.address() == "/patios/{patio}/pots/{ivy}" and tab.texts(css("h1")) == ["Ivy"]
+  })
+}
+
 test "the pots that are waiting leave the rest of the warning as it was" with test_tabs {
   play(() => {
     (maya, patio) = away_for_a_week()

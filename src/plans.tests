@@ -225,6 +225,26 @@ test "with no visit entered, the helper waters for a week, and she's asked for o
   })
 }
 
+test "a raised limit gives her a heavy pot that's dry, and leaves a moist one to the helper"
+    with test_tabs {
+  play(() => {
+    (maya, patio) = gardener(usual_limit: 3)
+    _ = add_pot(maya, patio, pot("Lemon", 10, 5))
+    _ = add_pot(maya, patio, pot("Olive", 10, 4), watered: -8)
+    tab = maya.open_tab("/")
+    expect tab.is_visible("There's no round today")
+    expect tab.texts(css(".for-helper li a")) == ["Lemon", "Olive"]
+    maya.send(Server.patios.set_todays_limit(patio, 9))
+    tab.reload()
+    expect round_on(tab) == ["Lemon"] and legend_on(tab) == ["0 done", "5 to go", "4 spare"]
+    tab.click("Helper")
+    expect tab.texts(css(".dry .name")) == [] and tab.texts(css(".early .name")) == ["Olive"]
+    expect tab.is_visible(
+      "Still moist, but they'd dry out within a week, and no later visit is entered."
+    )
+  })
+}
+
 test "the panel says that no pot is kept waiting only when it has no pots" with test_tabs {
   play(() => {
     (maya, patio) = gardener(usual_limit: 10)
@@ -286,5 +306,38 @@ test "the helper sees what to expect on their next visit, however far off" with 
     expect tab.texts(css(".visit-preview li a")) == ["Basket", "Ivy", "Rose"]
     expect tab.texts(css(".visit-preview li small"))
       == ["Dry for 5 days by then", "Dries that day", "Water early, 3 days before it dries"]
+  })
+}
+
+test "the preview of the next visit counts on today's only while it's entered" with test_tabs {
+  play(() => {
+    (maya, patio) = gardener()
+    _ = add_pot(maya, patio, out_of_reach(pot("Basket", 30, 1)))
+    for offset in [0, 3] {
+      maya.send(Server.calendar.set_visit(patio, day(offset), true))
+    }
+
+    tab = helper_of(maya, patio).open_tab("/")
+    expect tab.is_visible("Next visit: Thu, Mar 4")
+      and tab.is_visible("Nothing should need a helper.")
+    maya.send(Server.calendar.set_visit(patio, day(0), false))
+    expect becomes_true(5s, () => tab.is_visible("If a helper comes today"))
+    expect tab.texts(css(".visit-preview li :is(a, small)")) == ["Basket", "Dry for 3 days by then"]
+  })
+}
+
+test "a pot that's added as dry just before a move back misses today's rain, and is forecast as drier"
+    with test_tabs {
+  play(() => {
+    (maya, patio) = gardener()
+    _ = add_pot(maya, patio, out_of_reach(pot("Basket", 30, 1)))
+    maya.send(Server.patios.set_zone(patio, "Pacific/Honolulu"))
+    maya.send(Server.calendar.set_rain(patio, day(-1), true))
+    maya.send(Server.calendar.set_visit(patio, day(0), true))
+    tab = maya.open_tab("/patios/{patio}/helper")
+    expect tab.texts(css(".visit-preview li small")) == ["Dry for 1 day by then"]
+    wait(1h)
+    tab.reload()
+    expect tab.is_visible("Today's visit") and tab.texts(css(".dry .moisture")) == ["Dry today"]
   })
 }

@@ -1,11 +1,13 @@
 // Sheltering a pot, and putting it back in the open.
-import server/scenarios { TestClient, wait }
+import test_tabs { css }
+import server/scenarios { TestClient, kill, start, wait }
 import ./calendar
 import ./garden { PotDetails }
 import ./main { play }
 import ./patios { gardener }
 import ./plans { id_of }
 import ./pots { add_pot, change_pot, day, pot, sheltered }
+import ./watering
 import ./wilting { how_is, mark }
 
 with scenarios
@@ -68,6 +70,46 @@ test "neither another edit nor a second slip changes which rain counts" {
     for is_sheltered in [true, false] { set_shelter(maya, patio, "Ivy", is_sheltered) }
     expect how_is(maya, patio, "Ivy") == (false, 1)
     enter_rain(maya, patio, on: -1)
+    expect how_is(maya, patio, "Ivy") == (false, 3)
+  })
+}
+
+test "a pot's screen follows its rain in and out of shelter, and then its tick" with test_tabs {
+  play(() => {
+    (maya, patio) = gardener()
+    ivy = add_pot(maya, patio, pot("Ivy", 4, 2))
+    (tab, summary) = (maya.open_tab("/patios/{patio}/pots/{ivy}"), css(".moisture, .last-soaking"))
+    expect tab.texts(summary) == ["Dry today", "It hasn't been watered since it was added."]
+    enter_rain(maya, patio, on: 0)
+    tab.reload()
+    expect tab.texts(summary) == ["Dries in 4 days", "Last rained on today."]
+    set_shelter(maya, patio, "Ivy", true)
+    tab.reload()
+    expect tab.texts(summary) == ["Dry today", "It hasn't been watered since it was added."]
+    set_shelter(maya, patio, "Ivy", false)
+    tab.reload()
+    expect tab.texts(summary) == ["Dries in 4 days", "Last rained on today."]
+    tab.click("Record watering")
+    expect tab.texts(summary) == ["Dries in 4 days", "Last watered today."]
+  })
+}
+
+test "a restart forgets neither the rain that a pot missed, nor when it was sheltered" {
+  play(() => {
+    (maya, patio) = gardener()
+    _ = add_pot(maya, patio, pot("Ivy", 4, 2), watered: -20)
+    for is_sheltered in [true, false] { set_shelter(maya, patio, "Ivy", is_sheltered) }
+    kill()
+    start([])
+    enter_rain(maya, patio, on: 0)
+    expect how_is(maya, patio, "Ivy") == (false, -16)
+    enter_rain(maya, patio, on: -1)
+    expect how_is(maya, patio, "Ivy") == (false, 3)
+
+    set_shelter(maya, patio, "Ivy", true)
+    kill()
+    start([])
+    set_shelter(maya, patio, "Ivy", false)
     expect how_is(maya, patio, "Ivy") == (false, 3)
   })
 }
