@@ -4,7 +4,9 @@ import time { Date }
 import tzdata
 import server/store
 import ../share/limits { days_on_record, max_effort, max_limit, max_moist_days }
+import ./missed_rain { MissedRain }
 import ./old_patio { PatioV1 }
+import ./old_pot { PotV1 }
 
 // The most effort that the gardener will spend in a day. 0 is a day of rest.
 pub type Limit = Int where 0 <= it <= max_limit, "Choose a limit from 0 to 99 points."
@@ -132,91 +134,28 @@ pub data PotDetails {
   note: Note = "",
 }
 
-// The day that she moved a pot under shelter, and the rain that had been entered by then.
-pub data Sheltering { day: Date, rainy_days: List<Date> }
-
+// With no last watering, a pot was dry when she added it, so no earlier rain can have reached it.
 pub data Pot {
   details: PotDetails,
   added_on: Date,
   watered_before_adding: Date?,
-
-  // The pot is known to have missed the rain up to this day, since it was under shelter until then,
-  // or was dry after it.
-  rain_counts_after: Date? = none,
-
-  // Single days whose rain it has missed as well, by being sheltered and put back at once.
-  missed_rain: List<Date> = [],
-
-  // This is set when she shelters it, and cleared when it's put back, or edited on a later day.
-  sheltering: Sheltering? = none,
+  missed_rain: MissedRain = MissedRain {},
 
   // The days on which she marked it as wilting. A mark that has ended stays, since the watering or
   // rain that ended it may be taken back.
   wilting_marks: List<Date> = [],
+} where watered_before_adding is not none or missed_rain.has_all_before(added_on)
+
+pub Pot is store.Row {
+  version = 2
+  fn upgrade(take old: PotV1) -> Pot { old.upgraded() }
 }
 
-// The pot's sheltering, if the date hasn't moved on since, so that she can still take it back.
-pub fn Pot.fresh_sheltering(self, today: Date) -> Sheltering? {
-  sheltering = try @sheltering
-  if @details.is_sheltered and today <= sheltering.day { sheltering } else { none }
-}
-
-// Rain on the day of a move into the open may have come before it, so that day doesn't count. After
-// a move to an earlier time zone, the pot may also have missed rain that's dated after today. But a
-// pot that has only just been sheltered keeps the earlier days' rain, and any that it already had.
 pub fn Pot.changed_to(self, details: PotDetails, today: Date, rainy_days: [Date]) -> Pot {
-  claim result == Pot {
-    ..self,
-    details,
-    rain_counts_after: result.rain_counts_after,
-    missed_rain: result.missed_rain,
-    sheltering: result.sheltering,
-  }
+  claim result == Pot { ..self, details, missed_rain: result.missed_rain }
 
-  claim if @details.is_sheltered and @fresh_sheltering(today) is none {
-    result.rain_counts_after is some(missed)
-      and today <= missed
-      and rainy_days.all(day => day <= missed)
-      and (@rain_counts_after else missed) <= missed
-      and (missed == today or rainy_days.has(missed) or @rain_counts_after == missed)
-  } else {
-    result.rain_counts_after == @rain_counts_after
-  }
-
-  claim every day: Date {
-    is_newly_missed = @fresh_sheltering(today) is some(it)
-      and not details.is_sheltered
-      and today <= day
-      and (day <= it.day or rainy_days.has(day))
-      and not it.rainy_days.has(day)
-    result.missed_rain.has(day) == (@missed_rain.has(day) or is_newly_missed)
-  }
-
-  // Another edit in between doesn't stop her from taking the sheltering back.
-  claim if @fresh_sheltering(today) is not none and details.is_sheltered {
-    result == Pot { ..self, details }
-  }
-
-  var changed = Pot { ..self, details, sheltering: none }
-  if not @details.is_sheltered {
-    if details.is_sheltered { changed.sheltering = Sheltering { day: today, rainy_days } }
-  } else if @fresh_sheltering(today) is some(sheltering) {
-    if details.is_sheltered { return Pot { ..self, details } }
-    missed = sheltering.days_missed(today, rainy_days)
-    changed.missed_rain += missed.filter(day => not @missed_rain.has(day))
-  } else {
-    last_missed = max(rainy_days.max() else today, @rain_counts_after else today)
-    changed.rain_counts_after = max(today, last_missed)
-  }
-
-  changed
-}
-
-// The days whose rain may have fallen while the pot was sheltered, if it's put back `today`. That's
-// today at most, unless she has moved to an earlier time zone.
-fn Sheltering.days_missed(self, today: Date, rainy_days: [Date]) -> List<Date> {
-  days = today.through(@day) + rainy_days.filter(day => day > @day)
-  days.filter(day => not @rainy_days.has(day))
+  missed = @missed_rain.after_edit(@details.is_sheltered, details.is_sheltered, today, rainy_days)
+  Pot { ..self, details, missed_rain: missed }
 }
 
 // This keeps the pot's name and effort as they were, since it may later be changed or removed.

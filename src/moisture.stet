@@ -76,9 +76,8 @@ pub spec fn got_rain(pot: Pot, rainy_days: [Date], today: Date, day: Date) -> Bo
   rainy_days.has(day)
     and day <= today
     and not pot.details.is_sheltered
-    and not (pot.rain_counts_after is some(missed) and day <= missed)
-    and not pot.missed_rain.has(day)
-    and not (pot.watered_before_adding is none and day < pot.added_on)
+    and not (pot.missed_rain.up_to is some(missed) and day <= missed)
+    and not pot.missed_rain.single_days.has(day)
 }
 
 // A pot dries out `moist_days` after it's soaked. If it never was, it has been dry since it was
@@ -106,11 +105,7 @@ pub spec fn wilting_since(pot: Pot, soaking: Soaking?, today: Date) -> Date? {
 }
 
 fn was_rained_on(pot: Pot, day: Date) -> Bool {
-  if pot.details.is_sheltered or pot.missed_rain.has(day) { return false }
-
-  // With no last watering, she has said that it needed water on the day that she added it.
-  if pot.watered_before_adding is none and day < pot.added_on { return false }
-  if pot.rain_counts_after is some(missed) { day > missed } else { true }
+  not pot.details.is_sheltered and not pot.missed_rain.has(day)
 }
 
 fn later_of(first: Date?, second: Date?) -> Date? {
@@ -143,7 +138,8 @@ pub proof fn missed_rain_never_counts(
   rain: [Date],
   today: Date,
 ) {
-  require pot.details.is_sheltered and not (pot.sheltering is some(it) and moved_on <= it.day)
+  require pot.details.is_sheltered
+  require not (pot.missed_rain.sheltering is some(it) and moved_on <= it.day)
 
   spec moved = pot.changed_to(details, moved_on, rain_by_then)
   spec later_rain = rain.filter(day => day > moved_on and not rain_by_then.has(day))

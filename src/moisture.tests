@@ -1,8 +1,10 @@
+import ./missed_rain { MissedRain }
 import ./pots { day, pot }
 
 // Basil stays moist for 3 days, and was added on day 0.
 fn basil(watered_before_adding: Date? = none) -> Pot {
-  Pot { details: pot("Basil", moist_days: 3), added_on: day(0), watered_before_adding }
+  missed_rain = MissedRain { up_to: if watered_before_adding is none { day(-1) } else { none } }
+  Pot { details: pot("Basil", moist_days: 3), added_on: day(0), watered_before_adding, missed_rain }
 }
 
 test "a pot that's watered on Monday and lasts 3 days is dry on Thursday" {

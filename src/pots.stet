@@ -8,6 +8,7 @@ import ../share/limits { max_pots }
 import ./access { Viewer }
 import ./as_saved
 import ./garden { Pot, PotDetails }
+import ./missed_rain
 import ./moisture { PotState }
 import ./state { State }
 
@@ -64,16 +65,13 @@ export mutation add(
   claim if succeeds {
     as_saved.pot(db, patio_id, result) is some(added)
       and (added.details, added.watered_before_adding) == (details, last_watered)
-      and added.missed_rain.is_empty()
+      and as_saved.date(db, patio_id, old tx.now) == added.added_on
       and db.pots.differs_only_at(old db.pots, (patio_id, result))
   }
 
-  // A pot that's added as dry has missed the rain so far, and any other has missed none.
   claim if succeeds and as_saved.patio(db, patio_id) is some(patio) {
-    match as_saved.pot(db, patio_id, result)?.rain_counts_after {
-      some(missed) => last_watered is none and patio.rainy_days.max() == missed
-      none => last_watered is not none or patio.rainy_days.is_empty()
-    }
+    as_saved.pot(db, patio_id, result)?.missed_rain
+      == missed_rain.of_new_pot(last_watered, patio.today(old tx.now), patio.rainy_days)
   }
 
   gardener = access.gardener(db, user, patio_id)
@@ -86,10 +84,8 @@ export mutation add(
   if last_watered is some(day) { check_last_watered(day, today) }
   id = tx.new_id()
   check_name_is_free(db, gardener, id, details.name)
-
-  // If she says that it needs water now, the rain that she has already entered didn't reach it.
-  rain_counts_after = if last_watered is none { patio.rainy_days.max() } else { none }
-  pot = Pot { details, added_on: today, watered_before_adding: last_watered, rain_counts_after }
+  missed = missed_rain.of_new_pot(last_watered, today, patio.rainy_days)
+  pot = Pot { details, added_on: today, watered_before_adding: last_watered, missed_rain: missed }
   db.pots.insert((patio_id, id), Private(patio_id, pot))
   id
 }

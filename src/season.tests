@@ -27,16 +27,16 @@ type Waterer = gardener | helper | someone_else
 
 data ModelTick { day: Int, pot_id: Text, who: Waterer, effort: Int }
 
-// `missed_rain` has the days whose rain didn't reach the pot, and nor did any earlier rain.
 data ModelPot {
   id: Text,
   details: PotDetails,
   added_on: Int = 0,
   watered_before: Int? = none,
-  missed_rain: List<Int> = [-1],
+  missed_up_to: List<Int> = [-1],  // It missed each of these days' rain, and all before.
+  // It missed these days' own, in a shelter that she took back.
+  missed_single_days: List<Int> = [],
   sheltered_on: Int? = none,    // when she last moved it under shelter
   had_rain_then: Bool = false,  // whether that day's rain had already reached it
-  slips: List<Int> = [],        // the days whose own rain it missed, by being sheltered for a while
   marks: List<Int> = [],        // the days on which she said that it was wilting
 }
 
@@ -58,8 +58,8 @@ data Lists { round: List<Listed>, dry: List<Listed>, early: List<Listed> }
 const most_days_ago = 4
 
 fn Model.was_rained_on(self, it: ModelPot, on: Int) -> Bool {
-  was_in_the_open = not it.details.is_sheltered and it.missed_rain.all(missed => missed < on)
-  was_in_the_open and not it.slips.has(on) and @rain.has(on)
+  was_in_the_open = not it.details.is_sheltered and it.missed_up_to.all(missed => missed < on)
+  was_in_the_open and not it.missed_single_days.has(on) and @rain.has(on)
 }
 
 fn Model.was_soaked(self, it: ModelPot, on: Int) -> Bool {
@@ -326,7 +326,7 @@ fn Model.take_step(edit self, step: Step, people: People) {
         details: gone.details,
         added_on: @today,
         watered_before,
-        missed_rain: if ago is none { @rain + [@today - 1] } else { [] },
+        missed_up_to: if ago is none { @rain + [@today - 1] } else { [] },
       })
     }
     :next_day => {
@@ -351,9 +351,9 @@ fn Model.change_shelter(edit self, people: People, at: Int) {
     @pots[at].sheltered_on = @today
     @pots[at].had_rain_then = @was_rained_on(was, @today)
   } else if was.sheltered_on != @today {
-    @pots[at].missed_rain.push(@today)
+    @pots[at].missed_up_to.push(@today)
   } else if not was.had_rain_then {
-    @pots[at].slips.push(@today)
+    @pots[at].missed_single_days.push(@today)
   }
 
   @change(people, at, it => { it.is_sheltered = not it.is_sheltered })

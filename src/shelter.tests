@@ -7,7 +7,6 @@ import ./main { play }
 import ./patios { gardener }
 import ./plans { id_of }
 import ./pots { add_pot, change_pot, day, pot, sheltered }
-import ./watering
 import ./wilting { how_is, mark }
 
 with scenarios

@@ -7,7 +7,8 @@ import server/private_rows { Private }
 import server/saved_state
 import server/store
 import ../share/limits { max_ticks_a_day }
-import ./garden { Patio, Pot, Sheltering, Watering }
+import ./garden { Patio, Pot, Watering }
+import ./missed_rain { MissedRain, Sheltering }
 
 pub type UserName = Text
   where not it.is_blank() and it.char_count() <= 100, "Enter a name of up to 100 characters."
@@ -206,38 +207,42 @@ fn missed_rain_stays_missed(before: State, after: State, now: Moment) -> Bool {
   after.pots.all_changes(before.pots, ((patio_id, _), old_row, new_row) => {
     was = opened(old_row, patio_id) else return true
     pot = opened(new_row, patio_id) else return new_row is none
-    if was.rain_counts_after is some(day) and not has_missed(pot, day) { return false }
-    if not was.missed_rain.all(day => pot.missed_rain.has(day)) { return false }
+    (before_edit, missed) = (was.missed_rain, pot.missed_rain)
+    if before_edit.up_to is some(day) and not is_missed_up_to(missed, day) { return false }
+    if not before_edit.single_days.all(day => missed.single_days.has(day)) { return false }
     if not was.details.is_sheltered or pot.details.is_sheltered { return true }
     patio = opened(before.patios.get(patio_id), patio_id) else return false
     today = patio.today(now)
-    if was.sheltering is some(it) and today <= it.day {
-      return today.through(it.day).all(day => had_or_missed(it, pot, day))
-        and patio.rainy_days.all(day => day < today or had_or_missed(it, pot, day))
+    if before_edit.sheltering is some(it) and today <= it.day {
+      return today.through(it.day).all(day => had_or_missed(it, missed, day))
+        and patio.rainy_days.all(day => day < today or had_or_missed(it, missed, day))
     }
 
-    has_missed(pot, today) and patio.rainy_days.all(day => has_missed(pot, day))
+    is_missed_up_to(missed, today) and patio.rainy_days.all(day => is_missed_up_to(missed, day))
   })
 }
 
-fn had_or_missed(sheltering: Sheltering, pot: Pot, day: Date) -> Bool {
-  sheltering.rainy_days.has(day) or pot.missed_rain.has(day)
+// Whether the rain of that day, and of every day before it, is missed.
+fn is_missed_up_to(missed: MissedRain, day: Date) -> Bool {
+  missed.up_to is some(last) and day <= last
+}
+
+fn had_or_missed(sheltering: Sheltering, missed: MissedRain, day: Date) -> Bool {
+  sheltering.rainy_days.has(day) or missed.single_days.has(day)
 }
 
 // The rule above trusts a pot's sheltering, so one can be made only as the pot leaves the open.
 fn shelterings_match_patios(before: State, after: State, now: Moment) -> Bool {
   after.pots.all_changes(before.pots, ((patio_id, _), old_row, new_row) => {
     pot = opened(new_row, patio_id) else return true
-    sheltering = pot.sheltering else return true
+    sheltering = pot.missed_rain.sheltering else return true
     was = opened(old_row, patio_id) else return false
     leaves_the_open = pot.details.is_sheltered and not was.details.is_sheltered
-    if not leaves_the_open { return was.sheltering == sheltering }
+    if not leaves_the_open { return was.missed_rain.sheltering == sheltering }
     patio = opened(before.patios.get(patio_id), patio_id) else return false
     sheltering == Sheltering { day: patio.today(now), rainy_days: patio.rainy_days }
   })
 }
-
-fn has_missed(pot: Pot, day: Date) -> Bool { pot.rain_counts_after is some(last) and day <= last }
 
 // Anyone but the gardener can only use an invitation up, by joining.
 fn only_gardener_invites(before: State, after: State, user_id: Str) -> Bool {

@@ -8,8 +8,12 @@ fn patio_of(owner: Str, usual_limit: Int) -> Private<Patio> {
   Private(owner, Patio { zone: "UTC", usual_limit })
 }
 
-fn new_pot(details: PotDetails, watered: Date? = none, rain_counts_after: Date? = none) -> Pot {
-  Pot { details, added_on: day(0), watered_before_adding: watered, rain_counts_after }
+fn new_pot(
+  details: PotDetails,
+  watered: Date = day(-9),
+  missed: MissedRain = MissedRain {},
+) -> Pot {
+  Pot { details, added_on: day(0), watered_before_adding: watered, missed_rain: missed }
 }
 
 fn put_pot(edit db: State, pot: Pot) {
@@ -151,8 +155,10 @@ test "nobody piles up ticks without end, or uses up another person's or another 
 // Whether Maya may move her sheltered mint into the open, saying that it missed the rain up to
 // `missed`.
 fn may_move_mint(missed: Date?, rainy_days: [Date] = [], missed_before: Date? = none) -> Bool {
-  was = new_pot(PotDetails { name: "Mint", is_sheltered: true }, rain_counts_after: missed_before)
-  may_change_mint(was, new_pot(PotDetails { name: "Mint" }, rain_counts_after: missed), rainy_days)
+  in_shelter = PotDetails { name: "Mint", is_sheltered: true }
+  was = new_pot(in_shelter, missed: MissedRain { up_to: missed_before })
+  now = new_pot(PotDetails { name: "Mint" }, missed: MissedRain { up_to: missed })
+  may_change_mint(was, now, rainy_days)
 }
 
 test "a pot never gets the rain that it missed" {
@@ -176,13 +182,13 @@ fn may_change_mint(was: Pot, now: Pot, rainy_days: [Date] = []) -> Bool {
   )
 }
 
-fn open_mint(missed_rain: [Date] = []) -> Pot {
-  Pot { ..new_pot(PotDetails { name: "Mint" }), missed_rain }
+fn open_mint(single_days: [Date] = []) -> Pot {
+  new_pot(PotDetails { name: "Mint" }, missed: MissedRain { single_days })
 }
 
 fn mint_sheltered_on(offset: Int, rainy_days: [Date] = []) -> Pot {
-  details = PotDetails { name: "Mint", is_sheltered: true }
-  Pot { ..new_pot(details), sheltering: Sheltering { day: day(offset), rainy_days } }
+  sheltering = Sheltering { day: day(offset), rainy_days }
+  new_pot(PotDetails { name: "Mint", is_sheltered: true }, missed: MissedRain { sheltering })
 }
 
 test "a pot that's put back on the same day keeps only earlier rain, and any that it had" {
