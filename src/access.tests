@@ -2,14 +2,15 @@ import server/access_test { Customer }
 import server/request_search
 import server/scenarios { anonymous }
 import server/two_worlds
-import ./account { joined }
-import ./helpers { helper_id, helper_of }
+import ./calendar
+import ./helpers
 import ./main { play }
 import ./patios
-import ./pots { add_pot, day, pot }
 import ./watering
-import ./calendar
 import ./wilting
+import ./testing/people { helper_id, helper_of, joined }
+import ./testing/samples { day, pot }
+import ./testing/steps { add_pot }
 
 // This fails if a user can see or change what's another's. It finds each export by itself.
 test "each route keeps users apart" with scenarios {
@@ -28,7 +29,7 @@ test "no request panics, or gets as far as breaking a rule" (seed: request_searc
 test "a stranger can't tell her limit, or when a helper is coming" with scenarios {
   set_time_limit(5m)
   two_worlds.run(play, worlds => {
-    ((maya, patio), mal) = (patios.gardener(), joined("Mal"))
+    ((maya, patio), mal) = (people.gardener(), joined("Mal"))
     _ = mal.send(Server.patios.set_up("UTC", 8))
     _ = worlds.secretly(owner: maya, outsiders: [mal, anonymous()], () => {
       maya.send(Server.patios.set_todays_limit(patio, 0))
@@ -41,7 +42,7 @@ test "a stranger can't tell her limit, or when a helper is coming" with scenario
 test "nobody outside can tell her pots, ticks or rain, even if they used to help" with scenarios {
   set_time_limit(5m)
   two_worlds.run(play, worlds => {
-    ((maya, patio), mal) = (patios.gardener(), joined("Mal"))
+    ((maya, patio), mal) = (people.gardener(), joined("Mal"))
     _ = mal.send(Server.patios.set_up("UTC", 8))
     (removed, left) = (helper_of(maya, patio, "Sam"), helper_of(maya, patio, "Bo"))
     maya.send(Server.helpers.remove(patio, helper_id(maya, patio, "Sam")))
@@ -56,7 +57,7 @@ test "nobody outside can tell her pots, ticks or rain, even if they used to help
 test "a helper can't tell that there's an invitation" with scenarios {
   set_time_limit(5m)
   two_worlds.run(play, worlds => {
-    (maya, patio) = patios.gardener()
+    (maya, patio) = people.gardener()
     sam = helper_of(maya, patio)
     _ = worlds.secretly(
       owner: maya,

@@ -1,14 +1,14 @@
 import calls { Edit }
 import tasks
 import test_tabs { BrowserTab, css }
-import server/scenarios { TestClient, wait }
-import ./account { signed_in }
-import ./helpers { helper_of }
+import server/scenarios { wait }
 import ./main { play }
-import ./patios { gardener, weeks_limits }
-import ./pots { add_pot, change_pot, day, out_of_reach, pot, sheltered }
-import ./watering { days_left }
+import ./patios
 import ./plans
+import ./testing/people { gardener, helper_of, signed_in }
+import ./testing/readings { how_is, weeks_limits }
+import ./testing/samples { day, out_of_reach, pot, sheltered }
+import ./testing/steps { add_pot, change_pot, plan_limits }
 
 with scenarios
 
@@ -41,11 +41,11 @@ test "a pot that's moved into the open gets only the rain that falls afterward" 
       maya.send(Server.calendar.set_rain(patio, day(offset), true))
     }
 
-    expect days_left(maya, patio, fern) == -1
+    expect how_is(maya, patio, "Big fern") == (false, -1)
 
     wait(24h)
     maya.send(Server.calendar.set_rain(patio, day(1), true))
-    expect days_left(maya, patio, fern) == 3
+    expect how_is(maya, patio, "Big fern") == (false, 3)
   })
 }
 
@@ -53,23 +53,23 @@ test "a pot that's added as dry is watered only by rain that may have fallen sin
   play(() => {
     (maya, patio) = gardener()
     maya.send(Server.calendar.set_rain(patio, day(-2), true))
-    (dry, old_hand) =
-      (add_pot(maya, patio, pot("Basil")), add_pot(maya, patio, pot("Mint"), watered: -9))
-    expect days_left(maya, patio, dry) == 0 and days_left(maya, patio, old_hand) == 1
+    _ = add_pot(maya, patio, pot("Basil"))
+    _ = add_pot(maya, patio, pot("Mint"), watered: -9)
+    expect how_is(maya, patio, "Basil") == (false, 0) and how_is(maya, patio, "Mint") == (false, 1)
 
     maya.send(Server.calendar.set_rain(patio, day(-1), true))
-    expect days_left(maya, patio, dry) == 0 and days_left(maya, patio, old_hand) == 2
+    expect how_is(maya, patio, "Basil") == (false, 0) and how_is(maya, patio, "Mint") == (false, 2)
     maya.send(Server.calendar.set_rain(patio, day(0), true))
-    expect days_left(maya, patio, dry) == 3
+    expect how_is(maya, patio, "Basil") == (false, 3)
   })
 }
 
 test "a pot that needs water now still does once she has entered the rain of earlier days" {
   play(() => {
     (maya, patio) = gardener()
-    fern = add_pot(maya, patio, pot("Fern", moist_days: 5))
+    _ = add_pot(maya, patio, pot("Fern", moist_days: 5))
     maya.send(Server.calendar.set_rain(patio, day(each(-1, -13)), true))
-    expect days_left(maya, patio, fern) == 0
+    expect how_is(maya, patio, "Fern") == (false, 0)
   })
 }
 
@@ -92,7 +92,7 @@ test "the latest rain still counts after a very wet season" {
   set_time_limit(2m)
   play(() => {
     (maya, patio) = gardener()
-    basil = add_pot(maya, patio, pot("Basil", moist_days: 3))
+    _ = add_pot(maya, patio, pot("Basil", moist_days: 3))
     for week in 0..9 {
       wait(168h)
       again = signed_in("Maya")  // since a session doesn't last that long
@@ -100,7 +100,7 @@ test "the latest rain still counts after a very wet season" {
         again.send(Server.calendar.set_rain(patio, day(week * 7 + offset), true))
       }
 
-      expect days_left(again, patio, basil) == 3
+      expect how_is(again, patio, "Basil") == (false, 3)
     }
   })
 }
@@ -202,7 +202,7 @@ test "a move to an earlier time zone doesn't give a pot the rain that fell while
     maya.send(Server.patios.set_zone(patio, "Pacific/Honolulu"))
     change_pot(maya, patio, fern, pot("Fern", moist_days: 3))
     wait(2h)
-    expect days_left(maya, patio, fern) == -1
+    expect how_is(maya, patio, "Fern") == (false, -1)
   })
 }
 
@@ -216,15 +216,11 @@ test "nor does sheltering it again after that move" {
     change_pot(maya, patio, fern, pot("Fern", moist_days: 3))
     wait(2h)
     maya.send(Server.calendar.set_rain(patio, day(0), true))
-    expect days_left(maya, patio, fern) == -1
+    expect how_is(maya, patio, "Fern") == (false, -1)
   })
 }
 
 // ## Limits for days to come
-
-pub fn plan_limits(client: TestClient, patio: Str, first: Int, last: Int, limit: Int) {
-  client.send(Server.calendar.set_limits(patio, day(first), day(last), limit))
-}
 
 test "she sets limits for runs of days, and her usual limit takes one back" {
   play(() => {

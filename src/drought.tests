@@ -1,16 +1,16 @@
 import random
-import test_tabs { BrowserTab, css }
+import test_tabs { css }
 import server/scenarios { TestClient, becomes_true, wait }
-import ./calendar { plan_limits }
-import ./helpers { helper_of }
+import ./calendar
 import ./main { play }
-import ./patios { gardener }
-import ./plans { id_of, round_of }
-import ./pots { add_pot, day, out_of_reach, pot }
-import ./risk { patio_with, resting_wednesday_to_friday }
-import ./round { names }
+import ./patios
+import ./plans
 import ./watering
-import ./wilting { mark }
+import ./testing/gardens { patio_with, resting_wednesday_to_friday }
+import ./testing/people { gardener, helper_of }
+import ./testing/readings { id_of, named_by, round_of, warning_on }
+import ./testing/samples { day, names, out_of_reach, pot }
+import ./testing/steps { add_pot, mark, plan_limits }
 
 with scenarios
 
@@ -27,10 +27,6 @@ fn away_for_a_week() -> (TestClient, Text) {
   }
 
   (maya, patio)
-}
-
-fn named_by(client: TestClient, patio: Str) -> List<(Text, Date, Int)> {
-  client.send(Server.plans.warning(patio)).pots.map(it => (copy it.name, it.first_day, it.days))
 }
 
 fn suggested_to(client: TestClient, patio: Str) -> (Date, Int)? {
@@ -78,10 +74,6 @@ test "a pot that's left dry only today, by the effort she has spent, gets no sug
     maya.send(Server.watering.record(patio, id_of(maya, patio, "Olive")))
     expect named_by(maya, patio) == [("Fig", day(0), 1)] and suggested_to(maya, patio) is none
   })
-}
-
-fn warning_on(tab: BrowserTab) -> List<Text> {
-  tab.texts(css(".dry-warning :is(h2, li a, li small, .suggestion)"))
 }
 
 test "both of them see the warning, and she alone can enter its visit" with test_tabs {

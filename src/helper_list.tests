@@ -1,5 +1,4 @@
-import ./pots { day, out_of_reach, pot }
-import ./round { names, with_days_left }
+import ./testing/samples { day, names, out_of_reach, pot, with_days_left }
 
 test "the helper gets the dry pots that aren't on her round, driest first" {
   (mint, lemon) = (with_days_left(-1, pot("Mint")), with_days_left(0, pot("Lemon")))

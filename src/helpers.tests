@@ -1,28 +1,11 @@
 import tasks
 import test_tabs { css, open_tab }
-import server/scenarios { TestClient, becomes_true, wait }
-import ./account { join_by_form, joined }
+import server/scenarios { becomes_true, wait }
 import ./main { play }
-import ./patios { gardener }
+import ./patios
+import ./testing/people { gardener, helper_id, helper_of, join_by_form, joined, new_code }
 
 with scenarios
-
-// Returns someone new who has accepted the gardener's invitation.
-pub fn helper_of(maya: TestClient, patio: Str, name: Str = "Sam") -> TestClient {
-  newcomer = joined(name)
-  newcomer.send(Server.helpers.accept(patio, new_code(maya, patio)))
-  newcomer
-}
-
-fn new_code(maya: TestClient, patio: Str) -> Text {
-  maya.send(Server.helpers.invite(patio))
-  maya.send(Server.helpers.team(patio)).invitation?.code else panic("she has just made one")
-}
-
-pub fn helper_id(maya: TestClient, patio: Str, name: Str) -> Text {
-  helpers = maya.send(Server.helpers.team(patio)).helpers
-  helpers.first_where(person => person.name == name)?.id else panic("{name} isn't a helper")
-}
 
 test "a newcomer follows the gardener's link, joins, and becomes her helper" with test_tabs {
   play(() => {

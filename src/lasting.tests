@@ -6,7 +6,8 @@ import time { Date }
 import server/scenarios { TestClient, wait }
 import ./calendar
 import ./main { play }
-import ./patios { Nudge, gardener }
+import ./patios { Nudge }
+import ./testing/people { gardener }
 
 with scenarios
 

@@ -1,15 +1,13 @@
 // Scenes run the real main on a simulated network, disk and clock.
 import test_tabs { css }
 import server/scenarios
-import ./account { joined }  // so that stet eval has it
-import ./calendar
 import ./garden
-import ./helpers { helper_of }
-import ./patios
-import ./plans { planted_patio }
-import ./pots { add_pot, pot }
 import ./watering
 import ./wilting
+import ./testing/gardens { planted_patio }
+import ./testing/people { gardener, helper_of, joined }  // `joined` is for stet eval.
+import ./testing/samples { day, pot }
+import ./testing/steps { add_pot, plan_limits }
 
 // Starts the server and runs a scene.
 pub fn play(scene: fn()) {
@@ -30,7 +28,7 @@ test "every screen fits a small phone, even with the longest names" with scenari
     var long = pot("W".repeat(40), effort: 1)
     (long.place, long.note) = ("W".repeat(60), "W".repeat(200))
     id = add_pot(maya, patio, long, watered: -9)
-    maya.send(Server.watering.record(patio, id, pots.day(-5)))
+    maya.send(Server.watering.record(patio, id, day(-5)))
     maya.send(Server.wilting.set(patio, id, true))
     tab = maya.open_tab("/")
     tab.resize(340, 700)
@@ -53,7 +51,7 @@ test "every screen fits a small phone, even with the longest names" with scenari
 test "her first pot's button shows whole on a phone, without scrolling" with scenarios, test_tabs {
   set_time_limit(2m)
   play(() => {
-    (maya, patio) = patios.gardener(usual_limit: 99)
+    (maya, patio) = gardener(usual_limit: 99)
     var first = pot("Tomato", moist_days: 5)
     if each(false, true) {
       first = garden.PotDetails {
@@ -67,7 +65,7 @@ test "her first pot's button shows whole on a phone, without scrolling" with sce
     (dries_on, is_wilting) = each((0, false), (1, false), (-2, true))
     id = add_pot(maya, patio, first, watered: dries_on - first.moist_days)
     maya.send(Server.wilting.set(patio, id, is_wilting))
-    calendar.plan_limits(maya, patio, 1, 1, 0)
+    plan_limits(maya, patio, 1, 1, 0)
     tab = maya.open_tab("/")
     tab.resize(375, 667)
     button = tab.bounding_box("Mark watered: {first.name}")

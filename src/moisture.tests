@@ -1,5 +1,5 @@
 import ./missed_rain { MissedRain }
-import ./pots { day, pot }
+import ./testing/samples { day, pot }
 
 // Basil stays moist for 3 days, and was added on day 0.
 fn basil(watered_before_adding: Date? = none) -> Pot {

@@ -1,4 +1,4 @@
-import ./pots { day }
+import ./testing/samples { day }
 
 type DaysEarlier = Int where -9 <= it <= 2
 

@@ -1,4 +1,4 @@
-import ./pots { day, pot, sheltered }
+import ./testing/samples { day, pot, sheltered }
 
 // Which of the days around day 0 the pot has missed, once it's upgraded.
 fn missed_by(saved: PotV1) -> List<Int> {

@@ -1,8 +1,9 @@
-import ./pots { day, out_of_reach, pot }
-import ./round { DrawnPot, names, pots_from, wilting, with_days_left }
+import ./testing/samples {
+  DrawnPot, day, names, out_of_reach, pot, pots_from, wilting, with_days_left,
+}
 
 // A patio with a limit chosen for each of those days.
-pub fn with_limits(usual_limit: Int, chosen: [(Int, Int)] = []) -> Patio {
+fn with_limits(usual_limit: Int, chosen: [(Int, Int)] = []) -> Patio {
   var patio = Patio { zone: "UTC", usual_limit }
   for (offset, limit) in chosen { patio.choose_limit(day(offset), limit) }
   patio

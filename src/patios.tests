@@ -1,21 +1,16 @@
 import test_tabs { css, open_blank_tab, open_tab }
-import server/scenarios { TestClient, anonymous, wait }
-import ./account { join_by_form, joined, sign_in_by_form }
-import ./helpers { helper_of }
-import ./main { play }
-import ./plans { id_of, legend_on, planted_patio, round_of, round_on }
-import ./pots { add_pot, day, pot }
-import ./watering
+import server/scenarios { anonymous, wait }
 import ./calendar
+import ./main { play }
+import ./plans
+import ./watering
+import ./testing/gardens { planted_patio }
+import ./testing/people { gardener, helper_of, join_by_form, joined, sign_in_by_form }
+import ./testing/readings { id_of, legend_on, round_of, round_on, weeks_limits }
+import ./testing/samples { day, pot }
+import ./testing/steps { add_pot }
 
 with scenarios
-
-// Returns Maya, and the id of the patio that she has set up.
-pub fn gardener(usual_limit: Int = 8, zone: Str = "UTC") -> (TestClient, Text) {
-  maya = joined("Maya")
-  patio = maya.send(Server.patios.set_up(zone, usual_limit))
-  (maya, patio)
-}
 
 test "a newcomer sets up a patio, and lands on it from then on" with test_tabs {
   play(() => {
@@ -250,10 +245,6 @@ test "a rest day goes with her to a later time zone" {
     expect maya.send(Server.plans.ahead(patio)).week[..2].map(it => (it.day, it.limit))
       == [(day(0), 0), (day(1), 8)]
   })
-}
-
-pub fn weeks_limits(client: TestClient, patio: Str) -> List<Int> {
-  client.send(Server.plans.ahead(patio)).week.map(it => it.limit)
 }
 
 test "after a move to an earlier time zone, the buttons change only the new date" {

@@ -1,35 +1,15 @@
-import test_tabs { BrowserTab, css }
+import test_tabs { css }
 import server/scenarios { TestClient, becomes_true, wait }
-import ./helpers { helper_of }
+import ./calendar
 import ./main { play }
-import ./patios { gardener }
-import ./pots { add_pot, change_pot, day, out_of_reach, pot, remove_pot, sheltered }
-import ./calendar { plan_limits }
+import ./patios
+import ./testing/gardens { planted_patio }
+import ./testing/people { gardener, helper_of }
+import ./testing/readings { id_of, legend_on, round_of, round_on }
+import ./testing/samples { day, out_of_reach, pot }
+import ./testing/steps { add_pot, change_pot, plan_limits, remove_pot }
 
 with scenarios
-
-// Maya's limit is 6, so on day 0 her round is Tomato (3) and Mint (2), and Lemon (4) doesn't fit.
-pub fn planted_patio() -> (TestClient, Text) {
-  (maya, patio) = gardener(usual_limit: 6)
-  _ = add_pot(maya, patio, sheltered(pot("Mint", moist_days: 2, effort: 2)), watered: -2)
-  _ = add_pot(maya, patio, pot("Lemon", moist_days: 5, effort: 4), watered: -6)
-  _ = add_pot(maya, patio, pot("Tomato", moist_days: 2, effort: 3), watered: -4)
-  _ = add_pot(maya, patio, out_of_reach(pot("Basket", moist_days: 3, effort: 1)), watered: -6)
-  _ = add_pot(maya, patio, pot("Aloe", moist_days: 14, effort: 1), watered: -1)
-  (maya, patio)
-}
-
-pub fn id_of(client: TestClient, patio: Str, name: Str) -> Text {
-  listed = client.send(Server.pots.list(patio))
-  listed.first_where(it => it.details.name == name)?.id else panic("there's no {name}")
-}
-
-pub fn round_on(tab: BrowserTab) -> List<Text> { tab.texts(css(".round .name")) }
-pub fn legend_on(tab: BrowserTab) -> List<Text> { tab.texts(css(".legend li")) }
-
-pub fn round_of(client: TestClient, patio: Str) -> List<Text> {
-  client.send(Server.plans.today(patio)).plan.round.map(it => Text(it.details.name))
-}
 
 test "the round shows what fits, driest first, and says why the rest is left" with test_tabs {
   play(() => {
@@ -185,7 +165,7 @@ test "a rest day says when the round starts again, by the limits that she has pl
 // ## The helper's list
 
 // This adds two moist pots that are out of reach. Ivy dries on day 2, and Rose on day 5.
-pub fn add_high_pots(maya: TestClient, patio: Str) {
+fn add_high_pots(maya: TestClient, patio: Str) {
   _ = add_pot(maya, patio, out_of_reach(pot("Ivy", moist_days: 6)), watered: -4)
   _ = add_pot(maya, patio, out_of_reach(pot("Rose", moist_days: 7)), watered: -2)
 }

@@ -1,40 +1,11 @@
 import test_tabs { css }
-import server/scenarios { TestClient }
-import ./helpers { helper_of }
+import server/scenarios
 import ./main { play }
-import ./patios { gardener }
+import ./testing/people { gardener, helper_of }
+import ./testing/samples { day, out_of_reach, pot }
+import ./testing/steps { add_pot, change_pot, remove_pot }
 
 with scenarios
-
-// A pot that's in the open and within reach.
-pub fn pot(name: Str, moist_days: Int = 3, effort: Int = 2) -> PotDetails {
-  PotDetails { name, moist_days, effort }
-}
-
-pub fn sheltered(details: PotDetails) -> PotDetails { PotDetails { ..details, is_sheltered: true } }
-
-pub fn out_of_reach(details: PotDetails) -> PotDetails {
-  PotDetails { ..details, is_out_of_reach: true }
-}
-
-// A day as counted from the one that scenes start on, which is Monday, March 1.
-pub fn day(offset: Int) -> Date {
-  Date.of(2027, 3, 1)?.plus_days(offset) else panic("that's within the calendar")
-}
-
-// Adds a pot that was last watered on `day(watered)`, or else is dry, and returns its id.
-pub fn add_pot(maya: TestClient, patio: Str, details: PotDetails, watered: Int? = none) -> Text {
-  maya.send(Server.pots.add(patio, details, watered.map(offset => day(offset))))
-}
-
-pub fn change_pot(maya: TestClient, patio: Str, id: Str, details: PotDetails) {
-  saved = maya.send(Server.pots.one(patio, id)).details
-  _ = maya.send(Server.pots.update(patio, id, Edit.of(saved, details)))
-}
-
-pub fn remove_pot(maya: TestClient, patio: Str, id: Str) {
-  maya.send(Server.pots.remove(patio, Seen.of(maya.send(Server.pots.one(patio, id)))))
-}
 
 test "the gardener adds a pot, edits it and removes it" with test_tabs {
   play(() => {

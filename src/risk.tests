@@ -1,26 +1,16 @@
 import test_tabs { css }
 import server/scenarios { TestClient, wait }
-import ./calendar { plan_limits }
-import ./garden { PotDetails }
-import ./helpers { helper_of }
+import ./calendar
 import ./main { play }
-import ./patios { gardener }
-import ./plans { id_of, legend_on, round_of, round_on }
-import ./pots { add_pot, day, pot, sheltered }
-import ./round { names }
+import ./patios
 import ./watering
+import ./testing/gardens { patio_with, resting_wednesday_to_friday }
+import ./testing/people { helper_of }
+import ./testing/readings { helpers_early, id_of, legend_on, round_of, round_on }
+import ./testing/samples { day, pot, sheltered }
+import ./testing/steps { plan_limits }
 
 with scenarios
-
-// Maya's usual limit is 6. Each pot comes with the day that it next dries.
-pub fn patio_with(pots: [(PotDetails, Int)]) -> (TestClient, Text) {
-  (maya, patio) = gardener(usual_limit: 6)
-  for (details, dries_on) in pots {
-    _ = add_pot(maya, patio, details, watered: dries_on - details.moist_days)
-  }
-
-  (maya, patio)
-}
 
 fn three_dry_tomorrow() -> (TestClient, Text) {
   patio_with([
@@ -29,17 +19,6 @@ fn three_dry_tomorrow() -> (TestClient, Text) {
     (sheltered(pot("Mint", 3, 2)), 1),
     (pot("Tomato", 2, 3), 0),
   ])
-}
-
-pub fn resting_wednesday_to_friday() -> (TestClient, Text) {
-  (maya, patio) =
-    patio_with([(pot("Rose", 5, 2), 3), (pot("Basil", 3, 2), 2), (pot("Bay", 10, 2), 4)])
-  plan_limits(maya, patio, 2, 4, 0)
-  (maya, patio)
-}
-
-fn helpers_early(client: TestClient, patio: Str) -> List<Text> {
-  names(client.send(Server.plans.today(patio)).plan.for_helper.early)
 }
 
 test "before a rest day she waters early what fits, and the helper gets the rest" {

@@ -1,15 +1,4 @@
-import ./garden { Effort, PotDetails }
-import ./pots { out_of_reach, pot }
-
-pub fn with_days_left(days_left: Int, details: PotDetails) -> PotState {
-  PotState { id: details.name, details, days_left }
-}
-
-pub fn wilting(days_left: Int, details: PotDetails) -> PotState {
-  PotState { ..with_days_left(days_left, details), is_wilting: true }
-}
-
-pub fn names(pots: [PotState]) -> List<Text> { pots.map(it => Text(it.details.name)) }
+import ./testing/samples { DrawnPot, names, out_of_reach, pot, pots_from, wilting, with_days_left }
 
 fn sample_pots() -> List<PotState> {
   [
@@ -54,21 +43,6 @@ test "wilting pots come first, if they fit and she can reach them" {
 
   expect names(build(pots, 10, 0)) == ["Olive", "Sage", "Fern", "Tomato"]
   expect names(build(pots, 4, 0)) == ["Sage", "Fern", "Mint"]
-}
-
-pub type DaysLeft = Int where -4 <= it <= 9
-pub data DrawnPot { days_left: DaysLeft, effort: Effort, is_out_of_reach: Bool, is_marked: Bool }
-
-pub fn pots_from(drawn: [DrawnPot]) -> List<PotState> {
-  var pots = List<PotState>()
-  for i, it in drawn {
-    details = pot("Pot {i}", moist_days: max(it.days_left, 1 + i % 9), effort: it.effort)
-    state =
-      with_days_left(it.days_left, PotDetails { ..details, is_out_of_reach: it.is_out_of_reach })
-    pots.push(PotState { ..state, is_wilting: it.is_marked and it.days_left <= 0 })
-  }
-
-  pots
 }
 
 test "ticking off any pot on the round leaves the rest as it was" (

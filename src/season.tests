@@ -7,16 +7,19 @@ import server/scenarios { TestClient, wait }
 import ./calendar
 import ./drought { DryPot, ExtraVisit, WaitingPot, Warning }
 import ./garden { Effort, Patio, PotDetails }
-import ./helpers { helper_of }
+import ./helpers
 import ./main { play }
 import ./moisture { PotState }
 import ./outlook { DayPlan }
-import ./patios { gardener }
+import ./patios
 import ./plans
-import ./pots { add_pot, change_pot, day, out_of_reach, pot, remove_pot, sheltered }
+import ./pots
 import ./spending { Spending }
 import ./watering
 import ./wilting
+import ./testing/people { gardener, helper_of }
+import ./testing/samples { day, out_of_reach, pot, sheltered }
+import ./testing/steps { add_pot, change_pot, mark, plan_limits, remove_pot, water }
 
 with scenarios
 

@@ -1,25 +1,15 @@
 // Sheltering a pot, and putting it back in the open.
 import test_tabs { css }
-import server/scenarios { TestClient, kill, start, wait }
-import ./calendar
-import ./garden { PotDetails }
+import server/scenarios { kill, start, wait }
 import ./main { play }
-import ./patios { gardener }
-import ./plans { id_of }
-import ./pots { add_pot, change_pot, day, pot, sheltered }
-import ./wilting { how_is, mark }
+import ./patios
+import ./testing/gardens { rained_on_ivy }
+import ./testing/people { gardener }
+import ./testing/readings { how_is, id_of }
+import ./testing/samples { pot, sheltered }
+import ./testing/steps { add_pot, change_pot, enter_rain, mark, set_shelter }
 
 with scenarios
-
-fn set_shelter(maya: TestClient, patio: Str, name: Str, is_sheltered: Bool) {
-  id = id_of(maya, patio, name)
-  details = maya.send(Server.pots.one(patio, id)).details
-  change_pot(maya, patio, id, PotDetails { ..details, is_sheltered })
-}
-
-fn enter_rain(maya: TestClient, patio: Str, on: Int) {
-  maya.send(Server.calendar.set_rain(patio, day(on), true))
-}
 
 test "a pot keeps its rain if it's put back on the day that she sheltered it, and not later" {
   play(() => {
@@ -49,14 +39,6 @@ test "it doesn't get the rain that fell meanwhile, and one that was added as she
     for name in ["Ivy", "Aloe"] { set_shelter(maya, patio, name, false) }
     expect how_is(maya, patio, "Ivy") == (false, 3) and how_is(maya, patio, "Aloe") == (false, -16)
   })
-}
-
-// Ivy stays moist for 4 days, and has had only the rain of Friday, February 26.
-fn rained_on_ivy() -> (TestClient, Text) {
-  (maya, patio) = gardener()
-  _ = add_pot(maya, patio, pot("Ivy", 4, 2), watered: -20)
-  enter_rain(maya, patio, on: -3)
-  (maya, patio)
 }
 
 test "neither another edit nor a second slip changes which rain counts" {

@@ -2,7 +2,7 @@
 // would notice if a rule were weakened or removed.
 
 import ./garden { PotDetails }
-import ./pots { day }
+import ./testing/samples { day }
 
 fn patio_of(owner: Str, usual_limit: Int) -> Private<Patio> {
   Private(owner, Patio { zone: "UTC", usual_limit })

@@ -1,17 +1,14 @@
 import tasks
 import test_tabs { css }
 import server/scenarios { TestClient, kill, start, wait }
-import ./account { joined }
-import ./helpers { helper_id, helper_of }
+import ./helpers
 import ./main { play }
-import ./patios { gardener }
-import ./pots { add_pot, change_pot, day, out_of_reach, pot }
+import ./testing/people { gardener, helper_id, helper_of, joined }
+import ./testing/readings { how_is }
+import ./testing/samples { day, out_of_reach, pot }
+import ./testing/steps { add_pot, change_pot }
 
 with scenarios
-
-pub fn days_left(client: TestClient, patio: Str, pot_id: Str) -> Int {
-  client.send(Server.pots.status(patio, pot_id)).days_left
-}
 
 fn ticks(client: TestClient, patio: Str) -> List<Tick> {
   client.send(Server.watering.recent(patio))
@@ -43,7 +40,7 @@ test "an earlier day that's entered late doesn't replace a later one" {
     (maya, patio) = gardener()
     basil = add_pot(maya, patio, pot("Basil", moist_days: 3))
     for offset in [-1, -6] { maya.send(Server.watering.record(patio, basil, day(offset))) }
-    expect days_left(maya, patio, basil) == 2
+    expect how_is(maya, patio, "Basil") == (false, 2)
   })
 }
 

@@ -1,44 +1,18 @@
 import tasks
 import test_tabs { css }
-import server/scenarios { TestClient, kill, start, wait }
-import ./calendar { plan_limits }
-import ./helpers { helper_of }
+import server/scenarios { kill, start, wait }
+import ./calendar
 import ./main { play }
-import ./patios { gardener }
-import ./plans { id_of, legend_on, round_of, round_on }
-import ./pots { add_pot, change_pot, day, out_of_reach, pot, sheltered }
-import ./round { names }
-import ./watering { TickId }
+import ./patios
+import ./plans
+import ./watering
+import ./testing/gardens { four_pots }
+import ./testing/people { gardener, helper_of }
+import ./testing/readings { how_is, id_of, legend_on, round_of, round_on }
+import ./testing/samples { day, names, out_of_reach, pot, sheltered }
+import ./testing/steps { add_pot, change_pot, mark, plan_limits, water }
 
 with scenarios
-
-// Tomato has been dry since Saturday. Mint dries today, Fern on Thursday, and Aloe on March 10.
-fn four_pots() -> (TestClient, Text) {
-  (maya, patio) = gardener(usual_limit: 10)
-  _ = add_pot(maya, patio, pot("Tomato", 2, 3), watered: -4)
-  _ = add_pot(maya, patio, pot("Mint", 3, 2), watered: -3)
-  _ = add_pot(maya, patio, pot("Fern", 5, 2), watered: -2)
-  _ = add_pot(maya, patio, pot("Aloe", 14, 1), watered: -5)
-  expect round_of(maya, patio) == ["Tomato", "Mint"]
-  (maya, patio)
-}
-
-pub fn mark(client: TestClient, patio: Str, name: Str, is_wilting: Bool = true) {
-  client.send(Server.wilting.set(patio, id_of(client, patio, name), is_wilting))
-}
-
-// Whether the pot is wilting, and the days that it has left.
-pub fn how_is(client: TestClient, patio: Str, name: Str) -> (Bool, Int) {
-  state = client.send(Server.pots.status(patio, id_of(client, patio, name)))
-  (state.is_wilting, state.days_left)
-}
-
-// Returns the tick, which is for `day(on)`.
-fn water(maya: TestClient, patio: Str, name: Str, on: Int) -> TickId {
-  pot_id = id_of(maya, patio, name)
-  maya.send(Server.watering.record(patio, pot_id, day(on)))
-  TickId { day: day(on), pot_id, recorder_id: patio }
-}
 
 test "a marked pot is dry today and leads her round, and her helper can't change that" {
   play(() => {
