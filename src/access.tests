@@ -10,7 +10,7 @@ import ./watering
 import ./wilting
 import ./testing/people { helper_id, helper_of, joined }
 import ./testing/samples { day, pot }
-import ./testing/steps { add_pot }
+import ./testing/steps { add_pot, enter_visit }
 
 // This fails if a user can see or change what's another's. It finds each export by itself.
 test "each route keeps users apart" with scenarios {
@@ -82,7 +82,7 @@ fn set_up_users(name: Str) -> Customer {
     recorder_id: patio,
   }))
 
-  owner.send(Server.calendar.set_visit(patio, day(name.size), true))
+  enter_visit(owner, patio, on: name.size)
   owner.send(Server.calendar.set_limits(patio, day(1), day(name.size), 3))
   helper = helper_of(owner, patio, "helper-{name}")
   leaver = helper_of(owner, patio, "left-{name}")

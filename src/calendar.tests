@@ -8,7 +8,7 @@ import ./plans
 import ./testing/people { gardener, helper_of, signed_in }
 import ./testing/readings { how_is, weeks_limits }
 import ./testing/samples { day, out_of_reach, pot, sheltered }
-import ./testing/steps { add_pot, change_pot, plan_limits }
+import ./testing/steps { add_pot, change_pot, enter_rain, enter_visit, move_to, plan_limits }
 
 with scenarios
 
@@ -37,14 +37,11 @@ test "a pot that's moved into the open gets only the rain that falls afterward" 
     fern = add_pot(maya, patio, sheltered(pot("Fern", moist_days: 3)), watered: -4)
     change_pot(maya, patio, fern, pot("Fern", moist_days: 3))
     change_pot(maya, patio, fern, pot("Big fern", moist_days: 3))
-    for offset in [-1, 0] {
-      maya.send(Server.calendar.set_rain(patio, day(offset), true))
-    }
-
+    for offset in [-1, 0] { enter_rain(maya, patio, on: offset) }
     expect how_is(maya, patio, "Big fern") == (false, -1)
 
     wait(24h)
-    maya.send(Server.calendar.set_rain(patio, day(1), true))
+    enter_rain(maya, patio, on: 1)
     expect how_is(maya, patio, "Big fern") == (false, 3)
   })
 }
@@ -52,14 +49,14 @@ test "a pot that's moved into the open gets only the rain that falls afterward" 
 test "a pot that's added as dry is watered only by rain that may have fallen since" {
   play(() => {
     (maya, patio) = gardener()
-    maya.send(Server.calendar.set_rain(patio, day(-2), true))
+    enter_rain(maya, patio, on: -2)
     _ = add_pot(maya, patio, pot("Basil"))
     _ = add_pot(maya, patio, pot("Mint"), watered: -9)
     expect how_is(maya, patio, "Basil") == (false, 0) and how_is(maya, patio, "Mint") == (false, 1)
 
-    maya.send(Server.calendar.set_rain(patio, day(-1), true))
+    enter_rain(maya, patio, on: -1)
     expect how_is(maya, patio, "Basil") == (false, 0) and how_is(maya, patio, "Mint") == (false, 2)
-    maya.send(Server.calendar.set_rain(patio, day(0), true))
+    enter_rain(maya, patio, on: 0)
     expect how_is(maya, patio, "Basil") == (false, 3)
   })
 }
@@ -68,7 +65,7 @@ test "a pot that needs water now still does once she has entered the rain of ear
   play(() => {
     (maya, patio) = gardener()
     _ = add_pot(maya, patio, pot("Fern", moist_days: 5))
-    maya.send(Server.calendar.set_rain(patio, day(each(-1, -13)), true))
+    enter_rain(maya, patio, on: each(-1, -13))
     expect how_is(maya, patio, "Fern") == (false, 0)
   })
 }
@@ -76,14 +73,10 @@ test "a pot that needs water now still does once she has entered the rain of ear
 test "rain can't be entered ahead, or for long ago, or twice" {
   play(() => {
     (maya, patio) = gardener()
-    expect maya.send(Server.calendar.set_rain(patio, day(1), true)) fails e
-      and e.message == "That day hasn't come yet."
+    expect enter_rain(maya, patio, on: 1) fails e and e.message == "That day hasn't come yet."
     expect maya.send(Server.calendar.set_rain(patio, day(-14), each(true, false))) fails e
       and e.message == "Only the last 14 days can be changed."
-    for offset in [0, -13, 0] {
-      maya.send(Server.calendar.set_rain(patio, day(offset), true))
-    }
-
+    for offset in [0, -13, 0] { enter_rain(maya, patio, on: offset) }
     expect maya.send(Server.calendar.marks(patio)).rainy_days == [day(-13), day(0)]
   })
 }
@@ -96,9 +89,7 @@ test "the latest rain still counts after a very wet season" {
     for week in 0..9 {
       wait(168h)
       again = signed_in("Maya")  // since a session doesn't last that long
-      for offset in 1..=7 {
-        again.send(Server.calendar.set_rain(patio, day(week * 7 + offset), true))
-      }
+      for offset in 1..=7 { enter_rain(again, patio, on: week * 7 + offset) }
 
       expect how_is(again, patio, "Basil") == (false, 3)
     }
@@ -127,10 +118,10 @@ test "a move back to yesterday finds its visit, though she has entered another s
   play(() => {
     (maya, patio) = gardener(usual_limit: 4)
     _ = add_pot(maya, patio, out_of_reach(pot("Basket", 30, 1)))
-    maya.send(Server.calendar.set_visit(patio, day(0), true))
+    enter_visit(maya, patio, on: 0)
     wait(17h)
-    maya.send(Server.calendar.set_visit(patio, day(20), true))
-    maya.send(Server.patios.set_zone(patio, "America/New_York"))
+    enter_visit(maya, patio, on: 20)
+    move_to(maya, patio, "America/New_York")
     expect maya.send(Server.calendar.marks(patio)).visits == [day(0), day(20)]
     tab = maya.open_tab("/")
     expect tab.is_visible("There's a visit today.") and tab.is_visible("No pot will be left dry")
@@ -141,11 +132,11 @@ test "a move back to yesterday finds its visit, though she has entered another s
 test "so does a move back by two dates" with test_tabs {
   play(() => {
     (maya, patio) = gardener(zone: "Pacific/Pago_Pago")
-    maya.send(Server.calendar.set_visit(patio, day(-1), true))
+    enter_visit(maya, patio, on: -1)
     wait(90m)
-    maya.send(Server.patios.set_zone(patio, "Pacific/Kiritimati"))
-    maya.send(Server.calendar.set_visit(patio, day(20), true))
-    maya.send(Server.patios.set_zone(patio, "Pacific/Pago_Pago"))
+    move_to(maya, patio, "Pacific/Kiritimati")
+    enter_visit(maya, patio, on: 20)
+    move_to(maya, patio, "Pacific/Pago_Pago")
     expect maya.send(Server.patios.overview(patio)).today == day(-1)
     tab = maya.open_tab("/patios/{patio}/calendar")
     expect tab.texts(css(".visits [aria-pressed=true]")) == ["28", "21"]
@@ -155,9 +146,8 @@ test "so does a move back by two dates" with test_tabs {
 test "a visit can't be entered for a day that has passed, or too far ahead" {
   play(() => {
     (maya, patio) = gardener()
-    expect maya.send(Server.calendar.set_visit(patio, day(-1), true)) fails e
-      and e.message == "That day has already passed."
-    expect maya.send(Server.calendar.set_visit(patio, day(42), true)) fails e
+    expect enter_visit(maya, patio, on: -1) fails e and e.message == "That day has already passed."
+    expect enter_visit(maya, patio, on: 42) fails e
       and e.message == "Visits can be entered for the next 42 days."
   })
 }
@@ -174,7 +164,7 @@ test "each grid names today or a month in its own way, and a mark takes the word
     with test_tabs {
   play(() => {
     (maya, patio) = gardener()
-    maya.send(Server.calendar.set_visit(patio, day(31), true))
+    enter_visit(maya, patio, on: 31)
     tab = maya.open_tab("/patios/{patio}/calendar")
     expect words_under(tab, ".rain") == ["16 Feb", "1 Today"]
     expect words_under(tab, ".visits") == ["1 Today"]
@@ -188,8 +178,8 @@ test "a helper sees the calendar, but can't change it" with test_tabs {
     (maya, patio) = gardener()
     sam = helper_of(maya, patio)
     expect sam.open_tab("/patios/{patio}/calendar").is_disabled("Rain on Monday, Mar 1")
-    expect sam.send(Server.calendar.set_rain(patio, day(0), true)) fails e and e.kind is :forbidden
-    expect sam.send(Server.calendar.set_visit(patio, day(1), true)) fails e and e.kind is :forbidden
+    expect enter_rain(sam, patio, on: 0) fails e and e.kind is :forbidden
+    expect enter_visit(sam, patio, on: 1) fails e and e.kind is :forbidden
   })
 }
 
@@ -198,8 +188,8 @@ test "a move to an earlier time zone doesn't give a pot the rain that fell while
   play(() => {
     (maya, patio) = gardener()
     fern = add_pot(maya, patio, sheltered(pot("Fern", moist_days: 3)), watered: -4)
-    maya.send(Server.calendar.set_rain(patio, day(0), true))
-    maya.send(Server.patios.set_zone(patio, "Pacific/Honolulu"))
+    enter_rain(maya, patio, on: 0)
+    move_to(maya, patio, "Pacific/Honolulu")
     change_pot(maya, patio, fern, pot("Fern", moist_days: 3))
     wait(2h)
     expect how_is(maya, patio, "Fern") == (false, -1)
@@ -211,11 +201,11 @@ test "nor does sheltering it again after that move" {
     (maya, patio) = gardener()
     fern = add_pot(maya, patio, sheltered(pot("Fern", moist_days: 3)), watered: -4)
     change_pot(maya, patio, fern, pot("Fern", moist_days: 3))
-    maya.send(Server.patios.set_zone(patio, "Pacific/Honolulu"))
+    move_to(maya, patio, "Pacific/Honolulu")
     change_pot(maya, patio, fern, sheltered(pot("Fern", moist_days: 3)))
     change_pot(maya, patio, fern, pot("Fern", moist_days: 3))
     wait(2h)
-    maya.send(Server.calendar.set_rain(patio, day(0), true))
+    enter_rain(maya, patio, on: 0)
     expect how_is(maya, patio, "Fern") == (false, -1)
   })
 }
@@ -310,7 +300,7 @@ test "planned limits keep their dates in a later time zone, which never raises h
     plan_limits(maya, patio, 0, 0, mondays)
     plan_limits(maya, patio, 1, 1, tuesdays)
     plan_limits(maya, patio, 3, 3, 0)
-    maya.send(Server.patios.set_zone(patio, "Asia/Tokyo"))
+    move_to(maya, patio, "Asia/Tokyo")
     expect maya.send(Server.patios.overview(patio)).today == day(1)
     expect weeks_limits(maya, patio) == [expected, 6, 0, 6, 6, 6, 6]
   })
@@ -323,7 +313,7 @@ test "a limit that a move cuts to 0 outlasts a usual limit of 0 only if she had 
     wait(14h)
     if has_chosen_rest { plan_limits(maya, patio, 0, 0, 0) }
     plan_limits(maya, patio, 1, 1, 5)
-    maya.send(Server.patios.set_zone(patio, "Asia/Tokyo"))
+    move_to(maya, patio, "Asia/Tokyo")
     expect weeks_limits(maya, patio)[0] == 0
     _ = maya.send(Server.patios.set_usual_limit(patio, Edit.of(0, 8)))
     expect weeks_limits(maya, patio)[0] == expected
@@ -338,7 +328,7 @@ test "a move back to yesterday finds its limit, unless that's more than today's"
     plan_limits(maya, patio, 0, 0, mondays)
     wait(15h)
     plan_limits(maya, patio, 1, 2, 4)
-    maya.send(Server.patios.set_zone(patio, "America/New_York"))
+    move_to(maya, patio, "America/New_York")
     expect weeks_limits(maya, patio) == [expected, 4, 4, 6, 6, 6, 6]
   })
 }

@@ -3,14 +3,13 @@ import test_tabs { css }
 import server/scenarios { TestClient, becomes_true, wait }
 import ./calendar
 import ./main { play }
-import ./patios
 import ./plans
 import ./watering
 import ./testing/gardens { patio_with, resting_wednesday_to_friday }
 import ./testing/people { gardener, helper_of }
 import ./testing/readings { id_of, named_by, round_of, warning_on }
 import ./testing/samples { day, names, out_of_reach, pot }
-import ./testing/steps { add_pot, mark, plan_limits }
+import ./testing/steps { add_pot, enter_visit, mark, move_to, plan_limits, take_back_visit }
 
 with scenarios
 
@@ -22,10 +21,7 @@ fn away_for_a_week() -> (TestClient, Text) {
   ])
 
   plan_limits(maya, patio, 0, 6, 0)
-  for offset in [0, 7] {
-    maya.send(Server.calendar.set_visit(patio, day(offset), true))
-  }
-
+  for offset in [0, 7] { enter_visit(maya, patio, on: offset) }
   (maya, patio)
 }
 
@@ -48,7 +44,7 @@ test "while she's away, the suggested visit saves the days that it says" {
     expect names(maya.send(Server.plans.today(patio)).plan.for_helper.early) == ["Basket", "Fern"]
     expect named_by(maya, patio) == [("Basket", day(3), 8), ("Fern", day(4), 3)]
     expect suggested_to(maya, patio) == (day(3), 6)
-    maya.send(Server.calendar.set_visit(patio, day(3), true))
+    enter_visit(maya, patio, on: 3)
     expect named_by(maya, patio) == [("Basket", day(6), 5)]
     expect suggested_to(maya, patio) == (day(10), 3)
   })
@@ -119,7 +115,7 @@ fn moved_after_ticking(from_zone: Str, to_zone: Str, after: Duration = 0s) -> (T
   wait(after)
   ids = ["Sage", "Mint"].map(name => add_pot(maya, patio, pot(name, 30, 4)))
   maya.send(Server.watering.record(patio, ids[0]))
-  maya.send(Server.patios.set_zone(patio, to_zone))
+  move_to(maya, patio, to_zone)
   (maya, patio)
 }
 
@@ -160,7 +156,7 @@ const still_waiting = "wilting, and still waiting for today's visit"
 // Returns Maya, Sam and the patio, once Sam has ticked off his whole list.
 fn after_todays_visit() -> (TestClient, TestClient, Text) {
   (maya, patio) = gardener(usual_limit: 4)
-  maya.send(Server.calendar.set_visit(patio, day(0), true))
+  enter_visit(maya, patio, on: 0)
   ivy = add_pot(maya, patio, out_of_reach(pot("Ivy", 30, 1)))
   _ = add_pot(maya, patio, out_of_reach(pot("Basket", 30, 1)), watered: -2)
   sam = helper_of(maya, patio)
@@ -191,7 +187,7 @@ test "once she takes today's visit back, the warning counts that pot's dry days"
   play(() => {
     (maya, _, patio) = after_todays_visit()
     mark(maya, patio, "Basket")
-    maya.send(Server.calendar.set_visit(patio, day(0), false))
+    take_back_visit(maya, patio, on: 0)
     expect warning_on(maya.open_tab("/")) == [
       "1 pot will be left dry",
       "Basket",
@@ -204,7 +200,7 @@ test "once she takes today's visit back, the warning counts that pot's dry days"
 test "a warning with only waiting pots counts them, and links to each" with test_tabs {
   play(() => {
     (maya, patio) = gardener(usual_limit: 4)
-    maya.send(Server.calendar.set_visit(patio, day(0), true))
+    enter_visit(maya, patio, on: 0)
     ivy = add_pot(maya, patio, out_of_reach(pot("Ivy", 20, 1)), watered: -2)
     _ = add_pot(maya, patio, out_of_reach(pot("Basket", 30, 1)), watered: -2)
     for name in ["Basket", "Ivy"] { mark(maya, patio, name) }

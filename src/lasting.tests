@@ -8,6 +8,7 @@ import ./calendar
 import ./main { play }
 import ./patios { Nudge }
 import ./testing/people { gardener }
+import ./testing/steps { move_to, plan_limits }
 
 with scenarios
 
@@ -68,7 +69,7 @@ fn Said.take_step(edit self, step: Step, maya: TestClient, patio: Str) {
       @visits.retain(other => other != day)
       if is_coming { @visits.push(day) }
     }
-    :move(zone) => maya.send(Server.patios.set_zone(patio, zone.id))
+    :move(zone) => move_to(maya, patio, zone.id)
     :next_day => wait(24h)
   }
 }

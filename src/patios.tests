@@ -1,6 +1,5 @@
 import test_tabs { css, open_blank_tab, open_tab }
 import server/scenarios { anonymous, wait }
-import ./calendar
 import ./main { play }
 import ./plans
 import ./watering
@@ -8,7 +7,7 @@ import ./testing/gardens { planted_patio }
 import ./testing/people { gardener, helper_of, join_by_form, joined, sign_in_by_form }
 import ./testing/readings { id_of, legend_on, round_of, round_on, weeks_limits }
 import ./testing/samples { day, pot }
-import ./testing/steps { add_pot }
+import ./testing/steps { add_pot, enter_rain, move_to }
 
 with scenarios
 
@@ -186,7 +185,7 @@ test "a helper sees her limit and her round, but can't change the limit" with te
     expect sam.send(Server.patios.nudge_todays_limit(patio, :up)) fails e and e.kind is :forbidden
     expect sam.send(Server.patios.set_usual_limit(patio, Edit.of(6, 20))) fails e
       and e.kind is :forbidden
-    expect sam.send(Server.patios.set_zone(patio, "Asia/Tokyo")) fails e and e.kind is :forbidden
+    expect move_to(sam, patio, "Asia/Tokyo") fails e and e.kind is :forbidden
 
     tab = sam.open_tab("/patios/{patio}")
     expect round_on(tab) == ["Tomato", "Mint"] and not tab.is_visible("Raise today's limit")
@@ -200,7 +199,7 @@ test "moving to an earlier time zone keeps today's limit and what she has spent"
     (maya, patio) = planted_patio()
     maya.send(Server.patios.set_todays_limit(patio, 3))
     maya.send(Server.watering.record(patio, id_of(maya, patio, "Tomato")))
-    maya.send(Server.calendar.set_rain(patio, day(0), true))
+    enter_rain(maya, patio, on: 0)
     tab = open_blank_tab()
     tab.set_time_zone("Pacific/Honolulu")
     tab.visit("/patios/{patio}/settings")
@@ -219,7 +218,7 @@ test "moving to a later time zone doesn't give her a raised limit to spend twice
     ids = ["Fig", "Olive"].map(name => add_pot(maya, patio, pot(name, effort: 5)))
     maya.send(Server.patios.set_todays_limit(patio, 5))
     maya.send(Server.watering.record(patio, ids[0]))
-    maya.send(Server.patios.set_zone(patio, "America/Anchorage"))
+    move_to(maya, patio, "America/Anchorage")
     expect round_of(maya, patio) == []
   })
 }
@@ -228,7 +227,7 @@ test "a rest day outlasts a move to a time zone where that day is about to begin
   play(() => {
     (maya, patio) = planted_patio()
     maya.send(Server.patios.set_todays_limit(patio, 0))
-    maya.send(Server.patios.set_zone(patio, "Pacific/Honolulu"))
+    move_to(maya, patio, "Pacific/Honolulu")
     expect round_of(maya, patio) == []
     wait(1h)
     expect round_of(maya, patio) == []
@@ -241,7 +240,7 @@ test "a rest day goes with her to a later time zone" {
   play(() => {
     (maya, patio) = gardener(zone: "Pacific/Honolulu")
     maya.send(Server.patios.set_todays_limit(patio, 0))
-    maya.send(Server.patios.set_zone(patio, "America/Anchorage"))
+    move_to(maya, patio, "America/Anchorage")
     expect maya.send(Server.plans.ahead(patio)).week[..2].map(it => (it.day, it.limit))
       == [(day(0), 0), (day(1), 8)]
   })
@@ -251,7 +250,7 @@ test "after a move to an earlier time zone, the buttons change only the new date
   play(() => {
     (maya, patio) = gardener(usual_limit: 6)
     maya.send(Server.patios.set_todays_limit(patio, 3))
-    maya.send(Server.patios.set_zone(patio, "Pacific/Honolulu"))
+    move_to(maya, patio, "Pacific/Honolulu")
     expect weeks_limits(maya, patio)[..3] == [3, 3, 6]
     maya.send(Server.patios.nudge_todays_limit(patio, :up))
     expect weeks_limits(maya, patio)[..3] == [4, 3, 6]
@@ -264,7 +263,7 @@ test "a rest day outlasts a move back by two dates" {
     (maya, patio) = gardener(usual_limit: 6, zone: "Pacific/Kiritimati")
     wait(90m)
     maya.send(Server.patios.set_todays_limit(patio, 0))
-    maya.send(Server.patios.set_zone(patio, "Pacific/Pago_Pago"))
+    move_to(maya, patio, "Pacific/Pago_Pago")
     expect maya.send(Server.patios.overview(patio)).today == day(-1)
     expect weeks_limits(maya, patio)[..4] == [0, 0, 0, 6]
   })

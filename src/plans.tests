@@ -1,13 +1,14 @@
 import test_tabs { css }
 import server/scenarios { TestClient, becomes_true, wait }
-import ./calendar
 import ./main { play }
 import ./patios
 import ./testing/gardens { planted_patio }
 import ./testing/people { gardener, helper_of }
 import ./testing/readings { id_of, legend_on, round_of, round_on }
-import ./testing/samples { day, out_of_reach, pot }
-import ./testing/steps { add_pot, change_pot, plan_limits, remove_pot }
+import ./testing/samples { out_of_reach, pot }
+import ./testing/steps {
+  add_pot, change_pot, enter_rain, enter_visit, move_to, plan_limits, remove_pot, take_back_visit,
+}
 
 with scenarios
 
@@ -174,10 +175,7 @@ test "a helper waters what's dry and what won't last until their next visit" wit
   play(() => {
     (maya, patio) = planted_patio()
     add_high_pots(maya, patio)
-    for offset in [0, 4] {
-      maya.send(Server.calendar.set_visit(patio, day(offset), true))
-    }
-
+    for offset in [0, 4] { enter_visit(maya, patio, on: offset) }
     tab = helper_of(maya, patio).open_tab("/")
     expect tab.is_visible("Today's visit") and tab.is_visible("Next visit: Fri, Mar 5")
     expect tab.texts(css(".dry .name")) == ["Basket", "Lemon"]
@@ -199,7 +197,7 @@ test "with no visit entered, the helper waters for a week, and she's asked for o
     expect tab.texts(css(".for-helper li a")) == ["Basket", "Lemon", "Ivy", "Rose"]
     expect tab.is_visible("Dries in 2 days · Before any visit")
 
-    maya.send(Server.calendar.set_visit(patio, day(1), true))
+    enter_visit(maya, patio, on: 1)
     expect becomes_true(5s, () => tab.is_visible("The next visit is tomorrow."))
     expect tab.texts(css(".for-helper li a")) == ["Basket", "Lemon"]
   })
@@ -259,7 +257,7 @@ test "she ticks a pot for her helper, at no cost to her round" with test_tabs {
 test "the week ahead shows each day's effort, and the pots that will be left dry" with test_tabs {
   play(() => {
     (maya, patio) = planted_patio()
-    maya.send(Server.calendar.set_visit(patio, day(3), true))
+    enter_visit(maya, patio, on: 3)
     tab = maya.open_tab("/")
     tab.click("Mark watered: Tomato")
     expect tab.texts(css(".week .day-name")) == ["Today", "Tue", "Wed", "Thu", "Fri", "Sat", "Sun"]
@@ -279,9 +277,9 @@ test "the helper sees what to expect on their next visit, however far off" with 
     tab = helper_of(maya, patio).open_tab("/")
     expect tab.is_visible("Tell Maya when you can next come.")
 
-    maya.send(Server.calendar.set_visit(patio, day(41), true))
+    enter_visit(maya, patio, on: 41)
     expect becomes_true(5s, () => tab.is_visible("Next visit: Sun, Apr 11"))
-    maya.send(Server.calendar.set_visit(patio, day(2), true))
+    enter_visit(maya, patio, on: 2)
     expect becomes_true(5s, () => tab.is_visible("Next visit: Wed, Mar 3"))
     expect tab.texts(css(".visit-preview li a")) == ["Basket", "Ivy", "Rose"]
     expect tab.texts(css(".visit-preview li small"))
@@ -293,14 +291,11 @@ test "the preview of the next visit counts on today's only while it's entered" w
   play(() => {
     (maya, patio) = gardener()
     _ = add_pot(maya, patio, out_of_reach(pot("Basket", 30, 1)))
-    for offset in [0, 3] {
-      maya.send(Server.calendar.set_visit(patio, day(offset), true))
-    }
-
+    for offset in [0, 3] { enter_visit(maya, patio, on: offset) }
     tab = helper_of(maya, patio).open_tab("/")
     expect tab.is_visible("Next visit: Thu, Mar 4")
       and tab.is_visible("Nothing should need a helper.")
-    maya.send(Server.calendar.set_visit(patio, day(0), false))
+    take_back_visit(maya, patio, on: 0)
     expect becomes_true(5s, () => tab.is_visible("If a helper comes today"))
     expect tab.texts(css(".visit-preview li :is(a, small)")) == ["Basket", "Dry for 3 days by then"]
   })
@@ -311,9 +306,9 @@ test "a pot that's added as dry just before a move back misses today's rain, and
   play(() => {
     (maya, patio) = gardener()
     _ = add_pot(maya, patio, out_of_reach(pot("Basket", 30, 1)))
-    maya.send(Server.patios.set_zone(patio, "Pacific/Honolulu"))
-    maya.send(Server.calendar.set_rain(patio, day(-1), true))
-    maya.send(Server.calendar.set_visit(patio, day(0), true))
+    move_to(maya, patio, "Pacific/Honolulu")
+    enter_rain(maya, patio, on: -1)
+    enter_visit(maya, patio, on: 0)
     tab = maya.open_tab("/patios/{patio}/helper")
     expect tab.texts(css(".visit-preview li small")) == ["Dry for 1 day by then"]
     wait(1h)

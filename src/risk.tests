@@ -1,14 +1,13 @@
 import test_tabs { css }
 import server/scenarios { TestClient, wait }
-import ./calendar
 import ./main { play }
 import ./patios
 import ./watering
 import ./testing/gardens { patio_with, resting_wednesday_to_friday }
 import ./testing/people { helper_of }
 import ./testing/readings { helpers_early, id_of, legend_on, round_of, round_on }
-import ./testing/samples { day, pot, sheltered }
-import ./testing/steps { plan_limits }
+import ./testing/samples { pot, sheltered }
+import ./testing/steps { enter_rain, enter_visit, move_to, plan_limits }
 
 with scenarios
 
@@ -41,7 +40,7 @@ test "an early pot never takes a dry one's place, and a visit in time ends the r
     expect round_of(maya, patio) == ["Tomato"]
     expect helpers_early(maya, patio) == ["Mint", "Fern", "Thyme"]
     maya.send(Server.patios.set_todays_limit(patio, 6))
-    maya.send(Server.calendar.set_visit(patio, day(1), true))
+    enter_visit(maya, patio, on: 1)
     expect round_of(maya, patio) == ["Tomato"] and helpers_early(maya, patio) == []
   })
 }
@@ -50,7 +49,7 @@ test "today's rain ends the risk, apart from under shelter" {
   play(() => {
     (maya, patio) = three_dry_tomorrow()
     plan_limits(maya, patio, 1, 9, 0)
-    maya.send(Server.calendar.set_rain(patio, day(0), true))
+    enter_rain(maya, patio, on: 0)
     expect round_of(maya, patio) == ["Mint"] and helpers_early(maya, patio) == []
   })
 }
@@ -81,7 +80,7 @@ test "a pot is watered early if she has already spent the limit that it would ne
     (maya, patio) = patio_with([(pot("Sage", 30, 5), 0), (pot("Mint", 3, 2), each(0, 1))])
     plan_limits(maya, patio, 1, 2, 0)
     maya.send(Server.watering.record(patio, id_of(maya, patio, "Sage")))
-    maya.send(Server.patios.set_zone(patio, "Pacific/Honolulu"))
+    move_to(maya, patio, "Pacific/Honolulu")
     expect round_of(maya, patio) == [] and helpers_early(maya, patio) == ["Mint"]
     maya.send(Server.patios.set_todays_limit(patio, 7))
     expect round_of(maya, patio) == ["Mint"] and helpers_early(maya, patio) == []

@@ -2,12 +2,11 @@
 import test_tabs { css }
 import server/scenarios { kill, start, wait }
 import ./main { play }
-import ./patios
 import ./testing/gardens { rained_on_ivy }
 import ./testing/people { gardener }
 import ./testing/readings { how_is, id_of }
 import ./testing/samples { pot, sheltered }
-import ./testing/steps { add_pot, change_pot, enter_rain, mark, set_shelter }
+import ./testing/steps { add_pot, change_pot, enter_rain, mark, move_to, set_shelter }
 
 with scenarios
 
@@ -101,9 +100,9 @@ test "a move to an earlier date, before or during a slip, loses none of the rain
   play(() => {
     (maya, patio) = rained_on_ivy()
     enter_rain(maya, patio, on: 0)
-    if each(false, true) { maya.send(Server.patios.set_zone(patio, "Pacific/Honolulu")) }
+    if each(false, true) { move_to(maya, patio, "Pacific/Honolulu") }
     set_shelter(maya, patio, "Ivy", true)
-    maya.send(Server.patios.set_zone(patio, "Pacific/Honolulu"))
+    move_to(maya, patio, "Pacific/Honolulu")
     enter_rain(maya, patio, on: -1)
     set_shelter(maya, patio, "Ivy", false)
     expect how_is(maya, patio, "Ivy") == (false, 2)
@@ -118,7 +117,7 @@ test "a move back to the day that she sheltered it doesn't give it the next day'
     set_shelter(maya, patio, "Ivy", true)
     wait(17h)
     enter_rain(maya, patio, on: 1)
-    maya.send(Server.patios.set_zone(patio, "America/New_York"))
+    move_to(maya, patio, "America/New_York")
     set_shelter(maya, patio, "Ivy", false)
     wait(4h)
     expect how_is(maya, patio, "Ivy") == (false, 0)

@@ -1,16 +1,16 @@
 import tasks
 import test_tabs { css }
 import server/scenarios { kill, start, wait }
-import ./calendar
 import ./main { play }
-import ./patios
 import ./plans
 import ./watering
 import ./testing/gardens { four_pots }
 import ./testing/people { gardener, helper_of }
 import ./testing/readings { how_is, id_of, legend_on, round_of, round_on }
 import ./testing/samples { day, names, out_of_reach, pot, sheltered }
-import ./testing/steps { add_pot, change_pot, mark, plan_limits, water }
+import ./testing/steps {
+  add_pot, change_pot, enter_rain, enter_visit, mark, move_to, plan_limits, take_back_rain, water,
+}
 
 with scenarios
 
@@ -62,9 +62,9 @@ test "a mark outlasts its day and an earlier day's watering, but not its own day
     _ = water(maya, patio, "Fern", on: -1)
     expect round_of(maya, patio) == ["Fern", "Tomato", "Mint"]
     expect how_is(maya, patio, "Fern") == (true, -1)
-    maya.send(Server.calendar.set_rain(patio, day(0), true))
+    enter_rain(maya, patio, on: 0)
     expect how_is(maya, patio, "Fern") == (false, 4)
-    maya.send(Server.calendar.set_rain(patio, day(0), false))
+    take_back_rain(maya, patio, on: 0)
     expect how_is(maya, patio, "Fern") == (true, -1)
   })
 }
@@ -134,7 +134,7 @@ test "today's rain stops a mark, and ends one, only if it reached the pot" {
   play(() => {
     (maya, patio) = four_pots()
     mark(maya, patio, "Fern")
-    maya.send(Server.calendar.set_rain(patio, day(0), true))
+    enter_rain(maya, patio, on: 0)
     expect mark(maya, patio, "Mint") fails e
       and e.message == "It was rained on today, so it can't be marked as wilting."
 
@@ -180,7 +180,7 @@ test "a mark goes with her to an earlier time zone, where that day's watering en
   play(() => {
     (maya, patio) = four_pots()
     mark(maya, patio, "Fern")
-    maya.send(Server.patios.set_zone(patio, "Pacific/Honolulu"))
+    move_to(maya, patio, "Pacific/Honolulu")
     expect how_is(maya, patio, "Fern") == (true, 0) and round_of(maya, patio) == ["Fern", "Tomato"]
     _ = water(maya, patio, "Fern", on: -1)
     expect round_of(maya, patio) == ["Tomato"]
@@ -194,7 +194,7 @@ test "a move back to the day that a pot was watered doesn't lose its mark" {
     (maya, patio) = four_pots()
     _ = water(maya, patio, "Fern", on: -1)
     mark(maya, patio, "Fern")
-    maya.send(Server.patios.set_zone(patio, "Pacific/Honolulu"))
+    move_to(maya, patio, "Pacific/Honolulu")
     expect how_is(maya, patio, "Fern") == (false, 5)
     wait(1h)
     expect how_is(maya, patio, "Fern") == (true, 0)
@@ -208,10 +208,10 @@ test "nor does it bring back a mark that has ended" {
     if each(false, true) {
       _ = water(maya, patio, "Fern", on: 0)
     } else {
-      maya.send(Server.calendar.set_rain(patio, day(0), true))
+      enter_rain(maya, patio, on: 0)
     }
 
-    maya.send(Server.patios.set_zone(patio, "Pacific/Honolulu"))
+    move_to(maya, patio, "Pacific/Honolulu")
     expect not how_is(maya, patio, "Fern").0
     wait(1h)
     expect how_is(maya, patio, "Fern") == (false, 5)
@@ -223,7 +223,7 @@ test "a mark keeps its date in a move to a later time zone" {
     (maya, patio) = gardener(zone: "Pacific/Honolulu")
     _ = add_pot(maya, patio, pot("Fern", 5, 2), watered: -2)
     mark(maya, patio, "Fern")
-    maya.send(Server.patios.set_zone(patio, "UTC"))
+    move_to(maya, patio, "UTC")
     expect how_is(maya, patio, "Fern") == (true, -1)
   })
 }
@@ -261,7 +261,7 @@ test "the helper's lists show a wilting pot that doesn't fit her round" with tes
   play(() => {
     (maya, patio) = four_pots()
     plan_limits(maya, patio, 0, 1, 0)
-    maya.send(Server.calendar.set_visit(patio, day(1), true))
+    enter_visit(maya, patio, on: 1)
     mark(maya, patio, "Fern")
     tab = maya.open_tab("/")
     expect tab.texts(css(".for-helper li a")) == ["Fern", "Tomato", "Mint"]

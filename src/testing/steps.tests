@@ -3,6 +3,7 @@ import calls { Edit, Seen }
 import server/scenarios { TestClient }
 import ../calendar
 import ../garden { PotDetails }
+import ../patios
 import ../pots
 import ../watering { TickId }
 import ../wilting
@@ -44,6 +45,22 @@ pub fn plan_limits(client: TestClient, patio: Str, first: Int, last: Int, limit:
   client.send(Server.calendar.set_limits(patio, day(first), day(last), limit))
 }
 
-pub fn enter_rain(maya: TestClient, patio: Str, on: Int) {
-  maya.send(Server.calendar.set_rain(patio, day(on), true))
+pub fn enter_rain(client: TestClient, patio: Str, on: Int) {
+  client.send(Server.calendar.set_rain(patio, day(on), true))
+}
+
+pub fn take_back_rain(client: TestClient, patio: Str, on: Int) {
+  client.send(Server.calendar.set_rain(patio, day(on), false))
+}
+
+pub fn enter_visit(client: TestClient, patio: Str, on: Int) {
+  client.send(Server.calendar.set_visit(patio, day(on), true))
+}
+
+pub fn take_back_visit(client: TestClient, patio: Str, on: Int) {
+  client.send(Server.calendar.set_visit(patio, day(on), false))
+}
+
+pub fn move_to(client: TestClient, patio: Str, zone: Str) {
+  client.send(Server.patios.set_zone(patio, zone))
 }
