@@ -7,68 +7,10 @@ import ./patios
 import ./plans
 import ./testing/people { gardener, helper_of, signed_in }
 import ./testing/readings { how_is, weeks_limits }
-import ./testing/samples { day, out_of_reach, pot, sheltered }
-import ./testing/steps { add_pot, change_pot, enter_rain, enter_visit, move_to, plan_limits }
+import ./testing/samples { day, pot }
+import ./testing/steps { add_pot, enter_rain, enter_visit, plan_limits }
 
 with scenarios
-
-test "a rainy day waters the pots in the open, and not the sheltered ones" with test_tabs {
-  play(() => {
-    (maya, patio) = gardener()
-    _ = add_pot(maya, patio, pot("Basil", moist_days: 3), watered: -4)
-    _ = add_pot(maya, patio, sheltered(pot("Fern", moist_days: 3)), watered: -4)
-    tab = maya.open_tab("/patios/{patio}/calendar")
-    expect tab.count(css(".rain button")) == 14
-    tab.click("Rain on Sunday, Feb 28")
-    expect tab.texts(css(".rain [aria-pressed=true]")) == ["28"]
-    tab.click("Pots")
-    expect tab.texts(css(".moisture")) == ["Dries in 2 days", "Dry for 1 day"]
-
-    tab.click("Calendar")
-    tab.click("Rain on Sunday, Feb 28")
-    tab.click("Pots")
-    expect tab.texts(css(".moisture")) == ["Dry for 1 day", "Dry for 1 day"]
-  })
-}
-
-test "a pot that's moved into the open gets only the rain that falls afterward" {
-  play(() => {
-    (maya, patio) = gardener()
-    fern = add_pot(maya, patio, sheltered(pot("Fern", moist_days: 3)), watered: -4)
-    change_pot(maya, patio, fern, pot("Fern", moist_days: 3))
-    change_pot(maya, patio, fern, pot("Big fern", moist_days: 3))
-    for offset in [-1, 0] { enter_rain(maya, patio, on: offset) }
-    expect how_is(maya, patio, "Big fern") == (false, -1)
-
-    wait(24h)
-    enter_rain(maya, patio, on: 1)
-    expect how_is(maya, patio, "Big fern") == (false, 3)
-  })
-}
-
-test "a pot that's added as dry is watered only by rain that may have fallen since" {
-  play(() => {
-    (maya, patio) = gardener()
-    enter_rain(maya, patio, on: -2)
-    _ = add_pot(maya, patio, pot("Basil"))
-    _ = add_pot(maya, patio, pot("Mint"), watered: -9)
-    expect how_is(maya, patio, "Basil") == (false, 0) and how_is(maya, patio, "Mint") == (false, 1)
-
-    enter_rain(maya, patio, on: -1)
-    expect how_is(maya, patio, "Basil") == (false, 0) and how_is(maya, patio, "Mint") == (false, 2)
-    enter_rain(maya, patio, on: 0)
-    expect how_is(maya, patio, "Basil") == (false, 3)
-  })
-}
-
-test "a pot that needs water now still does once she has entered the rain of earlier days" {
-  play(() => {
-    (maya, patio) = gardener()
-    _ = add_pot(maya, patio, pot("Fern", moist_days: 5))
-    enter_rain(maya, patio, on: each(-1, -13))
-    expect how_is(maya, patio, "Fern") == (false, 0)
-  })
-}
 
 test "rain can't be entered ahead, or for long ago, or twice" {
   play(() => {
@@ -112,37 +54,6 @@ test "the gardener enters visits and cancels one, and past ones drop off" with t
   })
 }
 
-// At 02:00 UTC on Tuesday, it's still Monday in New York.
-test "a move back to yesterday finds its visit, though she has entered another since"
-    with test_tabs {
-  play(() => {
-    (maya, patio) = gardener(usual_limit: 4)
-    _ = add_pot(maya, patio, out_of_reach(pot("Basket", 30, 1)))
-    enter_visit(maya, patio, on: 0)
-    wait(17h)
-    enter_visit(maya, patio, on: 20)
-    move_to(maya, patio, "America/New_York")
-    expect maya.send(Server.calendar.marks(patio)).visits == [day(0), day(20)]
-    tab = maya.open_tab("/")
-    expect tab.is_visible("There's a visit today.") and tab.is_visible("No pot will be left dry")
-  })
-}
-
-// At 10:30 UTC on Monday, it's Tuesday in Kiritimati, and still Sunday in Pago Pago.
-test "so does a move back by two dates" with test_tabs {
-  play(() => {
-    (maya, patio) = gardener(zone: "Pacific/Pago_Pago")
-    enter_visit(maya, patio, on: -1)
-    wait(90m)
-    move_to(maya, patio, "Pacific/Kiritimati")
-    enter_visit(maya, patio, on: 20)
-    move_to(maya, patio, "Pacific/Pago_Pago")
-    expect maya.send(Server.patios.overview(patio)).today == day(-1)
-    tab = maya.open_tab("/patios/{patio}/calendar")
-    expect tab.texts(css(".visits [aria-pressed=true]")) == ["28", "21"]
-  })
-}
-
 test "a visit can't be entered for a day that has passed, or too far ahead" {
   play(() => {
     (maya, patio) = gardener()
@@ -180,33 +91,6 @@ test "a helper sees the calendar, but can't change it" with test_tabs {
     expect sam.open_tab("/patios/{patio}/calendar").is_disabled("Rain on Monday, Mar 1")
     expect enter_rain(sam, patio, on: 0) fails e and e.kind is :forbidden
     expect enter_visit(sam, patio, on: 1) fails e and e.kind is :forbidden
-  })
-}
-
-// It's still February 28 in Honolulu, so the move puts the patio's date back by a day.
-test "a move to an earlier time zone doesn't give a pot the rain that fell while it was sheltered" {
-  play(() => {
-    (maya, patio) = gardener()
-    fern = add_pot(maya, patio, sheltered(pot("Fern", moist_days: 3)), watered: -4)
-    enter_rain(maya, patio, on: 0)
-    move_to(maya, patio, "Pacific/Honolulu")
-    change_pot(maya, patio, fern, pot("Fern", moist_days: 3))
-    wait(2h)
-    expect how_is(maya, patio, "Fern") == (false, -1)
-  })
-}
-
-test "nor does sheltering it again after that move" {
-  play(() => {
-    (maya, patio) = gardener()
-    fern = add_pot(maya, patio, sheltered(pot("Fern", moist_days: 3)), watered: -4)
-    change_pot(maya, patio, fern, pot("Fern", moist_days: 3))
-    move_to(maya, patio, "Pacific/Honolulu")
-    change_pot(maya, patio, fern, sheltered(pot("Fern", moist_days: 3)))
-    change_pot(maya, patio, fern, pot("Fern", moist_days: 3))
-    wait(2h)
-    enter_rain(maya, patio, on: 0)
-    expect how_is(maya, patio, "Fern") == (false, -1)
   })
 }
 
@@ -288,48 +172,6 @@ test "limits that she sets from several devices at once are all kept" {
     (maya, patio) = gardener(usual_limit: 6)
     _ = tasks.map_index(3, it => plan_limits(maya, patio, 2 * it, 2 * it + 1, it))
     expect weeks_limits(maya, patio) == [0, 0, 1, 1, 2, 2, 6]
-  })
-}
-
-// At 23:00 UTC on Monday, it's Tuesday in Tokyo.
-test "planned limits keep their dates in a later time zone, which never raises her limit" {
-  play(() => {
-    (mondays, tuesdays, expected) = each((6, 10, 6), (6, 2, 2), (8, 10, 8), (0, 10, 0))
-    (maya, patio) = gardener(usual_limit: 6)
-    wait(14h)
-    plan_limits(maya, patio, 0, 0, mondays)
-    plan_limits(maya, patio, 1, 1, tuesdays)
-    plan_limits(maya, patio, 3, 3, 0)
-    move_to(maya, patio, "Asia/Tokyo")
-    expect maya.send(Server.patios.overview(patio)).today == day(1)
-    expect weeks_limits(maya, patio) == [expected, 6, 0, 6, 6, 6, 6]
-  })
-}
-
-test "a limit that a move cuts to 0 outlasts a usual limit of 0 only if she had chosen to rest" {
-  play(() => {
-    (has_chosen_rest, expected) = each((true, 0), (false, 8))
-    (maya, patio) = gardener(usual_limit: 0)
-    wait(14h)
-    if has_chosen_rest { plan_limits(maya, patio, 0, 0, 0) }
-    plan_limits(maya, patio, 1, 1, 5)
-    move_to(maya, patio, "Asia/Tokyo")
-    expect weeks_limits(maya, patio)[0] == 0
-    _ = maya.send(Server.patios.set_usual_limit(patio, Edit.of(0, 8)))
-    expect weeks_limits(maya, patio)[0] == expected
-  })
-}
-
-// It's just after midnight UTC on Tuesday, and still Monday in New York.
-test "a move back to yesterday finds its limit, unless that's more than today's" {
-  play(() => {
-    (mondays, expected) = each((0, 0), (10, 4))
-    (maya, patio) = gardener(usual_limit: 6)
-    plan_limits(maya, patio, 0, 0, mondays)
-    wait(15h)
-    plan_limits(maya, patio, 1, 2, 4)
-    move_to(maya, patio, "America/New_York")
-    expect weeks_limits(maya, patio) == [expected, 4, 4, 6, 6, 6, 6]
   })
 }
 

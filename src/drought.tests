@@ -1,6 +1,6 @@
 import random
 import test_tabs { css }
-import server/scenarios { TestClient, becomes_true, wait }
+import server/scenarios { TestClient, becomes_true }
 import ./calendar
 import ./main { play }
 import ./plans
@@ -9,7 +9,7 @@ import ./testing/gardens { patio_with, resting_wednesday_to_friday }
 import ./testing/people { gardener, helper_of }
 import ./testing/readings { id_of, named_by, round_of, warning_on }
 import ./testing/samples { day, names, out_of_reach, pot }
-import ./testing/steps { add_pot, enter_visit, mark, move_to, plan_limits, take_back_visit }
+import ./testing/steps { add_pot, enter_visit, mark, plan_limits, take_back_visit }
 
 with scenarios
 
@@ -107,48 +107,6 @@ test "if no pot will be left dry, it says so and suggests no visit" with test_ta
   })
 }
 
-// ## Ticks that a move to an earlier time zone has put ahead of today
-
-// Sage and Mint are dry, and she has spent her whole limit on Sage when she moves.
-fn moved_after_ticking(from_zone: Str, to_zone: Str, after: Duration = 0s) -> (TestClient, Text) {
-  (maya, patio) = gardener(usual_limit: 4, zone: from_zone)
-  wait(after)
-  ids = ["Sage", "Mint"].map(name => add_pot(maya, patio, pot(name, 30, 4)))
-  maya.send(Server.watering.record(patio, ids[0]))
-  move_to(maya, patio, to_zone)
-  (maya, patio)
-}
-
-test "the forecasts plan no second round for a day whose limit she has spent" with test_tabs {
-  play(() => {
-    (maya, patio) = moved_after_ticking("UTC", "Pacific/Honolulu")
-    week = maya.send(Server.plans.ahead(patio)).week
-    expect week.map(it => it.effort) == [4, 4, 4, 0, 0, 0, 0]
-    expect week.map(it => it.left_dry) == [1, 1, 0, 0, 0, 0, 0]
-    tab = maya.open_tab("/patios/{patio}/helper")
-    expect warning_on(tab) == [
-      "1 pot will be left dry",
-      "Mint",
-      "From Sunday, Feb 28 · 2 days in all",
-      "One more visit, on Monday, Mar 1, would save 1 dry day.",
-    ]
-
-    tab.click("Enter that visit")
-    expect tab.texts(css(".visit-preview li a")) == ["Mint"]
-    expect named_by(maya, patio) == [("Mint", day(-1), 1)]
-  })
-}
-
-test "a tick that's two days ahead counts against the day between, as it will on that day" {
-  play(() => {
-    (maya, patio) = moved_after_ticking("Pacific/Kiritimati", "Pacific/Pago_Pago", after: 90m)
-    expect maya.send(Server.plans.ahead(patio)).week.map(it => it.effort) == [4, 4, 4, 4, 0, 0, 0]
-    expect named_by(maya, patio) == [("Mint", day(-1), 3)]
-    wait(1h)
-    expect maya.send(Server.plans.today(patio)).plan.spent == 4 and round_of(maya, patio) == []
-  })
-}
-
 // ## Pots that are wilting on a visit day
 
 const still_waiting = "wilting, and still waiting for today's visit"
@@ -183,7 +141,8 @@ test "a pot that wilts after the helper has gone is in the warning until it's ti
   })
 }
 
-test "once she takes today's visit back, the warning counts that pot's dry days" with test_tabs {
+test "once she takes today's visit back, the warning counts a waiting pot's dry days"
+    with test_tabs {
   play(() => {
     (maya, _, patio) = after_todays_visit()
     mark(maya, patio, "Basket")

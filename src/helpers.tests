@@ -88,7 +88,7 @@ test "a helper who is removed loses the patio, and can't return by a spare link"
   })
 }
 
-test "nor can they keep the spare link alive, by leaving just before she removes them" {
+test "a helper can't keep a spare link alive by leaving just before she removes them" {
   play(() => {
     (maya, patio) = gardener()
     (sam, spare) = (helper_of(maya, patio), new_code(maya, patio))

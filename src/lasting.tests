@@ -8,7 +8,7 @@ import ./calendar
 import ./main { play }
 import ./patios { Nudge }
 import ./testing/people { gardener }
-import ./testing/steps { move_to, plan_limits }
+import ./testing/steps { move_to }
 
 with scenarios
 
@@ -101,7 +101,7 @@ test "what she has put on her calendar lasts until she changes it" (steps: List<
 }
 
 // Generated lists are mostly too short for one step to undo another.
-test "it lasts through weeks of changes and moves" {
+test "her rest days and visits last through weeks of changes and moves" {
   set_time_limit(2m)
   var dice = random.new(each(1, 2, 3, 4)), steps = List<Step>()
   for _ in 0..160 {

@@ -15,7 +15,7 @@ test "a patio that was saved with one day's limit keeps the limits that it had" 
   }
 }
 
-test "it keeps all else too" {
+test "a patio that an earlier release saved keeps its zone, usual limit, rain and visits" {
   (zone, rainy_days, visits) = ("Asia/Tokyo", [day(-1)], [day(3)])
   expect PatioV1 { zone, usual_limit: 6, rainy_days, visits }.upgraded()
     == Patio { zone, usual_limit: 6, rainy_days, visits }

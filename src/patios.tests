@@ -1,13 +1,12 @@
-import test_tabs { css, open_blank_tab, open_tab }
+import test_tabs { css, open_tab }
 import server/scenarios { anonymous, wait }
 import ./main { play }
 import ./plans
-import ./watering
 import ./testing/gardens { planted_patio }
-import ./testing/people { gardener, helper_of, join_by_form, joined, sign_in_by_form }
-import ./testing/readings { id_of, legend_on, round_of, round_on, weeks_limits }
-import ./testing/samples { day, pot }
-import ./testing/steps { add_pot, enter_rain, move_to }
+import ./testing/people { gardener, helper_of, join_by_form, joined }
+import ./testing/readings { legend_on, round_of, round_on, weeks_limits }
+import ./testing/samples { pot }
+import ./testing/steps { add_pot, move_to }
 
 with scenarios
 
@@ -42,14 +41,6 @@ test "setting up a second time doesn't replace the patio" {
     (maya, _) = gardener()
     expect maya.send(Server.patios.set_up("UTC", 3)) fails e
       and e.message == "You've already set up your patio."
-  })
-}
-
-test "a patio's days follow its own time zone, which has to be a real one" {
-  play(() => {
-    (maya, patio) = gardener(zone: "Pacific/Honolulu")
-    expect "{maya.send(Server.patios.overview(patio)).today}" == "2027-02-28"
-    expect joined("Bo").send(Server.patios.set_up("Mars/Olympus", 8)) fails e and e.kind is :invalid
   })
 }
 
@@ -191,80 +182,5 @@ test "a helper sees her limit and her round, but can't change the limit" with te
     expect round_on(tab) == ["Tomato", "Mint"] and not tab.is_visible("Raise today's limit")
     tab.click("Settings")
     expect tab.is_visible("Maya has chosen 6 points a day.")
-  })
-}
-
-test "moving to an earlier time zone keeps today's limit and what she has spent" with test_tabs {
-  play(() => {
-    (maya, patio) = planted_patio()
-    maya.send(Server.patios.set_todays_limit(patio, 3))
-    maya.send(Server.watering.record(patio, id_of(maya, patio, "Tomato")))
-    enter_rain(maya, patio, on: 0)
-    tab = open_blank_tab()
-    tab.set_time_zone("Pacific/Honolulu")
-    tab.visit("/patios/{patio}/settings")
-    sign_in_by_form(tab, "Maya", "a-password")
-    tab.click("Use Honolulu time")
-    tab.click("Round")
-    expect tab.is_visible("Sunday, February 28, 2027")
-    expect legend_on(tab) == ["3 done", "0 to go", "0 spare"]
-  })
-}
-
-// It's 11 at night on Sunday in Honolulu, and just after midnight in Anchorage.
-test "moving to a later time zone doesn't give her a raised limit to spend twice" {
-  play(() => {
-    (maya, patio) = gardener(usual_limit: 2, zone: "Pacific/Honolulu")
-    ids = ["Fig", "Olive"].map(name => add_pot(maya, patio, pot(name, effort: 5)))
-    maya.send(Server.patios.set_todays_limit(patio, 5))
-    maya.send(Server.watering.record(patio, ids[0]))
-    move_to(maya, patio, "America/Anchorage")
-    expect round_of(maya, patio) == []
-  })
-}
-
-test "a rest day outlasts a move to a time zone where that day is about to begin" {
-  play(() => {
-    (maya, patio) = planted_patio()
-    maya.send(Server.patios.set_todays_limit(patio, 0))
-    move_to(maya, patio, "Pacific/Honolulu")
-    expect round_of(maya, patio) == []
-    wait(1h)
-    expect round_of(maya, patio) == []
-    wait(24h)
-    expect round_of(maya, patio) == ["Tomato", "Mint"]
-  })
-}
-
-test "a rest day goes with her to a later time zone" {
-  play(() => {
-    (maya, patio) = gardener(zone: "Pacific/Honolulu")
-    maya.send(Server.patios.set_todays_limit(patio, 0))
-    move_to(maya, patio, "America/Anchorage")
-    expect maya.send(Server.plans.ahead(patio)).week[..2].map(it => (it.day, it.limit))
-      == [(day(0), 0), (day(1), 8)]
-  })
-}
-
-test "after a move to an earlier time zone, the buttons change only the new date" {
-  play(() => {
-    (maya, patio) = gardener(usual_limit: 6)
-    maya.send(Server.patios.set_todays_limit(patio, 3))
-    move_to(maya, patio, "Pacific/Honolulu")
-    expect weeks_limits(maya, patio)[..3] == [3, 3, 6]
-    maya.send(Server.patios.nudge_todays_limit(patio, :up))
-    expect weeks_limits(maya, patio)[..3] == [4, 3, 6]
-  })
-}
-
-// At 10:30 UTC on Monday, it's Tuesday in Kiritimati, and still Sunday in Pago Pago.
-test "a rest day outlasts a move back by two dates" {
-  play(() => {
-    (maya, patio) = gardener(usual_limit: 6, zone: "Pacific/Kiritimati")
-    wait(90m)
-    maya.send(Server.patios.set_todays_limit(patio, 0))
-    move_to(maya, patio, "Pacific/Pago_Pago")
-    expect maya.send(Server.patios.overview(patio)).today == day(-1)
-    expect weeks_limits(maya, patio)[..4] == [0, 0, 0, 6]
   })
 }

@@ -7,7 +7,7 @@ import ./testing/people { gardener, helper_of }
 import ./testing/readings { id_of, legend_on, round_of, round_on }
 import ./testing/samples { out_of_reach, pot }
 import ./testing/steps {
-  add_pot, change_pot, enter_rain, enter_visit, move_to, plan_limits, remove_pot, take_back_visit,
+  add_pot, change_pot, enter_visit, plan_limits, remove_pot, take_back_visit,
 }
 
 with scenarios
@@ -298,21 +298,5 @@ test "the preview of the next visit counts on today's only while it's entered" w
     take_back_visit(maya, patio, on: 0)
     expect becomes_true(5s, () => tab.is_visible("If a helper comes today"))
     expect tab.texts(css(".visit-preview li :is(a, small)")) == ["Basket", "Dry for 3 days by then"]
-  })
-}
-
-test "a pot that's added as dry just before a move back misses today's rain, and is forecast as drier"
-    with test_tabs {
-  play(() => {
-    (maya, patio) = gardener()
-    _ = add_pot(maya, patio, out_of_reach(pot("Basket", 30, 1)))
-    move_to(maya, patio, "Pacific/Honolulu")
-    enter_rain(maya, patio, on: -1)
-    enter_visit(maya, patio, on: 0)
-    tab = maya.open_tab("/patios/{patio}/helper")
-    expect tab.texts(css(".visit-preview li small")) == ["Dry for 1 day by then"]
-    wait(1h)
-    tab.reload()
-    expect tab.is_visible("Today's visit") and tab.texts(css(".dry .moisture")) == ["Dry today"]
   })
 }

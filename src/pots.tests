@@ -2,8 +2,9 @@ import test_tabs { css }
 import server/scenarios
 import ./main { play }
 import ./testing/people { gardener, helper_of }
+import ./testing/readings { how_is }
 import ./testing/samples { day, out_of_reach, pot }
-import ./testing/steps { add_pot, change_pot, remove_pot }
+import ./testing/steps { add_pot, change_pot, enter_rain, remove_pot }
 
 with scenarios
 
@@ -51,6 +52,30 @@ test "a mistake in a new pot is explained, and what was typed stays" with test_t
       and e.message == "That day hasn't come yet."
     expect maya.send(Server.pots.add(patio, pot("Mint"), day(-366))) fails e
       and e.message.contains("over a year ago")
+  })
+}
+
+test "a pot that's added as dry is watered only by rain that may have fallen since" {
+  play(() => {
+    (maya, patio) = gardener()
+    enter_rain(maya, patio, on: -2)
+    _ = add_pot(maya, patio, pot("Basil"))
+    _ = add_pot(maya, patio, pot("Mint"), watered: -9)
+    expect how_is(maya, patio, "Basil") == (false, 0) and how_is(maya, patio, "Mint") == (false, 1)
+
+    enter_rain(maya, patio, on: -1)
+    expect how_is(maya, patio, "Basil") == (false, 0) and how_is(maya, patio, "Mint") == (false, 2)
+    enter_rain(maya, patio, on: 0)
+    expect how_is(maya, patio, "Basil") == (false, 3)
+  })
+}
+
+test "a pot that needs water now still does once she has entered the rain of earlier days" {
+  play(() => {
+    (maya, patio) = gardener()
+    _ = add_pot(maya, patio, pot("Fern", moist_days: 5))
+    enter_rain(maya, patio, on: each(-1, -13))
+    expect how_is(maya, patio, "Fern") == (false, 0)
   })
 }
 

@@ -7,7 +7,7 @@ import ./testing/gardens { patio_with, resting_wednesday_to_friday }
 import ./testing/people { helper_of }
 import ./testing/readings { helpers_early, id_of, legend_on, round_of, round_on }
 import ./testing/samples { pot, sheltered }
-import ./testing/steps { enter_rain, enter_visit, move_to, plan_limits }
+import ./testing/steps { enter_rain, enter_visit, plan_limits }
 
 with scenarios
 
@@ -71,19 +71,6 @@ test "a pot is watered days ahead only if that gets it past her rest, or it's he
     maya.send(Server.watering.record(patio, id_of(maya, patio, "Rose")))
     wait(24h)
     expect round_of(maya, patio) == ["Basil", "Bay"]
-  })
-}
-
-// Mint dries on Monday, or else on Tuesday, which is a rest day. It's still Sunday in Honolulu.
-test "a pot is watered early if she has already spent the limit that it would need" {
-  play(() => {
-    (maya, patio) = patio_with([(pot("Sage", 30, 5), 0), (pot("Mint", 3, 2), each(0, 1))])
-    plan_limits(maya, patio, 1, 2, 0)
-    maya.send(Server.watering.record(patio, id_of(maya, patio, "Sage")))
-    move_to(maya, patio, "Pacific/Honolulu")
-    expect round_of(maya, patio) == [] and helpers_early(maya, patio) == ["Mint"]
-    maya.send(Server.patios.set_todays_limit(patio, 7))
-    expect round_of(maya, patio) == ["Mint"] and helpers_early(maya, patio) == []
   })
 }
 

@@ -477,7 +477,7 @@ test "the plans and the list of pots match a plain model" (steps: List<Step>) {
 }
 
 // Generated lists are mostly too short for a pot to be watered, dry out and be watered again.
-test "they go on matching it for weeks" {
+test "the plans and the list of pots match the model for weeks on end" {
   set_time_limit(5m)
   var dice = random.new(each(1, 2, 3, 4, 5, 6)), steps = List<Step>()
   for _ in 0..120 {
@@ -510,7 +510,7 @@ test "they go on matching it for weeks" {
 }
 
 // Those weeks seldom move one pot twice in a day.
-test "they match it while two pots go in and out of shelter, in showery weather" {
+test "the plans match the model while two pots go in and out of shelter, in showery weather" {
   set_time_limit(5m)
   var dice = random.new(each(1, 2, 3, 4)), steps = List<Step>()
   for _ in 0..100 {

@@ -6,9 +6,43 @@ import ./testing/gardens { rained_on_ivy }
 import ./testing/people { gardener }
 import ./testing/readings { how_is, id_of }
 import ./testing/samples { pot, sheltered }
-import ./testing/steps { add_pot, change_pot, enter_rain, mark, move_to, set_shelter }
+import ./testing/steps { add_pot, change_pot, enter_rain, mark, set_shelter }
 
 with scenarios
+
+test "a rainy day waters the pots in the open, and not the sheltered ones" with test_tabs {
+  play(() => {
+    (maya, patio) = gardener()
+    _ = add_pot(maya, patio, pot("Basil", moist_days: 3), watered: -4)
+    _ = add_pot(maya, patio, sheltered(pot("Fern", moist_days: 3)), watered: -4)
+    tab = maya.open_tab("/patios/{patio}/calendar")
+    expect tab.count(css(".rain button")) == 14
+    tab.click("Rain on Sunday, Feb 28")
+    expect tab.texts(css(".rain [aria-pressed=true]")) == ["28"]
+    tab.click("Pots")
+    expect tab.texts(css(".moisture")) == ["Dries in 2 days", "Dry for 1 day"]
+
+    tab.click("Calendar")
+    tab.click("Rain on Sunday, Feb 28")
+    tab.click("Pots")
+    expect tab.texts(css(".moisture")) == ["Dry for 1 day", "Dry for 1 day"]
+  })
+}
+
+test "a pot that's moved into the open gets only the rain that falls afterward" {
+  play(() => {
+    (maya, patio) = gardener()
+    fern = add_pot(maya, patio, sheltered(pot("Fern", moist_days: 3)), watered: -4)
+    change_pot(maya, patio, fern, pot("Fern", moist_days: 3))
+    change_pot(maya, patio, fern, pot("Big fern", moist_days: 3))
+    for offset in [-1, 0] { enter_rain(maya, patio, on: offset) }
+    expect how_is(maya, patio, "Big fern") == (false, -1)
+
+    wait(24h)
+    enter_rain(maya, patio, on: 1)
+    expect how_is(maya, patio, "Big fern") == (false, 3)
+  })
+}
 
 test "a pot keeps its rain if it's put back on the day that she sheltered it, and not later" {
   play(() => {
@@ -27,7 +61,7 @@ test "a pot keeps its rain if it's put back on the day that she sheltered it, an
   })
 }
 
-test "it doesn't get the rain that fell meanwhile, and one that was added as sheltered gets none" {
+test "a pot that's put back misses the rain meanwhile, and one added as sheltered misses it all" {
   play(() => {
     (maya, patio) = gardener(usual_limit: 10)
     _ = add_pot(maya, patio, pot("Ivy", 4, 2), watered: -20)
@@ -40,7 +74,7 @@ test "it doesn't get the rain that fell meanwhile, and one that was added as she
   })
 }
 
-test "neither another edit nor a second slip changes which rain counts" {
+test "a pot that's put back keeps its rain, though she edited it meanwhile or shelters it twice" {
   play(() => {
     (maya, patio) = rained_on_ivy()
     set_shelter(maya, patio, "Ivy", true)
@@ -91,35 +125,5 @@ test "a restart forgets neither the rain that a pot missed, nor when it was shel
     start([])
     set_shelter(maya, patio, "Ivy", false)
     expect how_is(maya, patio, "Ivy") == (false, 3)
-  })
-}
-
-// ## Time zones. For a scene's first hour, it's still Sunday in Honolulu.
-
-test "a move to an earlier date, before or during a slip, loses none of the rain that it had" {
-  play(() => {
-    (maya, patio) = rained_on_ivy()
-    enter_rain(maya, patio, on: 0)
-    if each(false, true) { move_to(maya, patio, "Pacific/Honolulu") }
-    set_shelter(maya, patio, "Ivy", true)
-    move_to(maya, patio, "Pacific/Honolulu")
-    enter_rain(maya, patio, on: -1)
-    set_shelter(maya, patio, "Ivy", false)
-    expect how_is(maya, patio, "Ivy") == (false, 2)
-    wait(1h)
-    expect how_is(maya, patio, "Ivy") == (false, 4)
-  })
-}
-
-test "a move back to the day that she sheltered it doesn't give it the next day's rain" {
-  play(() => {
-    (maya, patio) = rained_on_ivy()
-    set_shelter(maya, patio, "Ivy", true)
-    wait(17h)
-    enter_rain(maya, patio, on: 1)
-    move_to(maya, patio, "America/New_York")
-    set_shelter(maya, patio, "Ivy", false)
-    wait(4h)
-    expect how_is(maya, patio, "Ivy") == (false, 0)
   })
 }

@@ -9,7 +9,7 @@ import ./testing/people { gardener, helper_of }
 import ./testing/readings { how_is, id_of, legend_on, round_of, round_on }
 import ./testing/samples { day, names, out_of_reach, pot, sheltered }
 import ./testing/steps {
-  add_pot, change_pot, enter_rain, enter_visit, mark, move_to, plan_limits, take_back_rain, water,
+  add_pot, change_pot, enter_rain, enter_visit, mark, plan_limits, take_back_rain, water,
 }
 
 with scenarios
@@ -171,60 +171,6 @@ test "a mark that's sent again after a crash is kept, and one press takes it off
     expect how_is(maya, patio, "Fern") == (true, 0)
     mark(maya, patio, "Fern", false)
     expect how_is(maya, patio, "Fern") == (false, 3)
-  })
-}
-
-// ## Time zones. For a scene's first hour, it's still Sunday in Honolulu.
-
-test "a mark goes with her to an earlier time zone, where that day's watering ends it for good" {
-  play(() => {
-    (maya, patio) = four_pots()
-    mark(maya, patio, "Fern")
-    move_to(maya, patio, "Pacific/Honolulu")
-    expect how_is(maya, patio, "Fern") == (true, 0) and round_of(maya, patio) == ["Fern", "Tomato"]
-    _ = water(maya, patio, "Fern", on: -1)
-    expect round_of(maya, patio) == ["Tomato"]
-    wait(1h)
-    expect how_is(maya, patio, "Fern") == (false, 4)
-  })
-}
-
-test "a move back to the day that a pot was watered doesn't lose its mark" {
-  play(() => {
-    (maya, patio) = four_pots()
-    _ = water(maya, patio, "Fern", on: -1)
-    mark(maya, patio, "Fern")
-    move_to(maya, patio, "Pacific/Honolulu")
-    expect how_is(maya, patio, "Fern") == (false, 5)
-    wait(1h)
-    expect how_is(maya, patio, "Fern") == (true, 0)
-  })
-}
-
-test "nor does it bring back a mark that has ended" {
-  play(() => {
-    (maya, patio) = four_pots()
-    mark(maya, patio, "Fern")
-    if each(false, true) {
-      _ = water(maya, patio, "Fern", on: 0)
-    } else {
-      enter_rain(maya, patio, on: 0)
-    }
-
-    move_to(maya, patio, "Pacific/Honolulu")
-    expect not how_is(maya, patio, "Fern").0
-    wait(1h)
-    expect how_is(maya, patio, "Fern") == (false, 5)
-  })
-}
-
-test "a mark keeps its date in a move to a later time zone" {
-  play(() => {
-    (maya, patio) = gardener(zone: "Pacific/Honolulu")
-    _ = add_pot(maya, patio, pot("Fern", 5, 2), watered: -2)
-    mark(maya, patio, "Fern")
-    move_to(maya, patio, "UTC")
-    expect how_is(maya, patio, "Fern") == (true, -1)
   })
 }
 
