@@ -4,6 +4,7 @@ import time { Date }
 import server/private_rows
 import ./garden { Limit, Patio, Pot, Watering }
 import ./moisture { PotState }
+import ./situation { Situation }
 import ./spending { Spending }
 import ./state { Invitation, State, WateringKey }
 
@@ -230,6 +231,14 @@ pub spec fn is_her_spending(db: State, patio_id: Str, today: Date, spending: Spe
   every day: Date {
     day < today or spending.on(day) == effort_spent(db, patio_id, day)
   }
+}
+
+// Whether that's the saved patio as it is now, with all of its pots and the effort she has spent.
+pub spec fn is_situation(db: State, patio_id: Str, now: Moment, situation: Situation) -> Bool {
+  identical(patio(db, patio_id), some(situation.patio))
+    and situation.today == situation.patio.today(now)
+    and are_all_pots(db, patio_id, situation.today, situation.pots)
+    and is_her_spending(db, patio_id, situation.today, situation.spending)
 }
 
 // ## Invitations

@@ -6,7 +6,7 @@ import ./garden { Patio }
 import ./moisture { PotState }
 import ./outlook
 import ./outlook { DayPlan }
-import ./spending { Spending }
+import ./situation { Situation }
 
 // `days` counts the days that the pot ends dry, which needn't follow one another.
 pub data DryPot { key id: Text, name: Text, first_day: Date, days: Int }
@@ -18,24 +18,24 @@ pub data ExtraVisit { day: Date, days_saved: Int }
 // come, but the helper may have gone.
 pub data Warning { waiting: List<WaitingPot>, pots: List<DryPot>, best_visit: ExtraVisit? }
 
-pub fn warning(patio: Patio, pots: [PotState], today: Date, spending: Spending) -> Warning {
-  spec fortnight = outlook.forecast(patio, pots, today, spending, 14)
-  claim result.pots == left_dry(pots, fortnight)
-  claim is_best_within(result.best_visit, patio, pots, today, spending, 13)
+pub fn warning(situation: Situation) -> Warning {
+  spec fortnight = outlook.forecast(situation, 14)
+  claim result.pots == left_dry(situation.pots, fortnight)
+  claim is_best_within(result.best_visit, situation, 13)
   claim result.waiting == waiting_for_visit(fortnight[0])
 
   // Visit or no visit, the warning is never silent about a wilting pot that isn't on her round.
-  claim every pot in pots {
+  claim every pot in situation.pots {
     if pot.is_wilting and pot.days_left <= 0 and not fortnight[0].round.has(pot) {
       result.waiting.any(it => it.id == pot.id) or result.pots.any(it => it.id == pot.id)
     }
   }
 
-  plans = outlook.forecast(patio, pots, today, spending, days_of_warning)
+  plans = outlook.forecast(situation, days_of_warning)
   Warning {
     waiting: waiting_for_visit(plans[0]),
-    pots: left_dry(pots, plans),
-    best_visit: best_visit(patio, pots, today, spending, dry_days(plans)),
+    pots: left_dry(situation.pots, plans),
+    best_visit: best_visit(situation, dry_days(plans)),
   }
 }
 
@@ -84,24 +84,18 @@ fn dry_days(plans: [DayPlan]) -> Int { plans.sum(plan => plan.left_dry().size) }
 
 // A visit changes what's watered early before it, today included, so each gets a whole forecast.
 // `total` is the number of dry days without one.
-fn best_visit(
-  patio: Patio,
-  pots: [PotState],
-  today: Date,
-  spending: Spending,
-  total: Int,
-) -> ExtraVisit? {
-  proved require total == total_dry(outlook.forecast(patio, pots, today, spending, 14))
+fn best_visit(situation: Situation, total: Int) -> ExtraVisit? {
+  proved require total == total_dry(outlook.forecast(situation, 14))
 
-  claim is_best_within(result, patio, pots, today, spending, 13)
+  claim is_best_within(result, situation, 13)
 
   var best: ExtraVisit? = none
   for ahead in 1..days_of_warning {
-    invariant is_best_within(best, patio, pots, today, spending, ahead - 1)
+    invariant is_best_within(best, situation, ahead - 1)
 
-    day = today.plus_days(ahead) else break
-    if patio.visits.has(day) { continue }
-    plans = outlook.forecast(with_visit(patio, day), pots, today, spending, days_of_warning)
+    day = situation.today.plus_days(ahead) else break
+    if situation.patio.visits.has(day) { continue }
+    plans = outlook.forecast(with_visit(situation, day), days_of_warning)
     days_saved = total - dry_days(plans)
     if days_saved > (best?.days_saved else 0) { best = ExtraVisit { day, days_saved } }
   }
@@ -109,48 +103,44 @@ fn best_visit(
   best
 }
 
-fn with_visit(patio: Patio, day: Date) -> Patio {
-  claim result == Patio { ..patio, visits: result.visits }
+fn with_visit(situation: Situation, day: Date) -> Situation {
+  claim result
+    == Situation { ..situation, patio: Patio { ..situation.patio, visits: result.patio.visits } }
   claim every other: Date {
-    result.visits.has(other) == (other == day or patio.visits.has(other))
+    result.patio.visits.has(other) == (other == day or situation.patio.visits.has(other))
   }
 
-  Patio { ..patio, visits: patio.visits + [day] }
+  var visited = situation
+  visited.patio.visits.push(day)
+  visited
 }
 
 // Whether that's the free day, of the `days` after today, that saves most, and the earliest of any
 // that save as many. It's none just when no day saves any.
-spec fn is_best_within(
-  best: ExtraVisit?,
-  patio: Patio,
-  pots: [PotState],
-  today: Date,
-  spending: Spending,
-  days: Int,
-) -> Bool {
+spec fn is_best_within(best: ExtraVisit?, situation: Situation, days: Int) -> Bool {
   saves_as_shown = match best {
-    some(visit) => is_free(patio, today, days, visit.day)
+    some(visit) => is_free(situation, days, visit.day)
       and 0 < visit.days_saved
-      and visit.days_saved == saving(patio, pots, today, spending, visit.day)
+      and visit.days_saved == saving(situation, visit.day)
     none => true
   }
 
   saves_as_shown and every day: Date {
-    saved = saving(patio, pots, today, spending, day)
-    not is_free(patio, today, days, day) or match best {
+    saved = saving(situation, day)
+    not is_free(situation, days, day) or match best {
       some(visit) => saved < visit.days_saved or (saved == visit.days_saved and visit.day <= day)
       none => saved <= 0
     }
   }
 }
 
-spec fn is_free(patio: Patio, today: Date, days: Int, day: Date) -> Bool {
-  1 <= time.days_between(today, day) <= days and not patio.visits.has(day)
+spec fn is_free(situation: Situation, days: Int, day: Date) -> Bool {
+  1 <= time.days_between(situation.today, day) <= days and not situation.patio.visits.has(day)
 }
 
-spec fn saving(patio: Patio, pots: [PotState], today: Date, spending: Spending, day: Date) -> Int {
-  total_dry(outlook.forecast(patio, pots, today, spending, 14))
-    - total_dry(outlook.forecast(with_visit(patio, day), pots, today, spending, 14))
+spec fn saving(situation: Situation, day: Date) -> Int {
+  total_dry(outlook.forecast(situation, 14))
+    - total_dry(outlook.forecast(with_visit(situation, day), 14))
 }
 
 spec fn total_dry(plans: [DayPlan]) -> Int {

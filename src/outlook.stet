@@ -1,12 +1,11 @@
 // The plan for one day, and a forecast of those after it.
 import time { Date }
-import ./garden { Patio }
 import ./helper_list
 import ./helper_list { HelperList }
 import ./moisture { PotState }
 import ./risk
 import ./round
-import ./spending { Spending }
+import ./situation { Situation }
 
 // `round` has her dry pots, and then the moist ones that she's to water early. `for_helper` is what
 // a helper should water if they come, whether or not it's a visit day.
@@ -39,31 +38,32 @@ pub fn DayPlan.left_dry(self) -> [PotState] {
   if @is_visit_day { [] } else { @for_helper.dry }
 }
 
-pub fn plan_for(patio: Patio, pots: [PotState], day: Date, spending: Spending) -> DayPlan {
-  claim result.day == day and result.limit == patio.limit_on(day)
-  claim result.spent == spending.on(day)
-  claim result.is_visit_day == patio.visits.has(day)
+pub fn plan_for(situation: Situation) -> DayPlan {
+  claim result.day == situation.today and result.limit == situation.patio.limit_on(situation.today)
+  claim result.spent == situation.spending.on(situation.today)
+  claim result.is_visit_day == situation.patio.visits.has(situation.today)
   claim result.round.is_empty()
     or result.spent + result.round.sum(pot => pot.details.effort) <= result.limit
   claim every pot in result.round { not pot.details.is_out_of_reach }
 
   // Her round starts with the dry pots that it would have by itself, and has no others. What they
   // leave of her limit goes to the pots at risk, and the helper gets the rest of those.
-  spec dry_part = round.build(pots, patio.limit_on(day), result.spent)
-  spec risky = risk.pots_at_risk(patio, pots, dry_part, day, spending)
+  spec dry_part =
+    round.build(situation.pots, situation.patio.limit_on(situation.today), result.spent)
+  spec risky = risk.pots_at_risk(situation, dry_part)
   claim result.round.filter(pot => pot.days_left <= 0) == dry_part
   claim result.round
     == dry_part + round.fit(risky, result.limit, effort_after(dry_part, result.spent))
   claim result.for_helper == helper_list.build(
-    pots,
+    situation.pots,
     result.round,
     risky,
-    patio.usual_limit,
-    helper_list.gap_after(patio.visits, day),
+    situation.patio.usual_limit,
+    helper_list.gap_after(situation.patio.visits, situation.today),
   )
 
   // No pot that's dry or at risk is forgotten, and no pot is given to both of them.
-  claim every pot in pots {
+  claim every pot in situation.pots {
     if pot.days_left <= 0 { result.round.has(pot) != result.for_helper.dry.has(pot) }
   }
 
@@ -72,31 +72,34 @@ pub fn plan_for(patio: Patio, pots: [PotState], day: Date, spending: Spending) -
     not result.for_helper.dry.has(pot) and not result.for_helper.early.has(pot)
   }
 
-  claim every pot in result.listed() { pots.has(pot) }
+  claim every pot in result.listed() { situation.pots.has(pot) }
   claim every pot in result.for_helper.dry { pot.days_left <= 0 }
 
   // She's never sent to a pot that's full, or to a moist one that a visit will come in time for.
   claim every pot in result.round {
     if pot.days_left > 0 {
       pot.days_left < pot.details.moist_days
-        and patio.visits.all(visit => not (0 < time.days_between(day, visit) <= pot.days_left))
+        and situation.patio.visits.all(
+          visit => not (0 < time.days_between(situation.today, visit) <= pot.days_left)
+        )
     }
   }
 
   // If she rests tomorrow and nobody comes, each pot that would dry then is on a list today.
-  claim if day.plus_days(1) is some(tomorrow)
-      and patio.limit_on(tomorrow) == 0
-      and not patio.visits.has(tomorrow) {
-    every pot in pots {
+  claim if situation.today.plus_days(1) is some(tomorrow)
+      and situation.patio.limit_on(tomorrow) == 0
+      and not situation.patio.visits.has(tomorrow) {
+    every pot in situation.pots {
       if 1 == pot.days_left < pot.details.moist_days {
         result.round.has(pot) or result.for_helper.early.has(pot)
       }
     }
   }
 
+  Situation { patio, pots, today: day, spending } = situation
   (limit, spent) = (patio.limit_on(day), spending.on(day))
   dry_round = round.build(pots, limit, spent)
-  at_risk = risk.pots_at_risk(patio, pots, dry_round, day, spending)
+  at_risk = risk.pots_at_risk(situation, dry_round)
   early = round.fit(at_risk, limit, effort_after(dry_round, spent))
   prove dry_round.filter(pot => pot.days_left <= 0) == dry_round
   prove early.filter(pot => pot.days_left <= 0).is_empty()
@@ -111,51 +114,54 @@ fn effort_after(pots: [PotState], spent: Size) -> Size {
 }
 
 // The plans for `days` days, starting today, if everyone follows them and it doesn't rain.
-pub fn forecast(
-  patio: Patio,
-  pots: [PotState],
-  today: Date,
-  spending: Spending,
-  days: Int,
-) -> List<DayPlan> {
+pub fn forecast(situation: Situation, days: Int) -> List<DayPlan> {
   claim every offset, plan in result {
-    today.plus_days(offset) == plan.day
-      and plan.limit == patio.limit_on(plan.day)
-      and plan.spent == spending.on(plan.day)
-      and plan.is_visit_day == patio.visits.has(plan.day)
+    situation.today.plus_days(offset) == plan.day
+      and plan.limit == situation.patio.limit_on(plan.day)
+      and plan.spent == situation.spending.on(plan.day)
+      and plan.is_visit_day == situation.patio.visits.has(plan.day)
       and plan.is_within_her_means()
   }
 
   claim every plan in result {
     every pot in plan.listed() {
-      pots.any(it => it.id == pot.id and it.details == pot.details)
+      situation.pots.any(it => it.id == pot.id and it.details == pot.details)
     }
   }
 
-  claim every offset in 0..days { today.plus_days(offset) is none or offset < result.size }
-  claim if result.first() is some(first) { first == plan_for(patio, pots, today, spending) }
-  claim if result.first() is some(first) { first.lists_each_dry_pot(pots) }
+  claim every offset in 0..days {
+    situation.today.plus_days(offset) is none or offset < result.size
+  }
 
-  var plans = List<DayPlan>(), projected: List<PotState> = pots
+  claim if result.first() is some(first) { first == plan_for(situation) }
+  claim if result.first() is some(first) { first.lists_each_dry_pot(situation.pots) }
+
+  var plans = List<DayPlan>(), projected = situation
   for offset in 0..days {
     invariant plans.size == offset
+    invariant identical(projected, Situation {
+      ..situation,
+      pots: projected.pots,
+      today: projected.today,
+    })
+
     invariant every at, plan in plans {
-      today.plus_days(at) == plan.day
-        and plan.limit == patio.limit_on(plan.day)
-        and plan.spent == spending.on(plan.day)
-        and plan.is_visit_day == patio.visits.has(plan.day)
+      situation.today.plus_days(at) == plan.day
+        and plan.limit == situation.patio.limit_on(plan.day)
+        and plan.spent == situation.spending.on(plan.day)
+        and plan.is_visit_day == situation.patio.visits.has(plan.day)
         and plan.is_within_her_means()
     }
 
     invariant if offset == 0 {
-      identical(projected, pots)
+      identical(projected, situation)
     } else {
-      plans[0] == plan_for(patio, pots, today, spending) and plans[0].lists_each_dry_pot(pots)
+      plans[0] == plan_for(situation) and plans[0].lists_each_dry_pot(situation.pots)
     }
 
-    day = today.plus_days(offset) else break
-    plan = plan_for(patio, projected, day, spending)
-    for edit pot in projected { pot.pass_day(plan.waters(pot)) }
+    projected.today = situation.today.plus_days(offset) else break
+    plan = plan_for(projected)
+    for edit pot in projected.pots { pot.pass_day(plan.waters(pot)) }
 
     plans.push(plan)
   }

@@ -1,3 +1,5 @@
+import ./garden { Patio }
+import ./spending { Spending }
 import ./testing/samples {
   DrawnPot, day, names, out_of_reach, pot, pots_from, wilting, with_days_left,
 }
@@ -9,27 +11,33 @@ fn with_limits(usual_limit: Int, chosen: [(Int, Int)] = []) -> Patio {
   patio
 }
 
+fn on_day_0(patio: Patio, pots: [PotState], spent: Size = 0) -> Situation {
+  var spending = Spending {}
+  spending.by_day[day(0)] = spent
+  Situation { patio, pots, today: day(0), spending }
+}
+
 test "a pot comes round again when it has dried, and today's limit is only for today" {
   patio = with_limits(3, [(0, 0)])
   pots = [
     with_days_left(0, pot("Basil", moist_days: 2)),
     with_days_left(1, pot("Sage", moist_days: 4)),
   ]
-  rounds = forecast(patio, pots, day(0), Spending {}, 7).map(plan => names(plan.round).join(" "))
+  rounds = forecast(on_day_0(patio, pots), 7).map(plan => names(plan.round).join(" "))
   expect rounds == ["", "Basil", "Sage", "Basil", "", "Basil", "Sage"]
 }
 
 test "a pot that's out of reach stays dry until a visit" {
   patio = Patio { zone: "UTC", usual_limit: 9, visits: [day(2)] }
   pots = [with_days_left(1, out_of_reach(pot("Basket", moist_days: 3)))]
-  expect forecast(patio, pots, day(0), Spending {}, 6).map(plan => plan.for_helper.dry.size)
+  expect forecast(on_day_0(patio, pots), 6).map(plan => plan.for_helper.dry.size)
     == [0, 1, 1, 0, 0, 1]
 }
 
 test "a pot stays first until the forecast waters it, and is then like any other" {
   patio = with_limits(2, [(0, 0)])
   pots = [wilting(0, pot("Basil", moist_days: 1)), with_days_left(-3, pot("Sage", moist_days: 9))]
-  rounds = forecast(patio, pots, day(0), Spending {}, 4).map(plan => names(plan.round).join(" "))
+  rounds = forecast(on_day_0(patio, pots), 4).map(plan => names(plan.round).join(" "))
   expect rounds == ["", "Basil", "Sage", "Basil"]
 }
 
@@ -41,15 +49,13 @@ test "ticking off any pot on the round, dry or early, leaves both lists as they 
 ) {
   patio = with_limits(4, [(0, limits.0), (1, limits.1), (2, limits.2), (3, limits.3)])
   pots = pots_from(drawn).map(it => PotState { ..it, days_left: min(it.days_left, 3) })
-  plan = plan_for(patio, pots, day(0), Spending {})
+  plan = plan_for(on_day_0(patio, pots))
   for ticked in plan.round {
     afterward = pots.map(it => {
       if it == ticked { with_days_left(it.details.moist_days, it.details) } else { it }
     })
 
-    var spending = Spending {}
-    spending.by_day[day(0)] = ticked.details.effort
-    next = plan_for(patio, afterward, day(0), spending)
+    next = plan_for(on_day_0(patio, afterward, spent: ticked.details.effort))
     expect next.round == plan.round.filter(other => other != ticked)
     expect next.for_helper == plan.for_helper
   }
@@ -62,7 +68,7 @@ test "after a visit, no pot that she can't reach dries before the next, if any w
   gap: Gap,
 ) {
   patio = Patio { zone: "UTC", usual_limit: 6, visits: [day(0), day(gap)] }
-  for plan in forecast(patio, pots_from(drawn), day(0), Spending {}, gap)[1..] {
+  for plan in forecast(on_day_0(patio, pots_from(drawn)), gap)[1..] {
     for dry in plan.for_helper.dry {
       expect not dry.details.is_out_of_reach or dry.details.moist_days < gap
     }
@@ -71,6 +77,5 @@ test "after a visit, no pot that she can't reach dries before the next, if any w
 
 test "a rest day doesn't send the helper to water her moist pots early" {
   patio = with_limits(3, [(0, 0)])
-  expect plan_for(patio, [with_days_left(1, pot("Sage"))], day(0), Spending {}).for_helper.early
-    .is_empty()
+  expect plan_for(on_day_0(patio, [with_days_left(1, pot("Sage"))])).for_helper.early.is_empty()
 }

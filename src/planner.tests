@@ -5,12 +5,13 @@ import ./drought
 import ./garden { Patio }
 import ./moisture { PotState }
 import ./outlook
+import ./situation { Situation }
 import ./spending { Spending }
 import ./testing/model { Model, ModelPot, ModelTick }
 import ./testing/samples { day, pot }
 
 // A crowded patio with some days off and few visits, as the model and the planner each take it.
-fn random_patio(seed: u64) -> (Model, Patio, List<PotState>) {
+fn random_patio(seed: u64) -> (Model, Situation) {
   var dice = random.new(seed)
   var model = Model { pots: [], usual_limit: 2 + dice.below(8) }
   for number in 0..dice.below(8) {
@@ -40,7 +41,7 @@ fn random_patio(seed: u64) -> (Model, Patio, List<PotState>) {
     model.ticks.push(ModelTick { day: on, pot_id: "gone", who: :gardener, effort })
   }
 
-  states = model.pots.map(it => {
+  pots = model.pots.map(it => {
     PotState {
       id: it.id,
       details: it.details,
@@ -49,18 +50,15 @@ fn random_patio(seed: u64) -> (Model, Patio, List<PotState>) {
     }
   })
 
-  (model, patio, states)
-}
-
-fn Model.spending(self) -> Spending {
-  Spending { by_day: Map.of([0, 1, 2], on => (day(on), Size(@spent_on(on)))) }
+  spending = Spending { by_day: Map.of([0, 1, 2], on => (day(on), Size(model.spent_on(on)))) }
+  (model, Situation { patio, pots, today: day(0), spending })
 }
 
 test "each day of a fortnight's forecast matches the model" {
   set_time_limit(2m)
   for seed in 0..500 {
-    var (model, patio, states) = random_patio(u64(seed))
-    for plan in outlook.forecast(patio, states, day(0), model.spending(), 14) {
+    var (model, situation) = random_patio(u64(seed))
+    for plan in outlook.forecast(situation, 14) {
       model.expect_plan(plan)
       model.follow_plan()
       model.start_next_day()
@@ -71,7 +69,7 @@ test "each day of a fortnight's forecast matches the model" {
 test "the warning and its suggested visit match the model" {
   set_time_limit(2m)
   for seed in 0..150 {
-    (model, patio, states) = random_patio(u64(seed))
-    expect drought.warning(patio, states, day(0), model.spending()) == model.warning()
+    (model, situation) = random_patio(u64(seed))
+    expect drought.warning(situation) == model.warning()
   }
 }

@@ -2,19 +2,27 @@
 // be out of date.
 import time { Date }
 import server/backend { Now, User }
-import ./access
+import ./access { Viewer }
 import ./as_saved
 import ./drought
 import ./drought { Warning }
 import ./helper_list
-import ./moisture { PotState }
 import ./outlook
 import ./outlook { DayPlan }
 import ./pots
-import ./spending { Spending }
+import ./situation { Situation }
 import ./state { State }
 import ./watering
 import ./watering { Tick }
+
+fn situation_of(db: State, viewer: Viewer, now: Moment) -> Situation {
+  claim as_saved.is_situation(db, viewer.patio_id, now, result)
+
+  patio = viewer.patio(db)
+  day = patio.today(now)
+  spending = watering.her_spending(db, viewer, day)
+  Situation { patio, pots: pots.states(db, viewer, now), today: day, spending }
+}
 
 pub data Today {
   plan: DayPlan,
@@ -63,12 +71,9 @@ export query today(user: User, db: State, now: Now, patio_id: Text) -> Today {
 
   // Both lists are made from all of her pots, each as moist as the saved ticks and rain make it.
   claim if succeeds {
-    as_saved.patio(db, patio_id) is some(saved) and any all_pots: List<PotState> {
-      any spending: Spending {
-        as_saved.are_all_pots(db, patio_id, result.plan.day, all_pots)
-          and as_saved.is_her_spending(db, patio_id, result.plan.day, spending)
-          and result.plan == outlook.plan_for(saved, all_pots, result.plan.day, spending)
-      }
+    any situation: Situation {
+      as_saved.is_situation(db, patio_id, now, situation)
+        and result.plan == outlook.plan_for(situation)
     }
   }
 
@@ -99,10 +104,10 @@ export query today(user: User, db: State, now: Now, patio_id: Text) -> Today {
   }
 
   viewer = access.viewer(db, user, patio_id)
-  (patio, all_pots) = (viewer.patio(db), pots.states(db, viewer, now))
-  day = patio.today(now)
+  situation = situation_of(db, viewer, now)
+  Situation { patio, pots: all_pots, today: day, .. } = situation
   done = watering.ticks_since(db, viewer, day)
-  plan = outlook.plan_for(patio, all_pots, day, watering.her_spending(db, viewer, day))
+  plan = outlook.plan_for(situation)
   prove every pot in all_pots {
     as_saved.is_dry(db, patio_id, pot.id, day) == (pot.days_left <= 0)
   } by {
@@ -154,16 +159,17 @@ export query ahead(user: User, db: State, now: Now, patio_id: Text) -> Ahead {
       and result.next_visit?.day == helper_list.visit_after(saved.visits, saved.today(now))
   }
 
-  viewer = access.viewer(db, user, patio_id)
-  (patio, all_pots) = (viewer.patio(db), pots.states(db, viewer, now))
-  day = patio.today(now)
-  days = max(7, helper_list.gap_after(patio.visits, day) + 1)
-  plans = outlook.forecast(patio, all_pots, day, watering.her_spending(db, viewer, day), days)
+  situation = situation_of(db, access.viewer(db, user, patio_id), now)
+  days = max(7, helper_list.gap_after(situation.patio.visits, situation.today) + 1)
+  plans = outlook.forecast(situation, days)
   prove every plan in plans {
     plan.listed().all(pot => as_saved.describes(db, patio_id, pot))
   }
 
-  prove every offset, plan in plans { (plan.day == day) == (offset == 0) and day <= plan.day }
+  prove every offset, plan in plans {
+    (plan.day == situation.today) == (offset == 0) and situation.today <= plan.day
+  }
+
   prove every plan in plans { suits_her(db, patio_id, plan) }
   prove every plan in plans { sums_up_suitable_plan(db, patio_id, in_brief(plan)) } by {
     brief_sums_up(db, patio_id, plan)
@@ -213,17 +219,10 @@ export query warning(user: User, db: State, now: Now, patio_id: Text) -> Warning
   // It's worked out from her saved limits and visits, all of her pots, and the effort she has
   // spent.
   claim if succeeds {
-    as_saved.patio(db, patio_id) is some(saved) and any all_pots: List<PotState> {
-      any spending: Spending {
-        as_saved.are_all_pots(db, patio_id, saved.today(now), all_pots)
-          and as_saved.is_her_spending(db, patio_id, saved.today(now), spending)
-          and result == drought.warning(saved, all_pots, saved.today(now), spending)
-      }
+    any situation: Situation {
+      as_saved.is_situation(db, patio_id, now, situation) and result == drought.warning(situation)
     }
   }
 
-  viewer = access.viewer(db, user, patio_id)
-  (patio, all_pots) = (viewer.patio(db), pots.states(db, viewer, now))
-  day = patio.today(now)
-  drought.warning(patio, all_pots, day, watering.her_spending(db, viewer, day))
+  drought.warning(situation_of(db, access.viewer(db, user, patio_id), now))
 }

@@ -1,63 +1,45 @@
 // The moist pots that she can usually water, but may not be able to when they dry.
 import time { Date }
-import ./garden { Patio }
 import ./helper_list
 import ./moisture { PotState }
 import ./round
-import ./spending { Spending }
+import ./situation { Situation }
 
 // A pot is watered up to this many days early, if that gets it past the days that are off.
 const days_of_notice = 3
 
 // `dry_round` has the dry pots of today's round.
-pub fn pots_at_risk(
-  patio: Patio,
-  pots: [PotState],
-  dry_round: [PotState],
-  today: Date,
-  spending: Spending,
-) -> List<PotState> {
-  claim every pot in result { pots.has(pot) }
-  claim every pot in pots {
-    result.has(pot) == is_at_risk(
-      patio,
-      pot,
-      today,
-      spending,
-      tomorrows_round(patio, pots, dry_round, today, spending),
-    )
+pub fn pots_at_risk(situation: Situation, dry_round: [PotState]) -> List<PotState> {
+  claim every pot in result { situation.pots.has(pot) }
+  claim every pot in situation.pots {
+    result.has(pot) == is_at_risk(situation, pot, tomorrows_round(situation, dry_round))
   }
 
-  tomorrows = tomorrows_round(patio, pots, dry_round, today, spending)
+  Situation { patio, pots, today, .. } = situation
+  tomorrows = tomorrows_round(situation, dry_round)
   next_visit = helper_list.visit_after(patio.visits, today)
   pots.filter(pot => {
     left = pot.days_left
     if not pot.can_be_topped_up() or helper_list.is_awkward(pot, patio.usual_limit) { return false }
     if next_visit is some(visit) and time.days_between(today, visit) <= left { return false }
     (left == 1 and not tomorrows.any(it => it.id == pot.id))
-      or are_all_off(patio, pot, today, spending, left)
+      or are_all_off(situation, pot, left)
       or (left <= days_of_notice
-        and is_off(patio, pot, today, spending, left)
-        and not is_off(patio, pot, today, spending, pot.details.moist_days))
+        and is_off(situation, pot, left)
+        and not is_off(situation, pot, pot.details.moist_days))
   })
 }
 
 // The rule, as NOTES.md has it.
-pub spec fn is_at_risk(
-  patio: Patio,
-  pot: PotState,
-  today: Date,
-  spending: Spending,
-  tomorrows: [PotState],
-) -> Bool {
+pub spec fn is_at_risk(situation: Situation, pot: PotState, tomorrows: [PotState]) -> Bool {
+  Situation { patio, today, .. } = situation
   (left, details) = (pot.days_left, pot.details)
   is_hers = not details.is_out_of_reach and details.effort <= patio.usual_limit
   has_visit = any visit in patio.visits { 1 <= time.days_between(today, visit) <= left }
   wont_fit = left == 1 and every listed in tomorrows { listed.id != pot.id }
-  has_no_chance = every ahead in 1..=left { is_off(patio, pot, today, spending, ahead) }
-  can_be_carried_over = left <= 3
-    and is_off(patio, pot, today, spending, left)
-    and not is_off(patio, pot, today, spending, details.moist_days)
+  has_no_chance = every ahead in 1..=left { is_off(situation, pot, ahead) }
+  can_be_carried_over =
+    left <= 3 and is_off(situation, pot, left) and not is_off(situation, pot, details.moist_days)
 
   is_hers
     and 0 < left < details.moist_days
@@ -66,13 +48,8 @@ pub spec fn is_at_risk(
 }
 
 // The dry pots of tomorrow's round, if only today's dry pots are watered, as planned.
-pub fn tomorrows_round(
-  patio: Patio,
-  pots: [PotState],
-  dry_round: [PotState],
-  today: Date,
-  spending: Spending,
-) -> List<PotState> {
+pub fn tomorrows_round(situation: Situation, dry_round: [PotState]) -> List<PotState> {
+  Situation { patio, pots, today, spending } = situation
   tomorrow = today.plus_days(1) else return []
   is_visit_day = patio.visits.has(today)
   var projected: List<PotState> = pots
@@ -83,19 +60,19 @@ pub fn tomorrows_round(
   round.build(projected, patio.limit_on(tomorrow), spending.on(tomorrow))
 }
 
-fn is_off(patio: Patio, pot: PotState, today: Date, spending: Spending, days_ahead: Int) -> Bool {
+fn is_off(situation: Situation, pot: PotState, days_ahead: Int) -> Bool {
   claim result == any day: Date {
-    time.days_between(today, day) == days_ahead
-      and patio.limit_on(day) - spending.on(day) < pot.details.effort
+    time.days_between(situation.today, day) == days_ahead
+      and situation.patio.limit_on(day) - situation.spending.on(day) < pot.details.effort
   }
 
-  today.plus_days(days_ahead) is some(day)
-    and patio.limit_on(day) - spending.on(day) < pot.details.effort
+  situation.today.plus_days(days_ahead) is some(day)
+    and situation.patio.limit_on(day) - situation.spending.on(day) < pot.details.effort
 }
 
-fn are_all_off(patio: Patio, pot: PotState, today: Date, spending: Spending, days: Int) -> Bool {
+fn are_all_off(situation: Situation, pot: PotState, days: Int) -> Bool {
   for ahead in 1..=days {
-    if not is_off(patio, pot, today, spending, ahead) { return false }
+    if not is_off(situation, pot, ahead) { return false }
   }
 
   true
