@@ -27,10 +27,11 @@ pub spec fn DayPlan.is_within_her_means(self) -> Bool {
     and @round.all(pot => not pot.details.is_out_of_reach)
 }
 
-spec fn DayPlan.lists_each_dry_pot(self, pots: [PotState]) -> Bool {
-  every pot in pots {
-    pot.days_left > 0 or @round.has(pot) or @for_helper.dry.has(pot)
-  }
+// The plan has its own day's limit, ticks and visit.
+spec fn DayPlan.is_for_its_day(self, situation: Situation) -> Bool {
+  @limit == situation.patio.limit_on(@day)
+    and @spent == situation.spending.on(@day)
+    and @is_visit_day == situation.patio.visits.has(@day)
 }
 
 // The pots that end the day dry, if the plan is followed.
@@ -39,17 +40,12 @@ pub fn DayPlan.left_dry(self) -> [PotState] {
 }
 
 pub fn plan_for(situation: Situation) -> DayPlan {
-  claim result.day == situation.today and result.limit == situation.patio.limit_on(situation.today)
-  claim result.spent == situation.spending.on(situation.today)
-  claim result.is_visit_day == situation.patio.visits.has(situation.today)
-  claim result.round.is_empty()
-    or result.spent + result.round.sum(pot => pot.details.effort) <= result.limit
-  claim every pot in result.round { not pot.details.is_out_of_reach }
+  claim result.day == situation.today and result.is_for_its_day(situation)
+  claim result.is_within_her_means()
 
   // Her round starts with the dry pots that it would have by itself, and has no others. What they
   // leave of her limit goes to the pots at risk, and the helper gets the rest of those.
-  spec dry_part =
-    round.build(situation.pots, situation.patio.limit_on(situation.today), result.spent)
+  spec dry_part = round.build(situation.pots, result.limit, result.spent)
   spec risky = risk.pots_at_risk(situation, dry_part)
   claim result.round.filter(pot => pot.days_left <= 0) == dry_part
   claim result.round
@@ -117,9 +113,7 @@ fn effort_after(pots: [PotState], spent: Size) -> Size {
 pub fn forecast(situation: Situation, days: Int) -> List<DayPlan> {
   claim every offset, plan in result {
     situation.today.plus_days(offset) == plan.day
-      and plan.limit == situation.patio.limit_on(plan.day)
-      and plan.spent == situation.spending.on(plan.day)
-      and plan.is_visit_day == situation.patio.visits.has(plan.day)
+      and plan.is_for_its_day(situation)
       and plan.is_within_her_means()
   }
 
@@ -133,8 +127,9 @@ pub fn forecast(situation: Situation, days: Int) -> List<DayPlan> {
     situation.today.plus_days(offset) is none or offset < result.size
   }
 
-  claim if result.first() is some(first) { first == plan_for(situation) }
-  claim if result.first() is some(first) { first.lists_each_dry_pot(situation.pots) }
+  claim if result.first() is some(first) {
+    plan_for(situation) returns _ and first == plan_for(situation)
+  }
 
   var plans = List<DayPlan>(), projected = situation
   for offset in 0..days {
@@ -147,16 +142,14 @@ pub fn forecast(situation: Situation, days: Int) -> List<DayPlan> {
 
     invariant every at, plan in plans {
       situation.today.plus_days(at) == plan.day
-        and plan.limit == situation.patio.limit_on(plan.day)
-        and plan.spent == situation.spending.on(plan.day)
-        and plan.is_visit_day == situation.patio.visits.has(plan.day)
+        and plan.is_for_its_day(situation)
         and plan.is_within_her_means()
     }
 
     invariant if offset == 0 {
       identical(projected, situation)
     } else {
-      plans[0] == plan_for(situation) and plans[0].lists_each_dry_pot(situation.pots)
+      plan_for(situation) returns _ and plans[0] == plan_for(situation)
     }
 
     projected.today = situation.today.plus_days(offset) else break

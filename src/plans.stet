@@ -45,8 +45,7 @@ export query today(user: User, db: State, now: Now, patio_id: Text) -> Today {
     every pot in result.plan.round { not pot.details.is_out_of_reach }
   }
 
-  // Those are the limit that she saved, the ticks that she made, and her pots as she described
-  // them.
+  // That's the limit that she saved, and those are the ticks that she made.
   claim if succeeds {
     as_saved.patio(db, patio_id) is some(saved)
       and result.plan.day == saved.today(now)
@@ -59,17 +58,14 @@ export query today(user: User, db: State, now: Now, patio_id: Text) -> Today {
   }
 
   claim if succeeds {
-    every pot in result.plan.round { as_saved.describes(db, patio_id, pot) }
-  }
-
-  claim if succeeds {
     as_saved.patio(db, patio_id) is some(saved)
       and result.usual_limit == saved.usual_limit
       and result.next_visit == helper_list.visit_after(saved.visits, result.plan.day)
       and result.has_rained == saved.rainy_days.has(result.plan.day)
   }
 
-  // Both lists are made from all of her pots, each as moist as the saved ticks and rain make it.
+  // Both lists are made from all of her pots, each as she described it, and as moist as the saved
+  // ticks and rain make it.
   claim if succeeds {
     any situation: Situation {
       as_saved.is_situation(db, patio_id, now, situation)
