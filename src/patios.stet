@@ -166,7 +166,7 @@ export mutation set_zone(user: User, edit db: State, now: Now, patio_id: Text, z
   (old_today, today) = (saved.today(now), patio.today(now))
   is_chosen = saved.chosen_limits.has(old_today)
   patio.cap_limits(today, max(today, old_today), saved.limit_on(old_today), is_chosen)
-  if today < old_today { wilting.move_marks_back(edit db, gardener, old_today, today) }
+  if today < old_today { wilting.move_marks_back(edit db, gardener, now, today) }
   spec capped = patio
   db.patios.put(patio_id, Private(patio_id, patio))
   prove identical(as_saved.patio(db, patio_id), some(capped))

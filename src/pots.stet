@@ -8,6 +8,7 @@ import ../share/limits { max_pots }
 import ./access { Viewer }
 import ./as_saved
 import ./garden { Pot, PotDetails }
+import ./gauge { Gauge }
 import ./missed_rain
 import ./moisture { PotState }
 import ./state { State }
@@ -17,11 +18,8 @@ pub fn states(db: State, viewer: Viewer, now: Moment) -> List<PotState> {
   claim as_saved.date(db, viewer.patio_id, now) is some(day)
     and as_saved.are_all_pots(db, viewer.patio_id, day, result)
 
-  patio = viewer.patio(db)
-  today = patio.today(now)
-  viewer.pots(db).map(((id, pot)) => {
-    moisture.state_of(id, pot, viewer.last_ticked(db, id), patio.rainy_days, today)
-  })
+  gauge = Gauge(db, viewer, now)
+  viewer.pots(db).map(((id, pot)) => gauge.read(db, id, pot))
 }
 
 export query list(user: User, db: State, now: Now, patio_id: Text) -> List<PotState> {
@@ -42,8 +40,7 @@ export query status(user: User, db: State, now: Now, patio_id: Text, pot_id: Tex
   }
 
   viewer = access.viewer(db, user, patio_id)
-  (patio, pot) = (viewer.patio(db), viewer.pot(db, pot_id))
-  moisture.state_of(pot_id, pot, viewer.last_ticked(db, pot_id), patio.rainy_days, patio.today(now))
+  Gauge(db, viewer, now).read(db, pot_id, viewer.pot(db, pot_id))
 }
 
 // This leaves out the pot's moisture, so a tick doesn't get in the way of an edit or a removal.

@@ -6,6 +6,7 @@ import server/private_rows { Private }
 import ./access { Viewer }
 import ./as_saved
 import ./garden { Pot }
+import ./gauge { Gauge }
 import ./moisture { PotState }
 import ./state { State }
 
@@ -55,10 +56,10 @@ export mutation set(
   }
 
   gardener = access.gardener(db, user, patio_id)
-  patio = gardener.patio(db)
-  today = patio.today(now)
+  gauge = Gauge(db, gardener, now)
+  today = gauge.today
   var pot = gardener.pot(db, pot_id)
-  state = moisture.state_of(pot_id, pot, gardener.last_ticked(db, pot_id), patio.rainy_days, today)
+  state = gauge.read(db, pot_id, pot)
   prove as_saved.is_true_to_record(db, patio_id, today, state)
   if state.is_wilting == is_wilting { return }
   if is_wilting {
@@ -87,20 +88,20 @@ fn was_soaked_since(pot: PotState, day: Date) -> Bool {
   pot.last_soaking is some(soaking) and soaking.day >= day
 }
 
-// For a move to an earlier time zone. A mark that's left ahead would outlast the next watering, so
-// it takes the new date, unless the pot has had water since then, which would end it.
-pub fn move_marks_back(edit db: State, gardener: Viewer, old_today: Date, today: Date) {
+// For a move back to `today`, before the new zone is saved. A mark that's left ahead would outlast
+// the next watering, so it takes the new date, unless the pot has had water since then, which would
+// end it.
+pub fn move_marks_back(edit db: State, gardener: Viewer, now: Moment, today: Date) {
   claim identical(db, State { ..old db, pots: db.pots })
   claim only_marks_differ(old db, db, gardener.patio_id)
 
-  rain = copy gardener.patio(db).rainy_days
+  gauge = Gauge(db, gardener, now)
   for (id, pot) in gardener.pots(db) {
     invariant identical(db, State { ..old db, pots: db.pots })
     invariant only_marks_differ(old db, db, gardener.patio_id)
 
     if pot.wilting_marks.all(day => day <= today) { continue }
-    state = moisture.state_of(id, pot, gardener.last_ticked(db, id), rain, old_today)
-    if was_soaked_since(state, today) { continue }
+    if was_soaked_since(gauge.read(db, id, pot), today) { continue }
     moved = Pot { ..pot, wilting_marks: pot.wilting_marks.map(day => min(day, today)) }
     db.pots.put((gardener.patio_id, id), Private(gardener.patio_id, moved))
   }
