@@ -6,6 +6,7 @@ import server/private_rows { Private }
 import ../share/limits { days_to_book }
 import ./access
 import ./as_saved
+import ./daily_limits
 import ./garden
 import ./garden { Limit, Patio }
 import ./state { State }
@@ -70,7 +71,7 @@ export mutation set_limits(
 
   var patio = access.gardener(db, user, patio_id).patio(db)
   check_can_plan(first, last, patio.today(now))
-  patio.choose_limits(first, last, limit)
+  daily_limits.choose_run(edit patio, first, last, limit)
   spec chosen = patio
   db.patios.put(patio_id, Private(patio_id, patio))
   prove identical(as_saved.patio(db, patio_id), some(chosen))

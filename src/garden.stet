@@ -27,83 +27,6 @@ pub Patio is store.Row {
 
 pub fn Patio.limit_on(self, day: Date) -> Limit { @chosen_limits.get(day) else @usual_limit }
 
-// Choosing her usual limit takes back any other, so that the day follows a change to the usual one.
-// A rest day is always kept.
-pub fn Patio.choose_limit(edit self, day: Date, limit: Limit) {
-  claim identical(self, Patio { ..old self, chosen_limits: @chosen_limits })
-  claim @limit_on(day) == limit and @chosen_limits.has(day) == (limit == 0 or limit != @usual_limit)
-  claim every other: Date {
-    other == day or @chosen_limits.get(other) == (old @chosen_limits).get(other)
-  }
-
-  if limit == @usual_limit and limit > 0 {
-    _ = @chosen_limits.swap_remove(day)
-  } else {
-    @chosen_limits[day] = limit
-  }
-}
-
-pub fn Patio.choose_limits(edit self, first: Date, last: Date, limit: Limit) {
-  claim identical(self, Patio { ..old self, chosen_limits: @chosen_limits })
-  claim every day: Date {
-    if first <= day <= last {
-      @limit_on(day) == limit and @chosen_limits.has(day) == (limit == 0 or limit != @usual_limit)
-    } else {
-      @chosen_limits.get(day) == (old @chosen_limits).get(day)
-    }
-  }
-
-  for at, day in first.through(last) {
-    invariant identical(self, Patio { ..old self, chosen_limits: @chosen_limits })
-    invariant every other: Date {
-      if 0 <= time.days_between(first, other) < at {
-        @limit_on(other) == limit
-          and @chosen_limits.has(other) == (limit == 0 or limit != @usual_limit)
-      } else {
-        @chosen_limits.get(other) == (old @chosen_limits).get(other)
-      }
-    }
-
-    @choose_limit(day, limit)
-  }
-}
-
-// Lowers to `most` each limit from `first` through `last` that's higher. Unless she chose `most`,
-// such a day follows her usual limit, so this never makes a rest day that she didn't ask for.
-pub fn Patio.cap_limits(edit self, first: Date, last: Date, most: Limit, is_chosen: Bool) {
-  proved require is_chosen or most == @usual_limit
-
-  claim identical(self, Patio { ..old self, chosen_limits: @chosen_limits })
-  claim every day: Date {
-    if first <= day <= last and (old self).limit_on(day) > most {
-      @limit_on(day) == most
-    } else {
-      @chosen_limits.get(day) == (old @chosen_limits).get(day)
-    }
-  }
-
-  for at, day in first.through(last) {
-    invariant identical(self, Patio { ..old self, chosen_limits: @chosen_limits })
-    invariant every other: Date {
-      if 0 <= time.days_between(first, other) < at and (old self).limit_on(other) > most {
-        @limit_on(other) == most
-      } else {
-        @chosen_limits.get(other) == (old @chosen_limits).get(other)
-      }
-    }
-
-    if @limit_on(day) <= most { continue }
-    if is_chosen { @choose_limit(day, most) } else { _ = @chosen_limits.swap_remove(day) }
-  }
-}
-
-// The first day after `day` that isn't a rest day, if there is one.
-pub fn Patio.working_day_after(self, day: Date) -> Date? {
-  last_chosen = max(day, @chosen_limits.keys().max() else day)
-  days = (try day.plus_days(1)).through(try last_chosen.plus_days(1))
-  days.first_where(later => @limit_on(later) > 0)
-}
-
 pub fn is_known_zone(name: Str) -> Bool { tzdata.load(name) is not none }
 
 pub fn Patio.today(self, now: Moment) -> Date {

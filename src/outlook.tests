@@ -1,3 +1,4 @@
+import ./daily_limits
 import ./garden { Patio }
 import ./spending { Spending }
 import ./testing/samples {
@@ -7,7 +8,7 @@ import ./testing/samples {
 // A patio with a limit chosen for each of those days.
 fn with_limits(usual_limit: Int, chosen: [(Int, Int)] = []) -> Patio {
   var patio = Patio { zone: "UTC", usual_limit }
-  for (offset, limit) in chosen { patio.choose_limit(day(offset), limit) }
+  for (offset, limit) in chosen { daily_limits.choose(edit patio, day(offset), limit) }
   patio
 }
 

@@ -6,6 +6,7 @@ import server/private_rows { Private }
 import ./access
 import ./account
 import ./as_saved
+import ./daily_limits
 import ./garden
 import ./garden { Limit, Patio }
 import ./state { State }
@@ -95,7 +96,7 @@ export mutation set_todays_limit(
   }
 
   var patio = access.gardener(db, user, patio_id).patio(db)
-  patio.choose_limit(patio.today(now), limit)
+  daily_limits.choose(edit patio, patio.today(now), limit)
   db.patios.put(patio_id, Private(patio_id, patio))
 }
 
@@ -126,7 +127,7 @@ export mutation nudge_todays_limit(
   var patio = access.gardener(db, user, patio_id).patio(db)
   today = patio.today(now)
   step = if nudge is :up { 1 } else { -1 }
-  patio.choose_limit(today, Limit.of(patio.limit_on(today) + step) else return)
+  daily_limits.choose(edit patio, today, Limit.of(patio.limit_on(today) + step) else return)
   db.patios.put(patio_id, Private(patio_id, patio))
 }
 
@@ -160,16 +161,12 @@ export mutation set_zone(user: User, edit db: State, now: Now, patio_id: Text, z
   saved = gardener.patio(db)
   check_zone(zone)
   var patio = Patio { ..saved, zone }
-
-  // The date may change with the zone, by up to two days. A rest day has to go with it, but a
-  // raised limit mustn't.
   (old_today, today) = (saved.today(now), patio.today(now))
-  is_chosen = saved.chosen_limits.has(old_today)
-  patio.cap_limits(today, max(today, old_today), saved.limit_on(old_today), is_chosen)
+  daily_limits.cut_for_move(edit patio, old_today, today)
   if today < old_today { wilting.move_marks_back(edit db, gardener, now, today) }
-  spec capped = patio
+  spec cut = patio
   db.patios.put(patio_id, Private(patio_id, patio))
-  prove identical(as_saved.patio(db, patio_id), some(capped))
+  prove identical(as_saved.patio(db, patio_id), some(cut))
 }
 
 fn check_zone(zone: Str) {

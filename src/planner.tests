@@ -1,6 +1,7 @@
 // Compares the planner with the model. With no server, it's quick enough to try on many more patios
 // than src/season.tests can.
 import random
+import ./daily_limits
 import ./drought
 import ./garden { Patio }
 import ./moisture { PotState }
@@ -25,7 +26,7 @@ fn random_patio(seed: u64) -> (Model, Situation) {
     (first, limit) = (dice.below(12), if dice.below(2) == 0 { 0 } else { dice.below(11) })
     for on in first..=first + dice.below(6) {
       model.choose(on, limit)
-      patio.choose_limit(day(on), limit)
+      daily_limits.choose(edit patio, day(on), limit)
     }
   }
 

@@ -4,6 +4,7 @@ import time { Date }
 import server/backend { Now, User }
 import ./access { Viewer }
 import ./as_saved
+import ./daily_limits
 import ./drought
 import ./drought { Warning }
 import ./helper_list
@@ -121,7 +122,7 @@ export query today(user: User, db: State, now: Now, patio_id: Text) -> Today {
     done,
     usual_limit: patio.usual_limit,
     next_visit: helper_list.visit_after(patio.visits, day),
-    next_working_day: patio.working_day_after(day),
+    next_working_day: daily_limits.working_day_after(patio, day),
     has_rained: patio.rainy_days.has(day),
     has_pots: not all_pots.is_empty(),
   }
