@@ -1,17 +1,16 @@
 // The days that the gardener marks on her calendar.
-import calls
 import time { Date }
 import server/backend { Now, User }
 import server/private_rows { Private }
-import ../share/limits { days_to_book }
 import ./access
 import ./as_saved
 import ./daily_limits
-import ./garden
+import ./dates
 import ./garden { Limit, Patio }
 import ./state { State }
 
-// Only the latest rain decides how moist a pot is, and this many can't all be taken back.
+// Older rainy days are dropped. A pot goes by the latest rain that reached it, so an older one
+// matters only if she takes back the newer, which she can do for just the last 14 days.
 const rainy_days_kept = 60
 
 pub data Marks {
@@ -40,7 +39,7 @@ export query marks(user: User, db: State, now: Now, patio_id: Text) -> Marks {
   var chosen_limits = copy patio.chosen_limits
   chosen_limits.retain((day, _) => day >= today)
   Marks {
-    rainy_days: patio.rainy_days.filter(day => day >= garden.first_day_on_record(today)),
+    rainy_days: patio.rainy_days.filter(day => day >= dates.first_day_on_record(today)),
     visits: patio.visits.filter(day => day >= today),
     usual_limit: patio.usual_limit,
     chosen_limits,
@@ -70,7 +69,7 @@ export mutation set_limits(
   claim if succeeds and limit == 0 { as_saved.is_sure_to_rest(db, patio_id, first, last) }
 
   var patio = access.gardener(db, user, patio_id).patio(db)
-  check_can_plan(first, last, patio.today(now))
+  dates.check_can_book(first, last, patio.today(now), "Limits can be set")
   daily_limits.choose_run(edit patio, first, last, limit)
   spec chosen = patio
   db.patios.put(patio_id, Private(patio_id, patio))
@@ -98,7 +97,7 @@ export mutation set_rain(
 
   var patio = access.gardener(db, user, patio_id).patio(db)
   today = patio.today(now)
-  if has_rained { garden.check_on_record(day, today) } else { garden.check_not_too_old(day, today) }
+  if has_rained { dates.check_on_record(day, today) } else { dates.check_not_too_old(day, today) }
   mark(edit patio.rainy_days, day, has_rained)
   drop_oldest(edit patio.rainy_days)
   db.patios.put(patio_id, Private(patio_id, patio))
@@ -122,7 +121,10 @@ export mutation set_visit(
   }
 
   var patio = access.gardener(db, user, patio_id).patio(db)
-  if is_coming { check_can_book(day, patio.today(now)) }
+  if is_coming {
+    dates.check_can_book(day, day, patio.today(now), "Visits can be entered")
+  }
+
   mark(edit patio.visits, day, is_coming)
   db.patios.put(patio_id, Private(patio_id, patio))
 }
@@ -140,24 +142,6 @@ fn drop_oldest(edit days: List<Date>) {
 
 spec fn is_too_old_to_keep(day: Date, kept: [Date]) -> Bool {
   kept.size == rainy_days_kept and kept.all(other => day <= other)
-}
-
-fn check_can_book(day: Date, today: Date) {
-  if day < today { fail calls.invalid("That day has already passed.") }
-  if time.days_between(today, day) >= days_to_book {
-    fail calls.invalid("Visits can be entered for the next {days_to_book} days.")
-  }
-}
-
-fn check_can_plan(first: Date, last: Date, today: Date) {
-  if last < first {
-    fail calls.invalid("The last day can't come before the first.")
-  }
-
-  if first < today { fail calls.invalid("That day has already passed.") }
-  if time.days_between(today, last) >= days_to_book {
-    fail calls.invalid("Limits can be set for the next {days_to_book} days.")
-  }
 }
 
 // Leaves the days in order, with none of them twice.

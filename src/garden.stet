@@ -1,9 +1,8 @@
 // The records that describe a patio. A form shows the message that follows each `where`.
-import calls
 import time { Date }
 import tzdata
 import server/store
-import ../share/limits { days_on_record, max_effort, max_limit, max_moist_days }
+import ../share/limits { max_effort, max_limit, max_moist_days }
 import ./missed_rain { MissedRain }
 import ./old_patio { PatioV1 }
 import ./old_pot { PotV1 }
@@ -83,22 +82,3 @@ pub fn Pot.changed_to(self, details: PotDetails, today: Date, rainy_days: [Date]
 
 // This keeps the pot's name and effort as they were, since it may later be changed or removed.
 pub data Watering { pot_name: PotName, effort: Effort, by_someone_else: Bool }
-
-// ## The days that watering and rain can be entered for
-
-pub fn first_day_on_record(today: Date) -> Date {
-  today.plus_days(1 - days_on_record) else panic("today isn't in the year 0")
-}
-
-pub fn check_on_record(day: Date, today: Date) {
-  claim if succeeds { day <= today }
-
-  if day > today { fail calls.invalid("That day hasn't come yet.") }
-  check_not_too_old(day, today)
-}
-
-pub fn check_not_too_old(day: Date, today: Date) {
-  if day < first_day_on_record(today) {
-    fail calls.invalid("Only the last {days_on_record} days can be changed.")
-  }
-}

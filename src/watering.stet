@@ -7,7 +7,7 @@ import ../share/limits { max_ticks_a_day }
 import ./access { Viewer }
 import ./account
 import ./as_saved
-import ./garden
+import ./dates
 import ./garden { Watering }
 import ./spending { Spending }
 import ./state { State, WateringKey }
@@ -20,7 +20,7 @@ pub data Tick { key id: TickId, pot_name: Text, who: Text, her_effort: Int, may_
 // The ticks that can still be taken back, newest day first.
 export query recent(user: User, db: State, now: Now, patio_id: Text) -> List<Tick> {
   viewer = access.viewer(db, user, patio_id)
-  ticks_since(db, viewer, garden.first_day_on_record(viewer.today(db, now))).reversed()
+  ticks_since(db, viewer, dates.first_day_on_record(viewer.today(db, now))).reversed()
 }
 
 pub fn ticks_since(db: State, viewer: Viewer, first_day: Date) -> List<Tick> {
@@ -93,7 +93,7 @@ export mutation record(
   viewer = access.viewer(db, user, patio_id)
   (details, today) = (viewer.pot(db, pot_id).details, viewer.today(db, tx.now))
   watered_on = day else today
-  garden.check_on_record(watered_on, today)
+  dates.check_on_record(watered_on, today)
   viewer.check_may_record(details, by_someone_else)
 
   // A second tick, as from another device, mustn't change the effort that the first one counted.
@@ -123,6 +123,6 @@ export mutation take_back(user: User, edit db: State, edit tx: Tx, patio_id: Tex
     fail calls.forbidden("Only the gardener can take back someone else's tick.")
   }
 
-  garden.check_not_too_old(tick.day, viewer.today(db, tx.now))
+  dates.check_not_too_old(tick.day, viewer.today(db, tx.now))
   db.waterings.remove((patio_id, tick.day, tick.pot_id, tick.recorder_id))
 }
