@@ -17,3 +17,7 @@ pub const days_to_book = 42
 
 // The warning of pots that will be left dry looks this many days ahead, including today.
 pub const days_of_warning = 14
+
+// With no later visit entered, the helper is taken to be back in this many days. The helper's
+// screen calls it "a week".
+pub const usual_gap = 7

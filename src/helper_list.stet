@@ -1,10 +1,8 @@
 // What a helper should water on a visit.
 import time { Date }
+import ../share/limits { usual_gap }
 import ./moisture { PotState }
 import ./round
-
-// With no later visit entered, the helper is taken to be back in a week.
-const usual_gap = 7
 
 // `dry` needs water now, and isn't on her round. `early` is still moist, but would dry out
 // before the next visit. Either she can't water it, or it's at risk and doesn't fit her round.

@@ -32,7 +32,7 @@ view RainyDays(patio: Overview, marked: List<Date>) {
       if patio.is_gardener { "Choose each day that had a good soaking. " }
       "Rain counts as watering for pots in the open, and never for sheltered ones."
     </p>
-    <DayGrid
+    <DaysToMark
       patio={patio}
       first={1 - days_on_record}
       last={0}
@@ -41,7 +41,7 @@ view RainyDays(patio: Overview, marked: List<Date>) {
       on.choose={await Server.calendar.set_rain(patio.id, value.0, value.1)}
     >
       <Icon name={icons.cloud_rain}/>
-    </DayGrid>
+    </DaysToMark>
   </section>
 }
 
@@ -52,7 +52,7 @@ view Visits(patio: Overview, marked: List<Date>) {
       if patio.is_gardener { "Choose each day that a helper is coming. " }
       "On each visit, they water what wouldn't last until the next."
     </p>
-    <DayGrid
+    <DaysToMark
       patio={patio}
       first={0}
       last={days_to_book - 1}
@@ -61,7 +61,7 @@ view Visits(patio: Overview, marked: List<Date>) {
       on.choose={await Server.calendar.set_visit(patio.id, value.0, value.1)}
     >
       <Icon name={icons.hand_helping}/>
-    </DayGrid>
+    </DaysToMark>
   </section>
 }
 
@@ -87,19 +87,15 @@ view Limits(patio: Overview, marks: Marks) {
       }
       "The usual limit is {words.points(marks.usual_limit)}, and 0 is a rest day."
     </p>
-    <div class="day-grid">
-      <Weekdays/>
-      for offset in 0..days_to_book {
-        day = patio.today.plus_days(offset) else continue
+    <DayGrid today={patio.today} first={0} last={days_to_book - 1}>
+      view cell(day, _) {
         limit = marks.chosen_limits.get(day) else marks.usual_limit
-        <button
-          class="plain day"
+        <DayButton
+          patio={patio}
+          day={day}
           class.chosen={marks.chosen_limits.has(day)}
-          style.grid-column-start={day.weekday()}
           aria-label="Limit on {words.long_day(day)}: {words.points(limit)}"
           aria-pressed={@first is some(start) and start <= day <= (@last else start)}
-          aria-current={if offset == 0 { "date" }}
-          disabled={not patio.is_gardener}
           on.click={pick(day)}
         >
           if day.day == 1 { <small>{locale.date(day, :short_month)}</small> }
@@ -107,9 +103,9 @@ view Limits(patio: Overview, marks: Marks) {
           <small class="points">
             if limit == 0 { "Rest" } else { {limit.with_noun("pt", "pts")} }
           </small>
-        </button>
+        </DayButton>
       }
-    </div>
+    </DayGrid>
     if patio.is_gardener {
       <LimitsForm
         patio={patio}
@@ -146,9 +142,8 @@ view LimitsForm(patio: Overview, usual_limit: Limit, edit first: Date?, edit las
   </form>
 }
 
-// A button for each day from `first` to `last`, which are counted from today, in weeks that start
-// on Monday. The children are drawn on each day that's marked.
-view DayGrid(
+// A press on a day marks it, or takes its mark off. The children are drawn on each that's marked.
+view DaysToMark(
   patio: Overview,
   first: Int,
   last: Int,
@@ -157,18 +152,14 @@ view DayGrid(
   on.choose: (Date, Bool),
   children: view(),
 ) {
-  <div class="day-grid">
-    <Weekdays/>
-    for offset in first..=last {
-      day = patio.today.plus_days(offset) else continue
+  <DayGrid today={patio.today} first={first} last={last}>
+    view cell(day, offset) {
       is_marked = marked.has(day)
-      <button
-        class="plain day"
-        style.grid-column-start={day.weekday()}
+      <DayButton
+        patio={patio}
+        day={day}
         aria-label="{label} on {words.long_day(day)}"
         aria-pressed={is_marked}
-        aria-current={if offset == 0 { "date" }}
-        disabled={not patio.is_gardener}
         on.click={await on.choose((day, not is_marked))}
       >
         <span>"{day.day}"</span>
@@ -179,13 +170,33 @@ view DayGrid(
         } else if offset == first or day.day == 1 {
           <small>{locale.date(day, :short_month)}</small>
         }
-      </button>
+      </DayButton>
+    }
+  </DayGrid>
+}
+
+// A cell for each day from `first` to `last`, which are counted from today, in weeks that start on
+// Monday. `cell` is given the day and that count.
+view DayGrid(today: Date, first: Int, last: Int, cell: view(Date, Int)) {
+  <div class="day-grid">
+    for weekday in 1..=7 {
+      <span class="weekday" aria-hidden="true">{locale.weekday_name(weekday, short: true)}</span>
+    }
+    for offset in first..=last {
+      day = today.plus_days(offset) else continue
+      cell(day, offset)
     }
   </div>
 }
 
-view Weekdays() {
-  for weekday in 1..=7 {
-    <span class="weekday" aria-hidden="true">{locale.weekday_name(weekday, short: true)}</span>
-  }
+view DayButton(patio: Overview, day: Date, children: view(), ...button) {
+  <button
+    class="plain day"
+    style.grid-column-start={day.weekday()}
+    aria-current={if day == patio.today { "date" }}
+    disabled={not patio.is_gardener}
+    ...
+  >
+    children()
+  </button>
 }

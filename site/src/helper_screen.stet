@@ -1,6 +1,7 @@
 // What the helper should water.
 import icons { Icon }
 import locale
+import ../../share/limits { usual_gap }
 import ../../src/moisture { PotState }
 import ../../src/outlook { DayPlan }
 import ../../src/patios { Overview }
@@ -61,20 +62,26 @@ view TodaysList(patio: Overview, today: Today) {
   if not @list.early.is_empty() {
     <hgroup>
       <h3>"Water early"</h3>
-      <p>
-        if today.next_visit is some(visit) {
-          "Still moist, but they'd dry out before the visit {words.on_day(visit, patio.today)}."
-        } else if @list.early.all(pot => pot.days_left < 7) {
-          "Still moist, but they'd dry out within a week, and no later visit is entered."
-        } else {
-          "Still moist, but they'd dry out with nobody to water them, and no later visit is entered."
-        }
-      </p>
+      <WhyEarly patio={patio} today={today}/>
     </hgroup>
     <ul class="pot-rows early" tabindex="-1">
       for pot in @list.early { <HelperRow patio={patio} pot={pot}/> }
     </ul>
   }
+}
+
+// With no later visit entered, the pots that she can't water are those that won't last the usual
+// gap. But a pot can also be here because she'll be resting when it dries, which may be much later.
+view WhyEarly(patio: Overview, today: Today) {
+  <p>
+    if today.next_visit is some(visit) {
+      "Still moist, but they'd dry out before the visit {words.on_day(visit, patio.today)}."
+    } else if today.plan.for_helper.early.all(pot => pot.days_left < usual_gap) {
+      "Still moist, but they'd dry out within a week, and no later visit is entered."
+    } else {
+      "Still moist, but they'd dry out with nobody to water them, and no later visit is entered."
+    }
+  </p>
 }
 
 // The gardener can tick for a helper who has no phone to hand.

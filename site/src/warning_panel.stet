@@ -24,24 +24,28 @@ pub view DryWarning(patio: Overview, warning: Warning) {
     </hgroup>
     <ul class="list">
       for pot in warning.waiting {
-        <li>
-          <div>
-            <a href="/patios/{patio.id}/pots/{pot.id}">{pot.name}</a>
-            <small>"wilting, and still waiting for today's visit"</small>
-          </div>
-        </li>
+        <NamedPot patio_id={patio.id} pot_id={pot.id} name={pot.name}>
+          "wilting, and still waiting for today's visit"
+        </NamedPot>
       }
       for pot in warning.pots {
-        <li>
-          <div>
-            <a href="/patios/{patio.id}/pots/{pot.id}">{pot.name}</a>
-            <small>"From {words.long_day(pot.first_day)} · {words.days(pot.days)} in all"</small>
-          </div>
-        </li>
+        <NamedPot patio_id={patio.id} pot_id={pot.id} name={pot.name}>
+          "From {words.long_day(pot.first_day)} · {words.days(pot.days)} in all"
+        </NamedPot>
       }
     </ul>
     if warning.best_visit is some(visit) { <Suggestion patio={patio} visit={visit}/> }
   </section>
+}
+
+// The children say why the pot is named.
+view NamedPot(patio_id: Text, pot_id: Text, name: Text, children: view()) {
+  <li>
+    <div>
+      <a href="/patios/{patio_id}/pots/{pot_id}">{name}</a>
+      <small>children()</small>
+    </div>
+  </li>
 }
 
 view Alert(children: view()) {
