@@ -75,6 +75,8 @@ pub Pot is store.Row {
 
 pub fn Pot.changed_to(self, details: PotDetails, today: Date, rainy_days: [Date]) -> Pot {
   claim result == Pot { ..self, details, missed_rain: result.missed_rain }
+  claim result.missed_rain
+    == @missed_rain.after_edit(@details.is_sheltered, details.is_sheltered, today, rainy_days)
 
   missed = @missed_rain.after_edit(@details.is_sheltered, details.is_sheltered, today, rainy_days)
   Pot { ..self, details, missed_rain: missed }

@@ -110,7 +110,7 @@ fn effort_after(pots: [PotState], spent: Size) -> Size {
 }
 
 // The plans for `days` days, starting today, if everyone follows them and it doesn't rain.
-pub fn forecast(situation: Situation, days: Int) -> List<DayPlan> {
+pub fn forecast(take situation: Situation, days: Int) -> List<DayPlan> {
   claim every offset, plan in result {
     situation.today.plus_days(offset) == plan.day
       and plan.is_for_its_day(situation)
@@ -131,28 +131,30 @@ pub fn forecast(situation: Situation, days: Int) -> List<DayPlan> {
     plan_for(situation) returns _ and first == plan_for(situation)
   }
 
+  spec start = situation
+  first_day = situation.today
   var plans = List<DayPlan>(), projected = situation
   for offset in 0..days {
     invariant plans.size == offset
     invariant identical(projected, Situation {
-      ..situation,
+      ..start,
       pots: projected.pots,
       today: projected.today,
     })
 
     invariant every at, plan in plans {
-      situation.today.plus_days(at) == plan.day
-        and plan.is_for_its_day(situation)
+      start.today.plus_days(at) == plan.day
+        and plan.is_for_its_day(start)
         and plan.is_within_her_means()
     }
 
     invariant if offset == 0 {
-      identical(projected, situation)
+      identical(projected, start)
     } else {
-      plan_for(situation) returns _ and plans[0] == plan_for(situation)
+      plan_for(start) returns _ and plans[0] == plan_for(start)
     }
 
-    projected.today = situation.today.plus_days(offset) else break
+    projected.today = first_day.plus_days(offset) else break
     plan = plan_for(projected)
     for edit pot in projected.pots { pot.pass_day(plan.waters(pot)) }
 

@@ -157,16 +157,14 @@ export query ahead(user: User, db: State, now: Now, patio_id: Text) -> Ahead {
   }
 
   situation = situation_of(db, access.viewer(db, user, patio_id), now)
-  days = max(7, helper_list.gap_after(situation.patio.visits, situation.today) + 1)
+  day = situation.today
+  days = max(7, helper_list.gap_after(situation.patio.visits, day) + 1)
   plans = outlook.forecast(situation, days)
   prove every plan in plans {
     plan.listed().all(pot => as_saved.describes(db, patio_id, pot))
   }
 
-  prove every offset, plan in plans {
-    (plan.day == situation.today) == (offset == 0) and situation.today <= plan.day
-  }
-
+  prove every offset, plan in plans { (plan.day == day) == (offset == 0) and day <= plan.day }
   prove every plan in plans { suits_her(db, patio_id, plan) }
   prove every plan in plans { sums_up_suitable_plan(db, patio_id, in_brief(plan)) } by {
     brief_sums_up(db, patio_id, plan)
